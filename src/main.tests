@@ -1,0 +1,68 @@
+// These tests run the real main on a simulated network, disk and clock.
+import tasks
+import server/scenarios { checkpoint, power_loss, send_sigterm, start, write_bytes }
+
+with scenarios
+
+fn with_server(scenario: fn()) {
+  scenarios.run(main, settings: ["--listen", "127.0.0.1:8090"], scenario)
+}
+
+// Sends a request on the named connection, which stays open. Returns the reply, which is empty if
+// there wasn't one.
+fn send(connection: Str, request: Str) -> Text {
+  write_bytes(connection, "{request}\n", 10s).bytes().utf8_lossy().trim_end()
+}
+
+// Three bearings on a fire at -36.9 145.1.
+const west = "west -37.00000 145.00000 38.78 1 2020-01-07T03:00:00Z"
+const east = "east -37.00000 145.20000 321.22 1 2020-01-07T03:01:00Z"
+const north = "north -36.80000 145.10000 180 1 2020-01-07T03:02:00Z"
+
+test "a sighting is listed once, however often it's sent, and survives a power failure" {
+  with_server(() => {
+    for _ in 0..2 { expect send("desk", "SIGHT {west}") == "OK 1" }
+    power_loss()
+    start([])
+    expect send("later", "SIGHTINGS") == "OK 1\nSIGHTING 1 {west}"
+  })
+}
+
+test "lookouts who report at once are all heard" {
+  with_server(() => {
+    replies = simulate(only: [], () => {
+      tasks.map([west, east, north], line => send(line, "SIGHT {line}"))
+    })
+
+    expect replies.sorted() == ["OK 1", "OK 2", "OK 3"]
+  })
+}
+
+test "whatever fails, an acknowledged sighting is kept, and sending it again is safe" {
+  with_server(() => {
+    reply = simulate(() => send("desk", "SIGHT {west}"))
+    listing = send("later", "SIGHTINGS")
+    expect listing == "OK 1\nSIGHTING 1 {west}" or (listing == "OK 0" and reply != "OK 1")
+    expect send("later", "SIGHT {west}") == "OK 1"
+  })
+}
+
+test "a slip keeps the connection open, and a line that isn't a command closes it" {
+  with_server(() => {
+    expect send("desk", "\r\nSIGHTINGS please") == "ERR usage SIGHTINGS"
+    reply = write_bytes("desk", "HELLO\nSIGHT {west}\n", 1s)
+    expect reply.bytes() == "ERR unknown command\n" and reply.is_closed()
+    expect send("long", "x".repeat(5_000)) == "ERR long line"
+    expect send("later", "SIGHTINGS") == "OK 0"
+  })
+}
+
+test "a shutdown doesn't wait for an idle client" {
+  with_server(() => {
+    expect send("desk", "SIGHTINGS") == "OK 0"
+    since = checkpoint()
+    send_sigterm()
+    expect since.exit_codes() == [0]
+    expect checkpoint().at - since.at < 1000
+  })
+}

@@ -1,0 +1,56 @@
+// Parses a line into a request. README.md lists the commands.
+import time
+import ./earth { Bearing, Degrees, Latitude, Longitude, Position }
+import ./rejection { Field, Rejection }
+import ./sighting { Accuracy, Name, Sighting }
+
+pub type Request = query(Query) | command(Command)
+pub type Query = | sightings
+pub type Command = | sight(Sighting)
+
+table Verb  | form: Str {
+  sight     | "SIGHT lookout latitude longitude bearing accuracy time"
+  sightings | "SIGHTINGS"
+}
+
+pub fn parse(line: [u8]) -> Request {
+  text = line.utf8() else fail Rejection.unknown
+  words = text.words().list()
+  first = words.first() else fail Rejection.unknown
+  verb = Verb.from_name(first.lower_ascii()) else fail Rejection.unknown
+  match (verb, words[1..]) {
+    (:sight, [lookout, latitude, longitude, bearing, accuracy, seen]) => :command(:sight(Sighting {
+      lookout: parse_name(lookout),
+      position: parse_position(latitude, longitude),
+      bearing: parse_bearing(bearing),
+      accuracy: parse_accuracy(accuracy),
+      seen: parse_time(seen),
+    }))
+    (:sightings, []) => :query(:sightings)
+    else => fail Rejection.usage(verb.form)
+  }
+}
+
+fn parse_name(word: Str) -> Name { Name.of(word.lower_ascii()) else fail Rejection.bad(:label) }
+
+fn parse_number(word: Str, field: Field) -> F64 { word.to_float() else fail Rejection.bad(field) }
+
+fn parse_position(north: Str, east: Str) -> Position {
+  latitude = Latitude.of(parse_number(north, :latitude)) else fail Rejection.bad(:latitude)
+  longitude = Longitude.of(parse_number(east, :longitude)) else fail Rejection.bad(:longitude)
+  Position { latitude, longitude }
+}
+
+// Reads an angle of up to one turn, to the nearest hundredth of a degree.
+fn parse_degrees(word: Str, field: Field) -> Degrees {
+  hundredths = (parse_number(word, field) * 100.0).round()
+  Degrees.units(hundredths.to_int(0, 36_000) else fail Rejection.bad(field))
+}
+
+fn parse_bearing(word: Str) -> Bearing { earth.bearing_of(parse_degrees(word, :bearing)) }
+
+fn parse_accuracy(word: Str) -> Accuracy {
+  Accuracy.of(parse_degrees(word, :accuracy)) else fail Rejection.bad(:accuracy)
+}
+
+fn parse_time(word: Str) -> Moment { time.parse(word) else fail Rejection.bad(:time) }

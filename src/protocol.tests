@@ -1,0 +1,36 @@
+// A valid SIGHT line with one word replaced.
+fn sight_with(at: Int, word: Str) -> Text {
+  var words: List<Text> = ["SIGHT", "ida", "-36.8", "144.7", "45", "1", "2020-01-07T14:05:00+11:00"]
+  words[at] = word
+  words.join(" ")
+}
+
+test "case and spacing don't matter, 360 is north, and a time keeps its offset" {
+  request = parse(" sight  Mt-Ida -36.8 144.7 360 1.256 2020-01-07T14:05:00+11:00\r")
+  :command(:sight(sighting)) = request else panic("that's a sighting")
+  expect sighting.lookout == "mt-ida" and "{sighting.position}" == "-36.80000 144.70000"
+  expect sighting.bearing == 0 and sighting.accuracy == 1.26
+  expect sighting.seen == time.parse("2020-01-07T03:05:00Z")
+}
+
+test "a field that's out of range is named" {
+  expect parse(sight_with(1, "a/b")) fails :bad(:label)
+  expect parse(sight_with(2, "144.7")) fails :bad(:latitude)
+  expect parse(sight_with(3, "180.1")) fails :bad(:longitude)
+  expect parse(sight_with(4, each("-1", "360.1"))) fails :bad(:bearing)
+  expect parse(sight_with(5, each("0", "30.1"))) fails :bad(:accuracy)
+  expect parse(sight_with(6, "2020-01-07T14:05:00")) fails :bad(:time)
+}
+
+test "a number has to be finite" {
+  expect parse(sight_with(each(2..6), each("nan", "inf", "-inf", "1e999", "x"))) fails :bad(_)
+}
+
+expect parse("SIGHT ida") fails :usage(_)
+expect parse("HELLO") fails :unknown
+
+test "no word in any field panics" (word: Text) {
+  for at in 0..7 {
+    _ = parse(sight_with(at, word)) catch _ {}
+  }
+}

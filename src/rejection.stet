@@ -1,0 +1,23 @@
+// Why a request was rejected. The client gets "ERR" and this text.
+pub type Rejection = unknown | usage(form: Text) | bad(field: Field) | future | full(what: Text)
+
+pub table Field | expected: Str {
+  label         | "name: use 1 to 32 letters, digits and hyphens"
+  latitude      | "latitude: use degrees from -80 to 80, with south negative"
+  longitude     | "longitude: use degrees from -180 to 180"
+  bearing       | "bearing: use degrees from 0 to 360"
+  accuracy      | "accuracy: use degrees from 0.1 to 30"
+  time          | "time: write it like 2027-01-07T14:05:00+11:00"
+}
+
+pub Rejection is Shown {
+  fn text(self) -> Text {
+    match self {
+      :unknown => "unknown command"
+      :usage(form) => "usage {form}"
+      :bad(field) => "bad {field.expected}"
+      :future => "future time: check your clock and time zone"
+      :full(what) => "full list of {what}"
+    }
+  }
+}

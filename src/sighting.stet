@@ -1,0 +1,25 @@
+// What a lookout reports.
+import ./earth { Bearing, Degrees, Position }
+
+pub type Name = Text where is_name(it)
+
+fn is_name(text: Str) -> Bool {
+  1 <= text.size <= 32 and text.bytes.all(c => c is 'a'..='z' | '0'..='9' | '-')
+}
+
+// The smoke is within this many degrees of the bearing, 19 times in 20.
+pub type Accuracy = Degrees where 0.1 <= it <= 30
+
+pub data Sighting {
+  lookout: Name,
+  position: Position,
+  bearing: Bearing,
+  accuracy: Accuracy,
+  seen: Moment,
+}
+
+// These count from 1, so that they're easy to read out over a radio.
+pub type SightingId = distinct Int
+
+// A sighting that's on the list.
+pub data Entry { id: SightingId, sighting: Sighting }

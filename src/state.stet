@@ -1,0 +1,54 @@
+// The stored data, and the rules that every change to it has to follow.
+import server/saved_state
+import server/store
+import ./rejection { Rejection }
+import ./sighting { Entry, Name, Sighting, SightingId }
+
+const max_sightings = 2_000
+const max_sightings_per_lookout = 250  // So that one stuck sender can't shut out the rest.
+const max_clock_error = 5m
+
+data SightingIndexes { lookout: store.Index<Name> }
+
+SightingIndexes is store.Indexes<SightingId, Sighting> {
+  fn add_keys(edit self, _id: SightingId, row: Sighting) { @lookout.add(row.lookout) }
+}
+
+pub type State {
+  sightings: store.Table<SightingId, Sighting, store.InMemory, SightingIndexes> =
+    store.Table(max_rows: max_sightings),
+  sightings_received: Int = 0,
+}
+
+pub State is store.Tables
+
+pub const database = saved_state.Database<State>.new()
+
+pub State is saved_state.Stored {
+  fn rules(before: State, after: State, edit tx: saved_state.Tx) {
+    is_unaltered =
+      after.sightings.all_changes(before.sightings, (_, was, now) => was is none or now is none)
+    tx.guard_rule("a sighting is never altered", is_unaltered)
+  }
+}
+
+// ## Sightings
+
+// A sighting that's already listed keeps its id, so it's safe to send a line again.
+pub fn State.add_sighting(edit self, sighting: Sighting, now: Moment) -> SightingId {
+  if sighting.seen > now + max_clock_error { fail Rejection.future }
+
+  own = @sightings.all_with_key(it => it.lookout, sighting.lookout).keys()
+  if own.first_where(id => @sightings.get(id) == sighting) is some(id) { return id }
+  if own.size >= max_sightings_per_lookout { fail Rejection.full("sightings from this lookout") }
+  if @sightings.size() >= max_sightings { fail Rejection.full("sightings") }
+
+  @sightings_received += 1
+  id = SightingId(@sightings_received)
+  @sightings.insert(id, sighting)
+  id
+}
+
+pub fn State.entries(self) -> List<Entry> {
+  @sightings.all().to_list().map(((id, sighting)) => Entry { id, sighting })
+}

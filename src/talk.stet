@@ -1,0 +1,66 @@
+// Handles one connection. A write gets its reply only once it's on disk.
+import error
+import net
+import server/listener
+import server/rules
+import ./protocol { Command, Query }
+import ./rejection { Rejection }
+import ./replies
+import ./state { database, State }
+
+const max_line_size = 4_096
+
+pub const options: listener.Options = listener.Options {
+  idle_timeout: 1h,  // A lookout may have nothing to report for a long time.
+  request_read_timeout: 2m,
+  shutdown_timeout: 4s,
+}
+
+pub fn handle_connection(edit connection: listener.Connection) {
+  loop {
+    connection.mark_idle()  // A shutdown doesn't wait for a connection that is between requests.
+    line = connection.read_line(max_line_size)
+    if line.trim().is_empty() { continue }
+    reply = respond(line) catch e {
+      match e {
+        // The client may be speaking another protocol, so its later lines mustn't run as commands.
+        Rejection(:unknown) => return connection.send("ERR {Rejection.unknown}\n")
+        Rejection(reason) => "ERR {reason}"
+        error.Error(failure) => {
+          Log.line("can't save a change: {failure}")
+          return connection.send("ERR down: send it again later\n")
+        }
+      }
+    }
+
+    connection.send("{reply}\n")
+  }
+}
+
+fn respond(line: [u8]) -> Text {
+  match protocol.parse(line) {
+    :query(query) => answer(query)
+    :command(command) =>
+      database.change(rules.no_caller(), (state, tx) => apply(edit state, command, tx.now))
+  }
+}
+
+fn answer(query: Query) -> Text {
+  match query {
+    :sightings => replies.listing(database.state().entries().map(replies.sighting_line))
+  }
+}
+
+fn apply(edit state: State, command: Command, now: Moment) -> Text {
+  match command {
+    :sight(sighting) => "OK {state.add_sighting(sighting, now)}"
+  }
+}
+
+pub fn send_goodbye(socket: net.Conn, reason: listener.EndReason) {
+  match reason {
+    :full => _ = Net.write(socket, "ERR busy: try again later\n")
+    :too_long => _ = Net.write(socket, "ERR long line\n")
+    :draining | :idle | :stopped(_) | :closed | :aborted => {}
+  }
+}
