@@ -1,0 +1,74 @@
+// A lookout reports the same plume again and again. Those sightings are folded into one track, so
+// that they count as one bearing and don't make a second fire.
+import ./earth
+import ./sighting { Entry, Sighting, SightingId }
+
+// Sightings further apart than this aren't taken to be of the same smoke.
+pub const max_gap = 30m
+
+// Different bearings that a lookout takes within this time are of different plumes.
+const sweep_time = 2m
+
+// `latest` gives the bearing, and `earlier` goes back in time from it.
+pub data Track { latest: Entry, earlier: List<Entry> = [] }
+
+pub fn Track.last_seen(self) -> Moment { @latest.sighting.seen }
+pub fn Track.first_seen(self) -> Moment { @earliest().seen }
+
+fn Track.earliest(self) -> read Sighting {
+  if @earlier.last() is some(entry) { entry.sighting } else { @latest.sighting }
+}
+
+pub spec fn times_in_track(track: Track, id: SightingId) -> Int {
+  (if track.latest.id == id { 1 } else { 0 }) + track.earlier.count(entry => entry.id == id)
+}
+
+pub spec fn times_in(tracks: [Track], id: SightingId) -> Int {
+  tracks.sum(track => times_in_track(track, id))
+}
+
+// Returns the tracks with the most recent first.
+pub fn fold_repeats(entries: [Entry]) -> List<Track> {
+  // No sighting is lost or doubled.
+  claim every id: SightingId {
+    times_in(result, id) == entries.count(entry => entry.id == id)
+  }
+
+  newest_first = entries.sorted_by(entry => -entry.sighting.seen.micros())
+  var tracks = List<Track>()
+  for done, entry in newest_first {
+    invariant every id: SightingId {
+      times_in(tracks, id) == newest_first[..done].count(other => other.id == id)
+    }
+
+    if find_track(tracks, entry.sighting) is some(at) {
+      tracks[at].earlier.push(entry)
+    } else {
+      tracks.push(Track { latest: entry })
+    }
+  }
+
+  tracks
+}
+
+// Of the tracks that repeat an older sighting, finds the one with the closest bearing.
+fn find_track(tracks: [Track], older: Sighting) -> Int? {
+  var matches = List<Int>()
+  for at, track in tracks {
+    if track.repeats(older) { matches.push(at) }
+  }
+
+  matches.min_by(at => earth.angle_between(tracks[at].latest.sighting.bearing, older.bearing))
+}
+
+fn Track.repeats(self, older: Sighting) -> Bool {
+  newer = @latest.sighting
+  gap = @first_seen() - older.seen
+  if gap > max_gap or not newer.is_from_same_post(older) { return false }
+
+  // A rough glance mustn't replace a careful bearing.
+  if newer.accuracy > older.accuracy { return false }
+
+  if gap < sweep_time and older.bearing != @earliest().bearing { return false }
+  earth.angle_between(newer.bearing, older.bearing) <= newer.accuracy + older.accuracy
+}
