@@ -1,0 +1,70 @@
+// A bearing as a line in space, from the lookout toward the smoke.
+import vectors { Vec3 }
+import ./earth { Bearing, Degrees, Offset, Place }
+import ./sighting { Accuracy, Sighting }
+
+// How near and how far a lookout can take a bearing on smoke, in metres.
+const min_range = 50.0
+pub const max_range = 80_000.0
+
+// A bearing can't support a place that it misses by more than this many standard deviations.
+const max_miss = 3.0
+
+pub type Ray {
+  pub readonly origin: Place,
+  pub readonly bearing: Bearing,
+  pub readonly accuracy: Accuracy,
+  ahead: Vec3<F64>,
+  right: Vec3<F64>,
+  deviation: F64,  // The bearing's standard deviation, in radians.
+  fan: F64,        // How far to the side the smoke may be, for each metre ahead.
+}
+
+pub fn Ray.new(origin: Place, bearing: Bearing, accuracy: Accuracy) -> Ray {
+  ahead = origin.in_space(earth.step_along(bearing, 1.0))
+  right = origin.in_space(earth.step_along(earth.bearing_of(bearing + 90), 1.0))
+  deviation = earth.radians(accuracy) / 2.0
+  Ray { origin, bearing, accuracy, ahead, right, deviation, fan: (max_miss * deviation).tan() }
+}
+
+pub fn ray_of(seen: Sighting) -> Ray { Ray(seen.position.place(), seen.bearing, seen.accuracy) }
+
+// This is negative for a place that's behind the lookout.
+pub fn Ray.distance_ahead(self, place: Place) -> F64 { (place.point - @origin.point).dot(@ahead) }
+
+fn Ray.distance_right(self, place: Place) -> F64 { (place.point - @origin.point).dot(@right) }
+
+// Whether this could be a bearing on smoke at that place.
+pub fn Ray.points_at(self, place: Place) -> Bool {
+  claim if result { @distance_ahead(place) > 0.0 }
+
+  ahead = @distance_ahead(place)
+  @distance_right(place).abs() <= ahead * @fan
+    and ahead >= min_range
+    and is_in_sight(@origin, place)
+}
+
+pub fn is_in_sight(lookout: Place, smoke: Place) -> Bool {
+  min_range <= lookout.distance_to(smoke) <= max_range
+}
+
+// How far a place is to the right of the bearing, in standard deviations.
+pub fn Ray.miss(self, place: Place) -> F64 {
+  @distance_right(place).atan2(@distance_ahead(place)) / @deviation
+}
+
+// How fast `miss` grows as the place moves east and north.
+pub fn Ray.miss_slope(self, place: Place) -> Offset {
+  ahead = @distance_ahead(place)
+  right = @distance_right(place)
+  sideways = place.flatten(@right.scale(ahead) - @ahead.scale(right))
+  sideways.scale(1.0 / ((ahead * ahead + right * right) * @deviation))
+}
+
+// Where two bearings cross, if that's in front of both lookouts and within their sight.
+pub fn crossing(a: Ray, b: Ray) -> Place? {
+  distance = -b.distance_right(a.origin) / a.ahead.dot(b.right)
+  if not (min_range <= distance <= max_range) { return none }
+  place = a.origin.moved(a.origin.flatten(a.ahead).scale(distance))
+  if b.points_at(place) { place } else { none }
+}
