@@ -44,6 +44,11 @@ pub fn Ray.points_at(self, place: Place) -> Bool {
     and is_in_sight(@origin, place)
 }
 
+// A looser test than `points_at`, for a place that's only a first estimate.
+pub fn Ray.passes_near(self, place: Place) -> Bool {
+  @distance_right(place).abs() <= 2.0 * @fan * @distance_ahead(place)
+}
+
 pub fn is_in_sight(lookout: Place, smoke: Place) -> Bool {
   min_range <= lookout.distance_to(smoke) <= max_range
 }

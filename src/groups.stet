@@ -1,0 +1,155 @@
+// Finds and scores the groups of bearings that could be of one plume. A bearing is known here by
+// its track's position in the list.
+import ./earth { Place }
+import ./fixes { Fix }
+import ./rays { Ray }
+import ./tracks { Track }
+
+// Scores are roughly the natural logarithms of odds. Any two bearings may cross by chance, so a
+// crossing is worth less than a third bearing that passes through it.
+const crossing_worth = 3.0
+
+// Once a group of this size is found, its other pairs aren't grown, since they'd lead back to it.
+const large_group = 5
+
+type Sightline {
+  ray: Ray,
+  post: Int,   // The same for all the bearings that a lookout took from one spot.
+  worth: F64,  // How unlikely it is to pass through a given place by chance.
+  first_seen: Moment,
+  last_seen: Moment,
+}
+
+pub type Scene { lines: List<Sightline> }
+
+// `members` is sorted.
+pub data Group { members: List<Int>, fix: Fix, score: F64 }
+
+pub fn Scene.new(all: [Track]) -> Scene {
+  lines = all.map(track => {
+    sighting = track.latest.sighting
+    post = all.find_where(other => other.latest.sighting.is_from_same_post(sighting))
+      else panic("a sighting is from its own post")
+    Sightline {
+      ray: rays.ray_of(sighting),
+      post,
+      worth: (earth.radians(360) / earth.radians(sighting.accuracy)).ln(),
+      first_seen: track.first_seen(),
+      last_seen: track.last_seen(),
+    }
+  })
+
+  Scene { lines }
+}
+
+pub fn Scene.bearings(self) -> List<Int> { List.filled_by(@lines.size, at => at) }
+
+// Two bearings from one post are of two plumes, and so are two that were taken far apart in time.
+fn Scene.can_pair(self, first: Int, second: Int) -> Bool {
+  a = @lines[first]
+  b = @lines[second]
+  a.post != b.post
+    and a.first_seen - b.last_seen <= tracks.max_gap
+    and b.first_seen - a.last_seen <= tracks.max_gap
+}
+
+fn Scene.group_of(self, take members: List<Int>, start: Place) -> Group? {
+  if members.size < 2 { return none }
+  fix = try fixes.fit(members.map(at => @lines[at].ray), start)
+  score = @score(members, fix.place)
+  Group { members, fix, score }
+}
+
+// The two sharpest bearings only make a crossing, and the others are the evidence for it. Of two
+// crossings that are otherwise equal, the one nearer its lookouts is a little likelier.
+fn Scene.score(self, members: [Int], place: Place) -> F64 {
+  var total = crossing_worth, sharpest = 0.0, next_sharpest = 0.0
+  for at in members {
+    line = @lines[at]
+    total += line.worth - line.ray.miss(place).powi(2) / 2.0
+    total -= line.ray.distance_ahead(place) / rays.max_range / F64(members.size)
+    next_sharpest = max(next_sharpest, min(sharpest, line.worth))
+    sharpest = max(sharpest, line.worth)
+  }
+
+  total - sharpest - next_sharpest
+}
+
+pub fn Scene.pair(self, first: Int, second: Int) -> Group? {
+  if not @can_pair(first, second) { return none }
+  place = try rays.crossing(@lines[first].ray, @lines[second].ray)
+  @group_of([min(first, second), max(first, second)], place)
+}
+
+// The group with one more bearing, if that makes it better.
+pub fn Scene.joined(self, group: Group, bearing: Int) -> Group? {
+  if not @lines[bearing].ray.passes_near(group.fix.place) { return none }
+  if not group.members.all(member => @can_pair(member, bearing)) { return none }
+
+  var members = group.members
+  members.insert(members.partition_point(member => member < bearing), bearing)
+  larger = try @group_of(members, group.fix.place)
+  if larger.score > group.score { larger } else { none }
+}
+
+// The group with only some of its bearings, if they still make one.
+pub fn Scene.narrowed(self, group: Group, keeps: fn(Int) -> Bool) -> Group? {
+  @group_of(group.members.filter(member => keeps(member)), group.fix.place)
+}
+
+// Adds the bearings in `pool` that agree with a group, closest first.
+pub fn Scene.grown(self, take group: Group, pool: [Int]) -> Group {
+  start = group.fix.place
+  near = pool.filter(at => @lines[at].ray.passes_near(start))
+  for (_, bearing) in near.map(at => (@lines[at].ray.miss(start).abs(), at)).sorted_by(it => it.0) {
+    if @joined(group, bearing) is some(larger) { group = larger }
+  }
+
+  group
+}
+
+// Crosses each of `fresh` with the others and with `spare`, and grows a group from each crossing.
+pub fn Scene.candidates(self, fresh: [Int], spare: [Int] = []) -> List<Group> {
+  pool = fresh + spare
+  var found = List<Group>(), known = Set<List<Int>>(), large_groups_of = Map<Int, List<Int>>()
+  for at, first in fresh {
+    var is_covered = List.filled(@lines.size, false)
+    for index in large_groups_of.swap_remove(first) else [] {
+      for member in found[index].members { is_covered[member] = true }
+    }
+
+    for second in pool[at + 1..] {
+      if is_covered[second] { continue }
+      group = @grown(@pair(first, second) else continue, pool)
+      if not known.add(group.members) { continue }
+      if group.members.size >= large_group {
+        for member in group.members {
+          is_covered[member] = true
+          large_groups_of.get_or_insert(member, []).push(found.size)
+        }
+      }
+
+      found.push(group)
+    }
+  }
+
+  found
+}
+
+// Takes the best candidate, and then the best of what's left of the others, and so on.
+pub fn Scene.pick_greedily(self, take candidates: List<Group>) -> List<Group> {
+  var waiting = Heap.of(candidates, is_better)
+  var picked = List<Group>(), is_taken = List.filled(@lines.size, false)
+  while waiting.pop(is_better) is some(group) {
+    if group.members.all(member => not is_taken[member]) {
+      for member in group.members { is_taken[member] = true }
+      picked.push(group)
+    } else if @narrowed(group, member => not is_taken[member]) is some(rest) {
+      waiting.push(rest, is_better)
+    }
+  }
+
+  picked
+}
+
+fn is_better(a: Group, b: Group) -> Bool { a.score > b.score }
