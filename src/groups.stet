@@ -31,7 +31,7 @@ pub fn Scene.new(all: [Track]) -> Scene {
     post = all.find_where(other => other.latest.sighting.is_from_same_post(sighting))
       else panic("a sighting is from its own post")
     Sightline {
-      ray: rays.ray_of(sighting),
+      ray: track.ray(),
       post,
       worth: (earth.radians(360) / earth.radians(sighting.accuracy)).ln(),
       first_seen: track.first_seen(),

@@ -28,6 +28,22 @@ test "a sighting is listed once, however often it's sent, and survives a power f
   })
 }
 
+test "the report has each fire with its bearings, and then the sightings that match nothing" {
+  with_server(() => {
+    stray = "west -37.00000 145.00000 200 2.5 2020-01-07T03:00:00Z"
+    again = west.replace("03:00", "03:10")
+    for line in [west, east, north, stray, again] { _ = send("desk", "SIGHT {line}") }
+    expect send("desk", "REPORT") == """
+      OK 5
+      FIRE -36.90000 145.10000 error=344x180m axis=0
+        FROM 5 {again} repeats=1
+        FROM 3 {north}
+        FROM 2 {east}
+      UNMATCHED 4 {stray}
+      """
+  })
+}
+
 test "lookouts who report at once are all heard" {
   with_server(() => {
     replies = simulate(only: [], () => {

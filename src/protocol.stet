@@ -5,12 +5,13 @@ import ./rejection { Field, Rejection }
 import ./sighting { Accuracy, Name, Sighting }
 
 pub type Request = query(Query) | command(Command)
-pub type Query = | sightings
+pub type Query = sightings | report
 pub type Command = | sight(Sighting)
 
 table Verb  | form: Str {
   sight     | "SIGHT lookout latitude longitude bearing accuracy time"
   sightings | "SIGHTINGS"
+  report    | "REPORT"
 }
 
 pub fn parse(line: [u8]) -> Request {
@@ -27,6 +28,7 @@ pub fn parse(line: [u8]) -> Request {
       seen: parse_time(seen),
     }))
     (:sightings, []) => :query(:sightings)
+    (:report, []) => :query(:report)
     else => fail Rejection.usage(verb.form)
   }
 }

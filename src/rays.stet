@@ -1,7 +1,7 @@
 // A bearing as a line in space, from the lookout toward the smoke.
 import vectors { Vec3 }
 import ./earth { Bearing, Degrees, Offset, Place }
-import ./sighting { Accuracy, Sighting }
+import ./sighting { Accuracy }
 
 // How near and how far a lookout can take a bearing on smoke, in metres.
 const min_range = 50.0
@@ -26,8 +26,6 @@ pub fn Ray.new(origin: Place, bearing: Bearing, accuracy: Accuracy) -> Ray {
   deviation = earth.radians(accuracy) / 2.0
   Ray { origin, bearing, accuracy, ahead, right, deviation, fan: (max_miss * deviation).tan() }
 }
-
-pub fn ray_of(seen: Sighting) -> Ray { Ray(seen.position.place(), seen.bearing, seen.accuracy) }
 
 // This is negative for a place that's behind the lookout.
 pub fn Ray.distance_ahead(self, place: Place) -> F64 { (place.point - @origin.point).dot(@ahead) }

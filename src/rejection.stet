@@ -1,5 +1,11 @@
 // Why a request was rejected. The client gets "ERR" and this text.
-pub type Rejection = unknown | usage(form: Text) | bad(field: Field) | future | full(what: Text)
+pub type Rejection =
+  | unknown
+  | usage(form: Text)
+  | bad(field: Field)
+  | future
+  | full(what: Text)
+  | busy
 
 pub table Field | expected: Str {
   label         | "name: use 1 to 32 letters, digits and hyphens"
@@ -17,6 +23,7 @@ pub Rejection is Shown {
       :usage(form) => "usage {form}"
       :bad(field) => "bad {field.expected}"
       :future => "future time: check your clock and time zone"
+      :busy => "busy: try again later"
       :full(what) => "full list of {what}"
     }
   }

@@ -1,7 +1,10 @@
 // The wording of what the duty officer reads.
 import time
-import ./earth { Degrees }
+import ./earth { Bearing, Degrees }
+import ./fires { Fire }
+import ./picture { Picture }
 import ./sighting { Entry }
+import ./tracks { Track }
 
 // A listing is "OK n", and then n lines.
 pub fn listing(lines: [Text]) -> Text {
@@ -9,6 +12,30 @@ pub fn listing(lines: [Text]) -> Text {
   for line in lines { reply.add("\n{line}") }
 
   reply
+}
+
+pub fn report(picture: Picture) -> Text {
+  var lines = picture.fires.flat_map(fire => fire_lines(fire))
+  for track in picture.unmatched { lines.push("UNMATCHED {describe_track(track)}") }
+
+  listing(lines)
+}
+
+fn fire_lines(fire: Fire) -> List<Text> {
+  precision = fire.fix.precision
+  error = "{precision.long_error().ceil()}x{precision.short_error().ceil()}m"
+  axis = whole_degrees(precision.long_axis()) % 180
+  var lines: List<Text> = ["FIRE {fire.fix.place} error={error} axis={axis}"]
+  for track in fire.support { lines.push("  FROM {describe_track(track)}") }
+
+  lines
+}
+
+fn describe_track(track: Track) -> Text {
+  latest = describe_entry(track.latest)
+  if track.earlier.is_empty() { return latest }
+  earlier = track.earlier.map(entry => "{entry.id}").join(",")
+  "{latest} repeats={earlier}"
 }
 
 pub fn sighting_line(entry: Entry) -> Text { "SIGHTING {describe_entry(entry)}" }
@@ -21,3 +48,5 @@ fn describe_entry(entry: Entry) -> Text {
 }
 
 fn degrees(angle: Degrees) -> Text { angle.text().without_trailing_zeros() }
+
+fn whole_degrees(bearing: Bearing) -> Int { (bearing.units + 50) / 100 % 360 }

@@ -1,8 +1,10 @@
 // Handles one connection. A write gets its reply only once it's on disk.
+import cores
 import error
 import net
 import server/listener
 import server/rules
+import ./picture
 import ./protocol { Command, Query }
 import ./rejection { Rejection }
 import ./replies
@@ -48,6 +50,11 @@ fn respond(line: [u8]) -> Text {
 fn answer(query: Query) -> Text {
   match query {
     :sightings => replies.listing(database.state().entries().map(replies.sighting_line))
+    :report => {
+      // This is worked out on another thread, so that lookouts are still heard meanwhile.
+      entries = database.state().entries()
+      cores.compute(() => replies.report(picture.build(entries))) else fail Rejection.busy
+    }
   }
 }
 
@@ -59,7 +66,7 @@ fn apply(edit state: State, command: Command, now: Moment) -> Text {
 
 pub fn send_goodbye(socket: net.Conn, reason: listener.EndReason) {
   match reason {
-    :full => _ = Net.write(socket, "ERR busy: try again later\n")
+    :full => _ = Net.write(socket, "ERR {Rejection.busy}\n")
     :too_long => _ = Net.write(socket, "ERR long line\n")
     :draining | :idle | :stopped(_) | :closed | :aborted => {}
   }

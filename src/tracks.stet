@@ -1,6 +1,7 @@
 // A lookout reports the same plume again and again. Those sightings are folded into one track, so
 // that they count as one bearing and don't make a second fire.
 import ./earth
+import ./rays { Ray }
 import ./sighting { Entry, Sighting, SightingId }
 
 // Sightings further apart than this aren't taken to be of the same smoke.
@@ -11,6 +12,11 @@ const sweep_time = 2m
 
 // `latest` gives the bearing, and `earlier` goes back in time from it.
 pub data Track { latest: Entry, earlier: List<Entry> = [] }
+
+pub fn Track.ray(self) -> Ray {
+  latest = @latest.sighting
+  Ray(latest.position.place(), latest.bearing, latest.accuracy)
+}
 
 pub fn Track.last_seen(self) -> Moment { @latest.sighting.seen }
 pub fn Track.first_seen(self) -> Moment { @earliest().seen }

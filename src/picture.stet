@@ -1,0 +1,40 @@
+// Sorts the list of sightings into fires, and sightings that match nothing.
+import ./earth { Place }
+import ./fires { Fire }
+import ./groups { Scene }
+import ./sighting { Entry, SightingId }
+import ./tracks { times_in, Track }
+
+pub type Picture { pub readonly fires: List<Fire> = [], pub readonly unmatched: List<Track> }
+
+spec fn times_shown(picture: Picture, id: SightingId) -> Int {
+  picture.fires.sum(fire => times_in(fire.support, id)) + times_in(picture.unmatched, id)
+}
+
+pub fn build(entries: [Entry]) -> Picture {
+  // Each sighting is shown exactly once. So it supports at most one fire, and if it supports none,
+  // it stays on the list.
+  claim every id: SightingId {
+    times_shown(result, id) == entries.count(entry => entry.id == id)
+  }
+
+  all = tracks.fold_repeats(entries)
+  scene = Scene(all)
+  var picture = Picture { unmatched: all }
+  for group in scene.pick_greedily(scene.candidates(scene.bearings())) {
+    invariant every id: SightingId { times_shown(picture, id) == times_in(all, id) }
+
+    picture.add_fire(group.members.map(at => all[at].latest.id), group.fix.place)
+  }
+
+  picture
+}
+
+// Moves these sightings' tracks from the unmatched list to a new fire.
+fn Picture.add_fire(edit self, ids: [SightingId], place: Place) {
+  claim every id: SightingId { times_shown(self, id) == times_shown(old self, id) }
+
+  support = @unmatched.filter(track => ids.has(track.latest.id))
+  @unmatched.retain(track => not ids.has(track.latest.id))
+  @fires.push(fires.locate(support, place) else panic("the search has fitted these bearings"))
+}
