@@ -1,5 +1,6 @@
 // Helpers for tests, which lay out a made-up district in kilometres east and north of its middle.
-import ./earth { Bearing, Position }
+import random
+import ./earth { Bearing, Degrees, Position }
 import ./sighting { Accuracy, Entry, Name, Sighting, SightingId }
 
 pub const noon = Moment.from_seconds(1_578_358_800)
@@ -31,4 +32,30 @@ pub fn sees(
 // Numbers the sightings from 1.
 pub fn listed(sightings: [Sighting]) -> List<Entry> {
   List.filled_by(sightings.size, at => Entry { id: SightingId(at + 1), sighting: sightings[at] })
+}
+
+pub data Day { fires: List<Position>, entries: List<Entry> }
+
+// Scatters lookouts and fires over 55 km each way. A lookout misses one fire in five, errs as much
+// as its accuracy says, and now and then reports smoke that nobody else can see.
+pub fn bad_day(seed: Int, lookout_count: Size, fire_count: Size) -> Day {
+  var rng = random.new(seed)
+  fires = List.filled_by(fire_count, _ => km(rng.float() * 55.0, rng.float() * 55.0))
+  var sightings = List<Sighting>()
+  for number in 0..lookout_count {
+    tower = km(rng.float() * 55.0, rng.float() * 55.0)
+    for fire in fires {
+      if rng.chance(0.2) { continue }
+      error = Degrees.units((rng.normal() * 50.0).round().to_int() else panic("it's small"))
+      bearing = earth.bearing_of(tower.place().bearing_to(fire.place()) + error)
+      sightings.push(looks("tower-{number}", tower, bearing))
+    }
+
+    if rng.chance(0.2) {
+      sightings.push(looks("tower-{number}", tower, Degrees.units(rng.below(36_000))))
+    }
+  }
+
+  rng.shuffle(edit sightings)
+  Day { fires, entries: listed(sightings) }
 }

@@ -2,6 +2,7 @@
 import ./earth { Place }
 import ./fires { Fire }
 import ./groups { Scene }
+import ./search
 import ./sighting { Entry, SightingId }
 import ./tracks { times_in, Track }
 
@@ -19,9 +20,8 @@ pub fn build(entries: [Entry]) -> Picture {
   }
 
   all = tracks.fold_repeats(entries)
-  scene = Scene(all)
   var picture = Picture { unmatched: all }
-  for group in scene.pick_greedily(scene.candidates(scene.bearings())) {
+  for group in search.explain(Scene(all)) {
     invariant every id: SightingId { times_shown(picture, id) == times_in(all, id) }
 
     picture.add_fire(group.members.map(at => all[at].latest.id), group.fix.place)
