@@ -1,17 +1,49 @@
 // A fire as it's reported. No other module can make one, so its claims hold whatever the search
 // does.
-import ./earth { Place }
+import ./doubts { Doubt }
+import ./earth { Bearing, Place }
 import ./fixes { Fix }
 import ./tracks { Track }
 
-pub type Fire { pub readonly fix: Fix, pub readonly support: List<Track> }
+pub type Fire {
+  pub readonly fix: Fix,
+  pub readonly support: List<Track>,
+  pub readonly doubts: List<Doubt>,
+  pub readonly rivals: List<Place>,  // Where else its bearings may be pointing.
+}
   // No fire is placed behind a lookout who supports it.
   claim every track in @support { track.ray().distance_ahead(@fix.place) > 0.0 }
 
+  // Nearly parallel bearings never produce a confident position.
+  claim if @doubts.is_empty() {
+    any a in @support {
+      any b in @support {
+        not nearly_parallel(a.latest.sighting.bearing, b.latest.sighting.bearing)
+      }
+    }
+  }
+
+  // No crew is sent with confidence to search more than 2 km around.
+  claim if @doubts.is_empty() { @fix.precision.long_error() <= 2_000.0 }
+
+// They're within 15° of the same direction, or of opposite ones.
+spec fn nearly_parallel(a: Bearing, b: Bearing) -> Bool {
+  hundredths = (a.units - b.units).abs()
+  hundredths < 1_500 or 16_500 < hundredths < 19_500 or hundredths > 34_500
+}
+
+pub fn Fire.is_confident(self) -> Bool { @doubts.is_empty() }
+
 // Returns none if the bearings don't agree on a place near `start`.
-pub fn locate(take support: List<Track>, start: Place) -> Fire? {
+pub fn locate(
+  take support: List<Track>,
+  start: Place,
+  search_doubts: [Doubt],
+  take rivals: List<Place>,
+) -> Fire? {
   claim if result is some(fire) { identical(fire.support, old support) }
 
-  fix = try fixes.fit(support.map(track => track.ray()), start)
-  Fire { fix, support }
+  bearings = support.map(track => track.ray())
+  fix = try fixes.fit(bearings, start)
+  Fire { fix, support, doubts: doubts.of_geometry(bearings, fix.precision) + search_doubts, rivals }
 }

@@ -35,7 +35,7 @@ test "the report has each fire with its bearings, and then the sightings that ma
     for line in [west, east, north, stray, again] { _ = send("desk", "SIGHT {line}") }
     expect send("desk", "REPORT") == """
       OK 5
-      FIRE -36.90000 145.10000 error=344x180m axis=0
+      FIRE confident -36.90000 145.10000 error=344x180m axis=0
         FROM 5 {again} repeats=1
         FROM 3 {north}
         FROM 2 {east}

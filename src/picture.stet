@@ -1,8 +1,7 @@
 // Sorts the list of sightings into fires, and sightings that match nothing.
-import ./earth { Place }
 import ./fires { Fire }
 import ./groups { Scene }
-import ./search
+import ./search { Finding }
 import ./sighting { Entry, SightingId }
 import ./tracks { times_in, Track }
 
@@ -21,20 +20,23 @@ pub fn build(entries: [Entry]) -> Picture {
 
   all = tracks.fold_repeats(entries)
   var picture = Picture { unmatched: all }
-  for group in search.explain(Scene(all)) {
+  for finding in search.explain(Scene(all)) {
     invariant every id: SightingId { times_shown(picture, id) == times_in(all, id) }
 
-    picture.add_fire(group.members.map(at => all[at].latest.id), group.fix.place)
+    picture.add_fire(finding.group.members.map(at => all[at].latest.id), finding)
   }
 
+  picture.fires.sort_by(fire => (fire.doubts.size, -fire.support.size))
   picture
 }
 
 // Moves these sightings' tracks from the unmatched list to a new fire.
-fn Picture.add_fire(edit self, ids: [SightingId], place: Place) {
+fn Picture.add_fire(edit self, ids: [SightingId], finding: Finding) {
   claim every id: SightingId { times_shown(self, id) == times_shown(old self, id) }
 
   support = @unmatched.filter(track => ids.has(track.latest.id))
   @unmatched.retain(track => not ids.has(track.latest.id))
-  @fires.push(fires.locate(support, place) else panic("the search has fitted these bearings"))
+  fire = fires.locate(support, finding.group.fix.place, finding.doubts, finding.rivals)
+    else panic("the search has fitted these bearings")
+  @fires.push(fire)
 }

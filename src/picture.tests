@@ -1,6 +1,13 @@
-import ./district { km, listed, looks, noon, sees }
+import ./district { bad_day, km, listed, looks, noon, sees }
+import ./doubts { Doubt }
+import ./earth { Degrees }
+import ./sighting { Accuracy, Sighting }
 
 fn ids(shown: [Track]) -> List<Int> { shown.map(track => Int(track.latest.id)).sorted() }
+
+fn doubts_of(sightings: [Sighting]) -> List<List<Doubt>> {
+  build(listed(sightings)).fires.map(fire => fire.doubts)
+}
 
 const smoke = km(10.0, 15.0)
 
@@ -27,4 +34,103 @@ test "a second round of bearings doesn't make a second fire, or shrink the ellip
   twice = build(listed(sightings))
   expect twice.fires.map(fire => ids(fire.support)) == [[3, 4]] and twice.unmatched.is_empty()
   expect twice.fires[0].fix == once.fires[0].fix
+}
+
+test "two bearings make a doubtful fire, and a third from another angle makes it confident" {
+  two = [sees("west", km(0.0, 0.0), smoke), sees("east", km(25.0, 0.0), smoke)]
+  expect doubts_of(two) == [[:unchecked]]
+  expect doubts_of(two + [sees("north", km(-5.0, 20.0), smoke)]) == [[]]
+  expect doubts_of(two + [sees("opposite", km(20.0, 30.0), smoke)]) == [[:unchecked]]
+  expect doubts_of(two + [sees("same-tower", km(0.0, 0.0), smoke)]) == [[:unchecked]]
+}
+
+test "nearly parallel bearings are doubtful, however many, sharp and close they are" {
+  towers = [km(9.7, 12.0), km(10.0, 11.0), km(10.3, 12.0), km(9.8, 18.0), km(10.2, 19.0)]
+  sightings = List.filled_by(5, at => sees("tower-{at}", towers[at], smoke, accuracy: 0.1))
+  expect doubts_of(sightings) == [[:parallel, :unchecked]]
+}
+
+test "rough bearings that might really be parallel count as parallel" {
+  sightings = [sees("a", km(9.8, 14.0), smoke, 15), sees("b", km(10.2, 14.0), smoke, 15)]
+  expect doubts_of(sightings) == [[:parallel, :unchecked]]
+}
+
+test "rough bearings from far away give a vague position" {
+  towers = [km(-20.0, 0.0), km(40.0, 0.0), km(10.0, 50.0)]
+  expect doubts_of(List.filled_by(3, at => sees("tower-{at}", towers[at], smoke, 5))) == [[:vague]]
+}
+
+test "two lookouts can't tell two fires from their false crossings, and say so" {
+  other = km(14.0, 25.0)
+  sightings = [smoke, other].flat_map(fire => [
+    sees("west", km(0.0, 0.0), fire),
+    sees("east", km(25.0, 0.0), fire),
+  ])
+  unsure = build(listed(sightings)).fires
+  expect unsure.size == 2
+  expect unsure.all(fire => fire.doubts.has(:contested) and fire.rivals.size == 2)
+  mentioned = unsure.flat_map(fire => fire.rivals + [fire.fix.place])
+  expect [smoke, other].all(real => mentioned.any(place => place.distance_to(real.place()) < 10.0))
+
+  // One more bearing, on either fire, settles both.
+  expect doubts_of(sightings + [sees("north", km(-5.0, 20.0), smoke)]) == [[], [:unchecked]]
+}
+
+test "on a bad day most fires are confident, and hardly any confident one is a false crossing" {
+  var confident = 0, false_crossings = 0
+  for seed in 0..100 {
+    day = bad_day(seed, 6, 8)
+    for fire in build(day.entries).fires {
+      if not fire.is_confident() { continue }
+      confident += 1
+      if not day.fires.any(real => fire.fix.reaches(real.place(), 500.0)) { false_crossings += 1 }
+    }
+  }
+
+  expect confident >= 550 and false_crossings * 100 <= confident
+}
+
+// There are few values of each, so that lookouts share spots, line up and look at one another.
+type Step = Int where 0 <= it <= 3
+type CompassPoint = Int where 0 <= it < 16
+data Glance { lookout: Step, east: Step, north: Step, point: CompassPoint, care: Step, when: Step }
+
+fn Glance.sighting(self) -> Sighting {
+  accuracies: List<Accuracy> = [0.1, 1, 5, 30]
+  looks(
+    "tower-{@lookout}",
+    km(F64(@east * @east), F64(@north * @north)),
+    Degrees.units(@point * 2_250),
+    accuracies[@care],
+    noon + 15m * @when,
+  )
+}
+
+// The navigator's formula for a sphere, on the printed position. It shares no code with the server.
+fn degrees_off(sighting: Sighting, printed: Str) -> F64 {
+  to = printed.words().map(word => (word.to_float() else panic("it's a number")).to_radians())
+  from = sighting.position.latitude.to_radians()
+  across = to[1] - sighting.position.longitude.to_radians()
+  north = from.cos() * to[0].sin() - from.sin() * to[0].cos() * across.cos()
+  bearing = (across.sin() * to[0].cos()).atan2(north).to_degrees()
+  ((bearing - F64(sighting.bearing.units) / 100.0 + 180.0).floor_mod(360.0) - 180.0).abs()
+}
+
+test "on awkward input, each sighting is shown once, and points at its fire" (
+  glances: List<Glance>,
+) {
+  picture = build(listed(glances.map(glance => glance.sighting())))
+  for fire in picture.fires {
+    expect fire.support.size >= 2
+    for track in fire.support {
+      sighting = track.latest.sighting
+      allowed = F64(sighting.accuracy.units) * 0.015 + 0.2  // The Earth isn't quite a sphere.
+      rounding = (1.0 / sighting.position.place().distance_to(fire.fix.place)).to_degrees()
+      expect degrees_off(sighting, "{fire.fix.place}") <= allowed + rounding
+    }
+  }
+
+  shown = picture.fires.flat_map(fire => fire.support) + picture.unmatched
+  numbers = shown.flat_map(track => track.earlier + [track.latest]).map(entry => Int(entry.id))
+  expect numbers.sorted() == List.filled_by(glances.size, at => at + 1)
 }

@@ -25,8 +25,11 @@ fn fire_lines(fire: Fire) -> List<Text> {
   precision = fire.fix.precision
   error = "{precision.long_error().ceil()}x{precision.short_error().ceil()}m"
   axis = whole_degrees(precision.long_axis()) % 180
-  var lines: List<Text> = ["FIRE {fire.fix.place} error={error} axis={axis}"]
+  verdict = if fire.is_confident() { "confident" } else { "doubtful" }
+  var lines: List<Text> = ["FIRE {verdict} {fire.fix.place} error={error} axis={axis}"]
   for track in fire.support { lines.push("  FROM {describe_track(track)}") }
+  for doubt in fire.doubts { lines.push("  DOUBT {doubt.name}: {doubt.meaning}") }
+  for rival in fire.rivals { lines.push("  OR {rival}") }
 
   lines
 }

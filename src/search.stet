@@ -4,6 +4,9 @@
 // crossing rob the real fires. So each candidate is then tried in turn: it's given its bearings,
 // the bearings that this upsets are grouped afresh, and the change is kept if the total score
 // rises.
+import ./doubts { Doubt }
+import ./earth { Place }
+import ./fixes { Fix }
 import ./groups { Group, Scene }
 
 // This keeps a report to a few seconds. Each trial is charged for every bearing on the list.
@@ -12,10 +15,23 @@ const max_work = 20_000_000
 // A smaller gain may only be rounding.
 const min_gain = 0.001
 
-// No bearing is in two groups. `group_of` gives each one's place in `chosen`.
-type Explanation { chosen: List<Group>, group_of: List<Int?>, unmatched: List<Int> }
+// An explanation that scores within this of the best has odds of better than about 1 to 20.
+const close_call = 3.0
+const max_rivals = 3
 
-// `removed` has places in an Explanation's `chosen`.
+pub data Finding { group: Group, doubts: List<Doubt>, rivals: List<Place> = [] }
+
+type Explanation {
+  chosen: List<Group>,   // No bearing is in two of these.
+  group_of: List<Int?>,  // For each bearing, its group's index in `chosen`.
+  unmatched: List<Int>,
+  challenges: Map<Int, List<Rival>> = Map(),  // For each group that a close call does without.
+}
+
+// A fire in another explanation, and how that explanation compares with this one.
+type Rival { fix: Fix, gain: F64 }
+
+// `removed` has indexes in an Explanation's `chosen`.
 type Change { removed: List<Int> = [], added: List<Group> = [] }
 
 fn Change.unused(self, bearings: [Int]) -> List<Int> {
@@ -23,25 +39,35 @@ fn Change.unused(self, bearings: [Int]) -> List<Int> {
   bearings.filter(bearing => not used.has(bearing))
 }
 
-pub fn explain(scene: Scene) -> List<Group> {
-  bearings = scene.bearings()
-  candidates = scene.candidates(bearings).sorted_by(group => -group.score)
+pub fn explain(scene: Scene, work_limit: Int = max_work) -> List<Finding> {
+  bearing_count = scene.bearings().size
+  candidates = scene.candidates(scene.bearings()).sorted_by(group => -group.score)
   var best = Explanation(scene, scene.pick_greedily(candidates))
   var work = 0, has_improved = true
+
+  // The last round changes nothing, so it sets every candidate against the final explanation.
   while has_improved {
     has_improved = best.dissolve_false_groups(scene)
     for candidate in candidates {
-      work += bearings.size
-      if work > max_work { return best.chosen }
-      change = best.forcing(scene, candidate)
-      if best.gain(change) > min_gain {
-        best.apply(scene, change)
-        has_improved = true
-      }
+      work += bearing_count
+      if work > work_limit { return best.findings([:crowded]) }
+      if best.consider(scene, best.forcing(scene, candidate)) { has_improved = true }
     }
   }
 
-  best.chosen
+  best.findings([])
+}
+
+fn Explanation.findings(self, shared_doubts: List<Doubt>) -> List<Finding> {
+  List.filled_by(@chosen.size, at => {
+    var finding = Finding { group: @chosen[at], doubts: shared_doubts }
+    if @challenges.get(at) is some(rivals) {
+      finding.doubts.push(:contested)
+      finding.rivals = rivals.map(rival => rival.fix.place)
+    }
+
+    finding
+  })
 }
 
 fn Explanation.new(scene: Scene, take chosen: List<Group>) -> Explanation {
@@ -55,8 +81,38 @@ fn Explanation.new(scene: Scene, take chosen: List<Group>) -> Explanation {
   Explanation { chosen, group_of, unmatched }
 }
 
-fn Explanation.gain(self, change: Change) -> F64 {
-  change.added.sum(group => group.score) - change.removed.sum(at => @chosen[at].score)
+// Makes the change and returns true if it's an improvement. If it nearly is, that's remembered.
+fn Explanation.consider(edit self, scene: Scene, change: Change) -> Bool {
+  gain = change.added.sum(group => group.score) - change.removed.sum(at => @chosen[at].score)
+  if gain > min_gain {
+    @apply(scene, change)
+    return true
+  }
+
+  if gain > -close_call { @note_close_call(change, gain) }
+  false
+}
+
+fn Explanation.note_close_call(edit self, change: Change, gain: F64) {
+  elsewhere = change.added.filter(group => {
+    not change.removed.any(at => @chosen[at].fix.reaches(group.fix.place))
+  })
+
+  for at in change.removed {
+    displaced = @chosen[at]
+    if change.added.any(group => displaced.fix.reaches(group.fix.place)) { continue }
+
+    edit rivals = @challenges.get_or_insert(at, [])
+    for group in elsewhere {
+      is_new = not rivals.any(rival => rival.fix.reaches(group.fix.place))
+      if is_new and group.members.any(member => displaced.members.has(member)) {
+        rivals.push(Rival { fix: group.fix, gain })
+      }
+    }
+
+    rivals.sort_by(rival => -rival.gain)
+    rivals.truncate(max_rivals)
+  }
 }
 
 fn Explanation.apply(edit self, scene: Scene, change: Change) {
@@ -75,10 +131,7 @@ fn Explanation.dissolve_false_groups(edit self, scene: Scene) -> Bool {
     at = @group_of[bearing] else continue
     var change = Change { removed: [at] }
     @rehome(scene, edit change, @chosen[at].members)
-    if @gain(change) > min_gain {
-      @apply(scene, change)
-      has_improved = true
-    }
+    if @consider(scene, change) { has_improved = true }
   }
 
   has_improved

@@ -10,7 +10,7 @@ test "six lookouts find 19 in 20 of eight fires, which is more than a greedy cho
   for seed in 0..50 {
     day = bad_day(seed, 6, 8)
     scene = Scene(tracks.fold_repeats(day.entries))
-    found += count_found(day, explain(scene))
+    found += count_found(day, explain(scene).map(finding => finding.group))
     found_greedily += count_found(day, scene.pick_greedily(scene.candidates(scene.bearings())))
   }
 
@@ -49,7 +49,7 @@ test "on small days, the search nearly always does as well as trying everything"
   var shortfalls = List<F64>()
   for seed in 0..200 {
     scene = Scene(tracks.fold_repeats(bad_day(seed, 3 + seed % 2, 4 - seed % 2).entries))
-    chosen = explain(scene)
+    chosen = explain(scene).map(finding => finding.group)
     members = chosen.flat_map(group => group.members)
     expect Set.of(members).size == members.size
     shortfall = best_total(every_group(scene)) - chosen.sum(group => group.score)
@@ -57,4 +57,10 @@ test "on small days, the search nearly always does as well as trying everything"
   }
 
   expect shortfalls.size <= 4 and shortfalls.all(shortfall => shortfall < 3.0)
+}
+
+test "a search that's cut short still reports fires, but is confident of none" {
+  scene = Scene(tracks.fold_repeats(bad_day(1, 6, 8).entries))
+  findings = explain(scene, work_limit: 100)
+  expect findings.size >= 8 and findings.all(finding => finding.doubts.has(:crowded))
 }

@@ -1,0 +1,45 @@
+// The reasons not to be confident of a fire.
+import ./earth { Degrees }
+import ./fixes { Precision }
+import ./rays { Ray }
+
+// Bearings that cross at less than this are nearly parallel.
+const min_cut: Degrees = 15
+
+// The longest half-axis that a confident fire's ellipse may have, in metres.
+const max_confident_error = 2_000.0
+
+pub table Doubt | meaning: Str {
+  parallel      | "the bearings are nearly parallel"
+  unchecked     | "no third bearing from another angle confirms the crossing"
+  vague         | "the position may be out by more than 2 km"
+  contested     | "the bearings fit other fires almost as well"
+  crowded       | "there are too many crossings to compare them all, so clear old sightings"
+}
+
+// The doubts that come from a fire's own bearings, whatever else is on the list.
+pub fn of_geometry(bearings: [Ray], precision: Precision) -> List<Doubt> {
+  claim if result.is_empty() {
+    has_three_cuts(bearings) and precision.long_error() <= 2_000.0
+  }
+
+  var found = List<Doubt>()
+  if not bearings.any(a => bearings.any(b => cuts(a, b))) { found.push(:parallel) }
+  if not has_three_cuts(bearings) { found.push(:unchecked) }
+  if not (precision.long_error() <= max_confident_error) { found.push(:vague) }
+  found
+}
+
+// Two lookouts in line with the smoke are no check on each other, since any stray bearing that
+// crosses their line meets both.
+fn has_three_cuts(bearings: [Ray]) -> Bool {
+  bearings.any(a => bearings.any(b => cuts(a, b) and bearings.any(c => cuts(a, c) and cuts(b, c))))
+}
+
+// Whether two bearings cross at a useful angle. Rough ones need a wider one, or they might really
+// be parallel.
+fn cuts(a: Ray, b: Ray) -> Bool {
+  angle = earth.angle_between(a.bearing, b.bearing)
+  cut = min(angle, 180 - angle)
+  cut >= min_cut and cut > a.accuracy + b.accuracy
+}
