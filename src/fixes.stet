@@ -27,7 +27,7 @@ pub fn fit(bearings: [Ray], start: Place) -> Fix? {
 }
 
 // This is the Gauss-Newton method, on the angles by which the bearings miss.
-fn least_squares(bearings: [Ray], start: Place) -> Fix? {
+pub fn least_squares(bearings: [Ray], start: Place) -> Fix? {
   var place = start
   for _ in 0..max_steps {
     var precision = Precision {}, pull = vec2(0.0, 0.0)

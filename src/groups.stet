@@ -12,6 +12,13 @@ const crossing_worth = 3.0
 // Once a group of this size is found, its other pairs aren't grown, since they'd lead back to it.
 const large_group = 5
 
+// One more bearing hardly moves a group of this size, so the rest can be added with a single fit.
+const steady_group = 8
+
+// This keeps a report to a few seconds. It counts rough steps, and not time, so that a list always
+// gives the same report.
+pub const max_work = 2_000_000_000
+
 type Sightline {
   ray: Ray,
   post: Int,   // The same for all the bearings that a lookout took from one spot.
@@ -24,6 +31,9 @@ pub type Scene { lines: List<Sightline> }
 
 // `members` is sorted.
 pub data Group { members: List<Int>, fix: Fix, score: F64 }
+
+// Roughly how many steps it takes to put a group together.
+pub fn Group.cost(self) -> Int { @members.size * (@members.size + 100) }
 
 pub fn Scene.new(all: [Track]) -> Scene {
   lines = all.map(track => {
@@ -97,19 +107,43 @@ pub fn Scene.narrowed(self, group: Group, keeps: fn(Int) -> Bool) -> Group? {
   @group_of(group.members.filter(member => keeps(member)), group.fix.place)
 }
 
-// Adds the bearings in `pool` that agree with a group, closest first.
-pub fn Scene.grown(self, take group: Group, pool: [Int]) -> Group {
-  start = group.fix.place
-  near = pool.filter(at => @lines[at].ray.passes_near(start))
-  for (_, bearing) in near.map(at => (@lines[at].ray.miss(start).abs(), at)).sorted_by(it => it.0) {
+// The bearings in `pool` that pass near a place, closest first.
+pub fn Scene.near(self, place: Place, pool: [Int]) -> List<Int> {
+  near = pool.filter(at => @lines[at].ray.passes_near(place))
+  misses = near.map(at => (@lines[at].ray.miss(place).abs(), at))
+  misses.sorted_by(((miss, _)) => miss).map(((_, at)) => at)
+}
+
+// Adds the bearings that agree with a group, of those that are `near` it.
+pub fn Scene.grown(self, take group: Group, near: [Int]) -> Group {
+  for done, bearing in near {
+    if group.members.size >= steady_group { return @joined_by_all(group, near[done..]) else group }
     if @joined(group, bearing) is some(larger) { group = larger }
   }
 
   group
 }
 
+// Adds every newcomer that points at the group, and drops those that miss once it has moved.
+fn Scene.joined_by_all(self, group: Group, newcomers: [Int]) -> Group? {
+  var members = group.members, place = group.fix.place
+  for bearing in newcomers {
+    if @lines[bearing].ray.points_at(place) and members.all(member => @can_pair(member, bearing)) {
+      members.push(bearing)
+    }
+  }
+
+  loop {
+    place = (try fixes.least_squares(members.map(at => @lines[at].ray), place)).place
+    agreeing = members.filter(at => @lines[at].ray.points_at(place))
+    if agreeing.size == members.size { return @group_of(members.sorted(), place) }
+    members = agreeing
+  }
+}
+
 // Crosses each of `fresh` with the others and with `spare`, and grows a group from each crossing.
-pub fn Scene.candidates(self, fresh: [Int], spare: [Int] = []) -> List<Group> {
+// Once `work` passes `max_work`, it only crosses the bearings that no large group has explained.
+pub fn Scene.candidates(self, fresh: [Int], spare: [Int], edit work: Int) -> List<Group> {
   pool = fresh + spare
   var found = List<Group>(), known = Set<List<Int>>(), large_groups_of = Map<Int, List<Int>>()
   for at, first in fresh {
@@ -119,8 +153,12 @@ pub fn Scene.candidates(self, fresh: [Int], spare: [Int] = []) -> List<Group> {
     }
 
     for second in pool[at + 1..] {
+      if work > max_work and is_covered[first] { break }
       if is_covered[second] { continue }
-      group = @grown(@pair(first, second) else continue, pool)
+      seed = @pair(first, second) else continue
+      near = @near(seed.fix.place, pool)
+      group = @grown(seed, near)
+      work += pool.size + 100 * near.size + group.cost()
       if not known.add(group.members) { continue }
       if group.members.size >= large_group {
         for member in group.members {

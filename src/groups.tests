@@ -5,7 +5,8 @@ import ./sighting { Sighting }
 fn grouped(sightings: [Sighting]) -> List<List<Int>> {
   all = tracks.fold_repeats(listed(sightings))
   scene = Scene(all)
-  picked = scene.pick_greedily(scene.candidates(scene.bearings()))
+  var work = 0
+  picked = scene.pick_greedily(scene.candidates(scene.bearings(), [], edit work))
   picked.map(group => group.members.map(at => Int(all[at].latest.id)).sorted()).sorted()
 }
 

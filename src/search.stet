@@ -9,9 +9,6 @@ import ./earth { Place }
 import ./fixes { Fix }
 import ./groups { Group, Scene }
 
-// This keeps a report to a few seconds. Each trial is charged for every bearing on the list.
-const max_work = 20_000_000
-
 // A smaller gain may only be rounding.
 const min_gain = 0.001
 
@@ -32,26 +29,28 @@ type Explanation {
 type Rival { fix: Fix, gain: F64 }
 
 // `removed` has indexes in an Explanation's `chosen`.
-type Change { removed: List<Int> = [], added: List<Group> = [] }
+type Change { removed: List<Int> = [], added: List<Group> = [], work: Int = 0 }
 
 fn Change.unused(self, bearings: [Int]) -> List<Int> {
   used = Set.of(@added.flat_map(group => group.members))
   bearings.filter(bearing => not used.has(bearing))
 }
 
-pub fn explain(scene: Scene, work_limit: Int = max_work) -> List<Finding> {
-  bearing_count = scene.bearings().size
-  candidates = scene.candidates(scene.bearings()).sorted_by(group => -group.score)
+pub fn explain(scene: Scene, work_limit: Int = groups.max_work) -> List<Finding> {
+  var work = 0
+  var candidates = scene.candidates(scene.bearings(), [], edit work)
+  candidates.sort_by(group => -group.score)
   var best = Explanation(scene, scene.pick_greedily(candidates))
-  var work = 0, has_improved = true
+  var has_improved = true
 
   // The last round changes nothing, so it sets every candidate against the final explanation.
   while has_improved {
     has_improved = best.dissolve_false_groups(scene)
     for candidate in candidates {
-      work += bearing_count
       if work > work_limit { return best.findings([:crowded]) }
-      if best.consider(scene, best.forcing(scene, candidate)) { has_improved = true }
+      change = best.forcing(scene, candidate)
+      work += change.work
+      if best.consider(scene, change) { has_improved = true }
     }
   }
 
@@ -158,13 +157,14 @@ fn Explanation.forcing(self, scene: Scene, candidate: Group) -> Change {
 
   var spare = change.unused(loose + @unmatched)
   for edit group in change.added[1..] {
-    group = scene.grown(group, spare)
+    group = scene.grown(group, scene.near(group.fix.place, spare))
     spare.retain(bearing => not group.members.has(bearing))
   }
 
-  regrouped = @regroup(scene, change, loose)
+  regrouped = @regroup(scene, edit change, loose)
   change.added.append(regrouped.filter(group => group.members.size >= 3))
   @rehome(scene, edit change, change.unused(loose))
+  change.work += change.added.sum(group => group.cost() + 30 * (@chosen.size + @unmatched.size))
   change
 }
 
@@ -172,13 +172,15 @@ fn Explanation.forcing(self, scene: Scene, candidate: Group) -> Change {
 fn Explanation.rehome(self, scene: Scene, edit change: Change, loose: [Int]) {
   for bearing in loose { @adopt(scene, edit change, bearing) }
 
-  change.added.append(@regroup(scene, change, loose))
+  regrouped = @regroup(scene, edit change, loose)
+  change.added.append(regrouped)
 }
 
-fn Explanation.regroup(self, scene: Scene, change: Change, loose: [Int]) -> List<Group> {
+fn Explanation.regroup(self, scene: Scene, edit change: Change, loose: [Int]) -> List<Group> {
   fresh = change.unused(loose)
   if fresh.is_empty() { return [] }
-  scene.pick_greedily(scene.candidates(fresh, change.unused(@unmatched)))
+  spare = change.unused(@unmatched)
+  scene.pick_greedily(scene.candidates(fresh, spare, edit change.work))
 }
 
 type Home = chosen(Int) | added(Int)

@@ -11,7 +11,9 @@ test "six lookouts find 19 in 20 of eight fires, which is more than a greedy cho
     day = bad_day(seed, 6, 8)
     scene = Scene(tracks.fold_repeats(day.entries))
     found += count_found(day, explain(scene).map(finding => finding.group))
-    found_greedily += count_found(day, scene.pick_greedily(scene.candidates(scene.bearings())))
+    var work = 0
+    candidates = scene.candidates(scene.bearings(), [], edit work)
+    found_greedily += count_found(day, scene.pick_greedily(candidates))
   }
 
   expect found >= 380 and found > found_greedily
