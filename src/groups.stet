@@ -91,10 +91,15 @@ pub fn Scene.pair(self, first: Int, second: Int) -> Group? {
   @group_of([min(first, second), max(first, second)], place)
 }
 
+// Whether a bearing passes near a group that has none from its post, at about the same time.
+pub fn Scene.might_join(self, group: Group, bearing: Int) -> Bool {
+  @lines[bearing].ray.passes_near(group.fix.place)
+    and group.members.all(member => @can_pair(member, bearing))
+}
+
 // The group with one more bearing, if that makes it better.
 pub fn Scene.joined(self, group: Group, bearing: Int) -> Group? {
-  if not @lines[bearing].ray.passes_near(group.fix.place) { return none }
-  if not group.members.all(member => @can_pair(member, bearing)) { return none }
+  if not @might_join(group, bearing) { return none }
 
   var members = group.members
   members.insert(members.partition_point(member => member < bearing), bearing)

@@ -76,6 +76,16 @@ test "two lookouts can't tell two fires from their false crossings, and say so" 
   expect doubts_of(sightings + [sees("north", km(-5.0, 20.0), smoke)]) == [[], [:unchecked]]
 }
 
+test "bearings that just miss a well-seen fire don't make a second confident one" {
+  beside = km(10.5, 15.0)
+  towers = [km(-5.0, 15.0), km(25.0, 16.0), km(10.0, 5.0), km(9.0, 25.0), km(3.0, 8.0)]
+  careful = List.filled_by(5, at => sees("tower-{at}", towers[at], smoke, accuracy: 0.2))
+  careless = [0.0, 10.0, 20.0].map(east => sees("careless-{east}", km(east, 3.0), beside, 0.8))
+  found = build(listed(careful + careless)).fires
+  expect found.map(fire => fire.doubts) == [[], [:contested]]
+  expect found[1].rivals == [found[0].fix.place]
+}
+
 test "on a bad day most fires are confident, and hardly any confident one is a false crossing" {
   var confident = 0, false_crossings = 0
   for seed in 0..100 {

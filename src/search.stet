@@ -47,26 +47,39 @@ pub fn explain(scene: Scene, work_limit: Int = groups.max_work) -> List<Finding>
   while has_improved {
     has_improved = best.dissolve_false_groups(scene)
     for candidate in candidates {
-      if work > work_limit { return best.findings([:crowded]) }
+      if work > work_limit { return best.findings(scene, [:crowded]) }
       change = best.forcing(scene, candidate)
       work += change.work
       if best.consider(scene, change) { has_improved = true }
     }
   }
 
-  best.findings([])
+  best.findings(scene, [])
 }
 
-fn Explanation.findings(self, shared_doubts: List<Doubt>) -> List<Finding> {
+fn Explanation.findings(self, scene: Scene, shared_doubts: List<Doubt>) -> List<Finding> {
   List.filled_by(@chosen.size, at => {
     var finding = Finding { group: @chosen[at], doubts: shared_doubts }
     if @challenges.get(at) is some(rivals) {
       finding.doubts.push(:contested)
       finding.rivals = rivals.map(rival => rival.fix.place)
+    } else if @echoed_by(scene, finding.group) is some(place) {
+      finding.doubts.push(:contested)
+      finding.rivals = [place]
     }
 
     finding
   })
+}
+
+// Where many lookouts see one fire, the few who just miss it can cross one another beside it.
+// Returns the place of the stronger fire, if this group may be such an echo.
+fn Explanation.echoed_by(self, scene: Scene, group: Group) -> Place? {
+  stronger = @chosen.first_where(other => {
+    other.score >= group.score and group.members.all(member => scene.might_join(other, member))
+  })
+
+  stronger?.fix.place
 }
 
 fn Explanation.new(scene: Scene, take chosen: List<Group>) -> Explanation {
