@@ -38,8 +38,9 @@ pub fn Group.cost(self) -> Int { @members.size * (@members.size + 100) }
 pub fn Scene.new(all: [Track]) -> Scene {
   lines = all.map(track => {
     sighting = track.latest.sighting
-    post = all.find_where(other => other.latest.sighting.is_from_same_post(sighting))
-      else panic("a sighting is from its own post")
+    post = all.find_where(
+      other => other.latest.sighting.is_from(sighting.lookout, sighting.position)
+    ) else panic("a sighting is from its own post")
     Sightline {
       ray: track.ray(),
       post,

@@ -44,6 +44,19 @@ test "the report has each fire with its bearings, and then the sightings that ma
   })
 }
 
+test "a doubtful fire names a lookout to ask, while one is on duty" {
+  with_server(() => {
+    for line in [west, east] { _ = send("desk", "SIGHT {line}") }
+    expect send("desk", "ON north -36.8 145.1 0.5") == "OK"
+    expect send("desk", "LOOKOUTS").lines()[2] == "LOOKOUT north -36.80000 145.10000 0.5"
+    expect send("desk", "REPORT").ends_with("\n  ASK north bearing=180 distance=11.1km")
+
+    expect send("desk", "OFF north") == "OK"
+    expect send("desk", "OFF north") == "ERR missing lookout north"
+    expect send("desk", "REPORT").ends_with("UNSETTLED no other lookout on duty is within sight")
+  })
+}
+
 test "lookouts who report at once are all heard" {
   with_server(() => {
     replies = simulate(only: [], () => {

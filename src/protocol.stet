@@ -5,12 +5,19 @@ import ./rejection { Field, Rejection }
 import ./sighting { Accuracy, Name, Sighting }
 
 pub type Request = query(Query) | command(Command)
-pub type Query = sightings | report
-pub type Command = | sight(Sighting)
+pub type Query = sightings | lookouts | report
+
+pub type Command =
+  | sight(Sighting)
+  | on_duty(name: Name, position: Position, accuracy: Accuracy)
+  | off_duty(name: Name)
 
 table Verb  | form: Str {
   sight     | "SIGHT lookout latitude longitude bearing accuracy time"
   sightings | "SIGHTINGS"
+  on        | "ON lookout latitude longitude accuracy"
+  off       | "OFF lookout"
+  lookouts  | "LOOKOUTS"
   report    | "REPORT"
 }
 
@@ -28,6 +35,11 @@ pub fn parse(line: [u8]) -> Request {
       seen: parse_time(seen),
     }))
     (:sightings, []) => :query(:sightings)
+    (:on, [name, latitude, longitude, accuracy]) => :command(
+      :on_duty(parse_name(name), parse_position(latitude, longitude), parse_accuracy(accuracy))
+    )
+    (:off, [name]) => :command(:off_duty(parse_name(name)))
+    (:lookouts, []) => :query(:lookouts)
     (:report, []) => :query(:report)
     else => fail Rejection.usage(verb.form)
   }

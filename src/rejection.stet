@@ -3,6 +3,7 @@ pub type Rejection =
   | unknown
   | usage(form: Text)
   | bad(field: Field)
+  | missing(what: Text)
   | future
   | full(what: Text)
   | busy
@@ -22,6 +23,7 @@ pub Rejection is Shown {
       :unknown => "unknown command"
       :usage(form) => "usage {form}"
       :bad(field) => "bad {field.expected}"
+      :missing(what) => "missing {what}"
       :future => "future time: check your clock and time zone"
       :busy => "busy: try again later"
       :full(what) => "full list of {what}"

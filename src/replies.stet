@@ -2,6 +2,7 @@
 import time
 import ./earth { Bearing, Degrees }
 import ./fires { Fire }
+import ./lookouts { Advice, Lookout }
 import ./picture { Picture }
 import ./sighting { Entry }
 import ./tracks { Track }
@@ -14,8 +15,15 @@ pub fn listing(lines: [Text]) -> Text {
   reply
 }
 
-pub fn report(picture: Picture) -> Text {
-  var lines = picture.fires.flat_map(fire => fire_lines(fire))
+pub fn report(picture: Picture, roster: [Lookout]) -> Text {
+  var lines = List<Text>()
+  for fire in picture.fires {
+    lines.append(fire_lines(fire))
+    if not fire.is_confident() {
+      lines.push(advice_line(lookouts.advise(fire, picture.fires, roster)))
+    }
+  }
+
   for track in picture.unmatched { lines.push("UNMATCHED {describe_track(track)}") }
 
   listing(lines)
@@ -32,6 +40,16 @@ fn fire_lines(fire: Fire) -> List<Text> {
   for rival in fire.rivals { lines.push("  OR {rival}") }
 
   lines
+}
+
+fn advice_line(advice: Advice?) -> Text {
+  best = advice else return "  UNSETTLED no other lookout on duty is within sight"
+  distance = (best.distance / 1_000.0).to_fixed(1)
+  "  ASK {best.lookout} bearing={whole_degrees(best.bearing)} distance={distance}km"
+}
+
+pub fn lookout_line(lookout: Lookout) -> Text {
+  "LOOKOUT {lookout.name} {lookout.position} {degrees(lookout.accuracy)}"
 }
 
 fn describe_track(track: Track) -> Text {

@@ -21,8 +21,8 @@ pub data Sighting {
 // A lookout who moves further than this many metres, as a crew in a truck can, has a new post.
 const post_radius = 200.0
 
-pub fn Sighting.is_from_same_post(self, other: Sighting) -> Bool {
-  @lookout == other.lookout and @position.place().distance_to(other.position.place()) <= post_radius
+pub fn Sighting.is_from(self, lookout: Name, post: Position) -> Bool {
+  @lookout == lookout and @position.place().distance_to(post.place()) <= post_radius
 }
 
 // These count from 1, so that they're easy to read out over a radio.

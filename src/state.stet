@@ -1,11 +1,13 @@
 // The stored data, and the rules that every change to it has to follow.
 import server/saved_state
 import server/store
+import ./lookouts { Lookout }
 import ./rejection { Rejection }
 import ./sighting { Entry, Name, Sighting, SightingId }
 
 const max_sightings = 2_000
 const max_sightings_per_lookout = 250  // So that one stuck sender can't shut out the rest.
+const max_lookouts = 200
 const max_clock_error = 5m
 
 data SightingIndexes { lookout: store.Index<Name> }
@@ -18,6 +20,7 @@ pub type State {
   sightings: store.Table<SightingId, Sighting, store.InMemory, SightingIndexes> =
     store.Table(max_rows: max_sightings),
   sightings_received: Int = 0,
+  on_duty: store.Table<Name, Lookout> = store.Table(max_rows: max_lookouts),
 }
 
 pub State is store.Tables
@@ -43,6 +46,12 @@ pub fn State.add_sighting(edit self, sighting: Sighting, now: Moment) -> Sightin
   if own.size >= max_sightings_per_lookout { fail Rejection.full("sightings from this lookout") }
   if @sightings.size() >= max_sightings { fail Rejection.full("sightings") }
 
+  // A sighting that arrives late says nothing of where its lookout is now.
+  Sighting { lookout: name, position, accuracy, seen, .. } = sighting
+  if not (@on_duty.get(name) is some(known) and known.as_of > seen) {
+    @put_on_duty(Lookout { name, position, accuracy, as_of: seen })
+  }
+
   @sightings_received += 1
   id = SightingId(@sightings_received)
   @sightings.insert(id, sighting)
@@ -52,3 +61,20 @@ pub fn State.add_sighting(edit self, sighting: Sighting, now: Moment) -> Sightin
 pub fn State.entries(self) -> List<Entry> {
   @sightings.all().to_list().map(((id, sighting)) => Entry { id, sighting })
 }
+
+// ## Lookouts
+
+pub fn State.put_on_duty(edit self, lookout: Lookout) {
+  if @on_duty.size() >= max_lookouts and not @on_duty.has(lookout.name) {
+    fail Rejection.full("lookouts")
+  }
+
+  @on_duty.put(lookout.name, lookout)
+}
+
+pub fn State.stand_down(edit self, name: Name) {
+  if not @on_duty.has(name) { fail Rejection.missing("lookout {name}") }
+  @on_duty.remove(name)
+}
+
+pub fn State.roster(self) -> List<Lookout> { @on_duty.all().values() }

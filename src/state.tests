@@ -27,3 +27,20 @@ test "a full list refuses new sightings and drops none, and one lookout can't fi
   expect state.add_sighting(seen_at("tower-0", now), now) == SightingId(1)
   expect state.entries().size == 2_000
 }
+
+test "a sighting puts its lookout on duty, but a late one doesn't move them" {
+  var state = State {}
+  _ = state.add_sighting(seen_at("ida", now), now)
+  elsewhere = Position { latitude: -30.0, longitude: 140.0 }
+  _ = state.add_sighting(Sighting { ..seen_at("ida", now - 1h), position: elsewhere }, now)
+  expect state.roster().map(lookout => lookout.position.latitude) == [-36.8]
+}
+
+test "the roster holds 200 lookouts" {
+  var state = State {}
+  for tower in 0..200 { _ = state.add_sighting(seen_at("tower-{tower}", now), now) }
+
+  expect state.add_sighting(seen_at("ida", now), now) fails :full("lookouts")
+  state.stand_down("tower-0")
+  expect state.add_sighting(seen_at("ida", now), now) == SightingId(201)
+}

@@ -4,6 +4,7 @@ import error
 import net
 import server/listener
 import server/rules
+import ./lookouts { Lookout }
 import ./picture
 import ./protocol { Command, Query }
 import ./rejection { Rejection }
@@ -50,18 +51,28 @@ fn respond(line: [u8]) -> Text {
 fn answer(query: Query) -> Text {
   match query {
     :sightings => replies.listing(database.state().entries().map(replies.sighting_line))
-    :report => {
-      // This is worked out on another thread, so that lookouts are still heard meanwhile.
-      entries = database.state().entries()
-      cores.compute(() => replies.report(picture.build(entries))) else fail Rejection.busy
-    }
+    :lookouts => replies.listing(database.state().roster().map(replies.lookout_line))
+    :report => report()
   }
+}
+
+// This is worked out on another thread, so that lookouts are still heard meanwhile.
+fn report() -> Text {
+  saved = database.state()
+  entries = saved.entries()
+  roster = saved.roster()
+  cores.compute(() => replies.report(picture.build(entries), roster)) else fail Rejection.busy
 }
 
 fn apply(edit state: State, command: Command, now: Moment) -> Text {
   match command {
-    :sight(sighting) => "OK {state.add_sighting(sighting, now)}"
+    :sight(sighting) => return "OK {state.add_sighting(sighting, now)}"
+    :on_duty(name, position, accuracy) =>
+      state.put_on_duty(Lookout { name, position, accuracy, as_of: now })
+    :off_duty(name) => state.stand_down(name)
   }
+
+  "OK"
 }
 
 pub fn send_goodbye(socket: net.Conn, reason: listener.EndReason) {

@@ -70,7 +70,7 @@ fn find_track(tracks: [Track], older: Sighting) -> Int? {
 fn Track.repeats(self, older: Sighting) -> Bool {
   newer = @latest.sighting
   gap = @first_seen() - older.seen
-  if gap > max_gap or not newer.is_from_same_post(older) { return false }
+  if gap > max_gap or not newer.is_from(older.lookout, older.position) { return false }
 
   // A rough glance mustn't replace a careful bearing.
   if newer.accuracy > older.accuracy { return false }

@@ -1,0 +1,46 @@
+// The lookouts who are on duty, and which of them could best settle a doubtful fire.
+import ./doubts
+import ./earth { Bearing, Place, Position }
+import ./fires { Fire }
+import ./rays { Ray }
+import ./sighting { Accuracy, Name }
+
+// `as_of` is when the lookout was known to be at that position.
+pub data Lookout { name: Name, position: Position, accuracy: Accuracy, as_of: Moment }
+
+// Whom to ask, and where they should look. The distance is in metres.
+pub data Advice { lookout: Name, bearing: Bearing, distance: F64 }
+
+// Returns none if nobody else is within sight of the fire.
+pub fn advise(fire: Fire, all_fires: [Fire], on_duty: [Lookout]) -> Advice? {
+  available = on_duty.filter(lookout => lookout.has_fresh_view_of(fire))
+  best = try available.min_by(lookout => lookout.doubt_left(fire, all_fires))
+  ray = best.ray_to(fire.fix.place)
+  Advice {
+    lookout: best.name,
+    bearing: ray.bearing,
+    distance: ray.origin.distance_to(fire.fix.place),
+  }
+}
+
+fn Lookout.has_fresh_view_of(self, fire: Fire) -> Bool {
+  rays.is_in_sight(@position.place(), fire.fix.place)
+    and not fire.support.any(track => track.latest.sighting.is_from(@name, @position))
+}
+
+fn Lookout.ray_to(self, place: Place) -> Ray {
+  origin = @position.place()
+  Ray(origin, origin.bearing_to(place), @accuracy)
+}
+
+// What would still be in doubt if this lookout saw the fire, with what matters most first.
+fn Lookout.doubt_left(self, fire: Fire, all_fires: [Fire]) -> (Int, Int, Int, F64) {
+  place = fire.fix.place
+  ray = @ray_to(place)
+  precision = fire.fix.precision.plus(ray.miss_slope(place))
+
+  rivals_in_line = fire.rivals.count(rival => ray.passes_near(rival))
+  remaining = doubts.of_geometry(fire.support.map(track => track.ray()) + [ray], precision)
+  fires_in_line = all_fires.count(other => ray.passes_near(other.fix.place))
+  (rivals_in_line, remaining.size, fires_in_line, precision.long_error())
+}

@@ -1,0 +1,50 @@
+import ./district { km, listed, noon, sees }
+import ./picture
+import ./sighting { Sighting }
+
+const smoke = km(0.0, 20.0)
+
+fn on_duty(name: Name, east: F64, north: F64, accuracy: Accuracy = 1) -> Lookout {
+  Lookout { name, position: km(east, north), accuracy, as_of: noon }
+}
+
+// The advice for the fire that's nearest to `smoke`.
+fn advice(sightings: [Sighting], roster: [Lookout]) -> Advice? {
+  found = picture.build(listed(sightings)).fires
+  fire = found.min_by(it => it.fix.place.distance_to(smoke.place())) else panic("there's a fire")
+  advise(fire, found, roster)
+}
+
+fn narrow_pair() -> List<Sighting> {
+  [sees("a", km(-1.0, 0.0), smoke), sees("b", km(1.0, 0.0), smoke)]
+}
+
+test "a narrow crossing needs a view from the side, more than a close one" {
+  best = advice(narrow_pair(), [on_duty("in-line", 0.0, 15.0), on_duty("side", -30.0, 20.0)])
+    else panic("somebody can see it")
+  expect best.lookout == "side" and 89.5 < best.bearing < 90.5
+  expect (best.distance - 30_000.0).abs() < 100.0
+}
+
+test "of two equal views, the more accurate lookout is asked" {
+  roster = [on_duty("rough", -30.0, 20.0, 2), on_duty("sharp", 30.0, 20.0, 0.5)]
+  expect advice(narrow_pair(), roster)?.lookout == "sharp"
+}
+
+test "nobody is asked who is out of sight, or who gave a bearing from where they stand" {
+  expect advice(narrow_pair(), []) is none
+  expect advice(narrow_pair(), [on_duty("a", -1.0, 0.0), on_duty("far", 90.0, 20.0)]) is none
+  expect advice(narrow_pair(), [on_duty("a", -15.0, 10.0)])?.lookout == "a"
+}
+
+test "a close lookout with a rival crossing in line is passed over for one who can settle it" {
+  sightings = [smoke, km(0.0, 26.0)].flat_map(fire => [
+    sees("a", km(-15.0, 0.0), fire),
+    sees("b", km(15.0, 0.0), fire),
+  ])
+  roster = [on_duty("close", -3.0, 16.0), on_duty("far", 30.0, 20.0)]
+  expect advice(sightings, roster)?.lookout == "far"
+
+  settled = picture.build(listed(sightings + [sees("far", km(30.0, 20.0), smoke)])).fires
+  expect settled.map(fire => fire.doubts) == [[], [:unchecked]]
+}
