@@ -57,6 +57,26 @@ test "a doubtful fire names a lookout to ask, while one is on duty" {
   })
 }
 
+test "a burn adds a note to a sighting or a fire, and hides neither" {
+  with_server(() => {
+    burn = "BURN stubble -36.90000 145.10000 500 2020-01-07T00:00:00Z 2020-01-07T08:00:00Z"
+    for (line, likeness) in [(west, "possible"), (east, "possible"), (north, "likely")] {
+      _ = send("desk", "SIGHT {line}")
+      expect send("desk", burn) == "OK"
+      expect send("desk", "BURNS") == "OK 1\n{burn}"
+      with_burn = send("desk", "REPORT")
+      expect send("desk", "CANCEL stubble") == "OK"
+      without_burn = send("desk", "REPORT")
+
+      note = "\n  BURN stubble {likeness}"
+      expect with_burn.contains(note)
+      expect with_burn.replace(note, "").lines()[1..] == without_burn.lines()[1..]
+    }
+
+    expect send("desk", "CANCEL stubble") == "ERR missing burn stubble"
+  })
+}
+
 test "lookouts who report at once are all heard" {
   with_server(() => {
     replies = simulate(only: [], () => {

@@ -1,16 +1,19 @@
 // Parses a line into a request. README.md lists the commands.
 import time
+import ./burns { Burn, Radius }
 import ./earth { Bearing, Degrees, Latitude, Longitude, Position }
 import ./rejection { Field, Rejection }
 import ./sighting { Accuracy, Name, Sighting }
 
 pub type Request = query(Query) | command(Command)
-pub type Query = sightings | lookouts | report
+pub type Query = sightings | lookouts | burns | report
 
 pub type Command =
   | sight(Sighting)
   | on_duty(name: Name, position: Position, accuracy: Accuracy)
   | off_duty(name: Name)
+  | burn(Burn)
+  | cancel(name: Name)
 
 table Verb  | form: Str {
   sight     | "SIGHT lookout latitude longitude bearing accuracy time"
@@ -18,6 +21,9 @@ table Verb  | form: Str {
   on        | "ON lookout latitude longitude accuracy"
   off       | "OFF lookout"
   lookouts  | "LOOKOUTS"
+  burn      | "BURN name latitude longitude radius starts ends"
+  cancel    | "CANCEL burn"
+  burns     | "BURNS"
   report    | "REPORT"
 }
 
@@ -40,6 +46,16 @@ pub fn parse(line: [u8]) -> Request {
     )
     (:off, [name]) => :command(:off_duty(parse_name(name)))
     (:lookouts, []) => :query(:lookouts)
+    (:burn, [name, latitude, longitude, metres, from, until]) => {
+      radius =
+        Radius.of(metres.to_int() else fail Rejection.bad(:radius)) else fail Rejection.bad(:radius)
+      (starts, ends) = (parse_time(from), parse_time(until))
+      if ends <= starts { fail Rejection.bad(:hours) }
+      centre = parse_position(latitude, longitude)
+      :command(:burn(Burn { name: parse_name(name), centre, radius, starts, ends }))
+    }
+    (:cancel, [name]) => :command(:cancel(parse_name(name)))
+    (:burns, []) => :query(:burns)
     (:report, []) => :query(:report)
     else => fail Rejection.usage(verb.form)
   }

@@ -34,3 +34,9 @@ test "no word in any field panics" (word: Text) {
     _ = parse(sight_with(at, word)) catch _ {}
   }
 }
+
+test "a burn needs some area and some time" {
+  (dawn, dusk) = ("2020-01-07T06:00:00+11:00", "2020-01-07T20:00:00+11:00")
+  expect parse("BURN b -37 145 {each("0", "20001", "1.5")} {dawn} {dusk}") fails :bad(:radius)
+  expect parse("BURN b -37 145 500 {each(dawn, dusk)} {dawn}") fails :bad(:hours)
+}

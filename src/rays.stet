@@ -47,6 +47,14 @@ pub fn Ray.passes_near(self, place: Place) -> Bool {
   @distance_right(place).abs() <= 2.0 * @fan * @distance_ahead(place)
 }
 
+// Whether this could be a bearing on smoke from somewhere in a circle.
+pub fn Ray.points_into(self, centre: Place, radius: F64) -> Bool {
+  gap = @origin.distance_to(centre) - radius
+  if gap <= 0.0 { return true }
+  ahead = @distance_ahead(centre)
+  ahead > 0.0 and gap <= max_range and @distance_right(centre).abs() <= ahead * @fan + radius
+}
+
 pub fn is_in_sight(lookout: Place, smoke: Place) -> Bool {
   min_range <= lookout.distance_to(smoke) <= max_range
 }

@@ -1,5 +1,6 @@
 // The wording of what the duty officer reads.
 import time
+import ./burns { Burn, Note }
 import ./earth { Bearing, Degrees }
 import ./fires { Fire }
 import ./lookouts { Advice, Lookout }
@@ -15,16 +16,20 @@ pub fn listing(lines: [Text]) -> Text {
   reply
 }
 
-pub fn report(picture: Picture, roster: [Lookout]) -> Text {
+pub fn report(picture: Picture, roster: [Lookout], register: [Burn]) -> Text {
   var lines = List<Text>()
   for fire in picture.fires {
     lines.append(fire_lines(fire))
+    lines.append(burns.notes_on_fire(register, fire).map(note_line))
     if not fire.is_confident() {
       lines.push(advice_line(lookouts.advise(fire, picture.fires, roster)))
     }
   }
 
-  for track in picture.unmatched { lines.push("UNMATCHED {describe_track(track)}") }
+  for track in picture.unmatched {
+    lines.push("UNMATCHED {describe_track(track)}")
+    lines.append(burns.notes_on_bearing(register, track).map(note_line))
+  }
 
   listing(lines)
 }
@@ -48,6 +53,12 @@ fn advice_line(advice: Advice?) -> Text {
   "  ASK {best.lookout} bearing={whole_degrees(best.bearing)} distance={distance}km"
 }
 
+fn note_line(note: Note) -> Text { "  BURN {note.burn} {note.likeness.word}" }
+
+pub fn burn_line(burn: Burn) -> Text {
+  "BURN {burn.name} {burn.centre} {burn.radius} {utc(burn.starts)} {utc(burn.ends)}"
+}
+
 pub fn lookout_line(lookout: Lookout) -> Text {
   "LOOKOUT {lookout.name} {lookout.position} {degrees(lookout.accuracy)}"
 }
@@ -64,9 +75,10 @@ pub fn sighting_line(entry: Entry) -> Text { "SIGHTING {describe_entry(entry)}" 
 fn describe_entry(entry: Entry) -> Text {
   sighting = entry.sighting
   angles = "{degrees(sighting.bearing)} {degrees(sighting.accuracy)}"
-  seen = time.Timestamp.of(sighting.seen).format_fixed(0)
-  "{entry.id} {sighting.lookout} {sighting.position} {angles} {seen}"
+  "{entry.id} {sighting.lookout} {sighting.position} {angles} {utc(sighting.seen)}"
 }
+
+fn utc(moment: Moment) -> Text { time.Timestamp.of(moment).format_fixed(0) }
 
 fn degrees(angle: Degrees) -> Text { angle.text().without_trailing_zeros() }
 

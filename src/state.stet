@@ -1,6 +1,7 @@
 // The stored data, and the rules that every change to it has to follow.
 import server/saved_state
 import server/store
+import ./burns { Burn }
 import ./lookouts { Lookout }
 import ./rejection { Rejection }
 import ./sighting { Entry, Name, Sighting, SightingId }
@@ -8,6 +9,7 @@ import ./sighting { Entry, Name, Sighting, SightingId }
 const max_sightings = 2_000
 const max_sightings_per_lookout = 250  // So that one stuck sender can't shut out the rest.
 const max_lookouts = 200
+const max_burns = 2_000
 const max_clock_error = 5m
 
 data SightingIndexes { lookout: store.Index<Name> }
@@ -21,6 +23,7 @@ pub type State {
     store.Table(max_rows: max_sightings),
   sightings_received: Int = 0,
   on_duty: store.Table<Name, Lookout> = store.Table(max_rows: max_lookouts),
+  burns: store.Table<Name, Burn> = store.Table(max_rows: max_burns),
 }
 
 pub State is store.Tables
@@ -78,3 +81,18 @@ pub fn State.stand_down(edit self, name: Name) {
 }
 
 pub fn State.roster(self) -> List<Lookout> { @on_duty.all().values() }
+
+// ## Burns
+
+// This replaces any burn of the same name.
+pub fn State.register_burn(edit self, burn: Burn) {
+  if @burns.size() >= max_burns and not @burns.has(burn.name) { fail Rejection.full("burns") }
+  @burns.put(burn.name, burn)
+}
+
+pub fn State.cancel_burn(edit self, name: Name) {
+  if not @burns.has(name) { fail Rejection.missing("burn {name}") }
+  @burns.remove(name)
+}
+
+pub fn State.burn_register(self) -> List<Burn> { @burns.all().values() }

@@ -52,6 +52,7 @@ fn answer(query: Query) -> Text {
   match query {
     :sightings => replies.listing(database.state().entries().map(replies.sighting_line))
     :lookouts => replies.listing(database.state().roster().map(replies.lookout_line))
+    :burns => replies.listing(database.state().burn_register().map(replies.burn_line))
     :report => report()
   }
 }
@@ -61,7 +62,9 @@ fn report() -> Text {
   saved = database.state()
   entries = saved.entries()
   roster = saved.roster()
-  cores.compute(() => replies.report(picture.build(entries), roster)) else fail Rejection.busy
+  register = saved.burn_register()
+  cores.compute(() => replies.report(picture.build(entries), roster, register))
+    else fail Rejection.busy
 }
 
 fn apply(edit state: State, command: Command, now: Moment) -> Text {
@@ -70,6 +73,8 @@ fn apply(edit state: State, command: Command, now: Moment) -> Text {
     :on_duty(name, position, accuracy) =>
       state.put_on_duty(Lookout { name, position, accuracy, as_of: now })
     :off_duty(name) => state.stand_down(name)
+    :burn(burn) => state.register_burn(burn)
+    :cancel(name) => state.cancel_burn(name)
   }
 
   "OK"

@@ -1,0 +1,70 @@
+// Compares smoke with the registered burns. A match is only ever a note beside the smoke, since a
+// burn can escape and a wildfire can start next to one.
+import ./earth { Place, Position }
+import ./fires { Fire }
+import ./sighting { Name }
+import ./tracks { Track }
+
+const max_notes = 3
+
+pub type Radius = Int where 1 <= it <= 20_000  // In metres.
+
+pub data Burn { name: Name, centre: Position, radius: Radius, starts: Moment, ends: Moment }
+  where starts < ends
+
+pub table Likeness | word: Str {
+  likely           | "likely"
+  possible         | "possible"
+  out_of_hours     | "out-of-hours"
+}
+
+pub data Note { burn: Name, likeness: Likeness }
+
+fn Burn.allows(self, track: Track) -> Bool {
+  @starts <= track.first_seen() and track.last_seen() <= @ends
+}
+
+fn Burn.distance_to(self, place: Place) -> F64 { @centre.place().distance_to(place) }
+
+// Returns none if the fire's ellipse doesn't touch the burn.
+fn Burn.likeness(self, fire: Fire) -> Likeness? {
+  // A fire that's doubtful, outside the burn or seen outside its hours isn't passed off as the
+  // burn.
+  claim if result is some(:likely) {
+    fire.doubts.is_empty()
+      and @distance_to(fire.fix.place) <= F64(@radius)
+      and every track in fire.support {
+        @starts <= track.first_seen() and track.last_seen() <= @ends
+      }
+  }
+
+  if not fire.fix.reaches(@centre.place(), F64(@radius)) { return none }
+  if not fire.support.all(track => @allows(track)) { return :out_of_hours }
+  is_inside = @distance_to(fire.fix.place) <= F64(@radius)
+  if is_inside and fire.is_confident() { :likely } else { :possible }
+}
+
+// The nearest burns that a fire may be.
+pub fn notes_on_fire(register: [Burn], fire: Fire) -> List<Note> {
+  nearest_notes(register, fire.fix.place, burn => burn.likeness(fire))
+}
+
+// The nearest burns that a lone bearing points at during their hours.
+pub fn notes_on_bearing(register: [Burn], track: Track) -> List<Note> {
+  ray = track.ray()
+  nearest_notes(register, ray.origin, burn => {
+    is_match = burn.allows(track) and ray.points_into(burn.centre.place(), F64(burn.radius))
+    if is_match { :possible } else { none }
+  })
+}
+
+fn nearest_notes(register: [Burn], place: Place, compare: fn(Burn) -> Likeness?) -> List<Note> {
+  var notes = List<(F64, Note)>()
+  for burn in register {
+    likeness = compare(burn) else continue
+    notes.push((burn.distance_to(place), Note { burn: burn.name, likeness }))
+  }
+
+  notes.sort_by(((distance, _)) => distance)
+  notes.first_items(max_notes).map(((_, note)) => note)
+}

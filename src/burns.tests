@@ -1,0 +1,50 @@
+import ./district { km, listed, looks, noon, sees }
+import ./picture
+
+const smoke = km(10.0, 15.0)
+
+// It's confident if all three lookouts saw it, at noon and in the next two minutes.
+fn fire_seen_by(count: Size) -> Fire {
+  towers = [km(0.0, 0.0), km(25.0, 0.0), km(-5.0, 20.0)]
+  sightings = List.filled_by(count, at => sees("t{at}", towers[at], smoke, seen: noon + 1m * at))
+  picture.build(listed(sightings)).fires[0]
+}
+
+fn burn_at(centre: Position, radius: Radius = 500, name: Name = "stubble") -> Burn {
+  Burn { name, centre, radius, starts: noon, ends: noon + 2m }
+}
+
+test "a confident fire inside a burn is likely that burn, and a doubtful one only possibly" {
+  expect burn_at(smoke).likeness(fire_seen_by(3)) == :likely
+  expect burn_at(smoke).likeness(fire_seen_by(2)) == :possible
+}
+
+test "a fire just outside a burn is possibly that burn, and one well outside isn't" {
+  expect burn_at(km(10.6, 15.0)).likeness(fire_seen_by(3)) == :possible
+  expect burn_at(km(11.5, 15.0)).likeness(fire_seen_by(3)) is none
+}
+
+test "smoke before or after a burn's hours is flagged" {
+  burn =
+    each(Burn { ..burn_at(smoke), starts: noon + 1s }, Burn { ..burn_at(smoke), ends: noon + 1m })
+  expect burn.likeness(fire_seen_by(3)) == :out_of_hours
+}
+
+test "the three nearest burns are noted" {
+  register = [4, 1, 3, 2].map(n => burn_at(km(10.0, 15.0 + F64(n)), 5_000, "block-{n}"))
+  expect notes_on_fire(register, fire_seen_by(3)).map(note => note.burn)
+    == ["block-1", "block-2", "block-3"]
+}
+
+test "a lone bearing notes the burns that are ahead of it, in sight and in their hours" {
+  track = Track { latest: listed([looks("ida", km(0.0, 0.0), 0)])[0] }
+  register = [
+    burn_at(km(0.6, 10.0), name: "ahead"),
+    burn_at(km(0.0, -0.2), name: "around"),
+    burn_at(km(1.5, 10.0), name: "aside"),
+    burn_at(km(0.0, -1.0), name: "behind"),
+    burn_at(km(0.0, 90.0), name: "far"),
+    Burn { ..burn_at(km(0.0, 10.0), name: "later"), starts: noon + 1m },
+  ]
+  expect notes_on_bearing(register, track).map(note => note.burn) == ["around", "ahead"]
+}
