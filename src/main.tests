@@ -1,6 +1,8 @@
 // These tests run the real main on a simulated network, disk and clock.
 import tasks
-import server/scenarios { checkpoint, power_loss, send_sigterm, start, write_bytes }
+import server/scenarios {
+  checkpoint, day, move_clock, power_loss, send_sigterm, start, write_bytes,
+}
 
 with scenarios
 
@@ -74,6 +76,18 @@ test "a burn adds a note to a sighting or a fire, and hides neither" {
     }
 
     expect send("desk", "CANCEL stubble") == "ERR missing burn stubble"
+  })
+}
+
+test "a sighting stays until it's cleared, and its id isn't used again" {
+  with_server(() => {
+    for line in [west, east, north] { _ = send("desk", "SIGHT {line}") }
+    move_clock(day * 400)
+    expect send("desk", "CLEAR 3 4") == "ERR missing sighting 4"
+    expect send("desk", "CLEAR 3 3") == "OK"
+    expect send("desk", "CLEAR BEFORE 2020-01-07T03:01:00Z") == "OK 1 cleared"
+    expect send("desk", "REPORT") == "OK 1\nUNMATCHED 2 {east}"
+    expect send("desk", "SIGHT {north}") == "OK 4"
   })
 }
 

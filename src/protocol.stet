@@ -3,13 +3,15 @@ import time
 import ./burns { Burn, Radius }
 import ./earth { Bearing, Degrees, Latitude, Longitude, Position }
 import ./rejection { Field, Rejection }
-import ./sighting { Accuracy, Name, Sighting }
+import ./sighting { Accuracy, Name, Sighting, SightingId }
 
 pub type Request = query(Query) | command(Command)
 pub type Query = sightings | lookouts | burns | report
 
 pub type Command =
   | sight(Sighting)
+  | clear(ids: List<SightingId>)
+  | clear_before(cutoff: Moment)
   | on_duty(name: Name, position: Position, accuracy: Accuracy)
   | off_duty(name: Name)
   | burn(Burn)
@@ -17,6 +19,7 @@ pub type Command =
 
 table Verb  | form: Str {
   sight     | "SIGHT lookout latitude longitude bearing accuracy time"
+  clear     | "CLEAR id ..., or CLEAR BEFORE time"
   sightings | "SIGHTINGS"
   on        | "ON lookout latitude longitude accuracy"
   off       | "OFF lookout"
@@ -40,6 +43,9 @@ pub fn parse(line: [u8]) -> Request {
       accuracy: parse_accuracy(accuracy),
       seen: parse_time(seen),
     }))
+    (:clear, [word, cutoff]) if word.equals_no_case_ascii("before") =>
+      :command(:clear_before(parse_time(cutoff)))
+    (:clear, ids) if not ids.is_empty() => :command(:clear(ids.map(id => parse_id(id))))
     (:sightings, []) => :query(:sightings)
     (:on, [name, latitude, longitude, accuracy]) => :command(
       :on_duty(parse_name(name), parse_position(latitude, longitude), parse_accuracy(accuracy))
@@ -62,6 +68,10 @@ pub fn parse(line: [u8]) -> Request {
 }
 
 fn parse_name(word: Str) -> Name { Name.of(word.lower_ascii()) else fail Rejection.bad(:label) }
+
+fn parse_id(word: Str) -> SightingId {
+  SightingId(word.parse_digits(10) else fail Rejection.bad(:id))
+}
 
 fn parse_number(word: Str, field: Field) -> F64 { word.to_float() else fail Rejection.bad(field) }
 

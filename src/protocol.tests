@@ -27,6 +27,8 @@ test "a number has to be finite" {
 }
 
 expect parse("SIGHT ida") fails :usage(_)
+expect parse("CLEAR") fails :usage(_)
+expect parse("CLEAR 1 two") fails :bad(:id)
 expect parse("HELLO") fails :unknown
 
 test "no word in any field panics" (word: Text) {

@@ -14,6 +14,7 @@ pub table Field | expected: Str {
   longitude     | "longitude: use degrees from -180 to 180"
   bearing       | "bearing: use degrees from 0 to 360"
   accuracy      | "accuracy: use degrees from 0.1 to 30"
+  id            | "id: use a sighting's number"
   radius        | "radius: use whole metres from 1 to 20000"
   hours         | "hours: a burn has to end after it starts"
   time          | "time: write it like 2027-01-07T14:05:00+11:00"

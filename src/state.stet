@@ -19,7 +19,7 @@ SightingIndexes is store.Indexes<SightingId, Sighting> {
 }
 
 pub type State {
-  sightings: store.Table<SightingId, Sighting, store.InMemory, SightingIndexes> =
+  pub readonly sightings: store.Table<SightingId, Sighting, store.InMemory, SightingIndexes> =
     store.Table(max_rows: max_sightings),
   sightings_received: Int = 0,
   on_duty: store.Table<Name, Lookout> = store.Table(max_rows: max_lookouts),
@@ -59,6 +59,22 @@ pub fn State.add_sighting(edit self, sighting: Sighting, now: Moment) -> Sightin
   id = SightingId(@sightings_received)
   @sightings.insert(id, sighting)
   id
+}
+
+// If one of the ids is wrong, the others may be too, so none is cleared.
+pub fn State.clear(edit self, ids: [SightingId]) {
+  for id in ids {
+    if not @sightings.has(id) { fail Rejection.missing("sighting {id}") }
+  }
+
+  for id in ids { @sightings.remove(id) }
+}
+
+// Returns how many it cleared.
+pub fn State.clear_before(edit self, cutoff: Moment) -> Size {
+  ids = @sightings.all().keys().filter(id => @sightings.get(id) is some(row) and row.seen < cutoff)
+  @clear(ids)
+  ids.size
 }
 
 pub fn State.entries(self) -> List<Entry> {

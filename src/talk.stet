@@ -4,12 +4,12 @@ import error
 import net
 import server/listener
 import server/rules
-import ./lookouts { Lookout }
+import ./commands
 import ./picture
-import ./protocol { Command, Query }
+import ./protocol { Query }
 import ./rejection { Rejection }
 import ./replies
-import ./state { database, State }
+import ./state { database }
 
 const max_line_size = 4_096
 
@@ -44,7 +44,7 @@ fn respond(line: [u8]) -> Text {
   match protocol.parse(line) {
     :query(query) => answer(query)
     :command(command) =>
-      database.change(rules.no_caller(), (state, tx) => apply(edit state, command, tx.now))
+      database.change(rules.no_caller(), (state, tx) => commands.run(edit state, command, tx.now))
   }
 }
 
@@ -65,19 +65,6 @@ fn report() -> Text {
   register = saved.burn_register()
   cores.compute(() => replies.report(picture.build(entries), roster, register))
     else fail Rejection.busy
-}
-
-fn apply(edit state: State, command: Command, now: Moment) -> Text {
-  match command {
-    :sight(sighting) => return "OK {state.add_sighting(sighting, now)}"
-    :on_duty(name, position, accuracy) =>
-      state.put_on_duty(Lookout { name, position, accuracy, as_of: now })
-    :off_duty(name) => state.stand_down(name)
-    :burn(burn) => state.register_burn(burn)
-    :cancel(name) => state.cancel_burn(name)
-  }
-
-  "OK"
 }
 
 pub fn send_goodbye(socket: net.Conn, reason: listener.EndReason) {
