@@ -1,7 +1,7 @@
 # Notes
 
 ## Open questions
-- **True or magnetic north?** The spec says "compass bearing", and the two differ by 12° in parts of Australia. A bearing is taken as true.
+- **True or magnetic north?** The spec says "compass bearing", and the two differ by 12° in parts of Australia. A bearing is taken as true unless it ends in M, so a lookout with a hand compass has to remember the M.
 - **What does a bearing's accuracy mean?** It's taken as plus or minus that many degrees, 19 times in 20.
 - **When does a sighting leave the list?** The spec only says that an unmatched one stays. So none expires, and somebody has to clear it.
 

@@ -22,6 +22,9 @@ pub type Degrees = Decimal(2)
 // Clockwise from true north.
 pub type Bearing = Degrees where 0 <= it < 360
 
+// How far magnetic north is to the east of true north.
+pub type Declination = Degrees where -180 <= it <= 180
+
 // Takes whole turns off an angle, or adds them.
 pub fn bearing_of(angle: Degrees) -> Bearing { Degrees.units(angle.units.floor_mod(36_000)) }
 

@@ -1,4 +1,4 @@
-// crossed-bearings --listen HOST:PORT [--data DIR]
+// crossed-bearings --listen HOST:PORT [--data DIR] [--declination DEGREES]
 //
 // Collects lookouts' bearings on smoke, and locates the fires. README.md has the protocol.
 import cli
@@ -7,21 +7,23 @@ import system
 import tasks
 import server/listener
 import server/saved_state
+import ./earth { Declination }
 import ./state { database }
 import ./talk
 
 data Options is cli.Cli {
-  listen: net.Address,  // where lookouts and the duty officer connect
-  data: cli.File?,      // the folder that holds what's saved (data by default)
+  listen: net.Address,        // where lookouts and the duty officer connect
+  data: cli.File?,            // the folder that holds what's saved (data by default)
+  declination: Declination?,  // how many degrees magnetic north is east of true north
 }
 
-fn run_listener(address: net.Address) {
+fn run_listener(address: net.Address, declination: Declination?) {
   has_listened = listener.serve(
     address.host,
     address.port,
     talk.options,
     port => Console.line("listening on {address.line_with_port(port)}"),
-    connection => talk.handle_connection(edit connection),
+    connection => talk.handle_connection(edit connection, declination),
     talk.send_goodbye,
   )
   if not has_listened { tasks.quit(1) }
@@ -34,6 +36,6 @@ fn main() {
   options = cli.read<Options>("crossed-bearings")
   folder: Path = options.data?.path() else "data"
   with saved_state.Store = database.open_in(folder) {
-    database.upkeep().run(() => run_listener(options.listen))
+    database.upkeep().run(() => run_listener(options.listen, options.declination))
   }
 }

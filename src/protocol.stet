@@ -1,7 +1,7 @@
 // Parses a line into a request. README.md lists the commands.
 import time
 import ./burns { Burn, Radius }
-import ./earth { Bearing, Degrees, Latitude, Longitude, Position }
+import ./earth { Bearing, Declination, Degrees, Latitude, Longitude, Position }
 import ./rejection { Field, Rejection }
 import ./sighting { Accuracy, Name, Sighting, SightingId }
 
@@ -30,7 +30,7 @@ table Verb  | form: Str {
   report    | "REPORT"
 }
 
-pub fn parse(line: [u8]) -> Request {
+pub fn parse(line: [u8], declination: Declination? = none) -> Request {
   text = line.utf8() else fail Rejection.unknown
   words = text.words().list()
   first = words.first() else fail Rejection.unknown
@@ -39,7 +39,7 @@ pub fn parse(line: [u8]) -> Request {
     (:sight, [lookout, latitude, longitude, bearing, accuracy, seen]) => :command(:sight(Sighting {
       lookout: parse_name(lookout),
       position: parse_position(latitude, longitude),
-      bearing: parse_bearing(bearing),
+      bearing: parse_bearing(bearing, declination),
       accuracy: parse_accuracy(accuracy),
       seen: parse_time(seen),
     }))
@@ -87,7 +87,13 @@ fn parse_degrees(word: Str, field: Field) -> Degrees {
   Degrees.units(hundredths.to_int(0, 36_000) else fail Rejection.bad(field))
 }
 
-fn parse_bearing(word: Str) -> Bearing { earth.bearing_of(parse_degrees(word, :bearing)) }
+// A bearing is true unless it ends in M, for magnetic.
+fn parse_bearing(word: Str, declination: Declination?) -> Bearing {
+  magnetic = word.strip_suffix("M") else word.strip_suffix("m")
+  reading = parse_degrees(magnetic else word, :bearing)
+  if magnetic is none { return earth.bearing_of(reading) }
+  earth.bearing_of(reading + (declination else fail Rejection.magnetic))
+}
 
 fn parse_accuracy(word: Str) -> Accuracy {
   Accuracy.of(parse_degrees(word, :accuracy)) else fail Rejection.bad(:accuracy)

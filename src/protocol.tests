@@ -42,3 +42,10 @@ test "a burn needs some area and some time" {
   expect parse("BURN b -37 145 {each("0", "20001", "1.5")} {dawn} {dusk}") fails :bad(:radius)
   expect parse("BURN b -37 145 500 {each(dawn, dusk)} {dawn}") fails :bad(:hours)
 }
+
+test "a magnetic bearing is turned into a true one, or refused if the declination isn't known" {
+  expect parse(sight_with(4, "355M"), 11.5) == parse(sight_with(4, "6.5"))
+  expect parse(sight_with(4, "1m"), -1.5) == parse(sight_with(4, "359.5"))
+  expect parse(sight_with(4, "355"), 11.5) == parse(sight_with(4, "355"))
+  expect parse(sight_with(4, "355M")) fails :magnetic
+}

@@ -4,6 +4,7 @@ pub type Rejection =
   | usage(form: Text)
   | bad(field: Field)
   | missing(what: Text)
+  | magnetic
   | future
   | full(what: Text)
   | busy
@@ -12,7 +13,7 @@ pub table Field | expected: Str {
   label         | "name: use 1 to 32 letters, digits and hyphens"
   latitude      | "latitude: use degrees from -80 to 80, with south negative"
   longitude     | "longitude: use degrees from -180 to 180"
-  bearing       | "bearing: use degrees from 0 to 360"
+  bearing       | "bearing: use degrees from 0 to 360, followed by M if magnetic"
   accuracy      | "accuracy: use degrees from 0.1 to 30"
   id            | "id: use a sighting's number"
   radius        | "radius: use whole metres from 1 to 20000"
@@ -27,6 +28,7 @@ pub Rejection is Shown {
       :usage(form) => "usage {form}"
       :bad(field) => "bad {field.expected}"
       :missing(what) => "missing {what}"
+      :magnetic => "magnetic bearing: the server has no --declination, so send a true one"
       :future => "future time: check your clock and time zone"
       :busy => "busy: try again later"
       :full(what) => "full list of {what}"

@@ -5,6 +5,7 @@ import net
 import server/listener
 import server/rules
 import ./commands
+import ./earth { Declination }
 import ./picture
 import ./protocol { Query }
 import ./rejection { Rejection }
@@ -19,12 +20,12 @@ pub const options: listener.Options = listener.Options {
   shutdown_timeout: 4s,
 }
 
-pub fn handle_connection(edit connection: listener.Connection) {
+pub fn handle_connection(edit connection: listener.Connection, declination: Declination?) {
   loop {
     connection.mark_idle()  // A shutdown doesn't wait for a connection that is between requests.
     line = connection.read_line(max_line_size)
     if line.trim().is_empty() { continue }
-    reply = respond(line) catch e {
+    reply = respond(line, declination) catch e {
       match e {
         // The client may be speaking another protocol, so its later lines mustn't run as commands.
         Rejection(:unknown) => return connection.send("ERR {Rejection.unknown}\n")
@@ -40,8 +41,8 @@ pub fn handle_connection(edit connection: listener.Connection) {
   }
 }
 
-fn respond(line: [u8]) -> Text {
-  match protocol.parse(line) {
+fn respond(line: [u8], declination: Declination?) -> Text {
+  match protocol.parse(line, declination) {
     :query(query) => answer(query)
     :command(command) =>
       database.change(rules.no_caller(), (state, tx) => commands.run(edit state, command, tx.now))

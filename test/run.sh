@@ -18,7 +18,7 @@ ask() {
 }
 
 start_server() {
-  "$PROGRAM" --listen "127.0.0.1:$PORT" &
+  "$PROGRAM" --listen "127.0.0.1:$PORT" --declination -1.5 &
   pid=$!
   for _ in $(seq 200); do
     (connect) 2> /dev/null && break
@@ -34,8 +34,9 @@ ask 'SIGHT east -37 145.2 321.22 1 2020-01-07T14:01:00+11:00' 'OK 2'
 kill -9 "$pid"
 wait "$pid" 2> /dev/null || true
 start_server
-ask 'SIGHT north -36.8 145.1 180 1 2020-01-07T14:02:00+11:00' 'OK 3'
-ask SIGHTINGS 'OK 3'
+ask 'SIGHT north -36.8 145.1 181.5M 1 2020-01-07T14:02:00+11:00' 'OK 3'
+ask REPORT 'OK 4'
+expect_line 'FIRE confident -36.90000 145.10000 *'
 
 kill "$pid"
 wait "$pid"
