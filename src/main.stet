@@ -7,6 +7,7 @@ import system
 import tasks
 import server/listener
 import server/saved_state
+import ./access
 import ./earth { Declination }
 import ./state { database }
 import ./talk
@@ -17,13 +18,13 @@ data Options is cli.Cli {
   declination: Declination?,  // how many degrees magnetic north is east of true north
 }
 
-fn run_listener(address: net.Address, declination: Declination?) {
+fn run_listener(address: net.Address, setup: talk.Setup) {
   has_listened = listener.serve(
     address.host,
     address.port,
     talk.options,
     port => Console.line("listening on {address.line_with_port(port)}"),
-    connection => talk.handle_connection(edit connection, declination),
+    connection => talk.handle_connection(edit connection, setup),
     talk.send_goodbye,
   )
   if not has_listened { tasks.quit(1) }
@@ -34,8 +35,9 @@ fn run_listener(address: net.Address, declination: Declination?) {
 fn main() {
   system.private_file_modes()  // so that this machine's other users can't read what it saves
   options = cli.read<Options>("crossed-bearings")
+  setup = talk.Setup { tokens: access.tokens_from_env(), declination: options.declination }
   folder: Path = options.data?.path() else "data"
   with saved_state.Store = database.open_in(folder) {
-    database.upkeep().run(() => run_listener(options.listen, options.declination))
+    database.upkeep().run(() => run_listener(options.listen, setup))
   }
 }

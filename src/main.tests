@@ -6,14 +6,32 @@ import server/scenarios {
 
 with scenarios
 
+const officer_token = "officer-0123456789"
+const west_token = "west-0123456789abc"
+
 fn with_server(scenario: fn()) {
-  scenarios.run(main, settings: ["--listen", "127.0.0.1:8090"], scenario)
+  scenarios.run(
+    main,
+    settings: [
+      "--listen",
+      "127.0.0.1:8090",
+      "OFFICERS=jo:{officer_token}",
+      "LOOKOUTS=West:{west_token}",
+    ],
+    scenario,
+  )
 }
 
 // Sends a request on the named connection, which stays open. Returns the reply, which is empty if
 // there wasn't one.
-fn send(connection: Str, request: Str) -> Text {
+fn say(connection: Str, request: Str) -> Text {
   write_bytes(connection, "{request}\n", 10s).bytes().utf8_lossy().trim_end()
+}
+
+// The same, as the duty officer.
+fn send(connection: Str, request: Str) -> Text {
+  _ = say(connection, "LOGIN OFFICER {officer_token}")
+  say(connection, request)
 }
 
 // Three bearings on a fire at -36.9 145.1.
@@ -127,5 +145,54 @@ test "a shutdown doesn't wait for an idle client" {
     send_sigterm()
     expect since.exit_codes() == [0]
     expect checkpoint().at - since.at < 1000
+  })
+}
+
+test "a stranger may do nothing, and a lookout may only speak for themselves" {
+  with_server(() => {
+    expect say("tower", "SIGHT {west}").starts_with("ERR denied")
+    expect say("tower", "LOGIN LOOKOUT {west_token}") == "OK"
+    expect say("tower", "SIGHT {west}") == "OK 1"
+    for request in ["OFF west", "ON west -37 145 1"] { expect say("tower", request) == "OK" }
+
+    forbidden: List<Text> = [
+      "SIGHT {east}",
+      "ON east -37 145 1",
+      "OFF east",
+      "CLEAR 1",
+      "CLEAR BEFORE 2021-01-01T00:00:00Z",
+      "BURN b -37 145 500 2020-01-07T00:00:00Z 2020-01-07T08:00:00Z",
+      "CANCEL b",
+      "REPORT",
+      "SIGHTINGS",
+      "LOOKOUTS",
+      "BURNS",
+    ]
+    for request in forbidden {
+      for caller in ["tower", "stranger"] { expect say(caller, request).starts_with("ERR denied") }
+    }
+
+    expect send("desk", "SIGHTINGS") == "OK 1\nSIGHTING 1 {west}"
+  })
+}
+
+test "a lookout's token doesn't make an officer, and a wrong token closes the connection" {
+  with_server(() => {
+    reply = write_bytes("tower", "LOGIN OFFICER {west_token}\nREPORT\n", 10s)
+    expect reply.bytes() == "ERR token not accepted\n" and reply.is_closed()
+  })
+}
+
+test "a report that's made while sightings arrive and are cleared shows one moment" {
+  with_server(() => {
+    for line in [west, east] { _ = send("desk", "SIGHT {line}") }
+    requests: List<Text> = ["REPORT", "SIGHT {north}", "CLEAR 1"]
+    replies = simulate(only: [], () => tasks.map(requests, request => send(request, request)))
+    expect replies[1..] == ["OK 3", "OK"]
+
+    shown = [west, east, north].map(line => replies[0].count(line))
+    expect shown[1] == 1 and shown.all(times => times <= 1)
+    expect replies[0].count("FIRE") == if shown.sum() >= 2 { 1 } else { 0 }
+    expect replies[0].contains("confident") == (shown.sum() == 3)
   })
 }

@@ -5,7 +5,8 @@ import ./earth { Bearing, Declination, Degrees, Latitude, Longitude, Position }
 import ./rejection { Field, Rejection }
 import ./sighting { Accuracy, Name, Sighting, SightingId }
 
-pub type Request = query(Query) | command(Command)
+pub type Role = officer | lookout
+pub type Request = login(role: Role, token: Text) | query(Query) | command(Command)
 pub type Query = sightings | lookouts | burns | report
 
 pub type Command =
@@ -18,6 +19,7 @@ pub type Command =
   | cancel(name: Name)
 
 table Verb  | form: Str {
+  login     | "LOGIN OFFICER token, or LOGIN LOOKOUT token"
   sight     | "SIGHT lookout latitude longitude bearing accuracy time"
   clear     | "CLEAR id ..., or CLEAR BEFORE time"
   sightings | "SIGHTINGS"
@@ -36,6 +38,8 @@ pub fn parse(line: [u8], declination: Declination? = none) -> Request {
   first = words.first() else fail Rejection.unknown
   verb = Verb.from_name(first.lower_ascii()) else fail Rejection.unknown
   match (verb, words[1..]) {
+    (:login, [role, token]) =>
+      :login(Role.from_name(role.lower_ascii()) else fail Rejection.usage(verb.form), token)
     (:sight, [lookout, latitude, longitude, bearing, accuracy, seen]) => :command(:sight(Sighting {
       lookout: parse_name(lookout),
       position: parse_position(latitude, longitude),

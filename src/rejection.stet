@@ -1,6 +1,8 @@
 // Why a request was rejected. The client gets "ERR" and this text.
 pub type Rejection =
   | unknown
+  | token
+  | denied
   | usage(form: Text)
   | bad(field: Field)
   | missing(what: Text)
@@ -25,6 +27,8 @@ pub Rejection is Shown {
   fn text(self) -> Text {
     match self {
       :unknown => "unknown command"
+      :token => "token not accepted"
+      :denied => "denied: log in as an officer, or as the lookout that this is about"
       :usage(form) => "usage {form}"
       :bad(field) => "bad {field.expected}"
       :missing(what) => "missing {what}"

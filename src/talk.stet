@@ -4,6 +4,7 @@ import error
 import net
 import server/listener
 import server/rules
+import ./access { Caller, Tokens }
 import ./commands
 import ./earth { Declination }
 import ./picture
@@ -20,15 +21,19 @@ pub const options: listener.Options = listener.Options {
   shutdown_timeout: 4s,
 }
 
-pub fn handle_connection(edit connection: listener.Connection, declination: Declination?) {
+pub data Setup { tokens: Tokens, declination: Declination? }
+
+pub fn handle_connection(edit connection: listener.Connection, setup: Setup) {
+  var caller = Caller.stranger
   loop {
     connection.mark_idle()  // A shutdown doesn't wait for a connection that is between requests.
     line = connection.read_line(max_line_size)
     if line.trim().is_empty() { continue }
-    reply = respond(line, declination) catch e {
+    reply = respond(connection.socket, edit caller, setup, line) catch e {
       match e {
         // The client may be speaking another protocol, so its later lines mustn't run as commands.
         Rejection(:unknown) => return connection.send("ERR {Rejection.unknown}\n")
+        Rejection(:token) => return connection.send("ERR {Rejection.token}\n")
         Rejection(reason) => "ERR {reason}"
         error.Error(failure) => {
           Log.line("can't save a change: {failure}")
@@ -41,8 +46,14 @@ pub fn handle_connection(edit connection: listener.Connection, declination: Decl
   }
 }
 
-fn respond(line: [u8], declination: Declination?) -> Text {
-  match protocol.parse(line, declination) {
+fn respond(socket: net.Conn, edit caller: Caller, setup: Setup, line: [u8]) -> Text {
+  request = protocol.parse(line, setup.declination)
+  if not caller.may(request) { fail Rejection.denied }
+  match request {
+    :login(role, token) => {
+      caller = setup.tokens.sign_in(socket, role, token)
+      "OK"
+    }
     :query(query) => answer(query)
     :command(command) =>
       database.change(rules.no_caller(), (state, tx) => commands.run(edit state, command, tx.now))

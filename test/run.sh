@@ -3,6 +3,7 @@
 # The test runner sets PROGRAM and PORT.
 set -e
 trap 'kill "$pid" 2> /dev/null || true' EXIT
+export OFFICERS=jo:officer-0123456789
 
 connect() { exec 3<> "/dev/tcp/127.0.0.1/$PORT"; }
 
@@ -25,6 +26,7 @@ start_server() {
     sleep 0.1
   done
   connect
+  ask 'LOGIN OFFICER officer-0123456789' OK
 }
 
 start_server
