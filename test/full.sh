@@ -1,0 +1,48 @@
+#!/bin/bash
+# Fills every list of the built server, with a costly mix of sharp and rough bearings. Checks that
+# the report still shows each sighting once, and that a lookout is heard while it's worked out.
+set -e
+trap 'kill "$pid" 2> /dev/null || true' EXIT
+
+fail() { echo "$1"; exit 1; }
+
+OFFICERS=jo:officer-0123456789 "$PROGRAM" --listen "127.0.0.1:$PORT" &
+pid=$!
+for _ in $(seq 200); do
+  (exec 3<> "/dev/tcp/127.0.0.1/$PORT") 2> /dev/null && break
+  sleep 0.1
+done
+exec 3<> "/dev/tcp/127.0.0.1/$PORT" 4<> "/dev/tcp/127.0.0.1/$PORT"
+for connection in 3 4; do
+  echo 'LOGIN OFFICER officer-0123456789' >&$connection
+  read -r -t 20 _ <&$connection
+done
+
+awk 'function spot() { return (-37 + rand() / 2) " " (145 + rand() / 2) }
+BEGIN {
+  srand(1)
+  for (n = 0; n < 2000; n++) {
+    print "SIGHT truck-" n % 200, spot(), rand() * 360, (n % 2 ? 0.1 : 30), "2020-01-07T03:00:00Z"
+    print "BURN block-" n, spot(), 20000, "2020-01-07T00:00:00Z 2020-01-07T08:00:00Z"
+  }
+}' >&3 &
+[ "$(timeout 200 head -n 4000 <&3 | grep -c '^OK')" = 4000 ] || fail 'a line was refused'
+
+echo REPORT >&3
+sleep 0.1
+echo 'OFF truck-0' >&4
+read -r -t 20 reply <&4
+[ "$reply" = OK ] || fail "the lookout got $reply"
+if read -r -t 0 <&3; then fail 'the lookout had to wait for the report'; fi
+
+read -r -t 60 status count <&3
+[ "$status" = OK ] || fail "the report was $status $count"
+timeout 20 head -n "$count" <&3 > report.txt
+awk '$1 == "FROM" || $1 == "UNMATCHED" {
+  print $2
+  if (sub(/^repeats=/, "", $NF)) { gsub(/,/, "\n", $NF); print $NF }
+}' report.txt | sort -n > shown.txt
+seq 2000 | cmp - shown.txt || fail "the report doesn't show each sighting once"
+
+kill "$pid"
+wait "$pid"
