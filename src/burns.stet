@@ -58,6 +58,15 @@ pub fn notes_on_bearing(register: [Burn], track: Track) -> List<Note> {
   })
 }
 
+// The nearest burn that covers one of a fire's rival places, while that smoke was seen.
+pub fn burn_at_rival(register: [Burn], fire: Fire, rival: Place) -> Name? {
+  covering = register.filter(burn => {
+    burn.distance_to(rival) <= F64(burn.radius) and fire.support.all(track => burn.allows(track))
+  })
+
+  covering.min_by(burn => burn.distance_to(rival))?.name
+}
+
 fn nearest_notes(register: [Burn], place: Place, compare: fn(Burn) -> Likeness?) -> List<Note> {
   var notes = List<(F64, Note)>()
   for burn in register {

@@ -48,3 +48,11 @@ test "a lone bearing notes the burns that are ahead of it, in sight and in their
   ]
   expect notes_on_bearing(register, track).map(note => note.burn) == ["around", "ahead"]
 }
+
+test "a rival place names the burn that it's in, during that burn's hours" {
+  rival = km(14.0, 25.0)
+  fire = fire_seen_by(2)
+  expect burn_at_rival([burn_at(rival)], fire, rival.place()) == "stubble"
+  others = [burn_at(smoke), Burn { ..burn_at(rival), starts: noon + 1s }]
+  expect burn_at_rival(others, fire, rival.place()) is none
+}

@@ -19,8 +19,7 @@ pub fn listing(lines: [Text]) -> Text {
 pub fn report(picture: Picture, roster: [Lookout], register: [Burn]) -> Text {
   var lines = List<Text>()
   for fire in picture.fires {
-    lines.append(fire_lines(fire))
-    lines.append(burns.notes_on_fire(register, fire).map(note_line))
+    lines.append(fire_lines(fire, register))
     if not fire.is_confident() {
       lines.push(advice_line(lookouts.advise(fire, picture.fires, roster)))
     }
@@ -34,7 +33,7 @@ pub fn report(picture: Picture, roster: [Lookout], register: [Burn]) -> Text {
   listing(lines)
 }
 
-fn fire_lines(fire: Fire) -> List<Text> {
+fn fire_lines(fire: Fire, register: [Burn]) -> List<Text> {
   precision = fire.fix.precision
   error = "{precision.long_error().ceil()}x{precision.short_error().ceil()}m"
   axis = whole_degrees(precision.long_axis()) % 180
@@ -42,8 +41,12 @@ fn fire_lines(fire: Fire) -> List<Text> {
   var lines: List<Text> = ["FIRE {verdict} {fire.fix.place} error={error} axis={axis}"]
   for track in fire.support { lines.push("  FROM {describe_track(track)}") }
   for doubt in fire.doubts { lines.push("  DOUBT {doubt.name}: {doubt.meaning}") }
-  for rival in fire.rivals { lines.push("  OR {rival}") }
+  for rival in fire.rivals {
+    burn = burns.burn_at_rival(register, fire, rival)
+    lines.push(if burn is some(name) { "  OR {rival} burn={name}" } else { "  OR {rival}" })
+  }
 
+  lines.append(burns.notes_on_fire(register, fire).map(note_line))
   lines
 }
 
