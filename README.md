@@ -1,2 +1,84 @@
 # Crossed Bearings on Smoke
-A TCP server that collects fire lookouts' bearings on smoke.
+A TCP server that collects fire lookouts' bearings on smoke. It works out which bearings are of the same plume, rejects the false crossings, and compares the fires with registered burns. The duty officer reads where each fire is, how sure that is, and whom to ask about a doubtful one.
+
+## Running it
+
+    stet build
+    OFFICERS=jo:change-this-officer-token LOOKOUTS=ida:change-this-lookout-token \
+      tmp/main --listen 127.0.0.1:7000 --declination 11.5
+
+`OFFICERS` and `LOOKOUTS` are `name:token` pairs, separated by commas. `LOOKOUTS` is optional, since an officer can type in what comes over the radio. `--declination` is how far magnetic north is east of true north, and is only needed for magnetic bearings. Everything is saved in `data`, or the folder that `--data` names. Connections aren't encrypted, so keep them on a private network.
+
+## An example
+Connect with any line client, such as `nc` or `telnet`, and type the lines marked `>`. Two lookouts see two fires, which makes four crossings. One bearing from a third shows which two are real.
+
+    > LOGIN OFFICER change-this-officer-token
+    OK
+    > ON alex -36.80 144.90 1
+    OK
+    > BURN stubble -36.90 145.10 500 2027-01-07T09:00:00+11:00 2027-01-07T17:00:00+11:00
+    OK
+    > SIGHT ida -37.00 145.00 38.8 1 2027-01-07T14:00:00+11:00
+    OK 1
+    > SIGHT ida -37.00 145.00 28.2 1 2027-01-07T14:00:00+11:00
+    OK 2
+    > SIGHT hope -37.00 145.20 321.2 1 2027-01-07T14:02:00+11:00
+    OK 3
+    > SIGHT hope -37.00 145.20 331.8 1 2027-01-07T14:02:00+11:00
+    OK 4
+    > SIGHT hope -37.00 145.20 120M 2 2027-01-07T14:03:00+11:00
+    OK 5
+    > SIGHT camel -36.90 145.35 270 1 2027-01-07T14:05:00+11:00
+    OK 6
+    > REPORT
+    OK 11
+    FIRE confident -36.89996 145.10000 error=279x276m axis=179
+      FROM 6 camel -36.90000 145.35000 270 1 2027-01-07T03:05:00Z
+      FROM 3 hope -37.00000 145.20000 321.2 1 2027-01-07T03:02:00Z
+      FROM 1 ida -37.00000 145.00000 38.8 1 2027-01-07T03:00:00Z
+      BURN stubble likely
+    FIRE doubtful -36.85008 145.10000 error=605x324m axis=0
+      FROM 4 hope -37.00000 145.20000 331.8 1 2027-01-07T03:02:00Z
+      FROM 2 ida -37.00000 145.00000 28.2 1 2027-01-07T03:00:00Z
+      DOUBT unchecked: no third bearing from another angle confirms the crossing
+      ASK alex bearing=107 distance=18.7km
+    UNMATCHED 5 hope -37.00000 145.20000 131.5 2 2027-01-07T03:03:00Z
+
+## Commands
+| Request | What it does |
+|-|-|
+| `LOGIN OFFICER token`, `LOGIN LOOKOUT token` | Comes first. A lookout may only send `SIGHT`, `ON` and `OFF`, in their own name. |
+| `SIGHT lookout latitude longitude bearing accuracy time` | Lists a sighting, puts its lookout on duty, and replies with its id. |
+| `ON lookout latitude longitude accuracy`, `OFF lookout` | Says who is on duty, and so can be asked. |
+| `BURN name latitude longitude radius starts ends`, `CANCEL name` | Registers or replaces a burn, or removes one. The radius is in metres. |
+| `CLEAR id ...`, `CLEAR BEFORE time` | Takes sightings off the list. Nothing else does. |
+| `REPORT` | Lists the fires, least doubtful first, and then the sightings that match nothing. |
+| `SIGHTINGS`, `LOOKOUTS`, `BURNS` | Lists what's saved. |
+
+Positions are decimal degrees, with south negative. A bearing is in degrees from true north, or from magnetic north if it ends in `M`. Its accuracy is plus or minus that many degrees, from 0.1 to 30. Replies use true bearings and UTC.
+
+A reply is `OK …` or `ERR` and a reason, and a listing is `OK n` and then n lines. If a `SIGHT` gets no reply, send it again: it won't be listed twice.
+
+## Reading a report
+| Line | Meaning |
+|-|-|
+| `FIRE` | If its bearings are all of one plume, that's inside this ellipse 19 times in 20. `error` has the half-axes, and `axis` the bearing of the long one. |
+| `FROM`, `UNMATCHED` | A sighting. `repeats=` has the ids of the lookout's earlier sightings of the same plume. |
+| `DOUBT` | Why a fire isn't confident: `parallel`, `unchecked`, `vague`, `contested` or `crowded`, with a few words on it. |
+| `OR` | Another place that a contested fire's bearings may be pointing at, with `burn=` if a burn covers it. |
+| `BURN` | `likely` for a confident fire inside a burn, `possible` if the ellipse or a lone bearing reaches one, and `out-of-hours` if the fire was seen before or after the burn's time. |
+| `ASK`, `UNSETTLED` | The lookout who could best settle the doubt, and where to look, or that there's nobody. |
+
+## What's proved
+- Each sighting is in exactly one place in the result: under one fire, or on the unmatched list.
+- No fire is placed behind a lookout who supports it. That's checked on every fit, and the proof is that no fire skips the check.
+- A confident fire has two bearings that are at least 15° from parallel, and states an error of at most 2 km.
+- A fire is `likely` a burn only if it's confident, inside the burn and within its hours. Measuring that distance and those times is only tested.
+- No command removes a sighting, except a `CLEAR` that covers it.
+
+That a saved sighting is never altered is checked after every change.
+
+## What's only tested
+Everything else, including the geometry, the ellipses, which bearings are grouped, whom to ask, logging in, printing the result, that a burn hides nothing, and that an acknowledged sighting survives a power failure.
+
+The grouping is a search, and can be wrong, since three bearings do sometimes meet by chance. On simulated days with six lookouts, eight fires and bearings good to 1°, it finds 19 fires in 20, and at most 1 confident fire in 100 is false. With only three lookouts and six fires, about 1 in 20 was false. A report on 600 bearings takes under a second, and the worst full list that was tried took six.
