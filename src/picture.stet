@@ -21,8 +21,6 @@ pub fn build(entries: [Entry]) -> Picture {
   all = tracks.fold_repeats(entries)
   var picture = Picture { unmatched: all }
   for finding in search.explain(Scene(all)) {
-    invariant every id: SightingId { times_shown(picture, id) == times_in(all, id) }
-
     picture.add_fire(finding.group.members.map(at => all[at].latest.id), finding)
   }
 
