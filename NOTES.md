@@ -25,7 +25,7 @@
 - A fire is `parallel` if no two of its bearings cross at 15° or more, and at more than their two accuracies. It's `unchecked` if no three all cross like that, and `vague` if its error is over 2 km.
 - Bearings so nearly parallel that the error would be over 80 km make no fire, and stay unmatched.
 - A fire is `contested` if the search finds an explanation without it that has odds of better than about 1 to 20, or if its bearings could all be near misses of a stronger fire.
-- Every fire is `crowded` if the search runs out of its budget, which takes roughly 900 different bearings of 1° accuracy in one district, or fewer rough ones.
+- Every fire is `crowded` if the search runs out of its budget, which took 500 to 900 different bearings in one district when it was tried.
 - The lookout to ask is the one with the fewest rival places in line, then the fewest doubts left, then the fewest other fires in line, and then the smallest ellipse.
 - A fire shows at most three rival places, and its three nearest matching burns.
 - A sighting more than 5 minutes ahead of the server's clock is refused.
