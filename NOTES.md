@@ -1,13 +1,5 @@
 # Notes
 
-## Open questions
-- **True or magnetic north?** The spec says "compass bearing", and the two differ by 12° in parts of Australia. A bearing is taken as true unless it ends in M, so a lookout with a hand compass has to remember the M.
-- **What does a bearing's accuracy mean?** It's taken as plus or minus that many degrees, 19 times in 20.
-- **When does a sighting leave the list?** The spec only says that an unmatched one stays. So none expires, and an officer has to clear it.
-- **Are two bearings enough for a confident fire?** They're taken not to be, since any two may cross. A brigade with two lookouts gets positions, but all are doubtful.
-- **Who may connect?** The spec doesn't say. Everyone needs a token, since a stranger could otherwise clear a sighting or register a burn.
-- **What can a lookout see?** There's no map of the terrain, so the lookout who's named may have a ridge in the way.
-
 ## Rules that must always hold
 1. A bearing supports at most one reported fire.
 2. No fire is placed behind a lookout who supports it.
@@ -17,16 +9,17 @@
 6. A registered burn never hides a fire, and a doubtful fire is never passed off as a burn.
 
 ## Other rules
+- A bearing is within its accuracy of the smoke 19 times in 20.
 - A lookout sees smoke from 50 m to 80 km away, and stands within 80° of the equator.
 - A bearing supports a fire only if it misses it by at most one and a half times its accuracy.
 - Bearings cross only if they, or their repeats, were taken within 30 minutes of each other.
 - A lookout gives a fire one bearing from each post. Moving more than 200 m makes a new post.
 - A sighting replaces an earlier one as its repeat if it's from the same post, 2 to 30 minutes later, at least as accurate, and within their two accuracies of it. The very same bearing may come sooner.
-- A fire is `parallel` if no two of its bearings cross at 15° or more, and at more than their two accuracies. It's `unchecked` if no three all cross like that, and `vague` if its error is over 2 km.
+- A fire is `parallel` if no two of its bearings cross at 15° or more, and at more than their two accuracies. It's `unchecked` if no three all cross like that, and `vague` if its error is over 2 km. So two bearings never make a confident fire.
 - Bearings so nearly parallel that the error would be over 80 km make no fire, and stay unmatched.
 - A fire is `contested` if the search finds an explanation without it that has odds of better than about 1 to 20, or if its bearings could all be near misses of a stronger fire.
 - Every fire is `crowded` if the search runs out of its budget, which took 500 to 900 different bearings in one district when it was tried.
-- The lookout to ask is the one with the fewest rival places in line, then the fewest doubts left, then the fewest other fires in line, and then the smallest ellipse.
+- The lookout to ask is the one with the fewest rival places in line, then the fewest doubts left, then the fewest other fires in line, and then the smallest ellipse. There's no map of the terrain, so they may have a ridge in the way.
 - A fire shows at most three rival places, and its three nearest matching burns.
 - A sighting more than 5 minutes ahead of the server's clock is refused.
 - There's room for 2,000 sightings (250 from one lookout), 200 lookouts on duty and 2,000 burns of up to 20 km radius. A full list refuses more, and drops nothing. A full roster also refuses a new lookout's sighting.
