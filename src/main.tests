@@ -196,3 +196,114 @@ test "a report that's made while sightings arrive and are cleared shows one mome
     expect replies[0].contains("confident") == (shown.sum() == 3)
   })
 }
+
+// ## One smoke that's sighted in several rounds
+
+// A lookout's post, and their bearing on a fire at -36.9 145.1.
+const ida = "ida -37.00 145.00 38.8"
+const hope = "hope -37.00 145.20 321.2"
+const camel = "camel -36.90 145.35 270"
+const round = [ida, hope, camel]
+const round_fire = "FIRE confident -36.89996 145.10000 error=279x276m axis=179"
+
+fn sight(bearings: [Str], clock: Str, accuracy: Int = 1) {
+  for bearing in bearings {
+    reply = send("desk", "SIGHT {bearing} {accuracy} 2027-01-07T{clock}:00+11:00")
+    expect reply.starts_with("OK")
+  }
+}
+
+// The report on one line, with each sighting cut down to its id and its repeats.
+fn outline() -> Text {
+  lines = send("desk", "REPORT").lines()[1..].map(line => {
+    words = line.words().list()
+    match words[0] {
+      "FROM" | "ALSO" | "UNMATCHED" => (words[..2] + words[8..]).join(" ")
+      "DOUBT" | "ASK" => "{words[0]} {words[1].trim_suffix(":")}"
+      else => words.join(" ")
+    }
+  })
+
+  lines.join(", ")
+}
+
+test "a rougher second round is shown under the fire of the first" {
+  with_server(() => {
+    sight(round, "14:00")
+    sight(round, "14:10", accuracy: 2)
+    expect send("desk", "REPORT") == """
+      OK 7
+      FIRE confident -36.89995 145.10000 error=279x276m axis=179
+        FROM 1 ida -37.00000 145.00000 38.8 1 2027-01-07T03:00:00Z
+        FROM 2 hope -37.00000 145.20000 321.2 1 2027-01-07T03:00:00Z
+        FROM 3 camel -36.90000 145.35000 270 1 2027-01-07T03:00:00Z
+        ALSO 4 ida -37.00000 145.00000 38.8 2 2027-01-07T03:10:00Z
+        ALSO 5 hope -37.00000 145.20000 321.2 2 2027-01-07T03:10:00Z
+        ALSO 6 camel -36.90000 145.35000 270 2 2027-01-07T03:10:00Z
+      """
+  })
+}
+
+test "lookouts who miss a round don't make a second fire" {
+  with_server(() => {
+    sight(round, "14:00")
+    sight([camel], "14:20")
+    sight(round, "14:40")
+    expect outline() == "{round_fire}, FROM 5, FROM 6, FROM 7 repeats=4,3, ALSO 1, ALSO 2"
+  })
+}
+
+test "hourly rounds make one fire, from the latest round that's still listed" {
+  with_server(() => {
+    for clock in ["14:00", "15:00", "16:00"] { sight(round, clock) }
+    expect outline()
+      == "{round_fire}, FROM 7, FROM 8, FROM 9, ALSO 4, ALSO 5, ALSO 6, ALSO 1, ALSO 2, ALSO 3"
+    expect send("desk", "CLEAR 7 8 9") == "OK"
+    expect outline() == "{round_fire}, FROM 4, FROM 5, FROM 6, ALSO 1, ALSO 2, ALSO 3"
+  })
+}
+
+test "a fire that's seen again after a burn's hours is no longer likely that burn" {
+  with_server(() => {
+    hours = "2027-01-07T09:00:00+11:00 2027-01-07T17:00:00+11:00"
+    expect send("desk", "BURN stubble -36.90 145.10 500 {hours}") == "OK"
+    sight(round, "14:00")
+    expect outline() == "{round_fire}, FROM 1, FROM 2, FROM 3, BURN stubble likely"
+    sight([ida, hope], "18:00")
+    expect outline()
+      == "{round_fire}, FROM 1, FROM 2, FROM 3, ALSO 4, ALSO 5, BURN stubble out-of-hours"
+  })
+}
+
+test "two close plumes that the lookouts told apart stay two fires" {
+  with_server(() => {
+    sight(round, "14:00")
+    sight(["ida -37.00 145.00 39.8", "hope -37.00 145.20 322.2"], "14:01")
+    expect outline()
+      == "{round_fire}, FROM 1, FROM 2, FROM 3, "
+        + "FIRE doubtful -36.90012 145.10357 error=344x276m axis=177, FROM 4, FROM 5, "
+        + "DOUBT unchecked, ASK camel"
+  })
+}
+
+test "a later fire elsewhere is listed, and a lone later bearing stays unmatched" {
+  with_server(() => {
+    sight(round, "14:00")
+    sight(["ida -37.00 145.00 28.2", "hope -37.00 145.20 331.8"], "15:00")
+    sight([camel], "17:00")
+    expect outline()
+      == "{round_fire}, FROM 1, FROM 2, FROM 3, "
+        + "FIRE doubtful -36.85008 145.10000 error=605x324m axis=0, FROM 4, FROM 5, "
+        + "DOUBT unchecked, ASK camel, UNMATCHED 6"
+  })
+}
+
+test "two doubtful crossings of one smoke make one fire, which is no less doubtful" {
+  with_server(() => {
+    sight([ida, hope], "14:00")
+    sight([ida, camel], "15:00")
+    expect outline()
+      == "FIRE doubtful -36.90007 145.10000 error=344x276m axis=0, "
+        + "FROM 1, FROM 2, ALSO 3, ALSO 4, DOUBT unchecked, ASK camel"
+  })
+}
