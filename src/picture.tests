@@ -144,3 +144,24 @@ test "on awkward input, each sighting is shown once, and points at its fire" (
   numbers = shown.flat_map(track => track.earlier + [track.latest]).map(entry => Int(entry.id))
   expect numbers.sorted() == List.filled_by(glances.size, at => at + 1)
 }
+
+data Look { tower: Step, care: Step, minutes: u8 }
+
+test "one smoke is one fire, whoever sights it again, whenever and however carefully" (
+  again: List<Look>,
+) {
+  towers = [km(0.0, 0.0), km(25.0, 0.0), km(-5.0, 20.0), km(10.0, 30.0)]
+  accuracies: List<Accuracy> = [0.5, 1, 2, 5]
+  first: List<Look> = [
+    Look { tower: 0, care: 1, minutes: 0 },
+    Look { tower: 1, care: 1, minutes: 0 },
+  ]
+  sightings = (first + again).map(look => {
+    seen = noon + 1m * look.minutes
+    sees("tower-{look.tower}", towers[look.tower], smoke, accuracies[look.care], seen)
+  })
+
+  found = build(listed(sightings)).fires
+  expect found.size == 1
+  expect found[0].fix.place.distance_to(smoke.place()) < 10.0
+}
