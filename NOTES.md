@@ -1,5 +1,8 @@
 # Notes
 
+## Open questions
+- **Do a kept fire's `ALSO` sightings count when looking for two plumes?** They're taken to. Otherwise two plumes that a lookout told apart at 14:00 could both go under one fire from 15:00, and the second would drop off the report.
+
 ## Rules that must always hold
 1. A bearing supports at most one reported fire.
 2. No fire is placed behind a lookout who supports it.
@@ -7,6 +10,9 @@
 4. A sighting that matches nothing stays on the list.
 5. A sighting that was acknowledged is kept until somebody clears it, even through a power failure.
 6. A registered burn never hides a fire, and a doubtful fire is never passed off as a burn.
+7. A fire that's put under another is never also listed.
+8. Every sighting is shown exactly once, and never under a fire that's behind its lookout.
+9. A fire with any sighting outside a burn's hours is never `likely` that burn.
 
 ## Other rules
 - A bearing is within its accuracy of the smoke 19 times in 20.
@@ -19,7 +25,8 @@
 - Bearings so nearly parallel that the error would be over 80 km make no fire, and stay unmatched.
 - A fire is `contested` if the search finds an explanation without it that has odds of better than about 1 to 20, or if its bearings could all be near misses of a stronger fire.
 - Every fire is `crowded` if the search runs out of its budget, which took 500 to 900 different bearings in one district when it was tried.
-- The lookout to ask is the one with the fewest rival places in line, then the fewest doubts left, then the fewest other fires in line, and then the smallest ellipse. There's no map of the terrain, so they may have a ridge in the way.
+- The lookout to ask is the one with the fewest rival places in line, then the fewest doubts left, then the fewest other listed fires in line, and then the smallest ellipse. There's no map of the terrain, so they may have a ridge in the way.
+- Of two duplicates that tie on doubts, error and time, the one that would be listed first is kept.
 - A fire shows at most three rival places, and its three nearest matching burns.
 - A sighting more than 5 minutes ahead of the server's clock is refused.
 - There's room for 2,000 sightings (250 from one lookout), 200 lookouts on duty and 2,000 burns of up to 20 km radius. A full list refuses more, and drops nothing. A full roster also refuses a new lookout's sighting.

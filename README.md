@@ -64,21 +64,33 @@ A reply is `OK …` or `ERR` and a reason, and a listing is `OK n` and then n li
 |-|-|
 | `FIRE` | If its bearings are all of one plume, that's inside this ellipse 19 times in 20. `error` has the half-axes, and `axis` the bearing of the long one. |
 | `FROM`, `UNMATCHED` | A sighting. `repeats=` has the ids of the lookout's earlier sightings of the same plume. |
+| `ALSO` | A sighting from a duplicate of this fire, in the same form. These come latest first, and then by lowest id. |
 | `DOUBT` | Why a fire isn't confident: `parallel`, `unchecked`, `vague`, `contested` or `crowded`, with a few words on it. |
 | `OR` | Another place that a contested fire's bearings may be pointing at, with `burn=` if a burn covers it. |
 | `BURN` | `likely` for a confident fire inside a burn, `possible` if the ellipse or a lone bearing reaches one, and `out-of-hours` if the fire was seen before or after the burn's time. |
 | `ASK`, `UNSETTLED` | The lookout who could best settle the doubt, and where to look, or that there's nobody. |
 
+## One fire, sighted again
+Hourly rounds, a missed round or a rougher second look all locate the same fire again. One rule decides which fires are listed:
+- Fires are considered by fewest doubts, then smallest long error as printed, then latest sighting.
+- A fire isn't listed if each of its `FROM` bearings points at a fire that's already kept: it misses that position by at most twice its accuracy, and has it within sight. It goes under the first such fire, however far apart the times are, and its sightings become `ALSO` lines.
+- It doesn't go under a fire if one post gave the two of them different bearings less than 2 minutes apart, counting repeats and `ALSO` sightings. That lookout saw two plumes.
+- Nor does it go under a fire that was behind the lookout for one of its repeats.
+
+`ALSO` sightings don't change the kept fire's position, error, doubts or whom to ask. They do count as times when it was seen, for a burn's hours. The rule doesn't change the unmatched sightings, or the order of the listed fires.
+
+It has two limits. A new fire on the spot of an uncleared one shows as the same fire, and a fire that has moved may still show twice.
+
 ## What's proved
 - Each sighting is in exactly one place in the result: under one fire, or on the unmatched list.
 - No fire is placed behind a lookout who supports it. That's checked on every fit, and the proof is that no fire skips the check.
 - A confident fire has two bearings that are at least 15° from parallel, and states an error of at most 2 km.
-- A fire is `likely` a burn only if it's confident, inside the burn and within its hours. Measuring that distance and those times is only tested.
+- A fire is `likely` a burn only if it's confident, inside the burn, and every sighting under it is within the burn's hours, including repeats and `ALSO` sightings. Measuring that distance is only tested.
 - No command removes a sighting, except a `CLEAR` that covers it.
 
 That a saved sighting is never altered is checked after every change.
 
 ## What's only tested
-Everything else, including the geometry, the ellipses, which bearings are grouped, whom to ask, logging in, printing the result, that a burn hides nothing, and that an acknowledged sighting survives a power failure.
+Everything else, including the geometry, the ellipses, which bearings are grouped, which fires are duplicates, whom to ask, logging in, printing the result, that a burn hides nothing, and that an acknowledged sighting survives a power failure.
 
 The grouping is a search, and can be wrong, since three bearings do sometimes meet by chance. On simulated days with six lookouts, eight fires and bearings good to 1°, it finds 19 fires in 20, and at most 1 confident fire in 100 is false. With only three lookouts and six fires, about 1 in 20 was false. A report on 600 bearings takes under a second, and the worst full list that was tried took six.

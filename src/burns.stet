@@ -2,7 +2,7 @@
 // burn can escape and a wildfire can start next to one.
 import ./earth { Place, Position }
 import ./fires { Fire }
-import ./sighting { Name }
+import ./sighting { Name, Sighting }
 import ./tracks { Track }
 
 const max_notes = 3
@@ -20,8 +20,13 @@ pub table Likeness | word: Str {
 
 pub data Note { burn: Name, likeness: Likeness }
 
-fn Burn.allows(self, track: Track) -> Bool {
-  @starts <= track.first_seen() and track.last_seen() <= @ends
+fn Burn.allows(self, sighting: Sighting) -> Bool { @starts <= sighting.seen <= @ends }
+
+spec fn seen_between(shown: [Track], starts: Moment, ends: Moment) -> Bool {
+  every track in shown {
+    starts <= track.latest.sighting.seen <= ends
+      and every entry in track.earlier { starts <= entry.sighting.seen <= ends }
+  }
 }
 
 fn Burn.distance_to(self, place: Place) -> F64 { @centre.place().distance_to(place) }
@@ -33,13 +38,12 @@ fn Burn.likeness(self, fire: Fire) -> Likeness? {
   claim if result is some(:likely) {
     fire.doubts.is_empty()
       and @distance_to(fire.fix.place) <= F64(@radius)
-      and every track in fire.support {
-        @starts <= track.first_seen() and track.last_seen() <= @ends
-      }
+      and seen_between(fire.support, @starts, @ends)
+      and seen_between(fire.also, @starts, @ends)
   }
 
   if not fire.fix.reaches(@centre.place(), F64(@radius)) { return none }
-  if not fire.support.all(track => @allows(track)) { return :out_of_hours }
+  if not fire.all_sightings(it => @allows(it)) { return :out_of_hours }
   is_inside = @distance_to(fire.fix.place) <= F64(@radius)
   if is_inside and fire.is_confident() { :likely } else { :possible }
 }
@@ -53,7 +57,8 @@ pub fn notes_on_fire(register: [Burn], fire: Fire) -> List<Note> {
 pub fn notes_on_bearing(register: [Burn], track: Track) -> List<Note> {
   ray = track.ray()
   nearest_notes(register, ray.origin, burn => {
-    is_match = burn.allows(track) and ray.points_into(burn.centre.place(), F64(burn.radius))
+    is_match = track.all_sightings(it => burn.allows(it))
+      and ray.points_into(burn.centre.place(), F64(burn.radius))
     if is_match { :possible } else { none }
   })
 }
@@ -61,7 +66,7 @@ pub fn notes_on_bearing(register: [Burn], track: Track) -> List<Note> {
 // The nearest burn that covers one of a fire's rival places, while that smoke was seen.
 pub fn burn_at_rival(register: [Burn], fire: Fire, rival: Place) -> Name? {
   covering = register.filter(burn => {
-    burn.distance_to(rival) <= F64(burn.radius) and fire.support.all(track => burn.allows(track))
+    burn.distance_to(rival) <= F64(burn.radius) and fire.all_sightings(it => burn.allows(it))
   })
 
   covering.min_by(burn => burn.distance_to(rival))?.name

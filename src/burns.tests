@@ -56,3 +56,17 @@ test "a rival place names the burn that it's in, during that burn's hours" {
   others = [burn_at(smoke), Burn { ..burn_at(rival), starts: noon + 1s }]
   expect burn_at_rival(others, fire, rival.place()) is none
 }
+
+test "a duplicate's sightings and their repeats count toward a burn's hours" {
+  towers = [km(0.0, 0.0), km(25.0, 0.0), km(-5.0, 20.0)]
+  sightings = [(2, noon - 70m), (2, noon - 1h), (3, noon)].flat_map(((count, seen)) => {
+    List.filled_by(count, at => sees("t{at}", towers[at], smoke, seen: seen))
+  })
+
+  [fire] = picture.build(listed(sightings)).fires else panic("it's one fire")
+  in_time = Burn { ..burn_at(smoke), starts: noon - 70m }
+  too_late = Burn { ..in_time, starts: noon - 69m }
+  expect in_time.likeness(fire) == :likely and too_late.likeness(fire) == :out_of_hours
+  expect burn_at_rival([in_time], fire, smoke.place()) == "stubble"
+  expect burn_at_rival([too_late], fire, smoke.place()) is none
+}

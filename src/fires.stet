@@ -3,16 +3,19 @@
 import ./doubts { Doubt }
 import ./earth { Bearing, Place }
 import ./fixes { Fix }
-import ./tracks { Track }
+import ./sighting { Sighting, SightingId }
+import ./tracks { faces, times_in, Track }
 
 pub type Fire {
   pub readonly fix: Fix,
   pub readonly support: List<Track>,
+  pub readonly also: List<Track> = [],  // From its duplicates. These have no part in the fix.
   pub readonly doubts: List<Doubt>,
   pub readonly rivals: List<Place>,  // Where else its bearings may be pointing.
 }
   // No fire is placed behind a lookout who supports it.
   claim every track in @support { track.ray().distance_ahead(@fix.place) > 0.0 }
+  claim all_face(@also, @fix.place)
 
   // Nearly parallel bearings never produce a confident position.
   claim if @doubts.is_empty() {
@@ -26,13 +29,41 @@ pub type Fire {
   // No crew is sent with confidence to search more than 2 km around.
   claim if @doubts.is_empty() { @fix.precision.long_error() <= 2_000.0 }
 
+spec fn all_face(shown: [Track], place: Place) -> Bool {
+  every track in shown {
+    faces(track.latest.sighting, place)
+      and every entry in track.earlier { faces(entry.sighting, place) }
+  }
+}
+
 // They're within 15° of the same direction, or of opposite ones.
 spec fn nearly_parallel(a: Bearing, b: Bearing) -> Bool {
   hundredths = (a.units - b.units).abs()
   hundredths < 1_500 or 16_500 < hundredths < 19_500 or hundredths > 34_500
 }
 
+pub spec fn times_under(fire: Fire, id: SightingId) -> Int {
+  times_in(fire.support, id) + times_in(fire.also, id)
+}
+
 pub fn Fire.is_confident(self) -> Bool { @doubts.is_empty() }
+
+// Tests every sighting that's shown under the fire.
+pub fn Fire.all_sightings(self, holds: fn(Sighting) -> Bool) -> Bool {
+  @support.all(track => track.all_sightings(holds))
+    and @also.all(track => track.all_sightings(holds))
+}
+
+// Shows a duplicate's sightings under this fire.
+pub fn Fire.absorb(edit self, duplicate: Fire) {
+  proved require all_face(duplicate.support, @fix.place), all_face(duplicate.also, @fix.place)
+  claim every id: SightingId {
+    times_under(self, id) == times_under(old self, id) + times_under(duplicate, id)
+  }
+
+  shown = @also + duplicate.support + duplicate.also
+  @also = shown.sorted_by(track => (-track.last_seen().micros(), Int(track.latest.id)))
+}
 
 // Returns none if the bearings don't agree on a place near `start`.
 pub fn locate(

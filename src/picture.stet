@@ -1,5 +1,6 @@
 // Sorts the list of sightings into fires, and sightings that match nothing.
-import ./fires { Fire }
+import ./duplicates
+import ./fires { times_under, Fire }
 import ./groups { Scene }
 import ./search { Finding }
 import ./sighting { Entry, SightingId }
@@ -8,7 +9,7 @@ import ./tracks { times_in, Track }
 pub type Picture { pub readonly fires: List<Fire> = [], pub readonly unmatched: List<Track> }
 
 spec fn times_shown(picture: Picture, id: SightingId) -> Int {
-  picture.fires.sum(fire => times_in(fire.support, id)) + times_in(picture.unmatched, id)
+  picture.fires.sum(fire => times_under(fire, id)) + times_in(picture.unmatched, id)
 }
 
 pub fn build(entries: [Entry]) -> Picture {
@@ -25,6 +26,7 @@ pub fn build(entries: [Entry]) -> Picture {
   }
 
   picture.fires.sort_by(fire => (fire.doubts.size, -fire.support.size))
+  picture.fires = duplicates.merge(picture.fires)
   picture
 }
 

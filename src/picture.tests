@@ -140,7 +140,7 @@ test "on awkward input, each sighting is shown once, and points at its fire" (
     }
   }
 
-  shown = picture.fires.flat_map(fire => fire.support) + picture.unmatched
+  shown = picture.fires.flat_map(fire => fire.support + fire.also) + picture.unmatched
   numbers = shown.flat_map(track => track.earlier + [track.latest]).map(entry => Int(entry.id))
   expect numbers.sorted() == List.filled_by(glances.size, at => at + 1)
 }

@@ -42,6 +42,11 @@ pub fn Ray.points_at(self, place: Place) -> Bool {
     and is_in_sight(@origin, place)
 }
 
+// Whether a place is within sight, and within twice the bearing's accuracy.
+pub fn Ray.points_roughly_at(self, place: Place) -> Bool {
+  is_in_sight(@origin, place) and @angle_to(place).abs() <= 2.0 * earth.radians(@accuracy)
+}
+
 // A looser test than `points_at`, for a place that's only a first estimate.
 pub fn Ray.passes_near(self, place: Place) -> Bool {
   @distance_right(place).abs() <= 2.0 * @fan * @distance_ahead(place)
@@ -60,9 +65,9 @@ pub fn is_in_sight(lookout: Place, smoke: Place) -> Bool {
 }
 
 // How far a place is to the right of the bearing, in standard deviations.
-pub fn Ray.miss(self, place: Place) -> F64 {
-  @distance_right(place).atan2(@distance_ahead(place)) / @deviation
-}
+pub fn Ray.miss(self, place: Place) -> F64 { @angle_to(place) / @deviation }
+
+fn Ray.angle_to(self, place: Place) -> F64 { @distance_right(place).atan2(@distance_ahead(place)) }
 
 // How fast `miss` grows as the place moves east and north.
 pub fn Ray.miss_slope(self, place: Place) -> Offset {

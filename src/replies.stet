@@ -40,6 +40,7 @@ fn fire_lines(fire: Fire, register: [Burn]) -> List<Text> {
   verdict = if fire.is_confident() { "confident" } else { "doubtful" }
   var lines: List<Text> = ["FIRE {verdict} {fire.fix.place} error={error} axis={axis}"]
   for track in fire.support { lines.push("  FROM {describe_track(track)}") }
+  for track in fire.also { lines.push("  ALSO {describe_track(track)}") }
   for doubt in fire.doubts { lines.push("  DOUBT {doubt.name}: {doubt.meaning}") }
   for rival in fire.rivals {
     burn = burns.burn_at_rival(register, fire, rival)

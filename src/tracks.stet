@@ -1,6 +1,6 @@
 // A lookout reports the same plume again and again. Those sightings are folded into one track, so
 // that they count as one bearing and don't make a second fire.
-import ./earth
+import ./earth { Place }
 import ./rays { Ray }
 import ./sighting { Entry, Sighting, SightingId }
 
@@ -13,9 +13,26 @@ const sweep_time = 2m
 // `latest` gives the bearing, and `earlier` goes back in time from it.
 pub data Track { latest: Entry, earlier: List<Entry> = [] }
 
-pub fn Track.ray(self) -> Ray {
-  latest = @latest.sighting
-  Ray(latest.position.place(), latest.bearing, latest.accuracy)
+pub fn Track.ray(self) -> Ray { ray_of(@latest.sighting) }
+
+fn ray_of(sighting: Sighting) -> Ray {
+  Ray(sighting.position.place(), sighting.bearing, sighting.accuracy)
+}
+
+// Whether a place was in front of the lookout.
+pub fn faces(sighting: Sighting, place: Place) -> Bool {
+  ray_of(sighting).distance_ahead(place) > 0.0
+}
+
+pub fn are_two_plumes(a: Sighting, b: Sighting) -> Bool {
+  -sweep_time < a.seen - b.seen < sweep_time
+    and a.bearing != b.bearing
+    and a.is_from(b.lookout, b.position)
+}
+
+// Tests the latest sighting and its repeats.
+pub fn Track.all_sightings(self, holds: fn(Sighting) -> Bool) -> Bool {
+  holds(@latest.sighting) and @earlier.all(entry => holds(entry.sighting))
 }
 
 pub fn Track.last_seen(self) -> Moment { @latest.sighting.seen }

@@ -38,7 +38,7 @@ if read -r -t 0 <&3; then fail 'the lookout had to wait for the report'; fi
 read -r -t 60 status count <&3
 [ "$status" = OK ] || fail "the report was $status $count"
 timeout 20 head -n "$count" <&3 > report.txt
-awk '$1 == "FROM" || $1 == "UNMATCHED" {
+awk '$1 == "FROM" || $1 == "ALSO" || $1 == "UNMATCHED" {
   print $2
   if (sub(/^repeats=/, "", $NF)) { gsub(/,/, "\n", $NF); print $NF }
 }' report.txt | sort -n > shown.txt

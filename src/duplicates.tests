@@ -1,0 +1,115 @@
+import ./district { km, listed, looks, noon, sees }
+import ./earth { Degrees, Position }
+import ./picture
+import ./sighting { Accuracy, Sighting }
+import ./tracks { Track }
+
+const smoke = km(10.0, 15.0)
+
+// One sighting from each of the first `count` lookouts. Three make a confident fire.
+fn round(
+  count: Size,
+  after: Duration,
+  accuracy: Accuracy = 1,
+  of: Position = smoke,
+) -> List<Sighting> {
+  towers = [km(0.0, 0.0), km(25.0, 0.0), km(-5.0, 20.0), km(10.0, 30.0)]
+  List.filled_by(count, at => sees("tower-{at}", towers[at], of, accuracy, noon + after))
+}
+
+fn turned(sightings: [Sighting], angle: Degrees) -> List<Sighting> {
+  sightings.map(it => Sighting { ..it, bearing: earth.bearing_of(it.bearing + angle) })
+}
+
+fn ids(shown: [Track]) -> Text { shown.map(track => "{track.latest.id}").join(" ") }
+
+// Each listed fire's FROM ids, and then its ALSO ids in brackets.
+fn outline(sightings: [Sighting]) -> Text {
+  found = picture.build(listed(sightings)).fires
+  found.map(fire => "{ids(fire.support)} ({ids(fire.also)})").join(", ")
+}
+
+test "the fire that's kept has the fewest doubts, and then the smallest error" {
+  expect outline(round(3, 0m, 2) + round(2, 1h, 0.5)) == "1 2 3 (4 5)"
+  expect outline(round(3, 0m, 0.5) + round(4, 1h)) == "1 2 3 (4 5 6 7)"
+}
+
+test "of two errors that print the same, the later fire is kept though its error is larger" {
+  rounds = [round(3, 0m), turned(round(3, 1h), 0.01)]
+  errors = rounds.map(it => picture.build(listed(it)).fires[0].fix.precision.long_error())
+  expect errors[0] < errors[1] and errors[0].ceil() == errors[1].ceil()
+  expect outline(rounds[0] + rounds[1]) == "4 5 6 (1 2 3)"
+}
+
+test "every bearing has to be within twice its accuracy, however old it is" {
+  side = each(-1, 1)
+  long_ago = round(2, -10_000h, 2)
+  first = round(3, 0m) + long_ago[..1]
+  expect outline(first + turned(long_ago[1..], Degrees.units(398 * side))) == "1 2 3 (4 5)"
+  expect outline(first + turned(long_ago[1..], Degrees.units(402 * side))) == "1 2 3 (), 4 5 ()"
+}
+
+test "every bearing has to have the kept fire within sight" {
+  // How many kilometres south of the kept fire the lookout stands, and the later smoke is.
+  for (post, later, expected) in [
+    (79.9, 0.2, "1 2 3 (4 5)"),
+    (80.1, 0.2, "1 2 3 (), 4 5 ()"),
+    (0.06, -0.1, "1 2 3 (4 5)"),
+    (0.04, -0.1, "1 2 3 (), 4 5 ()"),
+  ] {
+    beside = km(10.0, 15.0 - later)
+    truck = sees("truck", km(10.0, 15.0 - post), beside, seen: noon + 1h)
+    expect outline(round(3, 0m) + round(1, 1h, of: beside) + [truck]) == expected
+  }
+}
+
+test "different bearings are two plumes if one post gave them less than 2 minutes apart" {
+  side = each(-1, 1)
+  expect outline(round(3, 0m) + turned(round(2, 119s * side, 2), 3.5)) == "1 2 3 (), 4 5 ()"
+  expect outline(round(3, 0m) + turned(round(2, 2m * side, 2), 3.5)) == "1 2 3 (4 5)"
+}
+
+test "the same bearing, another lookout or another post isn't a second plume" {
+  // Those from new posts miss by enough that the search doesn't add them to the first fire.
+  again = each(
+    round(2, 1m),
+    turned(round(2, 1m), 1.8).map(it => Sighting { ..it, lookout: "relief" }),
+    turned([sees("tower-0", km(0.3, 0.0), smoke), sees("tower-1", km(25.3, 0.0), smoke)], 1.8),
+  )
+  expect outline(round(3, 0m, 0.1) + again) == "1 2 3 (4 5)"
+}
+
+test "two plumes stay two fires when only their repeats were that close in time" {
+  both = round(3, 0m) + turned(round(2, 1m, 2), 3.5)
+  expect outline(both + round(3, 10m) + turned(round(2, 20m, 2), 3.5)) == "6 7 8 (), 9 10 ()"
+}
+
+test "two plumes don't both go under a later fire" {
+  both = round(3, 0m) + turned(round(2, 1m), 1)
+  expect outline(both + round(3, 1h)) == "6 7 8 (1 2 3), 4 5 ()"
+}
+
+test "a fire goes under the best one that it could be, and the listed fires keep their order" {
+  other = km(10.5, 15.0)
+  sightings = round(3, 0m, 0.2) + round(4, 1h, 0.4, other) + round(2, 2h, 2, other)
+  expect outline(sightings) == "4 5 6 7 (), 1 2 3 (8 9)"
+}
+
+test "a fire that has moved isn't joined up through one that's no longer listed" {
+  moving = round(3, 1h, 1, km(10.5, 15.0)) + round(2, 2h, 1, km(11.0, 15.0))
+  expect outline(moving) == "1 2 3 (4 5)"
+  expect outline(moving + round(3, 0m, 0.5)) == "6 7 8 (1 2 3), 4 5 ()"
+}
+
+test "the sightings of several duplicates are shown latest first, and then by id" {
+  sightings = round(3, 0m) + round(2, 1h) + round(2, 2h, 2) + round(2, 2h, 1.5)
+  expect outline(sightings) == "1 2 3 (6 7 8 9 4 5)"
+}
+
+test "a fire doesn't go under one that's behind the lookout of one of its repeats" {
+  beyond = km(10.0, 15.3)
+  later = round(1, 1h, of: beyond) + [looks("truck", km(10.0, 14.9), 0, seen: noon + 1h)]
+  repeat = looks("truck", km(10.0, 15.05), 0, seen: noon + 50m)
+  expect outline(round(3, 0m) + later) == "1 2 3 (4 5)"
+  expect outline(round(3, 0m) + later + [repeat]) == "1 2 3 (), 4 5 ()"
+}
