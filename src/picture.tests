@@ -165,3 +165,27 @@ test "one smoke is one fire, whoever sights it again, whenever and however caref
   expect found.size == 1
   expect found[0].fix.place.distance_to(smoke.place()) < 10.0
 }
+
+test "a repeat that had the fire behind it is unmatched, and the other repeats stay" {
+  picture = build(listed([
+    sees("west", km(0.0, 0.0), smoke),
+    looks("truck", km(10.0, 14.9), 0),
+    looks("truck", km(10.0, 15.05), 0, seen: noon - 10m),  // The same post, but past the fire.
+    looks("truck", km(10.0, 14.9), 0, seen: noon - 20m),
+    looks("north", km(10.0, 30.0), 0, seen: noon - 5h),
+  ]))
+  expect picture.fires.map(fire => ids(fire.support)) == [[1, 2]]
+  expect picture.fires[0].support[1].earlier.map(entry => Int(entry.id)) == [4]
+  expect picture.unmatched.map(track => Int(track.latest.id)) == [3, 5]
+}
+
+test "a rough repeat that points away from the fire is unmatched" {
+  picture = build(listed([
+    sees("west", km(0.0, 0.0), smoke),
+    sees("east", km(25.0, 0.0), smoke),
+    looks("south", km(10.0, 0.0), 31, 30),
+    looks("south", km(10.0, 0.0), 91, 30, seen: noon - 10m),
+  ]))
+  expect picture.fires.map(fire => ids(fire.support)) == [[1, 2, 3]]
+  expect ids(picture.unmatched) == [4]
+}
