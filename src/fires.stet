@@ -13,8 +13,9 @@ pub type Fire {
   pub readonly doubts: List<Doubt>,
   pub readonly rivals: List<Place>,  // Where else its bearings may be pointing.
 }
-  // No fire is placed behind a lookout who supports it.
-  claim every track in @support { track.ray().distance_ahead(@fix.place) > 0.0 }
+  // No fire is placed behind a lookout who supports it, and no other sighting that's shown under it
+  // has it behind either.
+  claim all_face(@support, @fix.place)
   claim all_face(@also, @fix.place)
 
   // Nearly parallel bearings never produce a confident position.
