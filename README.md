@@ -83,7 +83,7 @@ It has two limits. A new fire on the spot of an uncleared one shows as the same 
 
 ## What's proved
 - Each sighting is in exactly one place in the result: under one fire, or on the unmatched list.
-- No fire is placed behind a lookout who supports it. That's checked on every fit, and the proof is that no fire skips the check.
+- No sighting is under a fire that was behind its lookout, whether it's a `FROM`, an `ALSO` or a repeat. That's checked on every fit and for every duplicate, and the proof is that no sighting skips the check.
 - A confident fire has two bearings that are at least 15° from parallel, and states an error of at most 2 km.
 - A fire is `likely` a burn only if it's confident, inside the burn, and every sighting under it is within the burn's hours, including repeats and `ALSO` sightings. Measuring that distance is only tested.
 - No command removes a sighting, except a `CLEAR` that covers it.

@@ -63,10 +63,10 @@ pub fn Fire.absorb(edit self, duplicate: Fire) {
   }
 
   shown = @also + duplicate.support + duplicate.also
-  @also = shown.sorted_by(track => (-track.last_seen().micros(), Int(track.latest.id)))
+  @also = shown.sorted_by(track => track.recency())
 }
 
-// Returns none if the bearings don't agree on a place near `start`.
+// Returns none if the bearings don't agree on a place near `start`, or if it's behind a repeat.
 pub fn locate(
   take support: List<Track>,
   start: Place,
@@ -77,5 +77,9 @@ pub fn locate(
 
   bearings = support.map(track => track.ray())
   fix = try fixes.fit(bearings, start)
+  if not support.all(track => track.earlier.all(it => faces(it.sighting, fix.place))) {
+    return none
+  }
+
   Fire { fix, support, doubts: doubts.of_geometry(bearings, fix.precision) + search_doubts, rivals }
 }

@@ -25,18 +25,29 @@ pub fn build(entries: [Entry]) -> Picture {
     picture.add_fire(finding.group.members.map(at => all[at].latest.id), finding)
   }
 
+  picture.unmatched.sort_by(track => track.recency())
   picture.fires.sort_by(fire => (fire.doubts.size, -fire.support.size))
   picture.fires = duplicates.merge(picture.fires)
   picture
 }
 
-// Moves these sightings' tracks from the unmatched list to a new fire.
+// Moves these sightings' tracks from the unmatched list to a new fire. A repeat that had the fire
+// behind it was of some other smoke, so it stays unmatched.
 fn Picture.add_fire(edit self, ids: [SightingId], finding: Finding) {
   claim every id: SightingId { times_shown(self, id) == times_shown(old self, id) }
 
-  support = @unmatched.filter(track => ids.has(track.latest.id))
+  place = finding.group.fix.place
+  var support = @unmatched.filter(track => ids.has(track.latest.id))
   @unmatched.retain(track => not ids.has(track.latest.id))
-  fire = fires.locate(support, finding.group.fix.place, finding.doubts, finding.rivals)
+  for edit track in support {
+    invariant every id: SightingId {
+      times_in(support, id) + times_in(@unmatched, id) == times_in(old @unmatched, id)
+    }
+
+    @unmatched.append(track.remove_repeats_facing_away(place))
+  }
+
+  fire = fires.locate(support, place, finding.doubts, finding.rivals)
     else panic("the search has fitted these bearings")
   @fires.push(fire)
 }

@@ -38,6 +38,9 @@ pub fn Track.all_sightings(self, holds: fn(Sighting) -> Bool) -> Bool {
 pub fn Track.last_seen(self) -> Moment { @latest.sighting.seen }
 pub fn Track.first_seen(self) -> Moment { @earliest().seen }
 
+// Sorts the latest first, and then the lowest id.
+pub fn Track.recency(self) -> (Int, Int) { (-@last_seen().micros(), Int(@latest.id)) }
+
 fn Track.earliest(self) -> read Sighting {
   if @earlier.last() is some(entry) { entry.sighting } else { @latest.sighting }
 }
@@ -72,6 +75,17 @@ pub fn fold_repeats(entries: [Entry]) -> List<Track> {
   }
 
   tracks
+}
+
+// Takes out the repeats that had a place behind them, and returns them as tracks of their own.
+pub fn Track.remove_repeats_facing_away(edit self, place: Place) -> List<Track> {
+  claim every id: SightingId {
+    times_in_track(self, id) + times_in(result, id) == times_in_track(old self, id)
+  }
+
+  strays = @earlier.filter(entry => not faces(entry.sighting, place))
+  @earlier.retain(entry => faces(entry.sighting, place))
+  fold_repeats(strays)
 }
 
 // Of the tracks that repeat an older sighting, finds the one with the closest bearing.
