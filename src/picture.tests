@@ -126,17 +126,24 @@ fn degrees_off(sighting: Sighting, printed: Str) -> F64 {
   ((bearing - F64(sighting.bearing.units) / 100.0 + 180.0).floor_mod(360.0) - 180.0).abs()
 }
 
+fn points_within(sighting: Sighting, fire: Fire, degrees: F64) -> Bool {
+  allowed = degrees + 0.2  // The Earth isn't quite a sphere.
+  rounding = (1.0 / sighting.position.place().distance_to(fire.fix.place)).to_degrees()
+  degrees_off(sighting, "{fire.fix.place}") <= allowed + rounding
+}
+
 test "on awkward input, each sighting is shown once, and points at its fire" (
   glances: List<Glance>,
 ) {
   picture = build(listed(glances.map(glance => glance.sighting())))
   for fire in picture.fires {
     expect fire.support.size >= 2
-    for track in fire.support {
-      sighting = track.latest.sighting
-      allowed = F64(sighting.accuracy.units) * 0.015 + 0.2  // The Earth isn't quite a sphere.
-      rounding = (1.0 / sighting.position.place().distance_to(fire.fix.place)).to_degrees()
-      expect degrees_off(sighting, "{fire.fix.place}") <= allowed + rounding
+    for (under, accuracies) in [(fire.support, 1.5), (fire.also, 2.0)] {
+      for track in under {
+        latest = track.latest.sighting
+        expect points_within(latest, fire, F64(latest.accuracy.units) / 100.0 * accuracies)
+        expect track.earlier.all(entry => points_within(entry.sighting, fire, 90.0))
+      }
     }
   }
 

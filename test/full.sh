@@ -1,10 +1,23 @@
 #!/bin/bash
 # Fills every list of the built server, with a costly mix of sharp and rough bearings. Checks that
 # the report still shows each sighting once, and that a lookout is heard while it's worked out.
+# Then fills the list again with 1,000 hourly rounds on one smoke.
 set -e
 trap 'kill "$pid" 2> /dev/null || true' EXIT
 
 fail() { echo "$1"; exit 1; }
+
+# Saves the report in report.txt, and fails unless it shows each id from $1 to $2 once.
+read_report() {
+  read -r -t 60 status count <&3
+  [ "$status" = OK ] || fail "the report was $status $count"
+  timeout 20 head -n "$count" <&3 > report.txt
+  awk '$1 == "FROM" || $1 == "ALSO" || $1 == "UNMATCHED" {
+    print $2
+    if (sub(/^repeats=/, "", $NF)) { gsub(/,/, "\n", $NF); print $NF }
+  }' report.txt | sort -n > shown.txt
+  seq "$1" "$2" | cmp - shown.txt || fail "the report doesn't show each sighting once"
+}
 
 OFFICERS=jo:officer-0123456789 "$PROGRAM" --listen "127.0.0.1:$PORT" &
 pid=$!
@@ -35,14 +48,22 @@ read -r -t 20 reply <&4
 [ "$reply" = OK ] || fail "the lookout got $reply"
 if read -r -t 0 <&3; then fail 'the lookout had to wait for the report'; fi
 
-read -r -t 60 status count <&3
-[ "$status" = OK ] || fail "the report was $status $count"
-timeout 20 head -n "$count" <&3 > report.txt
-awk '$1 == "FROM" || $1 == "ALSO" || $1 == "UNMATCHED" {
-  print $2
-  if (sub(/^repeats=/, "", $NF)) { gsub(/,/, "\n", $NF); print $NF }
-}' report.txt | sort -n > shown.txt
-seq 2000 | cmp - shown.txt || fail "the report doesn't show each sighting once"
+read_report 1 2000
+
+echo 'CLEAR BEFORE 2021-01-01T00:00:00Z' >&3
+read -r -t 20 _ <&3
+awk 'BEGIN {
+  for (n = 0; n < 2000; n++) {
+    hour = int(n / 2)
+    seen = sprintf("2020-%02d-%02dT%02d:00:00Z", 1 + hour / 672, 1 + hour / 24 % 28, hour % 24)
+    print "SIGHT truck-" n % 8, (n % 2 ? "-37 145 38.8" : "-37 145.2 321.2"), 1, seen
+  }
+}' >&3 &
+[ "$(timeout 200 head -n 2000 <&3 | grep -c '^OK')" = 2000 ] || fail 'a round was refused'
+echo REPORT >&3
+read_report 2001 4000
+[ "$(grep -c '^FIRE' report.txt) $(grep -c '^  ALSO' report.txt)" = '1 1998' ] \
+  || fail "the rounds aren't all under one fire"
 
 kill "$pid"
 wait "$pid"
