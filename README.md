@@ -82,7 +82,7 @@ Hourly rounds, a missed round or a rougher second look all locate the same fire 
 It has two limits. A new fire on the spot of an uncleared one shows as the same fire, and a fire that has moved may still show twice.
 
 ## What's proved
-- Each sighting is in exactly one place in the result: under one fire, or on the unmatched list.
+- Each sighting is in exactly one place in the result: under one fire, or on the unmatched list. So a fire that's put under another is never also listed.
 - No sighting is under a fire that was behind its lookout, whether it's a `FROM`, an `ALSO` or a repeat. That's checked on every fit and for every duplicate, and the proof is that no sighting skips the check.
 - A confident fire has two bearings that are at least 15° from parallel, and states an error of at most 2 km.
 - A fire is `likely` a burn only if it's confident, inside the burn, and every sighting under it is within the burn's hours, including repeats and `ALSO` sightings. Measuring that distance is only tested.
@@ -93,4 +93,4 @@ That a saved sighting is never altered is checked after every change.
 ## What's only tested
 Everything else, including the geometry, the ellipses, which bearings are grouped, which fires are duplicates, whom to ask, logging in, printing the result, that a burn hides nothing, and that an acknowledged sighting survives a power failure.
 
-The grouping is a search, and can be wrong, since three bearings do sometimes meet by chance. On simulated days with six lookouts, eight fires and bearings good to 1°, it finds 19 fires in 20, and at most 1 confident fire in 100 is false. With only three lookouts and six fires, about 1 in 20 was false. A report on 600 bearings takes under a second, and the worst full list that was tried took six.
+The grouping is a search, and can be wrong, since three bearings do sometimes meet by chance. On simulated days with six lookouts, eight fires and bearings good to 1°, it finds 19 fires in 20, and at most 1 confident fire in 100 is false. With only three lookouts and six fires, about 1 in 20 was false. A report on 600 bearings takes under a second, and the worst full list that was tried took about 20.
