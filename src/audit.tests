@@ -1,0 +1,97 @@
+// Holds a printed report to the rules in NOTES.md. The rules are written out again here, with
+// their own geometry, so that they share no mistake with the server.
+import ./burns { Burn }
+import ./earth { Position }
+import ./printed { degrees, Printed, PrintedFire }
+import ./sighting { Entry, Sighting }
+
+// A printed position is rounded, by up to this many metres.
+const rounding = 1.0
+
+pub fn audit(reply: Str, entries: [Entry], register: [Burn]) -> Printed {
+  report = printed.read_report(reply, entries)
+
+  // Every sighting is shown exactly once.
+  shown =
+    report.fires.flat_map(fire => fire.entries()) + report.unmatched.flat_map(row => row.entries())
+  expect shown.map(entry => Int(entry.id)).sorted() == entries.map(entry => Int(entry.id)).sorted()
+
+  for fire in report.fires {
+    check_position(fire)
+    check_doubts(fire)
+    check_burns(fire, register)
+  }
+
+  report
+}
+
+fn check_position(fire: PrintedFire) {
+  expect fire.from.size >= 2
+  for sighting in fire.sightings() { expect points_within(sighting, fire.position, 90.0) }
+
+  for (rows, accuracies) in [(fire.from, 1.5), (fire.also, 2.0)] {
+    for row in rows {
+      latest = row.latest.sighting
+      expect points_within(latest, fire.position, accuracies * degrees(latest.accuracy))
+      expect 50.0 - rounding <= metres(latest.position, fire.position) <= 80_000.0 + rounding
+    }
+  }
+}
+
+fn check_doubts(fire: PrintedFire) {
+  from = fire.from.map(row => row.latest.sighting)
+  has_two = from.any(a => from.any(b => cross_well(a, b)))
+  has_three = from.any(a => {
+    from.any(b => cross_well(a, b) and from.any(c => cross_well(a, c) and cross_well(b, c)))
+  })
+
+  expect fire.doubts.has("parallel") == not has_two
+  expect fire.doubts.has("unchecked") == not has_three
+  expect fire.doubts.has("vague") == (fire.long_error > 2_000)
+  expect fire.is_confident == fire.doubts.is_empty()
+  expect fire.has_advice == not fire.is_confident
+}
+
+fn cross_well(a: Sighting, b: Sighting) -> Bool {
+  apart = (a.bearing.units - b.bearing.units).abs() % 18_000
+  [apart, 18_000 - apart].all(cut => cut >= 1_500 and cut > a.accuracy.units + b.accuracy.units)
+}
+
+fn check_burns(fire: PrintedFire, register: [Burn]) {
+  for (name, word) in fire.burns {
+    burn = register.first_where(it => it.name == name) else panic("the report made up a burn")
+    outside = metres(burn.centre, fire.position) - F64(burn.radius)
+    is_in_hours = fire.sightings().all(it => burn.starts <= it.seen <= burn.ends)
+    expect outside <= F64(fire.long_error) + rounding
+    match word {
+      "likely" => expect is_in_hours and fire.is_confident and outside <= rounding
+      "possible" => expect is_in_hours and not (fire.is_confident and outside < -rounding)
+      else => expect word == "out-of-hours" and not is_in_hours
+    }
+  }
+
+  around = register.count(burn => metres(burn.centre, fire.position) < F64(burn.radius) - rounding)
+  expect min(around, 3) <= fire.burns.size <= 3
+}
+
+fn points_within(sighting: Sighting, smoke: Position, allowed: F64) -> Bool {
+  (distance, bearing) = course(sighting.position, smoke)
+  miss = ((bearing - degrees(sighting.bearing) + 180.0).floor_mod(360.0) - 180.0).abs()
+  miss <= allowed + (rounding / distance).to_degrees()
+}
+
+pub fn metres(from: Position, to: Position) -> F64 { course(from, to).0 }
+
+// The distance and the bearing, by the surveyor's mid-latitude formula on the WGS 84 ellipsoid.
+fn course(from: Position, to: Position) -> (F64, F64) {
+  eccentricity_squared = 0.00669438
+  middle = ((from.latitude + to.latitude) / 2.0).to_radians()
+  across = (to.longitude - from.longitude).to_radians()
+  squash = 1.0 - eccentricity_squared * middle.sin().powi(2)
+  radius = 6_378_137.0 / squash.sqrt()
+  east = across * radius * middle.cos()
+  north =
+    (to.latitude - from.latitude).to_radians() * radius * (1.0 - eccentricity_squared) / squash
+  bearing = east.atan2(north) - across * middle.sin() / 2.0
+  ((east * east + north * north).sqrt(), bearing.to_degrees())
+}
