@@ -23,3 +23,16 @@ test "printed reports on busy days keep the rules, and have every kind of line" 
 
   expect kinds.filter(kind => replies.count(reply => reply.contains(kind)) < 10) == []
 }
+
+// The report's lines, without what it says about burns.
+fn without_burns(reply: Str) -> Text {
+  lines = reply.lines()[1..].filter(line => not line.starts_with("  BURN "))
+  lines.map(line => line.cut_text(" burn=").0).join("\n")
+}
+
+test "burns add notes to a report, and change nothing else in it" (drawn: Muddle, seed: Int) {
+  for day in [drawn, muddle.busy(seed)] {
+    expect without_burns(report_on(day, day.register()))
+      == report_on(day, []).lines()[1..].join("\n")
+  }
+}
