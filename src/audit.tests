@@ -18,6 +18,7 @@ pub fn audit(reply: Str, entries: [Entry], register: [Burn]) -> Printed {
 
   for fire in report.fires {
     check_position(fire)
+    check_posts(fire)
     check_doubts(fire)
     check_burns(fire, register)
   }
@@ -36,6 +37,17 @@ fn check_position(fire: PrintedFire) {
       expect 50.0 - rounding <= metres(latest.position, fire.position) <= 80_000.0 + rounding
     }
   }
+}
+
+// A lookout gives a fire one bearing from each post.
+fn check_posts(fire: PrintedFire) {
+  for at, a in fire.from {
+    for b in fire.from[..at] { expect not share_post(a.latest.sighting, b.latest.sighting) }
+  }
+}
+
+fn share_post(a: Sighting, b: Sighting) -> Bool {
+  a.lookout == b.lookout and metres(a.position, b.position) <= 200.0
 }
 
 fn check_doubts(fire: PrintedFire) {

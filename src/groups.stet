@@ -21,10 +21,8 @@ pub const max_work = 2_000_000_000
 
 type Sightline {
   ray: Ray,
-  post: Int,   // The same for all the bearings that a lookout took from one spot.
-  worth: F64,  // How unlikely it is to pass through a given place by chance.
-  first_seen: Moment,
-  last_seen: Moment,
+  worth: F64,            // How unlikely it is to pass through a given place by chance.
+  partners: List<Bool>,  // For each other bearing, whether the two can be of one plume.
 }
 
 pub type Scene { lines: List<Sightline> }
@@ -36,18 +34,10 @@ pub data Group { members: List<Int>, fix: Fix, score: F64 }
 pub fn Group.cost(self) -> Int { @members.size * (@members.size + 100) }
 
 pub fn Scene.new(all: [Track]) -> Scene {
-  lines = all.map(track => {
-    sighting = track.latest.sighting
-    post = all.find_where(
-      other => other.latest.sighting.is_from(sighting.lookout, sighting.position)
-    ) else panic("a sighting is from its own post")
-    Sightline {
-      ray: track.ray(),
-      post,
-      worth: (earth.radians(360) / earth.radians(sighting.accuracy)).ln(),
-      first_seen: track.first_seen(),
-      last_seen: track.last_seen(),
-    }
+  lines = all.map(track => Sightline {
+    ray: track.ray(),
+    worth: (earth.radians(360) / earth.radians(track.latest.sighting.accuracy)).ln(),
+    partners: all.map(other => track.can_cross(other)),
   })
 
   Scene { lines }
@@ -55,14 +45,7 @@ pub fn Scene.new(all: [Track]) -> Scene {
 
 pub fn Scene.bearings(self) -> List<Int> { List.filled_by(@lines.size, at => at) }
 
-// Two bearings from one post are of two plumes, and so are two that were taken far apart in time.
-fn Scene.can_pair(self, first: Int, second: Int) -> Bool {
-  a = @lines[first]
-  b = @lines[second]
-  a.post != b.post
-    and a.first_seen - b.last_seen <= tracks.max_gap
-    and b.first_seen - a.last_seen <= tracks.max_gap
-}
+fn Scene.can_pair(self, first: Int, second: Int) -> Bool { @lines[first].partners[second] }
 
 fn Scene.group_of(self, take members: List<Int>, start: Place) -> Group? {
   if members.size < 2 { return none }
@@ -95,7 +78,7 @@ pub fn Scene.pair(self, first: Int, second: Int) -> Group? {
 // Whether a bearing passes near a group that has none from its post, at about the same time.
 pub fn Scene.might_join(self, group: Group, bearing: Int) -> Bool {
   @lines[bearing].ray.passes_near(group.fix.place)
-    and group.members.all(member => @can_pair(member, bearing))
+    and group.members.all(member => @can_pair(bearing, member))
 }
 
 // The group with one more bearing, if that makes it better.
@@ -134,7 +117,7 @@ pub fn Scene.grown(self, take group: Group, near: [Int]) -> Group {
 fn Scene.joined_by_all(self, group: Group, newcomers: [Int]) -> Group? {
   var members = group.members, place = group.fix.place
   for bearing in newcomers {
-    if @lines[bearing].ray.points_at(place) and members.all(member => @can_pair(member, bearing)) {
+    if @lines[bearing].ray.points_at(place) and members.all(member => @can_pair(bearing, member)) {
       members.push(bearing)
     }
   }

@@ -38,3 +38,16 @@ test "a post gives a fire one bearing, but a crew that moves can cross its own" 
   expect grouped([sees("truck", km(0.0, 0.0), smoke), sees("truck", km(8.0, 0.0), smoke)])
     == [[1, 2]]
 }
+
+test "two bearings within 200 m are from one post, wherever else the lookout has stood" {
+  elsewhere = looks("truck", km(0.0, -0.15), 200, seen: noon + 1m)
+  both = [sees("truck", km(0.0, 0.0), smoke), sees("truck", km(0.0, 0.15), smoke)]
+  east = sees("east", km(25.0, 0.0), smoke)
+  expect grouped(both + [east, elsewhere]).map(ids => ids.size) == [2]
+}
+
+test "two bearings over 200 m apart can cross, though the lookout has also stood between them" {
+  between = looks("truck", km(10.0, 14.5), 180, seen: noon + 1m)
+  both = [sees("truck", km(9.85, 14.5), smoke), sees("truck", km(10.15, 14.5), smoke)]
+  expect grouped(both + [between]) == [[1, 2]]
+}

@@ -30,6 +30,13 @@ pub fn are_two_plumes(a: Sighting, b: Sighting) -> Bool {
     and a.is_from(b.lookout, b.position)
 }
 
+// Two bearings from one post are of two plumes, and so are two that were taken far apart in time.
+pub fn Track.can_cross(self, other: Track) -> Bool {
+  @first_seen() - other.last_seen() <= max_gap
+    and other.first_seen() - @last_seen() <= max_gap
+    and not @latest.sighting.is_from(other.latest.sighting.lookout, other.latest.sighting.position)
+}
+
 // Tests the latest sighting and its repeats.
 pub fn Track.all_sightings(self, holds: fn(Sighting) -> Bool) -> Bool {
   holds(@latest.sighting) and @earlier.all(entry => holds(entry.sighting))
