@@ -13,6 +13,7 @@
 7. A fire that's put under another is never also listed.
 8. Every sighting is shown exactly once, and never under a fire that's behind its lookout.
 9. A fire with any sighting outside a burn's hours is never `likely` that burn.
+10. Two plumes that a lookout told apart are never put together: no fire has two different bearings that one post gave less than 2 minutes apart, counting repeats and `ALSO` sightings.
 
 ## Other rules
 - A bearing is within its accuracy of the smoke 19 times in 20.

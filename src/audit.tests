@@ -19,6 +19,7 @@ pub fn audit(reply: Str, entries: [Entry], register: [Burn]) -> Printed {
   for fire in report.fires {
     check_position(fire)
     check_posts(fire)
+    check_plumes(fire)
     check_doubts(fire)
     check_burns(fire, register)
   }
@@ -44,6 +45,16 @@ fn check_posts(fire: PrintedFire) {
   for at, a in fire.from {
     for b in fire.from[..at] { expect not share_post(a.latest.sighting, b.latest.sighting) }
   }
+}
+
+// Two plumes that a lookout told apart are never put together.
+fn check_plumes(fire: PrintedFire) {
+  all = fire.sightings()
+  expect not all.any(a => all.any(b => told_apart(a, b)))
+}
+
+pub fn told_apart(a: Sighting, b: Sighting) -> Bool {
+  a.bearing != b.bearing and (a.seen - b.seen).seconds().abs() < 120 and share_post(a, b)
 }
 
 fn share_post(a: Sighting, b: Sighting) -> Bool {

@@ -51,3 +51,14 @@ test "two bearings over 200 m apart can cross, though the lookout has also stood
   both = [sees("truck", km(9.85, 14.5), smoke), sees("truck", km(10.15, 14.5), smoke)]
   expect grouped(both + [between]) == [[1, 2]]
 }
+
+test "two plumes stay apart when the lookout repeats each from a different post" {
+  sweep = [looks("west", km(0.0, 0.0), 33.7), looks("west", km(0.0, 0.0), 34.5)]
+  again = [
+    looks("west", km(0.0, -0.15), 33.7, seen: noon + 10m),
+    looks("west", km(0.0, 0.15), 34.5, seen: noon + 10m),
+  ]
+  east = sees("east", km(25.0, 0.0), smoke)
+  expect grouped(again[..] + [east]) == [[1, 2, 3]]
+  expect grouped(sweep[..] + again + [east]).map(ids => ids.size) == [2]
+}

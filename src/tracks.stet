@@ -35,6 +35,12 @@ pub fn Track.can_cross(self, other: Track) -> Bool {
   @first_seen() - other.last_seen() <= max_gap
     and other.first_seen() - @last_seen() <= max_gap
     and not @latest.sighting.is_from(other.latest.sighting.lookout, other.latest.sighting.position)
+    and not @was_told_apart_from(other)
+}
+
+// The latest sightings may be from two posts though their repeats were from one.
+fn Track.was_told_apart_from(self, other: Track) -> Bool {
+  not @all_sightings(a => other.all_sightings(b => not are_two_plumes(a, b)))
 }
 
 // Tests the latest sighting and its repeats.
