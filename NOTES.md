@@ -21,8 +21,8 @@
 - A bearing supports a fire only if it misses it by at most one and a half times its accuracy.
 - Bearings cross only if they, or their repeats, were taken within 30 minutes of each other.
 - A lookout gives a fire one bearing from each post. Moving more than 200 m makes a new post.
-- A sighting replaces an earlier one as its repeat if it's from the same post, 2 to 30 minutes later, at least as accurate, and within their two accuracies of it. The very same bearing may come sooner.
-- If a repeated bearing locates a fire that was behind the lookout for one of the earlier sightings, that sighting is listed as unmatched.
+- A sighting replaces an earlier one as its repeat if it's from the same post, 2 to 30 minutes later, at least as accurate, and within their two accuracies of it. The very same bearing may come sooner. In a run of repeats, the time is measured to the next one, and the rest to the latest.
+- If a repeated bearing locates a fire that was behind the lookout for one of the earlier sightings, that sighting is listed as unmatched. It then bridges no gap of over 30 minutes, either to another bearing or to an older repeat, which is unmatched too.
 - A fire is `parallel` if no two of its bearings cross at 15° or more, and at more than their two accuracies. It's `unchecked` if no three all cross like that, and `vague` if its error is over 2 km. So two bearings never make a confident fire.
 - Bearings so nearly parallel that the error would be over 80 km make no fire, and stay unmatched.
 - A fire is `contested` if the search finds an explanation without it that has odds of better than about 1 to 20, or if its bearings could all be near misses of a stronger fire.

@@ -2,7 +2,7 @@
 // their own geometry, so that they share no mistake with the server.
 import ./burns { Burn }
 import ./earth { Position }
-import ./printed { degrees, Printed, PrintedFire }
+import ./printed { degrees, Printed, PrintedFire, Row }
 import ./sighting { Entry, Sighting }
 
 // A printed position is rounded, by up to this many metres.
@@ -16,15 +16,34 @@ pub fn audit(reply: Str, entries: [Entry], register: [Burn]) -> Printed {
     report.fires.flat_map(fire => fire.entries()) + report.unmatched.flat_map(row => row.entries())
   expect shown.map(entry => Int(entry.id)).sorted() == entries.map(entry => Int(entry.id)).sorted()
 
+  for row in report.fires.flat_map(fire => fire.from + fire.also) + report.unmatched {
+    check_repeats(row)
+  }
+
   for fire in report.fires {
     check_position(fire)
     check_posts(fire)
+    check_times(fire)
     check_plumes(fire)
     check_doubts(fire)
     check_burns(fire, register)
   }
 
   report
+}
+
+fn check_repeats(row: Row) {
+  latest = row.latest.sighting
+  chain = row.sightings()
+  for at in 1..chain.size {
+    (later, repeat) = (chain[at - 1], chain[at])
+    least = if later.bearing == repeat.bearing { 0 } else { 120 }
+    expect least <= (later.seen - repeat.seen).seconds() <= 1_800
+    expect share_post(latest, repeat) and latest.accuracy <= repeat.accuracy
+
+    apart = (latest.bearing.units - repeat.bearing.units).abs()
+    expect min(apart, 36_000 - apart) <= latest.accuracy.units + repeat.accuracy.units
+  }
 }
 
 fn check_position(fire: PrintedFire) {
@@ -44,6 +63,17 @@ fn check_position(fire: PrintedFire) {
 fn check_posts(fire: PrintedFire) {
   for at, a in fire.from {
     for b in fire.from[..at] { expect not share_post(a.latest.sighting, b.latest.sighting) }
+  }
+}
+
+// Bearings cross only if they, or their repeats, were taken within 30 minutes of each other.
+fn check_times(fire: PrintedFire) {
+  for first in fire.from {
+    for second in fire.from {
+      expect first.sightings().any(a => {
+        second.sightings().any(b => (a.seen - b.seen).seconds().abs() <= 1_800)
+      })
+    }
   }
 }
 

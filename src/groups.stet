@@ -23,6 +23,19 @@ type Sightline {
   ray: Ray,
   worth: F64,            // How unlikely it is to pass through a given place by chance.
   partners: List<Bool>,  // For each other bearing, whether the two can be of one plume.
+  last_seen: Moment,
+  repeats: List<(Ray, Moment)>,  // The latest comes first.
+}
+
+// When its track would begin, after `Track.remove_repeats_facing_away`. The search asks this too
+// often to build that track.
+fn Sightline.first_seen_facing(self, place: Place) -> Moment {
+  var first = @last_seen
+  for (ray, seen) in @repeats {
+    if first - seen <= tracks.max_gap and ray.distance_ahead(place) > 0.0 { first = seen }
+  }
+
+  first
 }
 
 pub type Scene { lines: List<Sightline> }
@@ -38,6 +51,8 @@ pub fn Scene.new(all: [Track]) -> Scene {
     ray: track.ray(),
     worth: (earth.radians(360) / earth.radians(track.latest.sighting.accuracy)).ln(),
     partners: all.map(other => track.can_cross(other)),
+    last_seen: track.last_seen(),
+    repeats: track.earlier.map(entry => (tracks.ray_of(entry.sighting), entry.sighting.seen)),
   })
 
   Scene { lines }
@@ -50,8 +65,19 @@ fn Scene.can_pair(self, first: Int, second: Int) -> Bool { @lines[first].partner
 fn Scene.group_of(self, take members: List<Int>, start: Place) -> Group? {
   if members.size < 2 { return none }
   fix = try fixes.fit(members.map(at => @lines[at].ray), start)
+  if not @were_seen_together(members, fix.place) { return none }
   score = @score(members, fix.place)
   Group { members, fix, score }
+}
+
+// A repeat that had the place behind it was of some other smoke, so it can't bridge a gap in time.
+fn Scene.were_seen_together(self, members: [Int], place: Place) -> Bool {
+  stalest = members.min_by(at => @lines[at].last_seen) else panic("a group has bearings")
+  deadline = @lines[stalest].last_seen + tracks.max_gap
+  members.all(at => {
+    line = @lines[at]
+    line.last_seen <= deadline or line.first_seen_facing(place) <= deadline
+  })
 }
 
 // The two sharpest bearings only make a crossing, and the others are the evidence for it. Of two

@@ -196,3 +196,26 @@ test "a rough repeat that points away from the fire is unmatched" {
   expect picture.fires.map(fire => ids(fire.support)) == [[1, 2, 3]]
   expect ids(picture.unmatched) == [4]
 }
+
+test "a repeat that had the fire behind it doesn't bring another bearing within 30 minutes" {
+  west = sees("west", km(0.0, 0.0), smoke, seen: noon - 45m)
+  truck = looks("truck", km(10.0, 14.9), 0)
+  for (north, fire_count) in [(14.95, 1), (15.05, 0)] {
+    repeat = looks("truck", km(10.0, north), 0, seen: noon - 20m)
+    expect build(listed([west, truck, repeat])).fires.size == fire_count
+  }
+}
+
+test "a repeat that had the fire behind it doesn't make a repeat of one that's too old" {
+  for (age, unmatched) in [(30m, "3"), (31m, "3 4")] {
+    picture = build(listed([
+      sees("west", km(0.0, 0.0), smoke),
+      looks("truck", km(10.0, 14.9), 0),
+      looks("truck", km(10.0, 15.05), 0, seen: noon - 20m),
+      looks("truck", km(10.0, 14.9), 0, seen: noon - age),
+    ]))
+    expect picture.fires.map(fire => ids(fire.support)) == [[1, 2]]
+    entries = picture.unmatched.flat_map(track => [track.latest] + track.earlier)
+    expect entries.map(entry => "{entry.id}").join(" ") == unmatched
+  }
+}

@@ -15,7 +15,7 @@ pub data Track { latest: Entry, earlier: List<Entry> = [] }
 
 pub fn Track.ray(self) -> Ray { ray_of(@latest.sighting) }
 
-fn ray_of(sighting: Sighting) -> Ray {
+pub fn ray_of(sighting: Sighting) -> Ray {
   Ray(sighting.position.place(), sighting.bearing, sighting.accuracy)
 }
 
@@ -90,14 +90,23 @@ pub fn fold_repeats(entries: [Entry]) -> List<Track> {
   tracks
 }
 
-// Takes out the repeats that had a place behind them, and returns them as tracks of their own.
+// Takes out the repeats that had a place behind them, and any that are too old to be repeats
+// without those. Returns them as tracks of their own.
 pub fn Track.remove_repeats_facing_away(edit self, place: Place) -> List<Track> {
   claim every id: SightingId {
     times_in_track(self, id) + times_in(result, id) == times_in_track(old self, id)
   }
 
-  strays = @earlier.filter(entry => not faces(entry.sighting, place))
-  @earlier.retain(entry => faces(entry.sighting, place))
+  var kept = Track { latest: @latest }, strays = List<Entry>()
+  for entry in @earlier {
+    if faces(entry.sighting, place) and kept.repeats(entry.sighting) {
+      kept.earlier.push(entry)
+    } else {
+      strays.push(entry)
+    }
+  }
+
+  self = kept
   fold_repeats(strays)
 }
 
