@@ -33,17 +33,22 @@ pub fn audit(reply: Str, entries: [Entry], register: [Burn]) -> Printed {
 }
 
 fn check_repeats(row: Row) {
-  latest = row.latest.sighting
   chain = row.sightings()
   for at in 1..chain.size {
-    (later, repeat) = (chain[at - 1], chain[at])
-    least = if later.bearing == repeat.bearing { 0 } else { 120 }
-    expect least <= (later.seen - repeat.seen).seconds() <= 1_800
-    expect share_post(latest, repeat) and latest.accuracy <= repeat.accuracy
-
-    apart = (latest.bearing.units - repeat.bearing.units).abs()
-    expect min(apart, 36_000 - apart) <= latest.accuracy.units + repeat.accuracy.units
+    expect follows(chain[at - 1], chain[at]) and could_replace(chain[0], chain[at])
   }
+}
+
+pub fn follows(newer: Sighting, older: Sighting) -> Bool {
+  least = if newer.bearing == older.bearing { 0 } else { 120 }
+  least <= (newer.seen - older.seen).seconds() <= 1_800
+}
+
+pub fn could_replace(newer: Sighting, older: Sighting) -> Bool {
+  apart = (newer.bearing.units - older.bearing.units).abs()
+  share_post(newer, older)
+    and newer.accuracy <= older.accuracy
+    and min(apart, 36_000 - apart) <= newer.accuracy.units + older.accuracy.units
 }
 
 fn check_position(fire: PrintedFire) {

@@ -37,7 +37,7 @@ test "the three nearest burns are noted" {
 }
 
 test "a lone bearing notes the burns that are ahead of it, in sight and in their hours" {
-  track = Track { latest: listed([looks("ida", km(0.0, 0.0), 0)])[0] }
+  track = picture.build(listed([looks("ida", km(0.0, 0.0), 0)])).unmatched[0]
   register = [
     burn_at(km(0.6, 10.0), name: "ahead"),
     burn_at(km(0.0, -0.2), name: "around"),

@@ -11,7 +11,29 @@ pub const max_gap = 30m
 const sweep_time = 2m
 
 // `latest` gives the bearing, and `earlier` goes back in time from it.
-pub data Track { latest: Entry, earlier: List<Entry> = [] }
+pub type Track { pub readonly latest: Entry, pub readonly earlier: List<Entry> = [] }
+  // A repeat is from the same post, no more accurate, and within the two accuracies.
+  claim every entry in @earlier { could_replace(@latest.sighting, entry.sighting) }
+
+  // Each was taken 2 to 30 minutes before the next, or sooner if it's the very same bearing.
+  claim if @earlier.size > 0 { follows(@latest.sighting, @earlier[0].sighting) }
+  claim every at in 1..@earlier.size { follows(@earlier[at - 1].sighting, @earlier[at].sighting) }
+
+pub spec fn share_post(a: Sighting, b: Sighting) -> Bool {
+  a.lookout == b.lookout and a.position.place().distance_to(b.position.place()) <= 200.0
+}
+
+spec fn could_replace(newer: Sighting, older: Sighting) -> Bool {
+  hundredths = (newer.bearing.units - older.bearing.units).abs()
+  share_post(newer, older)
+    and newer.accuracy <= older.accuracy
+    and min(hundredths, 36_000 - hundredths) <= newer.accuracy.units + older.accuracy.units
+}
+
+spec fn follows(newer: Sighting, older: Sighting) -> Bool {
+  gap = newer.seen - older.seen
+  0s <= gap <= 30m and (gap >= 2m or newer.bearing == older.bearing)
+}
 
 pub fn Track.ray(self) -> Ray { ray_of(@latest.sighting) }
 
@@ -81,7 +103,7 @@ pub fn fold_repeats(entries: [Entry]) -> List<Track> {
     }
 
     if find_track(tracks, entry.sighting) is some(at) {
-      tracks[at].earlier.push(entry)
+      tracks[at].add_repeat(entry)
     } else {
       tracks.push(Track { latest: entry })
     }
@@ -98,9 +120,14 @@ pub fn Track.remove_repeats_facing_away(edit self, place: Place) -> List<Track> 
   }
 
   var kept = Track { latest: @latest }, strays = List<Entry>()
-  for entry in @earlier {
+  for done, entry in @earlier {
+    invariant every id: SightingId {
+      times_in_track(kept, id) + strays.count(it => it.id == id)
+        == times_in_track(self, id) - @earlier[done..].count(it => it.id == id)
+    }
+
     if faces(entry.sighting, place) and kept.repeats(entry.sighting) {
-      kept.earlier.push(entry)
+      kept.add_repeat(entry)
     } else {
       strays.push(entry)
     }
@@ -110,8 +137,16 @@ pub fn Track.remove_repeats_facing_away(edit self, place: Place) -> List<Track> 
   fold_repeats(strays)
 }
 
+fn Track.add_repeat(edit self, entry: Entry) {
+  proved require @repeats(entry.sighting)
+
+  @earlier.push(entry)
+}
+
 // Of the tracks that repeat an older sighting, finds the one with the closest bearing.
 fn find_track(tracks: [Track], older: Sighting) -> Int? {
+  claim if result is some(at) { 0 <= at < tracks.size and tracks[at].repeats(older) }
+
   var matches = List<Int>()
   for at, track in tracks {
     if track.repeats(older) { matches.push(at) }
@@ -123,7 +158,7 @@ fn find_track(tracks: [Track], older: Sighting) -> Int? {
 fn Track.repeats(self, older: Sighting) -> Bool {
   newer = @latest.sighting
   gap = @first_seen() - older.seen
-  if gap > max_gap or not newer.is_from(older.lookout, older.position) { return false }
+  if not (0s <= gap <= max_gap and newer.is_from(older.lookout, older.position)) { return false }
 
   // A rough glance mustn't replace a careful bearing.
   if newer.accuracy > older.accuracy { return false }

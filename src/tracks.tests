@@ -1,5 +1,6 @@
+import ./audit
 import ./district { km, listed, looks, noon }
-import ./earth { Bearing }
+import ./earth { Bearing, Degrees }
 import ./sighting { Accuracy }
 
 fn ida(bearing: Bearing, after: Duration, accuracy: Accuracy = 1) -> Sighting {
@@ -39,4 +40,21 @@ test "repeating one of two close plumes doesn't swallow the other" {
 
 test "the very same bearing is a repeat, however soon it comes" {
   expect folded([ida(40, 0s), ida(40, 5s)]) == [[2, 1]]
+}
+
+test "of two sightings, the later is a repeat just when the rule allows it" {
+  older = ida(359, 0s, accuracy: 2)
+  for after in [0s, 119s, 2m, 30m, 1_801s] {
+    for metres in [0.0, 199.0, 201.0] {
+      for accuracy in [1, 2, 3] {
+        for hundredths in [0, 1, 300, 301, 400, 401, -300, -301] {
+          bearing = earth.bearing_of(older.bearing + Degrees.units(hundredths))
+          post = km(0.0, metres / 1_000.0)
+          newer = looks("ida", post, bearing, Degrees.units(100 * accuracy), noon + after)
+          is_repeat = audit.follows(newer, older) and audit.could_replace(newer, older)
+          expect folded([newer, older]).size == if is_repeat { 1 } else { 2 }
+        }
+      }
+    }
+  }
 }
