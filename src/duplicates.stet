@@ -55,6 +55,6 @@ fn rank(fire: Fire) -> (Int, F64, Int) {
 fn goes_under(fire: Fire, kept: Fire) -> Bool {
   place = kept.fix.place
   fire.support.all(track => track.ray().points_roughly_at(place))
-    and fire.all_sightings(a => kept.all_sightings(b => not tracks.are_two_plumes(a, b)))
+    and not kept.was_told_apart_from(fire)
     and fire.all_sightings(sighting => tracks.faces(sighting, place))  // A repeat may not.
 }

@@ -4,7 +4,7 @@ import ./doubts { Doubt }
 import ./earth { Bearing, Place }
 import ./fixes { Fix }
 import ./sighting { Sighting, SightingId }
-import ./tracks { faces, times_in, Track }
+import ./tracks { faces, never_told_apart, seen_near, share_post, times_in, Track }
 
 pub type Fire {
   pub readonly fix: Fix,
@@ -17,6 +17,24 @@ pub type Fire {
   // has it behind either.
   claim all_face(@support, @fix.place)
   claim all_face(@also, @fix.place)
+
+  // A lookout gives a fire one bearing from each post.
+  claim every i, a in @support {
+    every j, b in @support {
+      i == j or not share_post(a.latest.sighting, b.latest.sighting)
+    }
+  }
+
+  // Bearings cross only if they, or their repeats, were taken within 30 minutes of each other.
+  claim every a in @support {
+    every b in @support {
+      seen_near(a, b.latest.sighting.seen) or seen_near(b, a.latest.sighting.seen)
+    }
+  }
+
+  // Two plumes that a lookout told apart are never put together.
+  claim none_told_apart(@support, @support)
+  claim none_told_apart(@support, @also) and none_told_apart(@also, @also)
 
   // Nearly parallel bearings never produce a confident position.
   claim if @doubts.is_empty() {
@@ -31,9 +49,18 @@ pub type Fire {
   claim if @doubts.is_empty() { @fix.precision.long_error() <= 2_000.0 }
 
 spec fn all_face(shown: [Track], place: Place) -> Bool {
-  every track in shown {
-    faces(track.latest.sighting, place)
-      and every entry in track.earlier { faces(entry.sighting, place) }
+  every track in shown { track_faces(track, place) }
+}
+
+spec fn track_faces(track: Track, place: Place) -> Bool {
+  opaque
+  faces(track.latest.sighting, place)
+    and every entry in track.earlier { faces(entry.sighting, place) }
+}
+
+spec fn none_told_apart(first: [Track], second: [Track]) -> Bool {
+  every a in first {
+    every b in second { never_told_apart(a, b) and never_told_apart(b, a) }
   }
 }
 
@@ -55,18 +82,35 @@ pub fn Fire.all_sightings(self, holds: fn(Sighting) -> Bool) -> Bool {
     and @also.all(track => track.all_sightings(holds))
 }
 
+// Whether a lookout saw the two fires as two plumes.
+pub fn Fire.was_told_apart_from(self, other: Fire) -> Bool {
+  any_told_apart(@support, other.support)
+    or any_told_apart(@support, other.also)
+    or any_told_apart(@also, other.support)
+    or any_told_apart(@also, other.also)
+}
+
+fn any_told_apart(first: [Track], second: [Track]) -> Bool {
+  claim result or none_told_apart(first, second)
+
+  first.any(a => second.any(b => a.was_told_apart_from(b)))
+}
+
 // Shows a duplicate's sightings under this fire.
 pub fn Fire.absorb(edit self, duplicate: Fire) {
   proved require all_face(duplicate.support, @fix.place), all_face(duplicate.also, @fix.place)
+  proved require not @was_told_apart_from(duplicate)
   claim every id: SightingId {
     times_under(self, id) == times_under(old self, id) + times_under(duplicate, id)
   }
 
   shown = @also + duplicate.support + duplicate.also
+  prove all_face(shown, @fix.place)
   @also = shown.sorted_by(track => track.recency())
 }
 
-// Returns none if the bearings don't agree on a place near `start`, or if it's behind a repeat.
+// Returns none if the bearings can't be of one plume, if they don't agree on a place near `start`,
+// or if it's behind a repeat.
 pub fn locate(
   take support: List<Track>,
   start: Place,
@@ -75,6 +119,7 @@ pub fn locate(
 ) -> Fire? {
   claim if result is some(fire) { identical(fire.support, old support) }
 
+  if not all_cross(support) or any_told_apart(support, support) { return none }
   bearings = support.map(track => track.ray())
   fix = try fixes.fit(bearings, start)
   if not support.all(track => track.earlier.all(it => faces(it.sighting, fix.place))) {
@@ -82,4 +127,20 @@ pub fn locate(
   }
 
   Fire { fix, support, doubts: doubts.of_geometry(bearings, fix.precision) + search_doubts, rivals }
+}
+
+fn all_cross(support: [Track]) -> Bool {
+  claim if result {
+    every i, a in support {
+      every j, b in support { i == j or a.can_cross(b) }
+    }
+  }
+
+  for i, a in support {
+    for j, b in support {
+      if i != j and not a.can_cross(b) { return false }
+    }
+  }
+
+  true
 }

@@ -19,10 +19,6 @@ pub type Track { pub readonly latest: Entry, pub readonly earlier: List<Entry> =
   claim if @earlier.size > 0 { follows(@latest.sighting, @earlier[0].sighting) }
   claim every at in 1..@earlier.size { follows(@earlier[at - 1].sighting, @earlier[at].sighting) }
 
-pub spec fn share_post(a: Sighting, b: Sighting) -> Bool {
-  a.lookout == b.lookout and a.position.place().distance_to(b.position.place()) <= 200.0
-}
-
 spec fn could_replace(newer: Sighting, older: Sighting) -> Bool {
   hundredths = (newer.bearing.units - older.bearing.units).abs()
   share_post(newer, older)
@@ -33,6 +29,48 @@ spec fn could_replace(newer: Sighting, older: Sighting) -> Bool {
 spec fn follows(newer: Sighting, older: Sighting) -> Bool {
   gap = newer.seen - older.seen
   0s <= gap <= 30m and (gap >= 2m or newer.bearing == older.bearing)
+}
+
+pub spec fn share_post(a: Sighting, b: Sighting) -> Bool {
+  opaque
+  a.lookout == b.lookout and a.position.place().distance_to(b.position.place()) <= 200.0
+}
+
+// One post gave them different bearings less than 2 minutes apart.
+spec fn told_apart(a: Sighting, b: Sighting) -> Bool {
+  a.bearing != b.bearing and -2m < a.seen - b.seen < 2m and share_post(a, b) and share_post(b, a)
+}
+
+// No sighting in one track was told apart from a sighting in the other.
+pub spec fn never_told_apart(a: Track, b: Track) -> Bool {
+  opaque
+  never_told_from(a, b.latest.sighting)
+    and every entry in b.earlier { never_told_from(a, entry.sighting) }
+}
+
+spec fn never_told_from(track: Track, sighting: Sighting) -> Bool {
+  not told_apart(track.latest.sighting, sighting)
+    and every entry in track.earlier { not told_apart(entry.sighting, sighting) }
+}
+
+// The latest sighting or one of its repeats was taken within 30 minutes of that time.
+pub spec fn seen_near(track: Track, moment: Moment) -> Bool {
+  opaque
+  -30m <= track.latest.sighting.seen - moment <= 30m
+    or any entry in track.earlier { -30m <= entry.sighting.seen - moment <= 30m }
+}
+
+// Repeats leave no long gap, so a time between the first `count` of them is near one.
+proof fn repeats_leave_no_gap(track: Track, count: Int, moment: Moment) {
+  require 0 <= count <= track.earlier.size, moment <= track.latest.sighting.seen
+  require count > 0 or track.latest.sighting.seen - moment <= 30m
+  require count == 0 or track.earlier[count - 1].sighting.seen - moment <= 30m
+  claim seen_near(track, moment)
+
+  if count > 0 and track.earlier[count - 1].sighting.seen < moment {
+    next = if count == 1 { track.latest } else { track.earlier[count - 2] }
+    if next.sighting.seen - moment <= 30m { repeats_leave_no_gap(track, count - 1, moment) }
+  }
 }
 
 pub fn Track.ray(self) -> Ray { ray_of(@latest.sighting) }
@@ -46,7 +84,9 @@ pub fn faces(sighting: Sighting, place: Place) -> Bool {
   ray_of(sighting).distance_ahead(place) > 0.0
 }
 
-pub fn are_two_plumes(a: Sighting, b: Sighting) -> Bool {
+fn are_two_plumes(a: Sighting, b: Sighting) -> Bool {
+  claim result or not told_apart(a, b)
+
   -sweep_time < a.seen - b.seen < sweep_time
     and a.bearing != b.bearing
     and a.is_from(b.lookout, b.position)
@@ -54,6 +94,16 @@ pub fn are_two_plumes(a: Sighting, b: Sighting) -> Bool {
 
 // Two bearings from one post are of two plumes, and so are two that were taken far apart in time.
 pub fn Track.can_cross(self, other: Track) -> Bool {
+  claim if result {
+    not share_post(@latest.sighting, other.latest.sighting) and never_told_apart(self, other)
+  }
+
+  claim if result and other.latest.sighting.seen <= @latest.sighting.seen {
+    seen_near(self, other.latest.sighting.seen)
+  } by {
+    repeats_leave_no_gap(self, @earlier.size, other.latest.sighting.seen)
+  }
+
   @first_seen() - other.last_seen() <= max_gap
     and other.first_seen() - @last_seen() <= max_gap
     and not @latest.sighting.is_from(other.latest.sighting.lookout, other.latest.sighting.position)
@@ -61,7 +111,9 @@ pub fn Track.can_cross(self, other: Track) -> Bool {
 }
 
 // The latest sightings may be from two posts though their repeats were from one.
-fn Track.was_told_apart_from(self, other: Track) -> Bool {
+pub fn Track.was_told_apart_from(self, other: Track) -> Bool {
+  claim result or (never_told_apart(self, other) and never_told_apart(other, self))
+
   not @all_sightings(a => other.all_sightings(b => not are_two_plumes(a, b)))
 }
 
