@@ -1,7 +1,7 @@
 // A fire as it's reported. No other module can make one, so its claims hold whatever the search
 // does.
-import ./doubts { Doubt }
-import ./earth { Bearing, Place }
+import ./doubts { has_three_angles, Doubt }
+import ./earth { Place }
 import ./fixes { Fix }
 import ./sighting { Sighting, SightingId }
 import ./tracks { faces, never_told_apart, seen_near, share_post, times_in, Track }
@@ -36,14 +36,9 @@ pub type Fire {
   claim none_told_apart(@support, @support)
   claim none_told_apart(@support, @also) and none_told_apart(@also, @also)
 
-  // Nearly parallel bearings never produce a confident position.
-  claim if @doubts.is_empty() {
-    any a in @support {
-      any b in @support {
-        not nearly_parallel(a.latest.sighting.bearing, b.latest.sighting.bearing)
-      }
-    }
-  }
+  // Nearly parallel bearings never produce a confident position, and nor does a crossing that no
+  // third bearing confirms.
+  claim if @doubts.is_empty() { has_three_angles(@support.map(track => track.ray())) }
 
   // No crew is sent with confidence to search more than 2 km around.
   claim if @doubts.is_empty() { @fix.precision.long_error() <= 2_000.0 }
@@ -62,12 +57,6 @@ spec fn none_told_apart(first: [Track], second: [Track]) -> Bool {
   every a in first {
     every b in second { never_told_apart(a, b) and never_told_apart(b, a) }
   }
-}
-
-// They're within 15° of the same direction, or of opposite ones.
-spec fn nearly_parallel(a: Bearing, b: Bearing) -> Bool {
-  hundredths = (a.units - b.units).abs()
-  hundredths < 1_500 or 16_500 < hundredths < 19_500 or hundredths > 34_500
 }
 
 pub spec fn times_under(fire: Fire, id: SightingId) -> Int {

@@ -73,7 +73,11 @@ proof fn repeats_leave_no_gap(track: Track, count: Int, moment: Moment) {
   }
 }
 
-pub fn Track.ray(self) -> Ray { ray_of(@latest.sighting) }
+pub fn Track.ray(self) -> Ray {
+  claim result.bearing == @latest.sighting.bearing and result.accuracy == @latest.sighting.accuracy
+
+  ray_of(@latest.sighting)
+}
 
 pub fn ray_of(sighting: Sighting) -> Ray {
   Ray(sighting.position.place(), sighting.bearing, sighting.accuracy)
