@@ -1,10 +1,10 @@
 // The wording of what the duty officer reads.
 import time
-import ./burns { Burn, Note }
+import ./burns { Burn }
 import ./earth { Bearing, Degrees }
 import ./fires { Fire }
 import ./lookouts { Advice, Lookout }
-import ./picture { Picture }
+import ./layout { Line }
 import ./sighting { Entry }
 import ./tracks { Track }
 
@@ -16,39 +16,30 @@ pub fn listing(lines: [Text]) -> Text {
   reply
 }
 
-pub fn report(picture: Picture, roster: [Lookout], register: [Burn]) -> Text {
-  var lines = List<Text>()
-  for fire in picture.fires {
-    lines.append(fire_lines(fire, register))
-    if not fire.is_confident() {
-      lines.push(advice_line(lookouts.advise(fire, picture.fires, roster)))
-    }
-  }
-
-  for track in picture.unmatched {
-    lines.push("UNMATCHED {describe_track(track)}")
-    lines.append(burns.notes_on_bearing(register, track).map(note_line))
-  }
-
-  listing(lines)
+pub fn report(entries: [Entry], roster: [Lookout], register: [Burn]) -> Text {
+  listing(layout.report_lines(entries, roster, register).map(report_line))
 }
 
-fn fire_lines(fire: Fire, register: [Burn]) -> List<Text> {
+fn report_line(line: Line) -> Text {
+  match line {
+    :fire(fire) => fire_line(fire)
+    :from(track) => "  FROM {describe_track(track)}"
+    :also(track) => "  ALSO {describe_track(track)}"
+    :doubt(doubt) => "  DOUBT {doubt.name}: {doubt.meaning}"
+    :rival(place, some(burn)) => "  OR {place} burn={burn}"
+    :rival(place, none) => "  OR {place}"
+    :burn(note) => "  BURN {note.burn} {note.likeness.word}"
+    :advice(advice) => advice_line(advice)
+    :unmatched(track) => "UNMATCHED {describe_track(track)}"
+  }
+}
+
+fn fire_line(fire: Fire) -> Text {
   precision = fire.fix.precision
   error = "{precision.long_error().ceil()}x{precision.short_error().ceil()}m"
   axis = whole_degrees(precision.long_axis()) % 180
   verdict = if fire.is_confident() { "confident" } else { "doubtful" }
-  var lines: List<Text> = ["FIRE {verdict} {fire.fix.place} error={error} axis={axis}"]
-  for track in fire.support { lines.push("  FROM {describe_track(track)}") }
-  for track in fire.also { lines.push("  ALSO {describe_track(track)}") }
-  for doubt in fire.doubts { lines.push("  DOUBT {doubt.name}: {doubt.meaning}") }
-  for rival in fire.rivals {
-    burn = burns.burn_at_rival(register, fire, rival)
-    lines.push(if burn is some(name) { "  OR {rival} burn={name}" } else { "  OR {rival}" })
-  }
-
-  lines.append(burns.notes_on_fire(register, fire).map(note_line))
-  lines
+  "FIRE {verdict} {fire.fix.place} error={error} axis={axis}"
 }
 
 fn advice_line(advice: Advice?) -> Text {
@@ -56,8 +47,6 @@ fn advice_line(advice: Advice?) -> Text {
   distance = (best.distance / 1_000.0).to_fixed(1)
   "  ASK {best.lookout} bearing={whole_degrees(best.bearing)} distance={distance}km"
 }
-
-fn note_line(note: Note) -> Text { "  BURN {note.burn} {note.likeness.word}" }
 
 pub fn burn_line(burn: Burn) -> Text {
   "BURN {burn.name} {burn.centre} {burn.radius} {utc(burn.starts)} {utc(burn.ends)}"

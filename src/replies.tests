@@ -2,7 +2,7 @@ import ./audit { audit }
 import ./muddle { Muddle }
 
 fn report_on(day: Muddle, register: [Burn]) -> Text {
-  report(picture.build(day.entries()), muddle.roster(), register)
+  report(day.entries(), muddle.roster(), register)
 }
 
 test "a printed report keeps the rules" (day: Muddle) {

@@ -7,7 +7,6 @@ import server/rules
 import ./access { Caller, Tokens }
 import ./commands
 import ./earth { Declination }
-import ./picture
 import ./protocol { Query }
 import ./rejection { Rejection }
 import ./replies
@@ -75,8 +74,7 @@ fn report() -> Text {
   entries = saved.entries()
   roster = saved.roster()
   register = saved.burn_register()
-  cores.compute(() => replies.report(picture.build(entries), roster, register))
-    else fail Rejection.busy
+  cores.compute(() => replies.report(entries, roster, register)) else fail Rejection.busy
 }
 
 pub fn send_goodbye(socket: net.Conn, reason: listener.EndReason) {
