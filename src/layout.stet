@@ -29,10 +29,33 @@ spec fn times_on(lines: [Line], id: SightingId) -> Int {
   lines.sum(line => times_on_line(line, id))
 }
 
+// The lines that say what was seen and how sure that is.
+spec fn findings(lines: [Line]) -> [Line] { lines.filter(line => is_finding(line)) }
+
+spec fn is_finding(line: Line) -> Bool {
+  line is :fire(_) | :from(_) | :also(_) | :doubt(_) | :unmatched(_)
+}
+
+spec fn outline(fire: Fire) -> [Line] {
+  [Line.fire(fire)]
+    + fire.support.map(track => Line.from(track))
+    + fire.also.map(track => Line.also(track))
+    + fire.doubts.map(doubt => Line.doubt(doubt))
+}
+
 pub fn report_lines(entries: [Entry], roster: [Lookout], register: [Burn]) -> List<Line> {
   // Each sighting is on exactly one line.
   claim every id: SightingId {
     times_on(result, id) == entries.count(entry => entry.id == id)
+  }
+
+  // A burn never hides a fire. These lines come from the sightings alone, whatever is registered.
+  claim if picture.build(entries) returns seen {
+    identical(
+      findings(result),
+      seen.fires.flat_map(fire => outline(fire))
+        + seen.unmatched.map(track => Line.unmatched(track)),
+    )
   }
 
   found = picture.build(entries)
@@ -41,6 +64,8 @@ pub fn report_lines(entries: [Entry], roster: [Lookout], register: [Burn]) -> Li
     invariant every id: SightingId {
       times_on(lines, id) == found.fires[..done].sum(it => times_under(it, id))
     }
+
+    invariant identical(findings(lines), found.fires[..done].flat_map(it => outline(it)))
 
     lines.append(fire_lines(fire, register))
     if not fire.is_confident() {
@@ -54,6 +79,12 @@ pub fn report_lines(entries: [Entry], roster: [Lookout], register: [Burn]) -> Li
         == found.fires.sum(it => times_under(it, id)) + times_in(found.unmatched[..done], id)
     }
 
+    invariant identical(
+      findings(lines),
+      found.fires.flat_map(it => outline(it))
+        + found.unmatched[..done].map(it => Line.unmatched(it)),
+    )
+
     lines.append(unmatched_lines(track, register))
   }
 
@@ -62,22 +93,32 @@ pub fn report_lines(entries: [Entry], roster: [Lookout], register: [Burn]) -> Li
 
 fn fire_lines(fire: Fire, register: [Burn]) -> List<Line> {
   claim every id: SightingId { times_on(result, id) == times_under(fire, id) }
+  claim identical(findings(result), outline(fire))
+
+  evidence_lines(fire) + burn_lines(fire, register)
+}
+
+fn evidence_lines(fire: Fire) -> List<Line> {
+  claim every id: SightingId { times_on(result, id) == times_under(fire, id) }
+  claim identical(result, outline(fire)) and result.all(line => is_finding(line))
 
   var lines: List<Line> = [:fire(fire)]
-  for track in fire.support { lines.push(:from(track)) }
-  for track in fire.also { lines.push(:also(track)) }
-  for doubt in fire.doubts { lines.push(:doubt(doubt)) }
-  for rival in fire.rivals {
-    lines.push(:rival(rival, burns.burn_at_rival(register, fire, rival)))
-  }
-
-  for note in burns.notes_on_fire(register, fire) { lines.push(:burn(note)) }
-
+  lines.append(fire.support.map(track => Line.from(track)))
+  lines.append(fire.also.map(track => Line.also(track)))
+  lines.append(fire.doubts.map(doubt => Line.doubt(doubt)))
   lines
+}
+
+fn burn_lines(fire: Fire, register: [Burn]) -> List<Line> {
+  claim every line in result { line is :rival(_, _) | :burn(_) }
+
+  fire.rivals.map(rival => Line.rival(rival, burns.burn_at_rival(register, fire, rival)))
+    + burns.notes_on_fire(register, fire).map(note => Line.burn(note))
 }
 
 fn unmatched_lines(track: Track, register: [Burn]) -> List<Line> {
   claim every id: SightingId { times_on(result, id) == times_in_track(track, id) }
+  claim identical(findings(result), [Line.unmatched(track)])
 
   var lines: List<Line> = [:unmatched(track)]
   for note in burns.notes_on_bearing(register, track) { lines.push(:burn(note)) }
