@@ -31,16 +31,22 @@ spec fn seen_between(shown: [Track], starts: Moment, ends: Moment) -> Bool {
 
 fn Burn.distance_to(self, place: Place) -> F64 { @centre.place().distance_to(place) }
 
+// A fire that's doubtful, outside the burn or seen outside its hours isn't passed off as the burn.
+spec fn accounts_for(burn: Burn, fire: Fire) -> Bool {
+  opaque
+  fire.doubts.is_empty()
+    and burn.distance_to(fire.fix.place) <= F64(burn.radius)
+    and seen_between(fire.support, burn.starts, burn.ends)
+    and seen_between(fire.also, burn.starts, burn.ends)
+}
+
+pub spec fn is_likely(register: [Burn], name: Name, fire: Fire) -> Bool {
+  any burn in register { burn.name == name and accounts_for(burn, fire) }
+}
+
 // Returns none if the fire's ellipse doesn't touch the burn.
 fn Burn.likeness(self, fire: Fire) -> Likeness? {
-  // A fire that's doubtful, outside the burn or seen outside its hours isn't passed off as the
-  // burn.
-  claim if result is some(:likely) {
-    fire.doubts.is_empty()
-      and @distance_to(fire.fix.place) <= F64(@radius)
-      and seen_between(fire.support, @starts, @ends)
-      and seen_between(fire.also, @starts, @ends)
-  }
+  claim if result is some(:likely) { accounts_for(self, fire) }
 
   if not fire.fix.reaches(@centre.place(), F64(@radius)) { return none }
   if not fire.all_sightings(it => @allows(it)) { return :out_of_hours }
@@ -50,11 +56,17 @@ fn Burn.likeness(self, fire: Fire) -> Likeness? {
 
 // The nearest burns that a fire may be.
 pub fn notes_on_fire(register: [Burn], fire: Fire) -> List<Note> {
+  claim every note in result {
+    if note.likeness is :likely { is_likely(register, note.burn, fire) }
+  }
+
   nearest_notes(register, fire.fix.place, burn => burn.likeness(fire))
 }
 
 // The nearest burns that a lone bearing points at during their hours.
 pub fn notes_on_bearing(register: [Burn], track: Track) -> List<Note> {
+  claim every note in result { note.likeness is :possible }
+
   ray = track.ray()
   nearest_notes(register, ray.origin, burn => {
     is_match = track.all_sightings(it => burn.allows(it))
@@ -73,6 +85,12 @@ pub fn burn_at_rival(register: [Burn], fire: Fire, rival: Place) -> Name? {
 }
 
 fn nearest_notes(register: [Burn], place: Place, compare: fn(Burn) -> Likeness?) -> List<Note> {
+  claim every note in result {
+    any burn in register {
+      burn.name == note.burn and compare(burn) == some(note.likeness)
+    }
+  }
+
   var notes = List<(F64, Note)>()
   for burn in register {
     likeness = compare(burn) else continue

@@ -43,6 +43,49 @@ spec fn outline(fire: Fire) -> [Line] {
     + fire.doubts.map(doubt => Line.doubt(doubt))
 }
 
+// The fire that the last of these lines is under, if any.
+spec fn open_fire(lines: [Line]) -> Fire? {
+  match try lines.last() {
+    :fire(fire) => fire
+    :unmatched(_) => none
+    else => open_fire(lines[..lines.size - 1])
+  }
+}
+
+// Each `likely` is true of the fire that it's under.
+spec fn is_fair(lines: [Line], register: [Burn]) -> Bool {
+  last = lines.last() else return true
+  above = lines[..lines.size - 1]
+  is_fair(above, register) and may_stand_under(last, open_fire(above), register)
+}
+
+spec fn may_stand_under(line: Line, heading: Fire?, register: [Burn]) -> Bool {
+  if line is :burn(note) and note.likeness is :likely {
+    heading is some(fire) and burns.is_likely(register, note.burn, fire)
+  } else {
+    true
+  }
+}
+
+// The first line is the heading, and the rest may stand under it.
+spec fn is_section(lines: [Line], heading: Fire?, register: [Burn]) -> Bool {
+  lines.size > 0
+    and lines[0] is :fire(_) | :unmatched(_)
+    and identical(open_fire(lines[..1]), heading)
+    and every at in 1..lines.size {
+      lines[at] is not :fire(_) | :unmatched(_) and may_stand_under(lines[at], heading, register)
+    }
+}
+
+proof fn section_is_fair(above: [Line], section: [Line], heading: Fire?, register: [Burn]) {
+  require is_fair(above, register), is_section(section, heading, register)
+  claim is_fair(above + section, register) and identical(open_fire(above + section), heading)
+
+  if section.size > 1 {
+    section_is_fair(above, section[..section.size - 1], heading, register)
+  }
+}
+
 pub fn report_lines(entries: [Entry], roster: [Lookout], register: [Burn]) -> List<Line> {
   // Each sighting is on exactly one line.
   claim every id: SightingId {
@@ -58,6 +101,9 @@ pub fn report_lines(entries: [Entry], roster: [Lookout], register: [Burn]) -> Li
     )
   }
 
+  // No fire is passed off as a burn, and nor is a lone bearing.
+  claim is_fair(result, register)
+
   found = picture.build(entries)
   var lines = List<Line>()
   for done, fire in found.fires {
@@ -66,8 +112,11 @@ pub fn report_lines(entries: [Entry], roster: [Lookout], register: [Burn]) -> Li
     }
 
     invariant identical(findings(lines), found.fires[..done].flat_map(it => outline(it)))
+    invariant is_fair(lines, register)
 
-    lines.append(fire_lines(fire, register))
+    section = fire_lines(fire, register)
+    proof section_is_fair(lines, section, fire, register)
+    lines.append(section)
     if not fire.is_confident() {
       lines.push(:advice(lookouts.advise(fire, found.fires, roster)))
     }
@@ -84,8 +133,11 @@ pub fn report_lines(entries: [Entry], roster: [Lookout], register: [Burn]) -> Li
       found.fires.flat_map(it => outline(it))
         + found.unmatched[..done].map(it => Line.unmatched(it)),
     )
+    invariant is_fair(lines, register)
 
-    lines.append(unmatched_lines(track, register))
+    section = unmatched_lines(track, register)
+    proof section_is_fair(lines, section, none, register)
+    lines.append(section)
   }
 
   lines
@@ -94,6 +146,7 @@ pub fn report_lines(entries: [Entry], roster: [Lookout], register: [Burn]) -> Li
 fn fire_lines(fire: Fire, register: [Burn]) -> List<Line> {
   claim every id: SightingId { times_on(result, id) == times_under(fire, id) }
   claim identical(findings(result), outline(fire))
+  claim is_section(result, fire, register)
 
   evidence_lines(fire) + burn_lines(fire, register)
 }
@@ -110,7 +163,9 @@ fn evidence_lines(fire: Fire) -> List<Line> {
 }
 
 fn burn_lines(fire: Fire, register: [Burn]) -> List<Line> {
-  claim every line in result { line is :rival(_, _) | :burn(_) }
+  claim every line in result {
+    line is :rival(_, _) | :burn(_) and may_stand_under(line, fire, register)
+  }
 
   fire.rivals.map(rival => Line.rival(rival, burns.burn_at_rival(register, fire, rival)))
     + burns.notes_on_fire(register, fire).map(note => Line.burn(note))
@@ -119,6 +174,7 @@ fn burn_lines(fire: Fire, register: [Burn]) -> List<Line> {
 fn unmatched_lines(track: Track, register: [Burn]) -> List<Line> {
   claim every id: SightingId { times_on(result, id) == times_in_track(track, id) }
   claim identical(findings(result), [Line.unmatched(track)])
+  claim is_section(result, none, register)
 
   var lines: List<Line> = [:unmatched(track)]
   for note in burns.notes_on_bearing(register, track) { lines.push(:burn(note)) }
