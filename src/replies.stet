@@ -10,6 +10,8 @@ import ./tracks { Track }
 
 // A listing is "OK n", and then n lines.
 pub fn listing(lines: [Text]) -> Text {
+  claim result.bytes == "OK {lines.size}".bytes + lines.flat_map(line => "\n{line}".bytes)
+
   var reply = "OK {lines.size}"
   for line in lines { reply.add("\n{line}") }
 
@@ -17,10 +19,32 @@ pub fn listing(lines: [Text]) -> Text {
 }
 
 pub fn report(entries: [Entry], roster: [Lookout], register: [Burn]) -> Text {
+  // Every line is sent, once and in order.
+  claim if layout.report_lines(entries, roster, register) returns lines {
+    result == listing(lines.map(report_line))
+  }
+
   listing(layout.report_lines(entries, roster, register).map(report_line))
 }
 
 fn report_line(line: Line) -> Text {
+  // The words that the duty officer acts on are on just the lines that mean them.
+  claim result.starts_with("FIRE ") == (line is :fire(_))
+  claim result.starts_with("FIRE confident") == (line is :fire(fire) and fire.doubts.is_empty())
+  claim (result.starts_with("  BURN ") and result.ends_with(" likely"))
+    == (line is :burn(note) and note.likeness is :likely)
+  claim if line is :burn(note) { result.starts_with("  BURN {note.burn} ") }
+
+  // A sighting's line has its id and those of its repeats, and no other line looks like one.
+  claim match line {
+    :from(track) => shows(result, "  FROM ", track)
+    :also(track) => shows(result, "  ALSO ", track)
+    :unmatched(track) => shows(result, "UNMATCHED ", track)
+    else => not (result.starts_with("  FROM ")
+      or result.starts_with("  ALSO ")
+      or result.starts_with("UNMATCHED "))
+  }
+
   match line {
     :fire(fire) => fire_line(fire)
     :from(track) => "  FROM {describe_track(track)}"
@@ -32,6 +56,14 @@ fn report_line(line: Line) -> Text {
     :advice(advice) => advice_line(advice)
     :unmatched(track) => "UNMATCHED {describe_track(track)}"
   }
+}
+
+spec fn shows(text: [u8], label: [u8], track: Track) -> Bool {
+  text.starts_with(label + "{track.latest.id} ".bytes)
+    and (track.earlier.is_empty()
+      or text.ends_with(
+        " repeats=".bytes + track.earlier.map(entry => "{entry.id}").join(",").bytes
+      ))
 }
 
 fn fire_line(fire: Fire) -> Text {
