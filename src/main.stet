@@ -12,6 +12,12 @@ import ./earth { Declination }
 import ./state { database }
 import ./talk
 
+// The lists are reached only by the two functions that talk.handle_connection has claims about.
+claim never uses saved_state.Database.change except [talk.save]
+claim never uses saved_state.Database.state except [talk.answer]
+claim never uses talk.save except [talk.handle_connection]
+claim never uses talk.answer except [talk.handle_connection]
+
 data Options is cli.Cli {
   listen: net.Address,        // where lookouts and the duty officer connect
   data: cli.File?,            // the folder that holds what's saved (data by default)

@@ -7,7 +7,7 @@ import server/rules
 import ./access { Caller, Tokens }
 import ./commands
 import ./earth { Declination }
-import ./protocol { Query }
+import ./protocol { Command, Query }
 import ./rejection { Rejection }
 import ./replies
 import ./state { database }
@@ -23,8 +23,16 @@ pub const options: listener.Options = listener.Options {
 pub data Setup { tokens: Tokens, declination: Declination? }
 
 pub fn handle_connection(edit connection: listener.Connection, setup: Setup) {
+  // Nothing is read or changed unless the latest login on this connection allows it.
+  claim before answer(_) { last Tokens.sign_in returned :officer }
+  claim before save(command) {
+    last Tokens.sign_in returned who and access.may_run(who, command)
+  }
+
   var caller = Caller.stranger
   loop {
+    invariant caller is :stranger or (last Tokens.sign_in returned who and who == caller)
+
     connection.mark_idle()  // A shutdown doesn't wait for a connection that is between requests.
     line = connection.read_line(max_line_size)
     if line.trim().is_empty() { continue }
@@ -54,9 +62,12 @@ fn respond(socket: net.Conn, edit caller: Caller, setup: Setup, line: [u8]) -> T
       "OK"
     }
     :query(query) => answer(query)
-    :command(command) =>
-      database.change(rules.no_caller(), (state, tx) => commands.run(edit state, command, tx.now))
+    :command(command) => save(command)
   }
+}
+
+fn save(command: Command) -> Text {
+  database.change(rules.no_caller(), (state, tx) => commands.run(edit state, command, tx.now))
 }
 
 fn answer(query: Query) -> Text {
