@@ -1,4 +1,5 @@
 // The commands that write. Each edits a draft of the State, which is discarded if it's rejected.
+import ./access
 import ./lookouts { Lookout }
 import ./protocol { Command }
 import ./sighting { SightingId }
@@ -11,6 +12,28 @@ pub fn run(edit state: State, command: Command, now: Moment) -> Text {
     if (old state).sightings.get(id) is some(listed) and not state.sightings.has(id) {
       (command is :clear(ids) and ids.has(id))
         or (command is :clear_before(cutoff) and listed.seen < cutoff)
+    }
+  }
+
+  // Whatever a lookout sends, it touches no burn, no listed sighting and no other lookout.
+  claim if access.speaker(command) is some(own) {
+    identical(state.burns, (old state).burns)
+      and state.on_duty.differs_only_at((old state).on_duty, own)
+      and every id: SightingId {
+        identical(state.sightings.row(id), (old state).sightings.row(id))
+          or ((old state).sightings.row(id) is none
+            and state.sightings.row(id) is some(added)
+            and added.lookout == own)
+      }
+  }
+
+  // Registering or cancelling a burn touches no sighting.
+  claim if command is :burn(_) | :cancel(_) { identical(state.sightings, (old state).sightings) }
+
+  // A sighting that's acknowledged is on the list, under the id in the reply.
+  claim if succeeds and command is :sight(sighting) {
+    any id: SightingId {
+      result == "OK {id}" and state.sightings.row(id) == some(sighting)
     }
   }
 

@@ -22,8 +22,8 @@ pub type State {
   pub readonly sightings: store.Table<SightingId, Sighting, store.InMemory, SightingIndexes> =
     store.Table(max_rows: max_sightings),
   sightings_received: Int = 0,
-  on_duty: store.Table<Name, Lookout> = store.Table(max_rows: max_lookouts),
-  burns: store.Table<Name, Burn> = store.Table(max_rows: max_burns),
+  pub readonly on_duty: store.Table<Name, Lookout> = store.Table(max_rows: max_lookouts),
+  pub readonly burns: store.Table<Name, Burn> = store.Table(max_rows: max_burns),
 }
 
 pub State is store.Tables
@@ -34,7 +34,8 @@ pub State is saved_state.Stored {
   fn rules(before: State, after: State, edit tx: saved_state.Tx) {
     is_unaltered =
       after.sightings.all_changes(before.sightings, (_, was, now) => was is none or now is none)
-    tx.guard_rule("a sighting is never altered", is_unaltered)
+    is_kept = tx.keeps_rule("a sighting is never altered", is_unaltered)
+    proved require is_kept
   }
 }
 
@@ -78,6 +79,9 @@ pub fn State.clear_before(edit self, cutoff: Moment) -> Size {
 }
 
 pub fn State.entries(self) -> List<Entry> {
+  // A report is given every saved sighting, and nothing else.
+  claim identical(result.map(entry => (entry.id, entry.sighting)), @sightings.entries())
+
   @sightings.all().to_list().map(((id, sighting)) => Entry { id, sighting })
 }
 

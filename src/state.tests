@@ -44,3 +44,33 @@ test "the roster holds 200 lookouts" {
   state.stand_down("tower-0")
   expect state.add_sighting(seen_at("ida", now), now) == SightingId(201)
 }
+
+fn state_with(sightings: [Sighting]) -> State {
+  var state = State {}
+  for at, sighting in sightings { state.sightings.put(SightingId(at + 1), sighting) }
+
+  state
+}
+
+fn is_refused(before: [Sighting], after: [Sighting]) -> Bool {
+  var tx = saved_state.fake_tx("", now)
+  saved_state.run_rules(state_with(before), state_with(after), edit tx)
+  tx.broken_rule is not none
+}
+
+test "the store's rule refuses an altered sighting, and allows one that's added or cleared" {
+  sighting = seen_at("ida", now)
+  expect is_refused([sighting], [seen_at("ida", now - 1s)])
+  expect not is_refused([], [sighting]) and not is_refused([sighting], [])
+}
+
+test "the register holds 2,000 burns, and one of those can still be replaced" {
+  centre = Position { latitude: -36.8, longitude: 144.7 }
+  burn = Burn { name: "stubble", centre, radius: 500, starts: now, ends: now + 1h }
+  var state = State {}
+  for block in 0..2_000 { state.register_burn(Burn { ..burn, name: "block-{block}" }) }
+
+  expect state.register_burn(burn) fails :full("burns")
+  expect state.register_burn(Burn { ..burn, name: "block-0" }) succeeds
+  expect state.burn_register().size == 2_000
+}
