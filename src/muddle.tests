@@ -12,8 +12,8 @@ const smokes = [(10.0, 15.0), (10.3, 15.1), (14.0, 25.0)]
 const towers = [(10.0, 14.9), (0.0, 0.0), (25.0, 0.0), (-5.0, 20.0)]
 const minutes = [0, 1, 2, 20, 30, 31, 50, 61]
 
-type OfThree = Int where 0 <= it < 3
-type OfFour = Int where 0 <= it < 4
+pub type OfThree = Int where 0 <= it < 3
+pub type OfFour = Int where 0 <= it < 4
 type OfEight = Int where 0 <= it < 8
 type Slip = Int where -2 <= it <= 2
 
@@ -31,7 +31,7 @@ pub data Permit { smoke: OfThree, shift: OfThree, size: OfThree, starts: OfEight
 
 pub data Muddle { looks: List<Look>, permits: List<Permit> }
 
-fn Look.sighting(self) -> Sighting {
+pub fn Look.sighting(self) -> Sighting {
   accuracies: List<Accuracy> = [0.2, 1, 5, 30]
   accuracy = accuracies[@care]
   (east, north) = towers[@tower]
@@ -41,7 +41,7 @@ fn Look.sighting(self) -> Sighting {
   looks("tower-{@tower}", post, bearing, accuracy, noon + 1m * minutes[@when])
 }
 
-fn Permit.burn(self, number: Int) -> Burn {
+pub fn Permit.burn(self, number: Int) -> Burn {
   radii: List<Radius> = [100, 500, 20_000]
   (east, north) = smokes[@smoke]
   starts = noon + 1m * minutes[@starts]

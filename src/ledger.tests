@@ -1,0 +1,129 @@
+// A plain model of the server's lists and of who may change them, written from README.md.
+import ./burns { Burn }
+import ./district { km, noon }
+import ./earth { Position }
+import ./muddle { Look, OfFour, OfThree, Permit }
+import ./printed { degrees }
+import ./sighting { Accuracy, Entry, Name, SightingId }
+
+pub type User = nobody | tower_0 | tower_1 | officer
+pub type Listing = sightings | lookouts | burns | report
+
+pub type Order =
+  | sight(Look)
+  | on(tower: OfFour)
+  | off(tower: OfFour)
+  | clear(id: OfFour)
+  | clear_before(quarter_hours: OfFour)
+  | burn(Permit, block: OfThree)
+  | cancel(block: OfThree)
+  | list(Listing)
+
+data Duty { position: Position, accuracy: Accuracy, as_of: Moment }
+
+pub data Ledger {
+  entries: List<Entry> = [],
+  last_id: Int = 0,
+  roster: Map<Name, Duty> = Map(),
+  register: Map<Name, Burn> = Map(),
+}
+
+pub const denied = "ERR denied: log in as an officer, or as the lookout that this is about"
+
+const depot = km(20.0, 30.0)
+
+fn exact(position: Position) -> Text { "{position.latitude} {position.longitude}" }
+fn utc(moment: Moment) -> Text { "{moment}".replace(".000Z", "Z") }
+
+pub fn Order.line(self) -> Text {
+  match self {
+    :sight(look) => {
+      it = look.sighting()
+      "SIGHT {it.lookout} {exact(it.position)} {it.bearing} {it.accuracy} {it.seen}"
+    }
+    :on(tower) => "ON Tower-{tower} {exact(depot)} 2"
+    :off(tower) => "OFF tower-{tower}"
+    :clear(id) => "CLEAR {id}"
+    :clear_before(quarters) => "CLEAR BEFORE {noon + 15m * quarters}"
+    :burn(permit, block) => {
+      it = permit.burn(block)
+      "BURN {it.name} {exact(it.centre)} {it.radius} {it.starts} {it.ends}"
+    }
+    :cancel(block) => "CANCEL block-{block}"
+    :list(listing) => listing.name.upper_ascii()
+  }
+}
+
+pub fn User.may_give(self, order: Order) -> Bool {
+  tower = match order {
+    :sight(look) => look.tower
+    :on(tower) | :off(tower) => tower
+    else => return self is :officer
+  }
+
+  (self, tower) is (:officer, _) | (:tower_0, 0) | (:tower_1, 1)
+}
+
+// Returns the reply, or none for a report, which the model can't work out.
+pub fn Ledger.carry_out(edit self, order: Order) -> Text? {
+  match order {
+    :sight(look) => return "OK {@add(look)}"
+    :on(tower) => @roster["tower-{tower}"] = Duty {
+      position: depot,
+      accuracy: 2,
+      as_of: Clock.now(),
+    }
+    :off(tower) => if @roster.swap_remove("tower-{tower}") is none {
+      return "ERR missing lookout tower-{tower}"
+    }
+    :clear(id) => {
+      at = @entries.find_where(entry => Int(entry.id) == id) else return "ERR missing sighting {id}"
+      @entries.remove(at)
+    }
+    :clear_before(quarters) => {
+      count = @entries.size
+      @entries.retain(entry => entry.sighting.seen >= noon + 15m * quarters)
+      return "OK {count - @entries.size} cleared"
+    }
+    :burn(permit, block) => @register["block-{block}"] = permit.burn(block)
+    :cancel(block) => if @register.swap_remove("block-{block}") is none {
+      return "ERR missing burn block-{block}"
+    }
+    :list(listing) => return @listed(listing)
+  }
+
+  "OK"
+}
+
+fn Ledger.add(edit self, look: Look) -> SightingId {
+  sighting = look.sighting()
+  if @entries.first_where(entry => entry.sighting == sighting) is some(entry) { return entry.id }
+
+  duty = Duty { position: sighting.position, accuracy: sighting.accuracy, as_of: sighting.seen }
+  edit known = @roster.get_or_insert(sighting.lookout, duty)
+  if known.as_of <= duty.as_of { known = duty }
+
+  @last_id += 1
+  @entries.push(Entry { id: SightingId(@last_id), sighting })
+  SightingId(@last_id)
+}
+
+pub fn Ledger.listed(self, listing: Listing) -> Text? {
+  lines: List<Text> = match listing {
+    :sightings => @entries.map(entry => {
+      it = entry.sighting
+      angles = "{degrees(it.bearing)} {degrees(it.accuracy)}"
+      "SIGHTING {entry.id} {it.lookout} {it.position} {angles} {utc(it.seen)}"
+    })
+    :lookouts =>
+      @roster.map((name, it) => "LOOKOUT {name} {it.position} {degrees(it.accuracy)}").sorted()
+    :burns => @register
+      .map((name, it) => {
+        "BURN {name} {it.centre} {it.radius} {utc(it.starts)} {utc(it.ends)}"
+      })
+      .sorted()
+    :report => return none
+  }
+
+  "OK {lines.size}" + lines.map(line => "\n{line}").join("")
+}
