@@ -2,6 +2,7 @@
 
 ## Open questions
 - **Do a kept fire's `ALSO` sightings count when looking for two plumes?** They're taken to. Otherwise two plumes that a lookout told apart at 14:00 could both go under one fire from 15:00, and the second would drop off the report.
+- **Should a fire be `contested` if an equally good explanation keeps only two of its bearings?** Today it isn't, since that explanation still has a fire there. So three bearings that meet by chance can be `confident`, while the real fire is only on an `OR` line. On simulated days with three lookouts and six fires, saying yes took the false confident fires from 15 to 10, and the true ones from 387 to 310.
 
 ## Rules that must always hold
 1. A bearing supports at most one reported fire.

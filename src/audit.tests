@@ -8,7 +8,7 @@ import ./sighting { Entry, Sighting }
 // A printed position is rounded, by up to this many metres.
 const rounding = 1.0
 
-pub fn audit(reply: Str, entries: [Entry], register: [Burn]) -> Printed {
+pub fn check_report(reply: Str, entries: [Entry], register: [Burn]) -> Printed {
   report = printed.read_report(reply, entries)
 
   // Every sighting is shown exactly once.
@@ -27,6 +27,7 @@ pub fn audit(reply: Str, entries: [Entry], register: [Burn]) -> Printed {
     check_plumes(fire)
     check_doubts(fire)
     check_burns(fire, register)
+    expect not report.fires.any(other => belongs_under(fire, other))
   }
 
   report
@@ -88,7 +89,7 @@ fn check_plumes(fire: PrintedFire) {
   expect not all.any(a => all.any(b => told_apart(a, b)))
 }
 
-pub fn told_apart(a: Sighting, b: Sighting) -> Bool {
+fn told_apart(a: Sighting, b: Sighting) -> Bool {
   a.bearing != b.bearing and (a.seen - b.seen).seconds().abs() < 120 and share_post(a, b)
 }
 
@@ -115,6 +116,20 @@ fn cross_well(a: Sighting, b: Sighting) -> Bool {
   [apart, 18_000 - apart].all(cut => cut >= 1_500 and cut > a.accuracy.units + b.accuracy.units)
 }
 
+// Whether the rule on duplicates plainly puts one fire under the other, even allowing for rounding.
+fn belongs_under(fire: PrintedFire, better: PrintedFire) -> Bool {
+  (better.doubts.size, better.long_error) < (fire.doubts.size, fire.long_error)
+    and fire.from.all(row => {
+      latest = row.latest.sighting
+      points_within(latest, better.position, 2.0 * degrees(latest.accuracy), slack: -rounding)
+        and 50.0 + rounding <= metres(latest.position, better.position) <= 80_000.0 - rounding
+    })
+    and fire.sightings().all(a => {
+      points_within(a, better.position, 90.0, slack: -rounding)
+        and not better.sightings().any(b => told_apart(a, b))
+    })
+}
+
 fn check_burns(fire: PrintedFire, register: [Burn]) {
   for (name, word) in fire.burns {
     burn = register.first_where(it => it.name == name) else panic("the report made up a burn")
@@ -132,10 +147,15 @@ fn check_burns(fire: PrintedFire, register: [Burn]) {
   expect min(around, 3) <= fire.burns.size <= 3
 }
 
-fn points_within(sighting: Sighting, smoke: Position, allowed: F64) -> Bool {
+pub fn points_within(
+  sighting: Sighting,
+  smoke: Position,
+  allowed: F64,
+  slack: F64 = rounding,
+) -> Bool {
   (distance, bearing) = course(sighting.position, smoke)
   miss = ((bearing - degrees(sighting.bearing) + 180.0).floor_mod(360.0) - 180.0).abs()
-  miss <= allowed + (rounding / distance).to_degrees()
+  miss <= allowed + (slack / distance).to_degrees()
 }
 
 pub fn metres(from: Position, to: Position) -> F64 { course(from, to).0 }

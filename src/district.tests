@@ -59,3 +59,35 @@ pub fn bad_day(seed: Int, lookout_count: Size, fire_count: Size) -> Day {
   rng.shuffle(edit sightings)
   Day { fires, entries: listed(sightings) }
 }
+
+// The same district, sighted in several rounds. Half of the fires start in a later one. Lookouts
+// are up to 5 minutes late, and miss one fire in five and one round in ten. One sweep in four is
+// only good to 2°.
+pub fn long_day(seed: Int, rounds: Size, interval: Duration) -> Day {
+  var rng = random.new(seed)
+  fires = List.filled_by(6, _ => km(rng.float() * 55.0, rng.float() * 55.0))
+  first_rounds = List.filled_by(6, at => if at < 3 { 0 } else { rng.below(rounds) })
+  var sightings = List<Sighting>()
+  for number in 0..6 {
+    tower = km(rng.float() * 55.0, rng.float() * 55.0)
+    for round in 0..rounds {
+      if rng.chance(0.1) { continue }
+      accuracy: Accuracy = if rng.chance(0.25) { 2 } else { 1 }
+      begun = noon + interval * round + 1s * rng.below(300)
+      for at, fire in fires {
+        if round < first_rounds[at] or rng.chance(0.2) { continue }
+        sighting = sees("tower-{number}", tower, fire, accuracy, begun + 15s * at)
+        sightings.push(with_error(sighting, edit rng))
+      }
+    }
+  }
+
+  rng.shuffle(edit sightings)
+  Day { fires, entries: listed(sightings) }
+}
+
+fn with_error(sighting: Sighting, edit rng: random.Rng) -> Sighting {
+  hundredths = (rng.normal() * F64(sighting.accuracy.units) / 2.0).round()
+  error = Degrees.units(hundredths.to_int() else panic("it's small"))
+  Sighting { ..sighting, bearing: earth.bearing_of(sighting.bearing + error) }
+}

@@ -3,7 +3,7 @@ import tasks
 import server/scenarios {
   checkpoint, close, day, move_clock, power_loss, send_sigterm, start, write_bytes,
 }
-import ./audit { audit }
+import ./audit
 import ./ledger { Ledger, Listing, Order, User }
 import ./muddle { Look, OfFour, Permit }
 
@@ -249,7 +249,7 @@ fn Office.give(edit self, connection: OfFour, order: Order) {
   } else if @ledger.carry_out(order) is some(expected) {
     expect reply == expected
   } else {
-    _ = audit(reply, @ledger.entries, @ledger.register.values())
+    _ = audit.check_report(reply, @ledger.entries, @ledger.register.values())
   }
 }
 

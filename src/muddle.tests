@@ -15,7 +15,7 @@ const minutes = [0, 1, 2, 20, 30, 31, 50, 61]
 pub type OfThree = Int where 0 <= it < 3
 pub type OfFour = Int where 0 <= it < 4
 type OfEight = Int where 0 <= it < 8
-type Slip = Int where -2 <= it <= 2
+pub type Slip = Int where -2 <= it <= 2
 
 // The lookout aims from their tower, but may stand one or two steps of 150 m north of it.
 pub data Look {

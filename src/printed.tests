@@ -13,6 +13,7 @@ pub data PrintedFire {
   from: List<Row> = [],
   also: List<Row> = [],
   doubts: List<Text> = [],
+  rivals: List<Position> = [],
   burns: List<(Text, Text)> = [],  // Each burn's name, and the word after it.
   has_advice: Bool = false,
 }
@@ -38,7 +39,7 @@ pub fn read_report(reply: Str, entries: [Entry]) -> Printed {
         expect report.unmatched.is_empty() and verdict is "confident" | "doubtful"
         report.fires.push(PrintedFire {
           is_confident: verdict == "confident",
-          position: Position { latitude: decimal(north), longitude: decimal(east) },
+          position: position(north, east),
           long_error: whole(error.trim_prefix("error=").cut('x').0),
         })
       }
@@ -60,9 +61,10 @@ fn PrintedFire.add_line(edit self, words: [Str], entries: [Entry]) {
     ["FROM", ..] => @from.push(read_row(words[1..], entries))
     ["ALSO", ..] => @also.push(read_row(words[1..], entries))
     ["DOUBT", name, ..] => @doubts.push(name.trim_suffix(":"))
+    ["OR", north, east, ..] => @rivals.push(position(north, east))
     ["BURN", name, word] => @burns.push((name, word))
     ["ASK", _, _, _] | ["UNSETTLED", ..] => @has_advice = true
-    else => expect words[0] == "OR"
+    else => panic("no such line is in README.md")
   }
 }
 
@@ -83,6 +85,10 @@ fn read_row(words: [Str], entries: [Entry]) -> Row {
 fn entry_numbered(word: Str, entries: [Entry]) -> Entry {
   id = whole(word)
   entries.first_where(entry => Int(entry.id) == id) else panic("the report made up an id")
+}
+
+fn position(north: Str, east: Str) -> Position {
+  Position { latitude: decimal(north), longitude: decimal(east) }
 }
 
 fn whole(word: Str) -> Int { word.to_int() else panic("it's a whole number") }

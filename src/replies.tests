@@ -1,12 +1,18 @@
-import ./audit { audit }
-import ./muddle { Muddle }
+import ./audit { metres }
+import ./district { km, listed, noon, sees }
+import ./earth { Position }
+import ./muddle { Muddle, Slip }
+import ./printed { PrintedFire }
+import ./sighting { Accuracy, Sighting }
 
 fn report_on(day: Muddle, register: [Burn]) -> Text {
   report(day.entries(), muddle.roster(), register)
 }
 
-test "a printed report keeps the rules" (day: Muddle) {
-  _ = audit(report_on(day, day.register()), day.entries(), day.register())
+test "a printed report keeps the rules" (drawn: Muddle, seed: Int) {
+  for day in [drawn, muddle.busy(seed)] {
+    _ = audit.check_report(report_on(day, day.register()), day.entries(), day.register())
+  }
 }
 
 test "printed reports on busy days keep the rules, and have every kind of line" {
@@ -17,7 +23,7 @@ test "printed reports on busy days keep the rules, and have every kind of line" 
   replies = List.filled_by(1_000, seed => {
     day = muddle.busy(seed)
     reply = report_on(day, day.register())
-    _ = audit(reply, day.entries(), day.register())
+    _ = audit.check_report(reply, day.entries(), day.register())
     reply
   })
 
@@ -34,5 +40,96 @@ test "burns add notes to a report, and change nothing else in it" (drawn: Muddle
   for day in [drawn, muddle.busy(seed)] {
     expect without_burns(report_on(day, day.register()))
       == report_on(day, []).lines()[1..].join("\n")
+  }
+}
+
+// ## Days with several rounds
+
+fn fires_in(entries: [Entry]) -> List<PrintedFire> {
+  audit.check_report(report(entries, [], []), entries, []).fires
+}
+
+fn PrintedFire.reaches(self, smoke: Position) -> Bool {
+  metres(@position, smoke) <= F64(@long_error) + 300.0
+}
+
+test "over four rounds, 19 fires in 20 are listed by themselves, and few are doubled or false" {
+  interval = each(10m, 25m, 1h)
+  var found = 0, doubled = 0, confident = 0, false_crossings = 0
+  for seed in 0..50 {
+    day = district.long_day(seed, 4, interval)
+
+    // A listed fire counts for the nearest real one alone, so two that were merged count once.
+    var times_listed = List.filled(day.fires.size, 0)
+    for fire in fires_in(day.entries) {
+      nearest = day.fires.find_min_by(real => metres(fire.position, real)) else panic("there are 6")
+      is_real = fire.reaches(day.fires[nearest])
+      if is_real { times_listed[nearest] += 1 }
+      if fire.is_confident { confident += 1 }
+      if fire.is_confident and not is_real { false_crossings += 1 }
+    }
+
+    found += times_listed.count(times => times > 0)
+    doubled += times_listed.count(times => times > 1)
+  }
+
+  expect found >= 285 and doubled <= 30
+  expect confident >= 225 and false_crossings * 50 <= confident
+}
+
+const towers = [km(0.0, 0.0), km(25.0, 0.0), km(-5.0, 20.0)]
+
+// Every tower sights each of the smokes, and may be out by half its accuracy.
+fn sweep(smokes: [Position], seen: Moment, accuracy: Accuracy, slips: [Slip; 3]) -> List<Sighting> {
+  smokes.flat_map(smoke => List.filled_by(3, at => {
+    sighting = sees("tower-{at}", towers[at], smoke, accuracy, seen)
+    slip = Degrees.units(accuracy.units * slips[at] / 4)
+    Sighting { ..sighting, bearing: earth.bearing_of(sighting.bearing + slip) }
+  }))
+}
+
+data Round { minutes: u8, is_rough: Bool, slips: [Slip; 3], is_smoking: [Bool; 3] }
+
+fn Round.sightings(self, smokes: [Position; 3]) -> List<Sighting> {
+  smoking = [0, 1, 2].filter(at => @is_smoking[at]).map(at => smokes[at])
+  sweep(smoking, noon + 2m * @minutes, if @is_rough { 1 } else { 0.5 }, @slips)
+}
+
+test "separate fires stay separate, whenever each is sighted" (rounds: List<Round>) {
+  // No tower has two of these in line, and no three bearings on them meet anywhere else.
+  smokes = [km(10.0, 15.0), km(0.0, 10.0), km(22.0, 16.0)]
+  fires = fires_in(listed(rounds.flat_map(round => round.sightings(smokes))))
+  for at, smoke in smokes {
+    was_seen = rounds.any(round => round.is_smoking[at])
+    expect fires.any(fire => fire.reaches(smoke) and fire.long_error < 1_000) == was_seen
+  }
+
+  // No confident fire is false, or has a sighting of another smoke under it.
+  for fire in fires.filter(it => it.is_confident) {
+    expect smokes.any(smoke => {
+      fire.reaches(smoke) and fire.sightings().all(it => audit.points_within(it, smoke, 0.6))
+    })
+  }
+}
+
+// One bearing on each of these smokes meets the other two by chance. NOTES.md has a question on it.
+test "a fire that a chance crossing has robbed of a bearing is still named, as a rival place" {
+  smokes = [km(10.0, 15.0), km(20.0, 18.0), km(8.0, 27.0)]
+  entries = listed(sweep(smokes[1..], noon, 1, [0, 1, 1]) + sweep(smokes, noon, 1, [1, 1, 0]))
+  named = fires_in(entries).flat_map(fire => fire.rivals + [fire.position])
+  expect smokes.all(smoke => named.any(place => metres(place, smoke) < 300.0))
+}
+
+test "two close plumes that were once told apart stay two fires, whatever is sighted later" (
+  rounds: List<Round>,
+) {
+  smokes = [km(10.0, 15.0), km(10.2, 15.1), km(10.1, 15.05)]
+  first = sweep(smokes[..2], noon - 2m, 1, [0, 0, 0])
+  fires = fires_in(listed(first + rounds.flat_map(round => round.sightings(smokes))))
+  expect fires.count(fire => metres(fire.position, smokes[2]) < 1_000.0) >= 2
+  for id in 1..=3 {
+    expect not fires.any(fire => {
+      [id, id + 3].all(it => fire.entries().any(entry => Int(entry.id) == it))
+    })
   }
 }
