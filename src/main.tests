@@ -131,6 +131,25 @@ test "whatever fails, an acknowledged sighting is kept, and sending it again is 
   })
 }
 
+test "whatever fails while several lookouts report, each acknowledged sighting keeps its id" {
+  with_server(() => {
+    expect send("desk", "SIGHT {west}") == "OK 1"
+    lines = [east, north]
+    replies = simulate(() => tasks.map(lines, line => send(line, "SIGHT {line}")))
+    power_loss()
+    start([])
+
+    listing = send("later", "SIGHTINGS")
+    expect listing.contains("SIGHTING 1 {west}")
+    for at, line in lines {
+      expect listing.count(line) <= 1
+      if replies[at].strip_prefix("OK ") is some(id) {
+        expect listing.contains("SIGHTING {id} {line}")
+      }
+    }
+  })
+}
+
 test "a slip keeps the connection open, and a line that isn't a command closes it" {
   with_server(() => {
     expect send("desk", "\r\nSIGHTINGS please") == "ERR usage SIGHTINGS"
@@ -183,6 +202,15 @@ test "a lookout's token doesn't make an officer, and a wrong token closes the co
   with_server(() => {
     reply = write_bytes("tower", "LOGIN OFFICER {west_token}\nREPORT\n", 10s)
     expect reply.bytes() == "ERR token not accepted\n" and reply.is_closed()
+  })
+}
+
+test "the server won't start if a lookout has an officer's token" {
+  with_server(() => {
+    send_sigterm()
+    since = checkpoint()
+    start(["LOOKOUTS=west:{officer_token}"])
+    expect since.exit_codes() == [2]
   })
 }
 
