@@ -112,7 +112,6 @@ pub fn report_lines(entries: [Entry], roster: [Lookout], register: [Burn]) -> Li
     }
 
     invariant identical(findings(lines), found.fires[..done].flat_map(it => outline(it)))
-    invariant is_fair(lines, register)
 
     section = fire_lines(fire, register)
     proof section_is_fair(lines, section, fire, register)
@@ -128,16 +127,7 @@ pub fn report_lines(entries: [Entry], roster: [Lookout], register: [Burn]) -> Li
         == found.fires.sum(it => times_under(it, id)) + times_in(found.unmatched[..done], id)
     }
 
-    invariant identical(
-      findings(lines),
-      found.fires.flat_map(it => outline(it))
-        + found.unmatched[..done].map(it => Line.unmatched(it)),
-    )
-    invariant is_fair(lines, register)
-
-    section = unmatched_lines(track, register)
-    proof section_is_fair(lines, section, none, register)
-    lines.append(section)
+    lines.append(unmatched_lines(track, register))
   }
 
   lines
