@@ -82,15 +82,38 @@ Hourly rounds, a missed round or a rougher second look all locate the same fire 
 It has two limits. A new fire on the spot of an uncleared one shows as the same fire, and a fire that has moved may still show twice.
 
 ## What's proved
-- Each sighting is in exactly one place in the result: under one fire, or on the unmatched list. So a fire that's put under another is never also listed.
-- No sighting is under a fire that was behind its lookout, whether it's a `FROM`, an `ALSO` or a repeat. That's checked on every fit and for every duplicate, and the proof is that no sighting skips the check.
-- A confident fire has two bearings that are at least 15° from parallel, and states an error of at most 2 km.
-- A fire is `likely` a burn only if it's confident, inside the burn, and every sighting under it is within the burn's hours, including repeats and `ALSO` sightings. Measuring that distance is only tested.
-- No command removes a sighting, except a `CLEAR` that covers it.
+The proofs are about calls that finish, and take the store's library on trust. Wherever a rule needs a distance or a direction, measuring it is only tested.
 
-That a saved sighting is never altered is checked after every change.
+**The printed report**
+- Each sighting that the report is given is on exactly one `FROM`, `ALSO` or `UNMATCHED` line, by its id or in `repeats=`. So a fire that's put under another is never also listed. Every line is in the reply, in order.
+- A line says `FIRE confident` just when the fire has no doubts. Such a fire has an error of at most 2 km, and three bearings of which each two cross at 15° or more, and at more than their two accuracies.
+- A `BURN` line says `likely` only under a fire that's confident and inside the burn that it names, with every sighting within the burn's hours, including repeats and `ALSO` sightings.
+- A burn hides no fire. The `FIRE`, `FROM`, `ALSO`, `DOUBT` and `UNMATCHED` lines are the same whatever is registered, and no `BURN` or `CANCEL` touches a sighting.
+- A repeat is from the post of the latest sighting, no more accurate, and within their two accuracies of it. It was taken 2 to 30 minutes before the next, or sooner if the bearing is the same.
+
+**Who may do what**
+- No list is read unless the connection's latest login was an officer's. None is changed unless it was an officer's, or it was a lookout's and the command is a `SIGHT`, `ON` or `OFF` in their own name.
+- A login succeeds only if the library finds its token among that role's, and a lookout gets the name that goes with it.
+- What a lookout sends changes no burn, no listed sighting and no other lookout.
+
+**The saved sightings**
+- A `SIGHT` that succeeds has put its sighting on the list, under the id in the reply.
+- No command alters a sighting, and none removes one except a `CLEAR` that covers it.
+
+## What's checked on every report
+The search that groups the bearings isn't proved. Each fire that it finds, and each duplicate, is checked against these rules, and the proof is that none skips the check. A duplicate that fails stays listed. If the search ever gave a fire that failed, the `REPORT` would get no reply.
+- No sighting is under a fire that was behind its lookout, whether it's a `FROM`, an `ALSO` or a repeat.
+- A fire has at most one `FROM` bearing from each post.
+- Each two of its `FROM` bearings, or their repeats, were taken within 30 minutes of each other.
+- It never has two plumes that a lookout told apart, counting repeats and `ALSO` sightings.
 
 ## What's only tested
-Everything else, including the geometry, the ellipses, which bearings are grouped, which fires are duplicates, whom to ask, logging in, printing the result, that a burn hides nothing, and that an acknowledged sighting survives a power failure.
+Everything else, including the geometry, the ellipses, which bearings are grouped, that a fair repeat is folded, which fires are duplicates, `contested` and `crowded`, the other burn notes, whom to ask, the rest of each line's wording, reading requests and tokens, that the store is handed each command and the report is handed the saved lists, and that an acknowledged sighting survives a power failure.
 
-The grouping is a search, and can be wrong, since three bearings do sometimes meet by chance. On simulated days with six lookouts, eight fires and bearings good to 1°, it finds 19 fires in 20, and at most 1 confident fire in 100 is false. With only three lookouts and six fires, about 1 in 20 was false. A report on 600 bearings takes under a second, and the worst full list that was tried took about 20.
+Reports on drawn input are read back from their text, and held to the rules by code that has its own geometry. The whole server is compared with a plain model, on drawn logins, commands and power cuts. That also shows that a fair request is accepted, and that a denial gives nothing away.
+
+The grouping is a search, and can be wrong, since three bearings do sometimes meet by chance. On simulated days with six lookouts, eight fires and bearings good to 1°, it finds 19 fires in 20, and at most 1 confident fire in 100 is false. With only three lookouts and six fires, about 1 in 20 was false.
+
+With six lookouts, six fires and four rounds that are 10, 25 or 60 minutes apart, 19 fires in 20 are listed by themselves, and at most 1 confident fire in 50 is false. Up to 1 fire in 10 shows twice, though it hasn't moved, because imperfect bearings don't always meet the rule on duplicates. False doubtful fires build up with the rounds, so clear old sightings.
+
+A report on 600 bearings takes a second or two, and the worst full list that was tried took about 20.
