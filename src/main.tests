@@ -443,3 +443,38 @@ test "two doubtful crossings of one smoke make one fire, which is no less doubtf
         + "FROM 1, FROM 2, ALSO 3, ALSO 4, DOUBT unchecked, ASK camel"
   })
 }
+
+// ## Two close plumes, of which only one is sighted again
+
+// The same lookouts' bearings on a second fire, 1 km north of the first.
+const northern_round = [
+  "ida -37.00 145.00 36.4",
+  "hope -37.00 145.20 323.6",
+  "camel -36.90 145.35 272.5",
+]
+
+test "a repeat of a burn's smoke doesn't swallow the wildfire that was sighted just after it" {
+  with_server(() => {
+    hours = "2027-01-07T09:00:00+11:00 2027-01-07T17:00:00+11:00"
+    expect send("desk", "BURN stubble -36.90 145.10 200 {hours}") == "OK"
+    sight(round, "14:00", accuracy: 2)
+    sight(northern_round, "14:01", accuracy: 2)
+    sight(round, "14:10", accuracy: 2)
+    expect outline()
+      == "FIRE confident -36.89996 145.10000 error=558x552m axis=179, "
+        + "FROM 7 repeats=1, FROM 8 repeats=2, FROM 9 repeats=3, BURN stubble likely, "
+        + "FIRE confident -36.89100 145.10000 error=598x563m axis=172, FROM 4, FROM 5, FROM 6"
+  })
+}
+
+test "a fire that's sighted again an hour later takes in its own duplicate, and not its neighbour" {
+  with_server(() => {
+    sight(round, "14:00", accuracy: 2)
+    sight(northern_round, "14:01", accuracy: 2)
+    sight(northern_round, "15:00")
+    expect outline()
+      == "FIRE confident -36.89100 145.10000 error=299x282m axis=172, "
+        + "FROM 7, FROM 8, FROM 9, ALSO 4, ALSO 5, ALSO 6, "
+        + "FIRE confident -36.89996 145.10000 error=558x552m axis=179, FROM 1, FROM 2, FROM 3"
+  })
+}

@@ -35,7 +35,7 @@ test "another bearing, time, lookout or post isn't a repeat, and nor is a roughe
 }
 
 test "repeating one of two close plumes doesn't swallow the other" {
-  expect folded([ida(40, 0s), ida(41, 30s), ida(40, 10m)]).size == 2
+  expect folded([ida(40, 0s), ida(41, 30s), ida(40, 10m)]) == [[3, 1], [2]]
 }
 
 test "the very same bearing is a repeat, however soon it comes" {
