@@ -1,7 +1,7 @@
 import ./audit { metres }
 import ./district { km, listed, noon, sees }
 import ./earth { Position }
-import ./muddle { Muddle, Slip }
+import ./muddle { Muddle, OfFour, Slip }
 import ./printed { PrintedFire }
 import ./sighting { Accuracy, Sighting }
 
@@ -131,5 +131,37 @@ test "two close plumes that were once told apart stay two fires, whatever is sig
     expect not fires.any(fire => {
       [id, id + 3].all(it => fire.entries().any(entry => Int(entry.id) == it))
     })
+  }
+}
+
+type Minutes = Int where 0 <= it <= 90
+
+// Every tower sights one of two plumes, or both, 30 seconds apart and without error.
+data Visit { minutes: Minutes, is_rough: Bool, order: OfFour }
+
+fn Visit.sightings(self, plumes: [Position; 2], start: Moment) -> List<Sighting> {
+  orders: List<List<Int>> = [[0, 1], [1, 0], [0], [1]]
+  var sightings = List<Sighting>()
+  for turn, at in orders[@order] {
+    seen = start + 1m * @minutes + 30s * turn
+    sightings.append(sweep([plumes[at]], seen, if @is_rough { 2 } else { 1 }, [0, 0, 0]))
+  }
+
+  sightings
+}
+
+test "each of two plumes that were told apart is listed where it is, whichever is sighted later" (
+  is_rough: Bool,
+  is_reversed: Bool,
+  spacing: OfFour,
+  visits: List<Visit>,
+) {
+  apart = 0.2 * F64(spacing + 1)
+  plumes = [km(10.0, 15.0), km(10.0 + apart, 15.0 + apart / 2.0)]
+  first = Visit { minutes: 0, is_rough, order: if is_reversed { 1 } else { 0 } }
+  later = visits.flat_map(visit => visit.sightings(plumes, noon + 3m))
+  fires = fires_in(listed(first.sightings(plumes, noon) + later))
+  for plume in plumes {
+    expect fires.any(fire => metres(fire.position, plume) < 20.0)
   }
 }
