@@ -23,6 +23,7 @@
 - Bearings cross only if they, or their repeats, were taken within 30 minutes of each other.
 - A lookout gives a fire one bearing from each post. Moving more than 200 m makes a new post.
 - A sighting replaces an earlier one as its repeat if it's from the same post, 2 to 30 minutes later, at least as accurate, and within their two accuracies of it. The very same bearing may come sooner. In a run of repeats, the time is measured to the next one, and the rest to the latest.
+- It doesn't replace one of two plumes that the lookout told apart if it's closer to the other, unless the later sweep has a closer bearing on that one.
 - If a repeated bearing locates a fire that was behind the lookout for one of the earlier sightings, that sighting is listed as unmatched. It then bridges no gap of over 30 minutes, either to another bearing or to an older repeat, which is unmatched too.
 - A fire is `parallel` if no two of its bearings cross at 15° or more, and at more than their two accuracies. It's `unchecked` if no three all cross like that, and `vague` if its error is over 2 km. So two bearings never make a confident fire.
 - Bearings so nearly parallel that the error would be over 80 km make no fire, and stay unmatched.

@@ -1,6 +1,6 @@
 // A lookout reports the same plume again and again. Those sightings are folded into one track, so
 // that they count as one bearing and don't make a second fire.
-import ./earth { Place }
+import ./earth { Bearing, Place }
 import ./rays { Ray }
 import ./sighting { Entry, Sighting, SightingId }
 
@@ -151,6 +151,7 @@ pub fn fold_repeats(entries: [Entry]) -> List<Track> {
     times_in(result, id) == entries.count(entry => entry.id == id)
   }
 
+  sweeps = Sweeps(entries)
   newest_first = entries.sorted_by(entry => -entry.sighting.seen.micros())
   var tracks = List<Track>()
   for done, entry in newest_first {
@@ -158,7 +159,7 @@ pub fn fold_repeats(entries: [Entry]) -> List<Track> {
       times_in(tracks, id) == newest_first[..done].count(other => other.id == id)
     }
 
-    if find_track(tracks, entry.sighting) is some(at) {
+    if find_track(tracks, entry, sweeps) is some(at) {
       tracks[at].add_repeat(entry)
     } else {
       tracks.push(Track { latest: entry })
@@ -200,15 +201,18 @@ fn Track.add_repeat(edit self, entry: Entry) {
 }
 
 // Of the tracks that repeat an older sighting, finds the one with the closest bearing.
-fn find_track(tracks: [Track], older: Sighting) -> Int? {
-  claim if result is some(at) { 0 <= at < tracks.size and tracks[at].repeats(older) }
+fn find_track(tracks: [Track], older: Entry, sweeps: Sweeps) -> Int? {
+  claim if result is some(at) { 0 <= at < tracks.size and tracks[at].repeats(older.sighting) }
 
   var matches = List<Int>()
   for at, track in tracks {
-    if track.repeats(older) { matches.push(at) }
+    if track.repeats(older.sighting) and not sweeps.is_of_another_plume(track.latest, older) {
+      matches.push(at)
+    }
   }
 
-  matches.min_by(at => earth.angle_between(tracks[at].latest.sighting.bearing, older.bearing))
+  bearing = older.sighting.bearing
+  matches.min_by(at => earth.angle_between(tracks[at].latest.sighting.bearing, bearing))
 }
 
 fn Track.repeats(self, older: Sighting) -> Bool {
@@ -221,4 +225,26 @@ fn Track.repeats(self, older: Sighting) -> Bool {
 
   if gap < sweep_time and older.bearing != @earliest().bearing { return false }
   earth.angle_between(newer.bearing, older.bearing) <= newer.accuracy + older.accuracy
+}
+
+// For each sighting, the bearings of the other plumes that its lookout told it apart from.
+type Sweeps { others: Map<SightingId, List<Bearing>> }
+
+fn Sweeps.new(entries: [Entry]) -> Sweeps {
+  others = Map.of(entries, entry => {
+    sweep = entries.filter(other => are_two_plumes(entry.sighting, other.sighting))
+    (entry.id, sweep.map(other => other.sighting.bearing))
+  })
+
+  Sweeps { others }
+}
+
+// Whether `newer` is closer to another plume of the older sweep, which the newer sweep has no
+// closer bearing on. If it replaced `older` anyway, the plume that `older` was on would be lost.
+fn Sweeps.is_of_another_plume(self, newer: Entry, older: Entry) -> Bool {
+  @others[older.id].any(plume => {
+    miss = earth.angle_between(newer.sighting.bearing, plume)
+    miss < earth.angle_between(newer.sighting.bearing, older.sighting.bearing)
+      and @others[newer.id].all(other => earth.angle_between(other, plume) >= miss)
+  })
 }

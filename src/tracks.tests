@@ -38,6 +38,15 @@ test "repeating one of two close plumes doesn't swallow the other" {
   expect folded([ida(40, 0s), ida(41, 30s), ida(40, 10m)]) == [[3, 1], [2]]
 }
 
+test "a bearing doesn't replace the other plume's just because it can't replace its own" {
+  own = each(ida(40, 0s, accuracy: 0.5), ida(40, 1m, accuracy: 0.5), ida(40, -1m))
+  expect folded([own, ida(41, 30s), ida(40, 30m)]).all(ids => ids.size == 1)
+}
+
+test "two plumes that have both drifted keep a track each" {
+  expect folded([ida(40, 0s), ida(41, 30s), ida(40.6, 10m), ida(41.6, 11m)]).size == 2
+}
+
 test "the very same bearing is a repeat, however soon it comes" {
   expect folded([ida(40, 0s), ida(40, 5s)]) == [[2, 1]]
 }
