@@ -74,7 +74,7 @@ A reply is `OK …` or `ERR` and a reason, and a listing is `OK n` and then n li
 Hourly rounds, a missed round or a rougher second look all locate the same fire again. One rule decides which fires are listed:
 - Fires are considered by fewest doubts, then smallest long error as printed, then latest sighting.
 - A fire isn't listed if each of its `FROM` bearings points at a fire that's already kept: it misses that position by at most twice its accuracy, and has it within sight. It goes under the first such fire, however far apart the times are, and its sightings become `ALSO` lines.
-- It doesn't go under a fire if one post gave the two of them different bearings less than 2 minutes apart, counting repeats and `ALSO` sightings. That lookout saw two plumes.
+- It doesn't go under a fire if one post gave the two of them different bearings less than 2 minutes apart, counting repeats and `ALSO` sightings. That lookout saw two plumes. If either of two such plumes could go under a kept fire, the nearer one does.
 - Nor does it go under a fire that was behind the lookout for one of its repeats.
 
 `ALSO` sightings don't change the kept fire's position, error, doubts or whom to ask. They do count as times when it was seen, for a burn's hours. The rule doesn't change the unmatched sightings, or the order of the listed fires.

@@ -18,32 +18,51 @@ pub fn merge(found: [Fire]) -> List<Fire> {
     result.sum(fire => times_under(fire, id)) == found.sum(fire => times_under(fire, id))
   }
 
-  var best_first = List<Listed>()
+  var waiting = List<Listed>()
   for position, fire in found {
     invariant every id: SightingId {
-      times_listed(best_first, id) == found[..position].sum(it => times_under(it, id))
+      times_listed(waiting, id) == found[..position].sum(it => times_under(it, id))
     }
 
-    best_first.push(Listed { position, fire })
+    waiting.push(Listed { position, fire })
   }
 
-  best_first.sort_by(it => rank(it.fire))
-
   var kept = List<Listed>()
-  for done, next in best_first {
+  while waiting.find_min_by(it => (rank(it.fire), it.position)) is some(at) {
     invariant every id: SightingId {
-      times_listed(kept, id) == times_listed(best_first[..done], id)
+      times_listed(kept, id) + times_listed(waiting, id) == found.sum(it => times_under(it, id))
     }
 
-    if kept.find_where(it => goes_under(next.fire, it.fire)) is some(at) {
-      kept[at].fire.absorb(next.fire)
-    } else {
-      kept.push(next)
-    }
+    var best = waiting.remove(at)
+    waiting = absorb_duplicates(edit best.fire, waiting)
+    kept.push(best)
   }
 
   kept.sort_by(it => it.position)
   kept.map(it => it.fire)
+}
+
+// Returns the fires that don't go under this one. Only one of two plumes that were told apart can,
+// so the nearest are tried first. Otherwise this fire could take in its neighbour, and leave its
+// own duplicate listed.
+fn absorb_duplicates(edit kept: Fire, others: [Listed]) -> List<Listed> {
+  claim every id: SightingId {
+    times_under(kept, id) + times_listed(result, id)
+      == times_under(old kept, id) + times_listed(others, id)
+  }
+
+  nearest_first = others.sorted_by(it => it.fire.fix.place.distance_to(kept.fix.place))
+  var rest = List<Listed>()
+  for done, next in nearest_first {
+    invariant every id: SightingId {
+      times_under(kept, id) + times_listed(rest, id)
+        == times_under(old kept, id) + times_listed(nearest_first[..done], id)
+    }
+
+    if goes_under(next.fire, kept) { kept.absorb(next.fire) } else { rest.push(next) }
+  }
+
+  rest
 }
 
 // Lower is better. The error is rounded as the report prints it.

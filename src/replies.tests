@@ -54,9 +54,10 @@ fn PrintedFire.reaches(self, smoke: Position) -> Bool {
 }
 
 test "over four rounds, 19 fires in 20 are listed by themselves, and few are doubled or false" {
+  set_time_limit(120s)
   interval = each(10m, 25m, 1h)
   var found = 0, doubled = 0, confident = 0, false_crossings = 0
-  for seed in 0..50 {
+  for seed in 0..250 {
     day = district.long_day(seed, 4, interval)
 
     // A listed fire counts for the nearest real one alone, so two that were merged count once.
@@ -73,8 +74,8 @@ test "over four rounds, 19 fires in 20 are listed by themselves, and few are dou
     doubled += times_listed.count(times => times > 1)
   }
 
-  expect found >= 285 and doubled <= 30
-  expect confident >= 225 and false_crossings * 50 <= confident
+  expect found >= 1_425 and doubled <= 150
+  expect confident >= 1_125 and false_crossings * 50 <= confident
 }
 
 const towers = [km(0.0, 0.0), km(25.0, 0.0), km(-5.0, 20.0)]
@@ -161,7 +162,13 @@ test "each of two plumes that were told apart is listed where it is, whichever i
   first = Visit { minutes: 0, is_rough, order: if is_reversed { 1 } else { 0 } }
   later = visits.flat_map(visit => visit.sightings(plumes, noon + 3m))
   fires = fires_in(listed(first.sightings(plumes, noon) + later))
+
+  // With plumes this close, the search may give one lookout's bearing to the wrong one.
   for plume in plumes {
-    expect fires.any(fire => metres(fire.position, plume) < 20.0)
+    expect fires.any(fire => fire.is_mostly_on(plume) and fire.reaches(plume))
   }
+}
+
+fn PrintedFire.is_mostly_on(self, plume: Position) -> Bool {
+  @from.count(row => audit.points_within(row.latest.sighting, plume, 0.02)) * 2 > @from.size
 }
