@@ -1,6 +1,6 @@
 import ./district { bad_day, km, listed, looks, noon, sees }
 import ./doubts { Doubt }
-import ./earth { Degrees }
+import ./earth { Degrees, Position }
 import ./sighting { Accuracy, Sighting }
 
 fn ids(shown: [Track]) -> List<Int> { shown.map(track => Int(track.latest.id)).sorted() }
@@ -23,6 +23,13 @@ test "a sighting that matches nothing stays on the list, however old it is" {
   expect picture.fires.map(fire => ids(fire.support)) == [[1, 2]]
   expect picture.fires[0].fix.place.distance_to(smoke.place()) < 5.0
   expect ids(picture.unmatched) == [3, 4]
+}
+
+test "a distant tower and a crew beside the smoke make a fire, whichever is listed first" {
+  tower = looks("tower", Position { latitude: -36.425747, longitude: 145.324173 }, 204.34, 0.5)
+  crew = looks("crew", Position { latitude: -36.999875, longitude: 144.997443 }, 93.49, 0.1)
+  picture = build(listed(each([crew, tower], [tower, crew])))
+  expect picture.fires.map(fire => ids(fire.support)) == [[1, 2]]
 }
 
 test "a second round of bearings doesn't make a second fire, or shrink the ellipse" {
