@@ -1,7 +1,7 @@
 import ./district { bad_day, km, listed, looks, noon, sees }
 import ./doubts { Doubt }
-import ./earth { Degrees, Position }
-import ./sighting { Accuracy, Sighting }
+import ./earth { Bearing, Degrees, Position }
+import ./sighting { Accuracy, Name, Sighting }
 
 fn ids(shown: [Track]) -> List<Int> { shown.map(track => Int(track.latest.id)).sorted() }
 
@@ -30,6 +30,28 @@ test "a distant tower and a crew beside the smoke make a fire, whichever is list
   crew = looks("crew", Position { latitude: -36.999875, longitude: 144.997443 }, 93.49, 0.1)
   picture = build(listed(each([crew, tower], [tower, crew])))
   expect picture.fires.map(fire => ids(fire.support)) == [[1, 2]]
+}
+
+type OfSix = Int where 0 <= it < 6
+data Vantage { range: OfSix, care: Step }
+
+fn Vantage.sighting(self, lookout: Name, side: Bearing) -> Sighting {
+  ranges = [0.1, 0.3, 2.0, 20.0, 50.0, 78.0]
+  accuracies: List<Accuracy> = [0.1, 0.2, 1, 2]
+  away = earth.step_along(side, ranges[@range])
+  sees(lookout, km(10.0 + away.x, 15.0 + away.y), smoke, accuracies[@care])
+}
+
+test "any two bearings that cross well and within sight make a fire there" (
+  first: Vantage,
+  second: Vantage,
+  side: Bearing,
+  turn: OfSix,
+) {
+  other_side = earth.bearing_of(side + Degrees.units(3_000 + 2_400 * turn))
+  found = build(listed([first.sighting("a", side), second.sighting("b", other_side)])).fires
+  expect found.size == 1
+  expect found[0].fix.place.distance_to(smoke.place()) < 30.0
 }
 
 test "a second round of bearings doesn't make a second fire, or shrink the ellipse" {
