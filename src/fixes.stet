@@ -4,7 +4,11 @@ import ./earth { Bearing, Offset, Place }
 import ./rays { Ray }
 
 const max_steps = 20
-const close_enough = 0.5  // In metres.
+
+// A fit ends at a step that's small both in metres and in standard deviations. Close to a lookout,
+// half a metre can be the whole width of their bearing.
+const close_in_metres = 0.5
+const close_in_deviations = 0.1
 
 // An ellipse of this many standard deviations holds the true position 19 times in 20.
 const ellipse_scale = 2.4477
@@ -39,7 +43,10 @@ pub fn least_squares(bearings: [Ray], start: Place) -> Fix? {
 
     step = precision.solve(pull)
     if not (step.length() <= rays.max_range) { return none }  // That includes a NaN.
-    if step.length() < close_enough { return Fix { place, precision } }
+    if step.length() < close_in_metres and step.dot(pull) < close_in_deviations.powi(2) {
+      return Fix { place, precision }
+    }
+
     place = place.moved(step)
   }
 

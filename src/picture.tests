@@ -33,10 +33,11 @@ test "a distant tower and a crew beside the smoke make a fire, whichever is list
 }
 
 type OfSix = Int where 0 <= it < 6
-data Vantage { range: OfSix, care: Step }
+type OfEight = Int where 0 <= it < 8
+data Vantage { range: OfEight, care: Step }
 
 fn Vantage.sighting(self, lookout: Name, side: Bearing) -> Sighting {
-  ranges = [0.1, 0.3, 2.0, 20.0, 50.0, 78.0]
+  ranges = [0.07, 0.1, 0.3, 2.0, 20.0, 40.0, 60.0, 78.0]
   accuracies: List<Accuracy> = [0.1, 0.2, 1, 2]
   away = earth.step_along(side, ranges[@range])
   sees(lookout, km(10.0 + away.x, 15.0 + away.y), smoke, accuracies[@care])

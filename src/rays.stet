@@ -77,10 +77,11 @@ pub fn Ray.miss_slope(self, place: Place) -> Offset {
   sideways.scale(1.0 / ((ahead * ahead + right * right) * @deviation))
 }
 
-// Where two bearings cross, if that's in front of both lookouts and within their sight.
+// Where two bearings cross, if that's in front of both lookouts and within their sight. The Earth's
+// curve can put this a metre or two out, so a close lookout may not point at it until it's fitted.
 pub fn crossing(a: Ray, b: Ray) -> Place? {
   distance = -b.distance_right(a.origin) / a.ahead.dot(b.right)
   if not (min_range <= distance <= max_range) { return none }
   place = a.origin.moved(a.origin.flatten(a.ahead).scale(distance))
-  if b.points_at(place) { place } else { none }
+  if min_range <= b.distance_ahead(place) <= max_range { place } else { none }
 }
