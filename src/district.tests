@@ -86,6 +86,18 @@ pub fn long_day(seed: Int, rounds: Size, interval: Duration) -> Day {
   Day { fires, entries: listed(sightings) }
 }
 
+// One fire that every lookout sights once, to within 2°.
+pub fn well_watched_day(seed: Int, lookout_count: Size) -> Day {
+  var rng = random.new(seed)
+  fire = km(rng.float() * 40.0, rng.float() * 40.0)
+  sightings = List.filled_by(lookout_count, number => {
+    tower = km(rng.float() * 40.0, rng.float() * 40.0)
+    with_error(sees("tower-{number}", tower, fire, 2), edit rng)
+  })
+
+  Day { fires: [fire], entries: listed(sightings) }
+}
+
 fn with_error(sighting: Sighting, edit rng: random.Rng) -> Sighting {
   hundredths = (rng.normal() * F64(sighting.accuracy.units) / 2.0).round()
   error = Degrees.units(hundredths.to_int() else panic("it's small"))

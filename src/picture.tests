@@ -1,4 +1,4 @@
-import ./district { bad_day, km, listed, looks, noon, sees }
+import ./district { bad_day, km, listed, looks, noon, sees, well_watched_day }
 import ./doubts { Doubt }
 import ./earth { Bearing, Degrees, Position }
 import ./sighting { Accuracy, Name, Sighting }
@@ -114,6 +114,10 @@ test "bearings that just miss a well-seen fire don't make a second confident one
   found = build(listed(careful + careless)).fires
   expect found.map(fire => fire.doubts) == [[], [:contested]]
   expect found[1].rivals == [found[0].fix.place]
+}
+
+test "40 lookouts who all see one smoke make one confident fire" {
+  expect build(well_watched_day(721, 40).entries).fires.map(fire => fire.doubts) == [[]]
 }
 
 test "on a bad day most fires are confident, and hardly any confident one is a false crossing" {
