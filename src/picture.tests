@@ -120,6 +120,21 @@ test "40 lookouts who all see one smoke make one confident fire" {
   expect build(well_watched_day(721, 40).entries).fires.map(fire => fire.doubts) == [[]]
 }
 
+test "however many lookouts see one smoke, it's one confident fire, and inside its ellipse" {
+  set_time_limit(120s)
+  lookout_count = each(10, 20, 40, 100, 200)
+  var confident = 0, held = 0
+  for seed in 0..200 {
+    day = well_watched_day(seed, lookout_count)
+    found = build(day.entries).fires
+    if found.size == 1 and found[0].is_confident() { confident += 1 }
+    if found[0].fix.reaches(day.fires[0].place()) { held += 1 }
+  }
+
+  // The ellipse should hold 190, give or take 10 by chance.
+  expect confident >= 190 and held >= 180
+}
+
 test "on a bad day most fires are confident, and hardly any confident one is a false crossing" {
   var confident = 0, false_crossings = 0
   for seed in 0..100 {
