@@ -92,7 +92,16 @@ fn Scene.score(self, members: [Int], place: Place) -> F64 {
     sharpest = max(sharpest, line.worth)
   }
 
-  total - sharpest - next_sharpest
+  total - sharpest - next_sharpest + size_worth(members.size)
+}
+
+// Many bearings always fit two places better than one, if they're sorted by which way they miss.
+// So beyond `steady_group`, a bearing's odds of being on a group grow with the group's size.
+fn size_worth(size: Size) -> F64 {
+  var total = 0.0
+  for others in steady_group..size { total += (F64(others) / F64(steady_group)).ln() }
+
+  total
 }
 
 pub fn Scene.pair(self, first: Int, second: Int) -> Group? {
