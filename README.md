@@ -62,7 +62,7 @@ A reply is `OK …` or `ERR` and a reason, and a listing is `OK n` and then n li
 ## Reading a report
 | Line | Meaning |
 |-|-|
-| `FIRE` | If its bearings are all of one plume, that's inside this ellipse 19 times in 20. `error` has the half-axes, and `axis` the bearing of the long one. |
+| `FIRE` | If its bearings are all of one plume, that's inside this ellipse 19 times in 20. `error` has the half-axes, and `axis` the bearing of the long one. With bearings that are nearly parallel, or only good to 15° or worse, it's 16 to 18 times in 20. |
 | `FROM`, `UNMATCHED` | A sighting. `repeats=` has the ids of the lookout's earlier sightings of the same plume. |
 | `ALSO` | A sighting from a duplicate of this fire, in the same form. These come latest first, and then by lowest id. |
 | `DOUBT` | Why a fire isn't confident: `parallel`, `unchecked`, `vague`, `contested` or `crowded`, with a few words on it. |
@@ -79,16 +79,20 @@ Hourly rounds, a missed round or a rougher second look all locate the same fire 
 
 `ALSO` sightings don't change the kept fire's position, error, doubts or whom to ask. They do count as times when it was seen, for a burn's hours. The rule doesn't change the unmatched sightings, or the order of the listed fires.
 
-It has two limits. A new fire on the spot of an uncleared one shows as the same fire, and a fire that has moved may still show twice.
+It has two limits. A new fire on the spot of an uncleared one shows as the same fire, and a fire that has moved may still show twice. With rough bearings, that spot is wide: at 5°, it takes in a new fire 2 km away.
+
+So a lookout who sees two plumes close together should give both bearings, with times less than 2 minutes apart. Otherwise one can be taken for a repeat of the other.
 
 ## What's proved
 The proofs are about calls that finish, and take the store's library on trust. Wherever a rule needs a distance or a direction, measuring it is only tested.
 
+None of them says that each real fire is found, or that two close ones are both listed. That's only tested.
+
 **The printed report**
 - Each sighting that the report is given is on exactly one `FROM`, `ALSO` or `UNMATCHED` line, by its id or in `repeats=`. So a fire that's put under another is never also listed. Every line is in the reply, in order.
-- A line says `FIRE confident` just when the fire has no doubts. Such a fire has an error of at most 2 km, and three bearings of which each two cross at 15° or more, and at more than their two accuracies.
+- A line says `FIRE confident` just when the fire has no doubts. Such a fire has an error of at most 2 km, and three bearings of which each two are 15° or more from parallel, and more than their two accuracies. That's by their compass readings, which in Australia can differ by about 1° from the angle on the ground.
 - A `BURN` line says `likely` only under a fire that's confident and inside the burn that it names, with every sighting within the burn's hours, including repeats and `ALSO` sightings.
-- A burn hides no fire. The `FIRE`, `FROM`, `ALSO`, `DOUBT` and `UNMATCHED` lines are the same whatever is registered, and no `BURN` or `CANCEL` touches a sighting.
+- Registering a burn hides no fire. The `FIRE`, `FROM`, `ALSO`, `DOUBT` and `UNMATCHED` lines are the same whatever is registered, and no `BURN` or `CANCEL` touches a sighting.
 - A repeat is from the post of the latest sighting, no more accurate, and within their two accuracies of it. It was taken 2 to 30 minutes before the next, or sooner if the bearing is the same.
 
 **Who may do what**
@@ -116,4 +120,6 @@ The grouping is a search, and can be wrong, since three bearings do sometimes me
 
 With six lookouts, six fires and four rounds that are 10, 25 or 60 minutes apart, 19 fires in 20 are listed by themselves, and at most 1 confident fire in 50 is false. Up to 1 fire in 10 shows twice, though it hasn't moved, because imperfect bearings don't always meet the rule on duplicates. False doubtful fires build up with the rounds, so clear old sightings.
 
-A report on 600 bearings takes a second or two, and the worst full list that was tried took about 20.
+When 10 to 200 lookouts all see one smoke, it's a single confident fire at least 19 times in 20.
+
+A report on 600 bearings takes a second or two, and one on 200 lookouts' bearings on 10 fires takes about 5. The worst full list that was tried, with 250 bearings good to 30° from each of eight lookouts, took about 90.
