@@ -22,7 +22,7 @@
 8. Every sighting is shown exactly once, and never under a fire that's behind its lookout.
 9. A fire with any sighting outside a burn's hours is never `likely` that burn.
 10. Two plumes that a lookout told apart are never put together: no fire has two different bearings that one post gave less than 2 minutes apart, counting repeats and `ALSO` sightings.
-11. Sighting one of those two plumes again doesn't take the other off the report.
+11. Later bearings that are plainly on one of those two plumes don't take the other off the report.
 
 ## Other rules
 - A bearing is within its accuracy of the smoke 19 times in 20.
