@@ -478,3 +478,49 @@ test "a fire that's sighted again an hour later takes in its own duplicate, and 
         + "FIRE confident -36.89996 145.10000 error=558x552m axis=179, FROM 1, FROM 2, FROM 3"
   })
 }
+
+// ## A wildfire beside a burn, which no lookout told apart from it
+
+// The same lookouts' bearings on a fire 1.3 km north of the first.
+const wildfire_round = [
+  "ida -37.00 145.00 35.7",
+  "hope -37.00 145.20 324.3",
+  "camel -36.90 145.35 273.4",
+]
+
+const stubble = "BURN stubble -36.90 145.10 300 2027-01-07T00:00:00Z 2027-01-07T08:00:00Z"
+
+test "a fire is only possibly a burn once a wildfire's sightings are its ALSO lines" {
+  with_server(() => {
+    expect send("desk", stubble) == "OK"
+    sight(round, "14:00")
+    expect outline() == "{round_fire}, FROM 1, FROM 2, FROM 3, BURN stubble likely"
+    sight(wildfire_round, "16:00", accuracy: 2)
+    expect outline()
+      == "{round_fire}, FROM 1, FROM 2, FROM 3, ALSO 4, ALSO 5, ALSO 6, BURN stubble possible"
+  })
+}
+
+test "a fire is only possibly a burn once a wildfire's sightings are its repeats" {
+  with_server(() => {
+    expect send("desk", stubble) == "OK"
+    sight(wildfire_round, "13:57", accuracy: 2)
+    sight(round, "14:00", accuracy: 2)
+    expect outline()
+      == "FIRE confident -36.89996 145.10000 error=558x552m axis=179, "
+        + "FROM 4 repeats=1, FROM 5 repeats=2, FROM 6 repeats=3, BURN stubble possible"
+  })
+}
+
+// From ida, the burn's circle begins at 37.57°.
+test "a sighting may miss a likely burn by half its accuracy, and no more" {
+  (bearing, word) =
+    each(("36.7", "likely"), ("36.58", "likely"), ("36.56", "possible"), ("36.4", "possible"))
+  with_server(() => {
+    expect send("desk", stubble) == "OK"
+    sight(round, "14:00")
+    sight(["ida -37.00 145.00 {bearing}", hope, camel], "16:00", accuracy: 2)
+    expect outline()
+      == "{round_fire}, FROM 1, FROM 2, FROM 3, ALSO 4, ALSO 5, ALSO 6, BURN stubble {word}"
+  })
+}
