@@ -137,14 +137,30 @@ fn check_burns(fire: PrintedFire, register: [Burn]) {
     is_in_hours = fire.sightings().all(it => burn.starts <= it.seen <= burn.ends)
     expect outside <= F64(fire.long_error) + rounding
     match word {
-      "likely" => expect is_in_hours and fire.is_confident and outside <= rounding
-      "possible" => expect is_in_hours and not (fire.is_confident and outside < -rounding)
+      "likely" => expect is_in_hours and looks_like(fire, burn, rounding)
+      "possible" => expect is_in_hours and not looks_like(fire, burn, -rounding)
       else => expect word == "out-of-hours" and not is_in_hours
     }
   }
 
   around = register.count(burn => metres(burn.centre, fire.position) < F64(burn.radius) - rounding)
   expect min(around, 3) <= fire.burns.size <= 3
+}
+
+// Whether a fire is confident and inside a burn that's `slack` metres wider, and every sighting
+// under it points at that burn.
+fn looks_like(fire: PrintedFire, burn: Burn, slack: F64) -> Bool {
+  radius = F64(burn.radius) + slack
+  fire.is_confident
+    and metres(burn.centre, fire.position) <= radius
+    and fire.sightings().all(it => points_at_circle(it, burn.centre, radius))
+}
+
+fn points_at_circle(sighting: Sighting, centre: Position, radius: F64) -> Bool {
+  distance = metres(sighting.position, centre)
+  if distance <= radius { return true }
+  half_span = (radius / distance).asin().to_degrees()
+  points_within(sighting, centre, half_span + degrees(sighting.accuracy) / 2.0, slack: 0.0)
 }
 
 pub fn points_within(

@@ -29,15 +29,31 @@ spec fn seen_between(shown: [Track], starts: Moment, ends: Moment) -> Bool {
   }
 }
 
+// Whether a sighting misses the burn by at most half its accuracy, or was taken inside it.
+fn Burn.is_pointed_at_by(self, sighting: Sighting) -> Bool {
+  miss = tracks.ray_of(sighting).angle_outside(@centre.place(), F64(@radius))
+  miss <= earth.radians(sighting.accuracy) / 2.0
+}
+
+spec fn all_point_at(shown: [Track], burn: Burn) -> Bool {
+  every track in shown {
+    burn.is_pointed_at_by(track.latest.sighting)
+      and every entry in track.earlier { burn.is_pointed_at_by(entry.sighting) }
+  }
+}
+
 fn Burn.distance_to(self, place: Place) -> F64 { @centre.place().distance_to(place) }
 
 // A fire that's doubtful, outside the burn or seen outside its hours isn't passed off as the burn.
+// Nor is one with a sighting that points elsewhere, which may be of a wildfire beside it.
 spec fn accounts_for(burn: Burn, fire: Fire) -> Bool {
   opaque
   fire.doubts.is_empty()
     and burn.distance_to(fire.fix.place) <= F64(burn.radius)
     and seen_between(fire.support, burn.starts, burn.ends)
     and seen_between(fire.also, burn.starts, burn.ends)
+    and all_point_at(fire.support, burn)
+    and all_point_at(fire.also, burn)
 }
 
 pub spec fn is_likely(register: [Burn], name: Name, fire: Fire) -> Bool {

@@ -70,3 +70,19 @@ test "a duplicate's sightings and their repeats count toward a burn's hours" {
   expect burn_at_rival([in_time], fire, smoke.place()) == "stubble"
   expect burn_at_rival([too_late], fire, smoke.place()) is none
 }
+
+test "a bearing from inside a burn points at it, and one from just outside has to face it" {
+  crew = km(10.0, 14.0)
+  sightings = [
+    sees("a", km(0.0, 0.0), smoke),
+    sees("b", km(25.0, 0.0), smoke),
+    sees("c", crew, smoke),
+  ]
+  fire = picture.build(listed(sightings)).fires[0]
+  expect burn_at(km(10.0, 13.0), 3_000).likeness(fire) == :likely
+
+  behind = burn_at(km(10.0, 13.0), 990)
+  expect not behind.is_pointed_at_by(looks("c", crew, 0, 30))
+  expect behind.is_pointed_at_by(looks("c", crew, 100))
+  expect not behind.is_pointed_at_by(looks("c", crew, 96))
+}

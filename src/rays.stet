@@ -60,6 +60,13 @@ pub fn Ray.points_into(self, centre: Place, radius: F64) -> Bool {
   ahead > 0.0 and gap <= max_range and @distance_right(centre).abs() <= ahead * @fan + radius
 }
 
+// How far the bearing would have to turn to touch a circle, in radians. From inside, it's 0.
+pub fn Ray.angle_outside(self, centre: Place, radius: F64) -> F64 {
+  distance = @origin.distance_to(centre)
+  if distance <= radius { return 0.0 }
+  max(@angle_to(centre).abs() - (radius / distance).asin(), 0.0)
+}
+
 pub fn is_in_sight(lookout: Place, smoke: Place) -> Bool {
   min_range <= lookout.distance_to(smoke) <= max_range
 }

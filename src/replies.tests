@@ -172,3 +172,20 @@ test "each of two plumes that were told apart is listed where it is, whichever i
 fn PrintedFire.is_mostly_on(self, plume: Position) -> Bool {
   @from.count(row => audit.points_within(row.latest.sighting, plume, 0.02)) * 2 > @from.size
 }
+
+test "a wildfire that's 1 km or more from a burn never reads as likely, whenever each is sighted" (
+  side: Bearing,
+  spacing: OfFour,
+  to_burn: Visit,
+  to_wildfire: Visit,
+) {
+  centre = km(10.0, 15.0)
+  burn = Burn { name: "stubble", centre, radius: 300, starts: noon, ends: noon + 2h }
+  away = earth.step_along(side, 1.0 + 0.1 * F64(spacing))
+  plumes = [centre, km(10.0 + away.x, 15.0 + away.y)]
+  visits = [Visit { ..to_burn, order: 2 }, Visit { ..to_wildfire, order: 3 }]
+  entries = listed(visits.flat_map(visit => visit.sightings(plumes, noon)))
+
+  fires = audit.check_report(report(entries, [], [burn]), entries, [burn]).fires
+  expect fires.any(fire => not fire.burns.has(("stubble", "likely")))
+}
