@@ -3,7 +3,6 @@
 ## Open questions
 - **Do a kept fire's `ALSO` sightings count when looking for two plumes?** They're taken to. Otherwise two plumes that a lookout told apart at 14:00 could both go under one fire from 15:00, and the second would drop off the report.
 - **Should a fire be `contested` if an equally good explanation keeps only two of its bearings?** Today it isn't, since that explanation still has a fire there. So three bearings that meet by chance can be `confident`, while the real fire is only on an `OR` line. On simulated days with three lookouts and six fires, saying yes took the false confident fires from 15 to 10, and the true ones from 387 to 310.
-- **Should a wildfire be able to go under a burn's fire?** It can, by the rules on repeats and duplicates, unless a lookout gave both bearings within 2 minutes. With bearings good to 2°, a fire 1 km from a burn that was sighted 3 minutes later became its `repeats=`. At 5°, one 2 km away became its `ALSO` lines. Both times the report had one fire, `likely` the burn. Saying `possible` whenever such a bearing differs would be safer, but would raise more false alarms.
 - **Should `ASK` say when it's too late to help?** A bearing that's taken over 30 minutes after the others stays `UNMATCHED`, and the same lookout is asked again. It would help to ask the first lookouts for fresh bearings too.
 - **Should a crew right beside a fire support it?** If the best fit is under 50 m ahead of them, or behind them, their bearing stays `UNMATCHED`, and they may be asked to look another way. That happened 1 time in 8 at 200 m, and hardly ever at 500 m. The fire could be held 50 m ahead of them instead.
 - **Should a full list refuse a sighting?** Nobody leaves the roster without an `OFF`, and no sighting expires. So 200 old names refuse a new lookout's smoke, and a lookout who repeats five plumes every 2 minutes is refused after 100 minutes.
@@ -23,6 +22,7 @@
 9. A fire with any sighting outside a burn's hours is never `likely` that burn.
 10. Two plumes that a lookout told apart are never put together: no fire has two different bearings that one post gave less than 2 minutes apart, counting repeats and `ALSO` sightings.
 11. Later bearings that are plainly on one of those two plumes don't take the other off the report.
+12. A fire is never `likely` a burn that one of its sightings doesn't point at.
 
 ## Other rules
 - A bearing is within its accuracy of the smoke 19 times in 20.

@@ -67,7 +67,7 @@ A reply is `OK …` or `ERR` and a reason, and a listing is `OK n` and then n li
 | `ALSO` | A sighting from a duplicate of this fire, in the same form. These come latest first, and then by lowest id. |
 | `DOUBT` | Why a fire isn't confident: `parallel`, `unchecked`, `vague`, `contested` or `crowded`, with a few words on it. |
 | `OR` | Another place that a contested fire's bearings may be pointing at, with `burn=` if a burn covers it. |
-| `BURN` | `likely` for a confident fire inside a burn, `possible` if the ellipse or a lone bearing reaches one, and `out-of-hours` if the fire was seen before or after the burn's time. |
+| `BURN` | `likely` for a confident fire inside a burn that all its sightings point at, `possible` if the ellipse or a lone bearing reaches one, and `out-of-hours` if the fire was seen before or after the burn's time. |
 | `ASK`, `UNSETTLED` | The lookout who could best settle the doubt, and where to look, or that there's nobody. |
 
 ## One fire, sighted again
@@ -83,6 +83,11 @@ It has two limits. A new fire on the spot of an uncleared one shows as the same 
 
 So a lookout who sees two plumes close together should give both bearings, with times less than 2 minutes apart. Otherwise one can be taken for a repeat of the other.
 
+## A wildfire beside a burn
+A wildfire's sightings can become the repeats or `ALSO` lines of a burn's fire. So `likely` needs every sighting under the fire to point at the burn, which means that it misses the circle by at most half its own accuracy, or was taken inside it. Otherwise the burn is only `possible`. That raises false alarms, above all for a small burn, since 1 bearing in 3 is out by more than half its accuracy.
+
+Bearings can't always settle this. A wildfire can still pass as `likely` if every bearing on it also points at the burn. From 15 km away, that takes in 130 m to either side of the circle with bearings good to 1°, 260 m at 2° and 650 m at 5°, and more if they err toward the burn. And a bearing gives no distance, so a wildfire that's only sighted in line with the burn, or from inside it, may be any way off.
+
 ## What's proved
 The proofs are about calls that finish, and take the store's library on trust. Wherever a rule needs a distance or a direction, measuring it is only tested.
 
@@ -91,7 +96,7 @@ None of them says that each real fire is found, or that two close ones are both 
 **The printed report**
 - Each sighting that the report is given is on exactly one `FROM`, `ALSO` or `UNMATCHED` line, by its id or in `repeats=`. So a fire that's put under another is never also listed. Every line is in the reply, in order.
 - A line says `FIRE confident` just when the fire has no doubts. Such a fire has an error of at most 2 km, and three bearings of which each two are 15° or more from parallel, and more than their two accuracies. That's by their compass readings, which in Australia can differ by about 1° from the angle on the ground.
-- A `BURN` line says `likely` only under a fire that's confident and inside the burn that it names, with every sighting within the burn's hours, including repeats and `ALSO` sightings.
+- A `BURN` line says `likely` only under a fire that's confident and inside the burn that it names, with every sighting within the burn's hours and pointing at it, including repeats and `ALSO` sightings. Working out whether one sighting points at a burn is only tested.
 - Registering a burn hides no fire. The `FIRE`, `FROM`, `ALSO`, `DOUBT` and `UNMATCHED` lines are the same whatever is registered, and no `BURN` or `CANCEL` touches a sighting.
 - A repeat is from the post of the latest sighting, no more accurate, and within their two accuracies of it. It was taken 2 to 30 minutes before the next, or sooner if the bearing is the same.
 

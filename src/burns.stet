@@ -67,7 +67,8 @@ fn Burn.likeness(self, fire: Fire) -> Likeness? {
   if not fire.fix.reaches(@centre.place(), F64(@radius)) { return none }
   if not fire.all_sightings(it => @allows(it)) { return :out_of_hours }
   is_inside = @distance_to(fire.fix.place) <= F64(@radius)
-  if is_inside and fire.is_confident() { :likely } else { :possible }
+  if not (is_inside and fire.is_confident()) { return :possible }
+  if fire.all_sightings(it => @is_pointed_at_by(it)) { :likely } else { :possible }
 }
 
 // The nearest burns that a fire may be.
