@@ -524,3 +524,16 @@ test "a sighting may miss a likely burn by half its accuracy, and no more" {
       == "{round_fire}, FROM 1, FROM 2, FROM 3, ALSO 4, ALSO 5, ALSO 6, BURN stubble {word}"
   })
 }
+
+// ## Who is on duty
+
+test "a full roster still lists a new lookout's smoke, and doesn't put them on duty" {
+  with_server(() => {
+    for tower in 1..=200 { expect send("desk", "ON t{tower} -37 145 1") == "OK" }
+    roster = send("desk", "LOOKOUTS")
+    expect send("desk", "SIGHT {ida} 1 2027-01-07T03:00:00Z") == "OK 1"
+    expect outline() == "UNMATCHED 1"
+    expect send("desk", "LOOKOUTS") == roster and roster.starts_with("OK 200\n")
+    expect send("desk", "ON ida -37 145 1") == "ERR full list of lookouts"
+  })
+}
