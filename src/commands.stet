@@ -37,6 +37,16 @@ pub fn run(edit state: State, command: Command, now: Moment) -> Text {
     }
   }
 
+  // Only its time or the limits on sightings can refuse a sighting, whoever is on duty.
+  claim if fails and command is :sight(sighting) {
+    sighting.seen > now + 5m
+      or (old state).sightings.size() >= 2_000
+      or (old state).sightings_from(sighting.lookout) >= 250
+  }
+
+  // Nor does a sighting overfill the roster, which would make the store refuse it.
+  claim state.on_duty.size() <= max((old state).on_duty.size(), 200)
+
   match command {
     :sight(sighting) => return "OK {state.add_sighting(sighting, now)}"
     :clear(ids) => state.clear(ids)

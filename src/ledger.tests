@@ -19,7 +19,7 @@ pub type Order =
   | cancel(block: OfThree)
   | list(Listing)
 
-data Duty { position: Position, accuracy: Accuracy, as_of: Moment }
+pub data Duty { position: Position, accuracy: Accuracy, as_of: Moment }
 
 pub data Ledger {
   entries: List<Entry> = [],
@@ -65,13 +65,12 @@ pub fn User.may_give(self, order: Order) -> Bool {
 }
 
 // Returns the reply, or none for a report, which the model can't work out.
-pub fn Ledger.carry_out(edit self, order: Order) -> Text? {
+pub fn Ledger.carry_out(edit self, order: Order, now: Moment) -> Text? {
   match order {
     :sight(look) => return "OK {@add(look)}"
-    :on(tower) => @roster["tower-{tower}"] = Duty {
-      position: depot,
-      accuracy: 2,
-      as_of: Clock.now(),
+    :on(tower) => {
+      if not @has_room_for("tower-{tower}") { return "ERR full list of lookouts" }
+      @roster["tower-{tower}"] = Duty { position: depot, accuracy: 2, as_of: now }
     }
     :off(tower) => if @roster.swap_remove("tower-{tower}") is none {
       return "ERR missing lookout tower-{tower}"
@@ -95,13 +94,17 @@ pub fn Ledger.carry_out(edit self, order: Order) -> Text? {
   "OK"
 }
 
+fn Ledger.has_room_for(self, name: Name) -> Bool { @roster.size < 200 or @roster.has(name) }
+
 fn Ledger.add(edit self, look: Look) -> SightingId {
   sighting = look.sighting()
   if @entries.first_where(entry => entry.sighting == sighting) is some(entry) { return entry.id }
 
   duty = Duty { position: sighting.position, accuracy: sighting.accuracy, as_of: sighting.seen }
-  edit known = @roster.get_or_insert(sighting.lookout, duty)
-  if known.as_of <= duty.as_of { known = duty }
+  if @has_room_for(sighting.lookout) {
+    edit known = @roster.get_or_insert(sighting.lookout, duty)
+    if known.as_of <= duty.as_of { known = duty }
+  }
 
   @last_id += 1
   @entries.push(Entry { id: SightingId(@last_id), sighting })

@@ -274,7 +274,7 @@ fn Office.give(edit self, connection: OfFour, order: Order) {
   reply = say("line-{connection}", order.line())
   if not @users[connection].may_give(order) {
     expect reply == ledger.denied
-  } else if @ledger.carry_out(order) is some(expected) {
+  } else if @ledger.carry_out(order, Clock.now()) is some(expected) {
     expect reply == expected
   } else {
     _ = audit.check_report(reply, @ledger.entries, @ledger.register.values())

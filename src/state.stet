@@ -41,6 +41,10 @@ pub State is saved_state.Stored {
 
 // ## Sightings
 
+pub spec fn State.sightings_from(self, name: Name) -> Int {
+  @sightings.rows_with(it => it.lookout, name).size()
+}
+
 // A sighting that's already listed keeps its id, so it's safe to send a line again.
 pub fn State.add_sighting(edit self, sighting: Sighting, now: Moment) -> SightingId {
   if sighting.seen > now + max_clock_error { fail Rejection.future }

@@ -1,4 +1,10 @@
+import ./commands
+import ./district { km, noon }
 import ./earth { Position }
+import ./ledger { Ledger, Order }
+import ./muddle { Look, OfFour, OfThree }
+import ./protocol
+import ./replies
 
 const now = Moment.from_seconds(1_578_366_000)
 
@@ -73,4 +79,49 @@ test "the register holds 2,000 burns, and one of those can still be replaced" {
   expect state.register_burn(burn) fails :full("burns")
   expect state.register_burn(Burn { ..burn, name: "block-0" }) succeeds
   expect state.burn_register().size == 2_000
+}
+
+// ## The roster against a plain model
+
+// The state, and the model that it's compared with.
+data Desk { state: State = State {}, ledger: Ledger = Ledger {} }
+
+// A desk whose roster has room for just so many more lookouts.
+fn desk_with_room(room: Size) -> Desk {
+  var desk = Desk {}
+  for number in room..200 {
+    spare = Lookout { name: "spare-{number}", position: km(0.0, 0.0), accuracy: 1, as_of: noon }
+    desk.state.put_on_duty(spare)
+    desk.ledger.roster[spare.name] = ledger.Duty {
+      position: spare.position,
+      accuracy: 1,
+      as_of: noon,
+    }
+  }
+
+  desk
+}
+
+fn Desk.give(edit self, order: Order, clock: Moment) {
+  :command(command) = protocol.parse(order.line()) else panic("it's a command")
+  reply = commands.run(edit @state, command, clock) catch reason { "ERR {reason}" }
+  expect reply == @ledger.carry_out(order, clock)
+  expect replies.listing(@state.roster().map(replies.lookout_line)) == @ledger.listed(:lookouts)
+  expect @state.entries() == @ledger.entries
+}
+
+type Call = sight(tower: OfFour, steps: OfThree, minute: OfThree) | on(OfFour) | off(OfFour) | wait
+
+// A lookout's clock says 0, 1 or 2 minutes past noon, so it may be ahead of the server's or behind.
+test "however full the roster is, it changes as the model does" (room: OfFour, calls: List<Call>) {
+  var desk = desk_with_room(room), clock = noon
+  for call in calls {
+    match call {
+      :sight(tower, steps, when) =>
+        desk.give(:sight(Look { tower, steps, smoke: 0, care: 0, slip: 0, when }), clock)
+      :on(tower) => desk.give(:on(tower), clock)
+      :off(tower) => desk.give(:off(tower), clock)
+      :wait => clock += 1m
+    }
+  }
 }
