@@ -5,7 +5,6 @@
 - **Should a fire be `contested` if an equally good explanation keeps only two of its bearings?** Today it isn't, since that explanation still has a fire there. So three bearings that meet by chance can be `confident`, while the real fire is only on an `OR` line. On simulated days with three lookouts and six fires, saying yes took the false confident fires from 15 to 10, and the true ones from 387 to 310.
 - **Should `ASK` say when it's too late to help?** A bearing that's taken over 30 minutes after the others stays `UNMATCHED`, and the same lookout is asked again. It would help to ask the first lookouts for fresh bearings too.
 - **Should a crew right beside a fire support it?** If the best fit is under 50 m ahead of them, or behind them, their bearing stays `UNMATCHED`, and they may be asked to look another way. That happened 1 time in 8 at 200 m, and hardly ever at 500 m. The fire could be held 50 m ahead of them instead.
-- **Should a full list refuse a sighting?** Nobody leaves the roster without an `OFF`, and no sighting expires. So 200 old names refuse a new lookout's smoke, and a lookout who repeats five plumes every 2 minutes is refused after 100 minutes.
 - **Should a burn that's in its hours come before expired ones?** Three nearer expired burns crowd it out, so the fire shows only `out-of-hours`.
 - **Should a late sighting put its lookout back on duty after an `OFF`?** It does, so someone who has gone home can be asked.
 - **Should the server refuse to start if a name in `LOOKOUTS` isn't valid?** Today `mt_ida` can log in, but every sighting that they send is refused.
@@ -23,6 +22,7 @@
 10. Two plumes that a lookout told apart are never put together: no fire has two different bearings that one post gave less than 2 minutes apart, counting repeats and `ALSO` sightings.
 11. Later bearings that are plainly on one of those two plumes don't take the other off the report.
 12. A fire is never `likely` a burn that one of its sightings doesn't point at.
+13. The roster never causes a sighting to be refused.
 
 ## Other rules
 - A bearing is within its accuracy of the smoke 19 times in 20.
@@ -41,6 +41,6 @@
 - Of two duplicates that tie on doubts, error and time, the one that would be listed first is kept.
 - A fire shows at most three rival places, and its three nearest matching burns.
 - A sighting more than 5 minutes ahead of the server's clock is refused.
-- There's room for 2,000 sightings (250 from one lookout), 200 lookouts on duty and 2,000 burns of up to 20 km radius. A full list refuses more, and drops nothing. A full roster also refuses a new lookout's sighting.
+- There's room for 2,000 sightings (250 from one lookout), 200 lookouts on duty and 2,000 burns of up to 20 km radius. A full list refuses more, and nothing is dropped or expires. A full roster refuses a new name's `ON`. Their sighting is listed, and doesn't put them on duty.
 - Names are 1 to 32 letters, digits and hyphens. Case doesn't matter in names or commands.
 - The server closes a connection after an unknown command, a wrong token, a line over 4,096 bytes, a failed save or an hour of silence.

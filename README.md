@@ -48,7 +48,7 @@ Connect with any line client, such as `nc` or `telnet`, and type the lines marke
 | Request | What it does |
 |-|-|
 | `LOGIN OFFICER token`, `LOGIN LOOKOUT token` | Comes first. A lookout may only send `SIGHT`, `ON` and `OFF`, in their own name. |
-| `SIGHT lookout latitude longitude bearing accuracy time` | Lists a sighting, puts its lookout on duty, and replies with its id. |
+| `SIGHT lookout latitude longitude bearing accuracy time` | Lists a sighting, puts its lookout on duty if there's room, and replies with its id. |
 | `ON lookout latitude longitude accuracy`, `OFF lookout` | Says who is on duty, and so can be asked. |
 | `BURN name latitude longitude radius starts ends`, `CANCEL name` | Registers or replaces a burn, or removes one. The radius is in metres. |
 | `CLEAR id ...`, `CLEAR BEFORE time` | Takes sightings off the list. Nothing else does. |
@@ -107,6 +107,7 @@ None of them says that each real fire is found, or that two close ones are both 
 
 **The saved sightings**
 - A `SIGHT` that succeeds has put its sighting on the list, under the id in the reply.
+- The roster never refuses a sighting. A `SIGHT` that's well formed and allowed is refused only for a time over 5 minutes ahead, or when there are 2,000 sightings, or 250 from that lookout. Saving it can still fail.
 - No command alters a sighting, and none removes one except a `CLEAR` that covers it.
 
 ## What's checked on every report

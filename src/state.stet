@@ -54,9 +54,8 @@ pub fn State.add_sighting(edit self, sighting: Sighting, now: Moment) -> Sightin
   if own.size >= max_sightings_per_lookout { fail Rejection.full("sightings from this lookout") }
   if @sightings.size() >= max_sightings { fail Rejection.full("sightings") }
 
-  // A sighting that arrives late says nothing of where its lookout is now.
   Sighting { lookout: name, position, accuracy, seen, .. } = sighting
-  if not (@on_duty.get(name) is some(known) and known.as_of > seen) {
+  if @sighting_updates_roster(name, seen) {
     @put_on_duty(Lookout { name, position, accuracy, as_of: seen })
   }
 
@@ -90,6 +89,12 @@ pub fn State.entries(self) -> List<Entry> {
 }
 
 // ## Lookouts
+
+// A sighting that arrives late says nothing of where its lookout is now.
+fn State.sighting_updates_roster(self, name: Name, seen: Moment) -> Bool {
+  if @on_duty.get(name) is some(known) { return known.as_of <= seen }
+  @on_duty.size() < max_lookouts
+}
 
 pub fn State.put_on_duty(edit self, lookout: Lookout) {
   if @on_duty.size() >= max_lookouts and not @on_duty.has(lookout.name) {

@@ -46,9 +46,11 @@ test "the roster holds 200 lookouts" {
   var state = State {}
   for tower in 0..200 { _ = state.add_sighting(seen_at("tower-{tower}", now), now) }
 
-  expect state.add_sighting(seen_at("ida", now), now) fails :full("lookouts")
-  state.stand_down("tower-0")
   expect state.add_sighting(seen_at("ida", now), now) == SightingId(201)
+  expect state.roster().size == 200 and not state.on_duty.has("ida")
+  state.stand_down("tower-0")
+  expect state.add_sighting(seen_at("ida", now + 1m), now) == SightingId(202)
+  expect state.roster().size == 200 and state.on_duty.has("ida")
 }
 
 fn state_with(sightings: [Sighting]) -> State {
