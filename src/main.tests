@@ -537,3 +537,33 @@ test "a full roster still lists a new lookout's smoke, and doesn't put them on d
     expect send("desk", "ON ida -37 145 1") == "ERR full list of lookouts"
   })
 }
+
+// ## Bearings that are too old to cross with an answer
+
+const ask_camel = "  ASK camel bearing=270 distance=22.3km"
+
+fn asks() -> List<Text> {
+  send("desk", "REPORT").lines().filter(line => line.starts_with("  ASK")).map(line => "{line}")
+}
+
+test "after an answer that comes too late, ASK names the lookouts whose fresh bearings settle it" {
+  with_server(() => {
+    sight([ida], "14:00")
+    sight([hope], "14:01")
+    sight([camel], "14:32")
+    expect asks() == ["{ask_camel} again=hope,ida"]
+
+    sight([ida, hope], "14:35")
+    expect outline() == "{round_fire}, FROM 4, FROM 5, FROM 3, ALSO 2, ALSO 1"
+  })
+}
+
+test "a bearing is too old once any sighting is more than 30 minutes later" {
+  (clock, ending) = each(("14:31", " again=ida"), ("14:30", ""))
+  with_server(() => {
+    sight([ida], "14:00")
+    sight([hope], "14:01")
+    sight(["camel -36.90 145.35 90"], clock)
+    expect asks() == ["{ask_camel}{ending}"]
+  })
+}
