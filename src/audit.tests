@@ -26,6 +26,7 @@ pub fn check_report(reply: Str, entries: [Entry], register: [Burn]) -> Printed {
     check_times(fire)
     check_plumes(fire)
     check_doubts(fire)
+    check_ask(fire, entries)
     check_burns(fire, register)
     expect not report.fires.any(other => belongs_under(fire, other))
   }
@@ -114,6 +115,15 @@ fn check_doubts(fire: PrintedFire) {
 fn cross_well(a: Sighting, b: Sighting) -> Bool {
   apart = (a.bearing.units - b.bearing.units).abs() % 18_000
   [apart, 18_000 - apart].all(cut => cut >= 1_500 and cut > a.accuracy.units + b.accuracy.units)
+}
+
+// ASK names each lookout whose FROM line is over 30 minutes older than the latest sighting of all.
+fn check_ask(fire: PrintedFire, entries: [Entry]) {
+  ending = fire.ask_ending else return
+  latest = entries.map(entry => entry.sighting.seen).max() else panic("a fire has sightings")
+  stale = fire.from.map(row => row.latest.sighting).filter(it => it.seen + 1_800s < latest)
+  names = Set.of(stale.map(it => it.lookout)).keys().sorted()
+  expect ending == if names.is_empty() { "" } else { "again=" + names.join(",") }
 }
 
 // Whether the rule on duplicates plainly puts one fire under the other, even allowing for rounding.

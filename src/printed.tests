@@ -16,6 +16,7 @@ pub data PrintedFire {
   rivals: List<Position> = [],
   burns: List<(Text, Text)> = [],  // Each burn's name, and the word after it.
   has_advice: Bool = false,
+  ask_ending: Text? = none,  // What an ASK line has after its distance.
 }
 
 pub data Printed { fires: List<PrintedFire> = [], unmatched: List<Row> = [] }
@@ -63,7 +64,14 @@ fn PrintedFire.add_line(edit self, words: [Str], entries: [Entry]) {
     ["DOUBT", name, ..] => @doubts.push(name.trim_suffix(":"))
     ["OR", north, east, ..] => @rivals.push(position(north, east))
     ["BURN", name, word] => @burns.push((name, word))
-    ["ASK", _, _, _] | ["UNSETTLED", ..] => @has_advice = true
+    ["ASK", _, _, _, ..] => {
+      @has_advice = true
+      @ask_ending = words[4..].join(" ")
+    }
+    ["UNSETTLED", ..] => {
+      expect words.last() == "sight"
+      @has_advice = true
+    }
     else => panic("no such line is in README.md")
   }
 }

@@ -18,7 +18,8 @@ test "a printed report keeps the rules" (drawn: Muddle, seed: Int) {
 test "printed reports on busy days keep the rules, and have every kind of line" {
   kinds: List<Text> = [
     "FIRE confident", "  ALSO", "repeats=", "DOUBT parallel", "DOUBT unchecked", "DOUBT vague",
-    "DOUBT contested", " burn=", " likely", " possible", " out-of-hours", "  ASK", "UNMATCHED",
+    "DOUBT contested", " burn=", " likely", " possible", " out-of-hours", "  ASK", " again=",
+    "UNMATCHED",
   ]
   replies = List.filled_by(1_000, seed => {
     day = muddle.busy(seed)
