@@ -117,7 +117,7 @@ pub fn report_lines(entries: [Entry], roster: [Lookout], register: [Burn]) -> Li
     proof section_is_fair(lines, section, fire, register)
     lines.append(section)
     if not fire.is_confident() {
-      lines.push(:advice(lookouts.advise(fire, found.fires, roster)))
+      lines.push(:advice(lookouts.advise(fire, found.fires, roster, entries)))
     }
   }
 

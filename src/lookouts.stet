@@ -3,16 +3,18 @@ import ./doubts
 import ./earth { Bearing, Place, Position }
 import ./fires { Fire }
 import ./rays { Ray }
-import ./sighting { Accuracy, Name }
+import ./sighting { Accuracy, Entry, Name }
+import ./tracks
 
 // `as_of` is when the lookout was known to be at that position.
 pub data Lookout { name: Name, position: Position, accuracy: Accuracy, as_of: Moment }
 
-// Whom to ask, and where they should look. The distance is in metres.
-pub data Advice { lookout: Name, bearing: Bearing, distance: F64 }
+// Whom to ask, and where they should look. The distance is in metres. `again` has the lookouts
+// whose bearings are too old to cross with the answer.
+pub data Advice { lookout: Name, bearing: Bearing, distance: F64, again: List<Name> }
 
 // Returns none if nobody else is within sight of the fire.
-pub fn advise(fire: Fire, all_fires: [Fire], on_duty: [Lookout]) -> Advice? {
+pub fn advise(fire: Fire, all_fires: [Fire], on_duty: [Lookout], entries: [Entry]) -> Advice? {
   available = on_duty.filter(lookout => lookout.has_fresh_view_of(fire))
   best = try available.min_by(lookout => lookout.doubt_left(fire, all_fires))
   ray = best.ray_to(fire.fix.place)
@@ -20,7 +22,20 @@ pub fn advise(fire: Fire, all_fires: [Fire], on_duty: [Lookout]) -> Advice? {
     lookout: best.name,
     bearing: ray.bearing,
     distance: ray.origin.distance_to(fire.fix.place),
+    again: with_old_bearings(fire, entries),
   }
+}
+
+// A bearing's age goes from its time as it's printed to the latest sighting on the whole list.
+fn with_old_bearings(fire: Fire, entries: [Entry]) -> List<Name> {
+  latest = entries.map(entry => entry.sighting.seen).max() else panic("a fire has sightings")
+  var names = List<Name>()
+  for track in fire.support {
+    age = latest - track.last_seen().round_down(1s)
+    if age > tracks.max_gap { names.push_unique(track.latest.sighting.lookout) }
+  }
+
+  names.sorted()
 }
 
 fn Lookout.has_fresh_view_of(self, fire: Fire) -> Bool {

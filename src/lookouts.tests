@@ -12,7 +12,7 @@ fn on_duty(name: Name, east: F64, north: F64, accuracy: Accuracy = 1) -> Lookout
 fn advice(sightings: [Sighting], roster: [Lookout]) -> Advice? {
   found = picture.build(listed(sightings)).fires
   fire = found.min_by(it => it.fix.place.distance_to(smoke.place())) else panic("there's a fire")
-  advise(fire, found, roster)
+  advise(fire, found, roster, listed(sightings))
 }
 
 fn narrow_pair() -> List<Sighting> {
@@ -47,4 +47,22 @@ test "a close lookout with a rival crossing in line is passed over for one who c
 
   settled = picture.build(listed(sightings + [sees("far", km(30.0, 20.0), smoke)])).fires
   expect settled.map(fire => fire.doubts) == [[], [:unchecked]]
+}
+
+// Who has to look again, when the latest sighting is of some other smoke at that time.
+fn again_at(latest: Moment, sightings: [Sighting]) -> List<Name> {
+  elsewhere = district.looks("other", km(0.0, -30.0), 180, seen: latest)
+  advice([elsewhere] + sightings, [on_duty("side", -30.0, 20.0)])?.again else panic("side is asked")
+}
+
+test "a lookout with old bearings from two posts is named once, though they're off duty" {
+  truck = [sees("truck", km(-9.0, 0.0), smoke), sees("truck", km(9.0, 0.0), smoke)]
+  expect again_at(noon + 30m, truck) == []
+  expect again_at(noon + 1_801s, truck) == ["truck"]
+}
+
+test "a bearing's age is from the time on its line, which has neither repeats nor fractions" {
+  sightings = narrow_pair() + [sees("a", km(-1.0, 0.0), smoke, seen: noon + 20m + 900ms)]
+  expect again_at(noon + 50m, sightings) == ["b"]
+  expect again_at(noon + 50m + 500ms, sightings) == ["a", "b"]
 }

@@ -77,7 +77,8 @@ fn fire_line(fire: Fire) -> Text {
 fn advice_line(advice: Advice?) -> Text {
   best = advice else return "  UNSETTLED no other lookout on duty is within sight"
   distance = (best.distance / 1_000.0).to_fixed(1)
-  "  ASK {best.lookout} bearing={whole_degrees(best.bearing)} distance={distance}km"
+  again = if best.again.is_empty() { "" } else { " again={best.again.join(",")}" }
+  "  ASK {best.lookout} bearing={whole_degrees(best.bearing)} distance={distance}km{again}"
 }
 
 pub fn burn_line(burn: Burn) -> Text {
