@@ -567,3 +567,24 @@ test "a bearing is too old once any sighting is more than 30 minutes later" {
     expect asks() == ["{ask_camel}{ending}"]
   })
 }
+
+// ## More burns than a fire has lines for
+
+test "a burn that's in its hours comes before nearer ones that have expired" {
+  with_server(() => {
+    for (name, latitude, hour) in [
+      ("today", "-36.902", 8),
+      ("old1", "-36.9001", 1),
+      ("old2", "-36.9002", 1),
+      ("old3", "-36.9003", 1),
+    ] {
+      hours = "2027-01-07T00:00:00Z 2027-01-07T0{hour}:00:00Z"
+      expect send("desk", "BURN {name} {latitude} 145.10 500 {hours}") == "OK"
+    }
+
+    sight(round, "14:00")
+    expect outline()
+      == "{round_fire}, FROM 1, FROM 2, FROM 3, "
+        + "BURN today likely, BURN old1 out-of-hours, BURN old2 out-of-hours"
+  })
+}
