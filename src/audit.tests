@@ -28,6 +28,7 @@ pub fn check_report(reply: Str, entries: [Entry], register: [Burn]) -> Printed {
     check_doubts(fire)
     check_ask(fire, entries)
     check_burns(fire, register)
+    check_burn_order(fire, register)
     expect not report.fires.any(other => belongs_under(fire, other))
   }
 
@@ -144,7 +145,7 @@ fn check_burns(fire: PrintedFire, register: [Burn]) {
   for (name, word) in fire.burns {
     burn = register.first_where(it => it.name == name) else panic("the report made up a burn")
     outside = metres(burn.centre, fire.position) - F64(burn.radius)
-    is_in_hours = fire.sightings().all(it => burn.starts <= it.seen <= burn.ends)
+    is_in_hours = was_seen_during(fire, burn)
     expect outside <= F64(fire.long_error) + rounding
     match word {
       "likely" => expect is_in_hours and looks_like(fire, burn, rounding)
@@ -155,6 +156,33 @@ fn check_burns(fire: PrintedFire, register: [Burn]) {
 
   around = register.count(burn => metres(burn.centre, fire.position) < F64(burn.radius) - rounding)
   expect min(around, 3) <= fire.burns.size <= 3
+}
+
+// No BURN line has the place of a burn around the fire that's a better match, or as good and
+// nearer.
+fn check_burn_order(fire: PrintedFire, register: [Burn]) {
+  best_first: List<Text> = ["likely", "possible", "out-of-hours"]
+  var rest = copy register
+  for (name, word) in fire.burns {
+    shown = rest.remove(rest.find_where(it => it.name == name) else panic("a burn is shown twice"))
+    rank = best_first.find(word) else panic("no such word is in README.md")
+    for other in rest {
+      furthest = metres(other.centre, fire.position) + 2.0 * rounding
+      if furthest < F64(other.radius) or fire.burns.any(it => it.0 == other.name) {
+        expect (rank, metres(shown.centre, fire.position)) <= (worst_rank(fire, other), furthest)
+      }
+    }
+  }
+}
+
+// Where a matching burn's word comes, if the rounding went against it.
+fn worst_rank(fire: PrintedFire, burn: Burn) -> Int {
+  if not was_seen_during(fire, burn) { return 2 }
+  if looks_like(fire, burn, -rounding) { 0 } else { 1 }
+}
+
+fn was_seen_during(fire: PrintedFire, burn: Burn) -> Bool {
+  fire.sightings().all(it => burn.starts <= it.seen <= burn.ends)
 }
 
 // Whether a fire is confident and inside a burn that's `slack` metres wider, and every sighting
