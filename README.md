@@ -67,7 +67,7 @@ A reply is `OK …` or `ERR` and a reason, and a listing is `OK n` and then n li
 | `ALSO` | A sighting from a duplicate of this fire, in the same form. These come latest first, and then by lowest id. |
 | `DOUBT` | Why a fire isn't confident: `parallel`, `unchecked`, `vague`, `contested` or `crowded`, with a few words on it. |
 | `OR` | Another place that a contested fire's bearings may be pointing at, with `burn=` if a burn covers it. |
-| `BURN` | `likely` for a confident fire inside a burn that all its sightings point at, `possible` if the ellipse or a lone bearing reaches one, and `out-of-hours` if the fire was seen before or after the burn's time. |
+| `BURN` | `likely` for a confident fire inside a burn that all its sightings point at, `possible` if the ellipse or a lone bearing reaches one, and `out-of-hours` if the fire was seen before or after the burn's time. A fire has at most three, chosen and listed in that order, and then by nearest. |
 | `ASK`, `UNSETTLED` | The lookout who could best settle the doubt, and where to look, or that there's nobody. `again=` names the lookouts who need to take fresh bearings too, since their `FROM` lines are over 30 minutes older than the latest sighting on the list. |
 
 ## One fire, sighted again

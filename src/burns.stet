@@ -12,6 +12,7 @@ pub type Radius = Int where 1 <= it <= 20_000  // In metres.
 pub data Burn { name: Name, centre: Position, radius: Radius, starts: Moment, ends: Moment }
   where starts < ends
 
+// The best match comes first.
 pub table Likeness | word: Str {
   likely           | "likely"
   possible         | "possible"
@@ -71,13 +72,13 @@ fn Burn.likeness(self, fire: Fire) -> Likeness? {
   if fire.all_sightings(it => @is_pointed_at_by(it)) { :likely } else { :possible }
 }
 
-// The nearest burns that a fire may be.
+// The burns that a fire may be, likeliest first and then nearest.
 pub fn notes_on_fire(register: [Burn], fire: Fire) -> List<Note> {
   claim every note in result {
     if note.likeness is :likely { is_likely(register, note.burn, fire) }
   }
 
-  nearest_notes(register, fire.fix.place, burn => burn.likeness(fire))
+  best_notes(register, fire.fix.place, burn => burn.likeness(fire))
 }
 
 // The nearest burns that a lone bearing points at during their hours.
@@ -85,7 +86,7 @@ pub fn notes_on_bearing(register: [Burn], track: Track) -> List<Note> {
   claim every note in result { note.likeness is :possible }
 
   ray = track.ray()
-  nearest_notes(register, ray.origin, burn => {
+  best_notes(register, ray.origin, burn => {
     is_match = track.all_sightings(it => burn.allows(it))
       and ray.points_into(burn.centre.place(), F64(burn.radius))
     if is_match { :possible } else { none }
@@ -101,7 +102,7 @@ pub fn burn_at_rival(register: [Burn], fire: Fire, rival: Place) -> Name? {
   covering.min_by(burn => burn.distance_to(rival))?.name
 }
 
-fn nearest_notes(register: [Burn], place: Place, compare: fn(Burn) -> Likeness?) -> List<Note> {
+fn best_notes(register: [Burn], place: Place, compare: fn(Burn) -> Likeness?) -> List<Note> {
   claim every note in result {
     any burn in register {
       burn.name == note.burn and compare(burn) == some(note.likeness)
@@ -114,6 +115,6 @@ fn nearest_notes(register: [Burn], place: Place, compare: fn(Burn) -> Likeness?)
     notes.push((burn.distance_to(place), Note { burn: burn.name, likeness }))
   }
 
-  notes.sort_by(((distance, _)) => distance)
+  notes.sort_by(((distance, note)) => (Int(note.likeness), distance))
   notes.first_items(max_notes).map(((_, note)) => note)
 }
