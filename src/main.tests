@@ -538,6 +538,20 @@ test "a full roster still lists a new lookout's smoke, and doesn't put them on d
   })
 }
 
+test "a sighting from before an OFF leaves its lookout off duty, even after a restart" {
+  with_server(() => {
+    expect send("desk", "SIGHT {ida} 1 2027-01-07T03:00:00Z") == "OK 1"
+    expect send("desk", "OFF ida") == "OK"
+    power_loss()
+    start([])
+    expect send("later", "SIGHT {ida} 1 2027-01-07T03:05:00Z") == "OK 2"
+    expect send("later", "LOOKOUTS") == "OK 0"
+
+    expect send("later", "SIGHT {ida} 1 {Moment.from_ms(checkpoint().at) + 1m}") == "OK 3"
+    expect send("later", "LOOKOUTS") == "OK 1\nLOOKOUT ida -37.00000 145.00000 1"
+  })
+}
+
 // ## Bearings that are too old to cross with an answer
 
 const ask_camel = "  ASK camel bearing=270 distance=22.3km"
