@@ -25,6 +25,7 @@ pub data Ledger {
   entries: List<Entry> = [],
   last_id: Int = 0,
   roster: Map<Name, Duty> = Map(),
+  went_off: Map<Name, Moment> = Map(),
   register: Map<Name, Burn> = Map(),
 }
 
@@ -72,8 +73,9 @@ pub fn Ledger.carry_out(edit self, order: Order, now: Moment) -> Text? {
       if not @has_room_for("tower-{tower}") { return "ERR full list of lookouts" }
       @roster["tower-{tower}"] = Duty { position: depot, accuracy: 2, as_of: now }
     }
-    :off(tower) => if @roster.swap_remove("tower-{tower}") is none {
-      return "ERR missing lookout tower-{tower}"
+    :off(tower) => {
+      if @roster.swap_remove("tower-{tower}") is none { return "ERR missing lookout tower-{tower}" }
+      @went_off["tower-{tower}"] = now
     }
     :clear(id) => {
       at = @entries.find_where(entry => Int(entry.id) == id) else return "ERR missing sighting {id}"
@@ -101,7 +103,10 @@ fn Ledger.add(edit self, look: Look) -> SightingId {
   if @entries.first_where(entry => entry.sighting == sighting) is some(entry) { return entry.id }
 
   duty = Duty { position: sighting.position, accuracy: sighting.accuracy, as_of: sighting.seen }
-  if @has_room_for(sighting.lookout) {
+  has_gone_since = not @roster.has(sighting.lookout)
+    and @went_off.get(sighting.lookout) is some(off)
+    and sighting.seen <= off
+  if @has_room_for(sighting.lookout) and not has_gone_since {
     edit known = @roster.get_or_insert(sighting.lookout, duty)
     if known.as_of <= duty.as_of { known = duty }
   }

@@ -53,6 +53,28 @@ test "the roster holds 200 lookouts" {
   expect state.roster().size == 200 and state.on_duty.has("ida")
 }
 
+test "the last 200 lookouts to go off stay off, whatever their names and the clock do" {
+  tick = each(1s, 0s, -1s)
+  var state = State {}
+
+  // Tower 0 goes off again just before it would be forgotten, and tower 299 goes off many times.
+  order = List.filled_by(200, at => at) + [0] + List.filled_by(400, at => min(200 + at, 299))
+  for turn, tower in order {
+    name: Name = "tower-{tower}"
+    for command in [protocol.Command.on_duty(name, km(0.0, 0.0), 1), :off_duty(name)] {
+      expect commands.run(edit state, command, now + tick * turn) == "OK"
+    }
+  }
+
+  for tower in 0..300 {
+    if tower == 0 or tower > 100 {
+      _ = state.add_sighting(seen_at("tower-{tower}", now - 1h), now)
+    }
+  }
+
+  expect state.entries().size == 200 and state.roster().size == 0
+}
+
 fn state_with(sightings: [Sighting]) -> State {
   var state = State {}
   for at, sighting in sightings { state.sightings.put(SightingId(at + 1), sighting) }
