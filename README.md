@@ -49,7 +49,7 @@ Connect with any line client, such as `nc` or `telnet`, and type the lines marke
 |-|-|
 | `LOGIN OFFICER token`, `LOGIN LOOKOUT token` | Comes first. A lookout may only send `SIGHT`, `ON` and `OFF`, in their own name. |
 | `SIGHT lookout latitude longitude bearing accuracy time` | Lists a sighting, puts its lookout on duty if there's room, and replies with its id. |
-| `ON lookout latitude longitude accuracy`, `OFF lookout` | Says who is on duty, and so can be asked. |
+| `ON lookout latitude longitude accuracy`, `OFF lookout` | Says who is on duty, and so can be asked. A sighting that's timed at or before its lookout's latest `OFF`, by the server's clock, leaves them off duty. That's remembered for the last 200 lookouts to go off. |
 | `BURN name latitude longitude radius starts ends`, `CANCEL name` | Registers or replaces a burn, or removes one. The radius is in metres. |
 | `CLEAR id ...`, `CLEAR BEFORE time` | Takes sightings off the list. Nothing else does. |
 | `REPORT` | Lists the fires, least doubtful first, and then the sightings that match nothing. |
@@ -103,11 +103,12 @@ None of them says that each real fire is found, or that two close ones are both 
 **Who may do what**
 - No list is read unless the connection's latest login was an officer's. None is changed unless it was an officer's, or it was a lookout's and the command is a `SIGHT`, `ON` or `OFF` in their own name.
 - A login succeeds only if the library finds its token among that role's, and a lookout gets the name that goes with it.
-- What a lookout sends changes no burn, no listed sighting and no other lookout.
+- What a lookout sends changes no burn, no listed sighting and nobody else on the roster.
 
-**The saved sightings**
+**The saved lists**
 - A `SIGHT` that succeeds has put its sighting on the list, under the id in the reply.
 - The roster never refuses a sighting. A `SIGHT` that's well formed and allowed is refused only for a time over 5 minutes ahead, or when there are 2,000 sightings, or 250 from that lookout. Saving it can still fail.
+- An `OFF` that succeeds is remembered, and while it is, no sighting from that time or earlier puts its lookout back on duty. That the last 200 stay remembered is only tested.
 - No command alters a sighting, and none removes one except a `CLEAR` that covers it.
 
 ## What's checked on every report

@@ -15,7 +15,7 @@ pub fn run(edit state: State, command: Command, now: Moment) -> Text {
     }
   }
 
-  // Whatever a lookout sends, it touches no burn, no listed sighting and no other lookout.
+  // Whatever a lookout sends, it touches no burn, no listed sighting and nobody else on the roster.
   claim if access.speaker(command) is some(own) {
     identical(state.burns, (old state).burns)
       and state.on_duty.differs_only_at((old state).on_duty, own)
@@ -47,13 +47,24 @@ pub fn run(edit state: State, command: Command, now: Moment) -> Text {
   // Nor does a sighting overfill the roster, which would make the store refuse it.
   claim state.on_duty.size() <= max((old state).on_duty.size(), 200)
 
+  // An OFF is remembered, and a sighting from no later than that doesn't undo it.
+  claim if succeeds and command is :off_duty(name) {
+    not state.on_duty.has(name) and state.departures.row(name) is some(off) and off.at == now
+  }
+
+  claim if command is :sight(sighting)
+      and (old state).departures.row(sighting.lookout) is some(off)
+      and sighting.seen <= off.at {
+    state.on_duty.has(sighting.lookout) == (old state).on_duty.has(sighting.lookout)
+  }
+
   match command {
     :sight(sighting) => return "OK {state.add_sighting(sighting, now)}"
     :clear(ids) => state.clear(ids)
     :clear_before(cutoff) => return "OK {state.clear_before(cutoff)} cleared"
     :on_duty(name, position, accuracy) =>
       state.put_on_duty(Lookout { name, position, accuracy, as_of: now })
-    :off_duty(name) => state.stand_down(name)
+    :off_duty(name) => state.stand_down(name, now)
     :burn(burn) => state.register_burn(burn)
     :cancel(name) => state.cancel_burn(name)
   }

@@ -552,6 +552,23 @@ test "a sighting from before an OFF leaves its lookout off duty, even after a re
   })
 }
 
+test "OFF is accepted however many lookouts have gone off" {
+  with_server(() => {
+    for tower in 1..=202 {
+      expect send("desk", "ON t{tower} -37 145 1\nOFF t{tower}") == "OK\nOK"
+    }
+  })
+}
+
+test "an OFF and a late sighting that arrive at once leave the lookout off duty" {
+  with_server(() => {
+    expect send("desk", "ON west -37 145 1") == "OK"
+    requests: List<Text> = ["OFF west", "SIGHT {west}"]
+    replies = simulate(only: [], () => tasks.map(requests, request => send(request, request)))
+    expect replies == ["OK", "OK 1"] and send("desk", "LOOKOUTS") == "OK 0"
+  })
+}
+
 // ## Bearings that are too old to cross with an answer
 
 const ask_camel = "  ASK camel bearing=270 distance=22.3km"

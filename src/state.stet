@@ -9,6 +9,7 @@ import ./sighting { Entry, Name, Sighting, SightingId }
 const max_sightings = 2_000
 const max_sightings_per_lookout = 250  // So that one stuck sender can't shut out the rest.
 const max_lookouts = 200
+const max_departures = 200
 const max_burns = 2_000
 const max_clock_error = 5m
 
@@ -18,11 +19,16 @@ SightingIndexes is store.Indexes<SightingId, Sighting> {
   fn add_keys(edit self, _id: SightingId, row: Sighting) { @lookout.add(row.lookout) }
 }
 
+// A lookout's latest OFF. `number` gives their order, since times can tie or be set back.
+pub data Departure { at: Moment, number: Int }
+
 pub type State {
   pub readonly sightings: store.Table<SightingId, Sighting, store.InMemory, SightingIndexes> =
     store.Table(max_rows: max_sightings),
   sightings_received: Int = 0,
   pub readonly on_duty: store.Table<Name, Lookout> = store.Table(max_rows: max_lookouts),
+  pub readonly departures: store.Table<Name, Departure> = store.Table(max_rows: max_departures),
+  departures_received: Int = 0,
   pub readonly burns: store.Table<Name, Burn> = store.Table(max_rows: max_burns),
 }
 
@@ -90,9 +96,11 @@ pub fn State.entries(self) -> List<Entry> {
 
 // ## Lookouts
 
-// A sighting that arrives late says nothing of where its lookout is now.
+// A sighting that arrives late says nothing of where its lookout is now, or whether they're on
+// duty.
 fn State.sighting_updates_roster(self, name: Name, seen: Moment) -> Bool {
   if @on_duty.get(name) is some(known) { return known.as_of <= seen }
+  if @departures.get(name) is some(departure) and seen <= departure.at { return false }
   @on_duty.size() < max_lookouts
 }
 
@@ -104,9 +112,22 @@ pub fn State.put_on_duty(edit self, lookout: Lookout) {
   @on_duty.put(lookout.name, lookout)
 }
 
-pub fn State.stand_down(edit self, name: Name) {
+pub fn State.stand_down(edit self, name: Name, now: Moment) {
   if not @on_duty.has(name) { fail Rejection.missing("lookout {name}") }
   @on_duty.remove(name)
+
+  @departures_received += 1
+  if @departures.size() >= max_departures and not @departures.has(name) {
+    @departures.remove(@first_to_depart())
+  }
+
+  @departures.put(name, Departure { at: now, number: @departures_received })
+}
+
+fn State.first_to_depart(self) -> Name {
+  first = @departures.all().to_list().min_by(((_, departure)) => departure.number)
+  (name, _) = first else panic("somebody has gone off")
+  name
 }
 
 pub fn State.roster(self) -> List<Lookout> { @on_duty.all().values() }

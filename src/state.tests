@@ -48,7 +48,7 @@ test "the roster holds 200 lookouts" {
 
   expect state.add_sighting(seen_at("ida", now), now) == SightingId(201)
   expect state.roster().size == 200 and not state.on_duty.has("ida")
-  state.stand_down("tower-0")
+  state.stand_down("tower-0", now)
   expect state.add_sighting(seen_at("ida", now + 1m), now) == SightingId(202)
   expect state.roster().size == 200 and state.on_duty.has("ida")
 }

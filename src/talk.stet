@@ -67,7 +67,10 @@ fn respond(socket: net.Conn, edit caller: Caller, setup: Setup, line: [u8]) -> T
 }
 
 fn save(command: Command) -> Text {
-  database.change(rules.no_caller(), (state, tx) => commands.run(edit state, command, tx.now))
+  database.change(rules.no_caller(), (state, tx) => {
+    if command is :off_duty(_) { tx.allow_when_full() }  // It adds a row, but mustn't be refused.
+    commands.run(edit state, command, tx.now)
+  })
 }
 
 fn answer(query: Query) -> Text {
