@@ -214,6 +214,40 @@ test "the server won't start if a lookout has an officer's token" {
   })
 }
 
+const new_token = "change-this-lookout-token"
+
+// Restarts the server with one more lookout. Returns false if it wouldn't start, and otherwise
+// expects that they can send a sighting.
+fn starts_with_lookout(name: Str) -> Bool {
+  send_sigterm()
+  since = checkpoint()
+  start(["LOOKOUTS=West:{west_token},{name}:{new_token}"])
+  if since.exit_codes().is_empty() {
+    expect say("tower", "LOGIN LOOKOUT {new_token}") == "OK"
+    expect say("tower", "SIGHT {name} -37 145 38.8 1 2027-01-07T03:00:00Z") == "OK 1"
+    return true
+  }
+
+  message = since.log_lines().join("\n")
+  expect since.exit_codes() == [2] and since.output() == ""
+  expect message.contains(name)
+  expect not message.contains(new_token) and not message.contains(west_token)
+  false
+}
+
+test "the server won't start if a lookout's name isn't valid, but capitals are fine" {
+  (name, is_valid) = each(("mt_ida", false), ("Mt-Ida", true))
+  with_server(() => { expect starts_with_lookout(name) == is_valid })
+}
+
+test "an officer's name can be anything" {
+  with_server(() => {
+    send_sigterm()
+    start(["OFFICERS=duty_officer:{officer_token}"])
+    expect send("desk", "SIGHT {west}") == "OK 1"
+  })
+}
+
 test "a report that's made while sightings arrive and are cleared shows one moment" {
   with_server(() => {
     for line in [west, east] { _ = send("desk", "SIGHT {line}") }
