@@ -240,6 +240,24 @@ test "the server won't start if a lookout's name isn't valid, but capitals are f
   with_server(() => { expect starts_with_lookout(name) == is_valid })
 }
 
+test "the server starts just when every lookout can send in their own name" {
+  (piece, is_allowed) = each(
+    ("z", true),
+    ("Z", true),
+    ("0", true),
+    ("-", true),
+    ("_", false),
+    (".", false),
+    ("'", false),
+    (" ", false),
+    ("é", false),
+  )
+  name = "a".repeat(each(1, 30, 31)) + "{piece}a"
+  with_server(() => {
+    expect starts_with_lookout(name) == (is_allowed and name.size <= 32)
+  })
+}
+
 test "an officer's name can be anything" {
   with_server(() => {
     send_sigterm()
