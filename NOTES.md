@@ -4,7 +4,6 @@
 - **Do a kept fire's `ALSO` sightings count when looking for two plumes?** They're taken to. Otherwise two plumes that a lookout told apart at 14:00 could both go under one fire from 15:00, and the second would drop off the report.
 - **Should a fire be `contested` if an equally good explanation keeps only two of its bearings?** Today it isn't, since that explanation still has a fire there. So three bearings that meet by chance can be `confident`, while the real fire is only on an `OR` line. On simulated days with three lookouts and six fires, saying yes took the false confident fires from 15 to 10, and the true ones from 387 to 310.
 - **Should a crew right beside a fire support it?** If the best fit is under 50 m ahead of them, or behind them, their bearing stays `UNMATCHED`, and they may be asked to look another way. That happened 1 time in 8 at 200 m, and hardly ever at 500 m. The fire could be held 50 m ahead of them instead.
-- **Should the server refuse to start if a name in `LOOKOUTS` isn't valid?** Today `mt_ida` can log in, but every sighting that they send is refused.
 
 ## Rules that must always hold
 1. A bearing supports at most one reported fire.
@@ -43,4 +42,5 @@
 - There's room for 2,000 sightings (250 from one lookout), 200 lookouts on duty and 2,000 burns of up to 20 km radius. A full list refuses more, and nothing is dropped or expires. A full roster refuses a new name's `ON`. Their sighting is listed, and doesn't put them on duty.
 - An `OFF` for someone who isn't on duty is refused, and isn't remembered. So a late sighting can still put them on duty.
 - Names are 1 to 32 letters, digits and hyphens. Case doesn't matter in names or commands.
+- If `LOOKOUTS` can't be read as pairs at all, as when a name is empty, is over 255 bytes or has a space around it, the message gives the form and quotes nothing, since any part may be a token.
 - The server closes a connection after an unknown command, a wrong token, a line over 4,096 bytes, a failed save or an hour of silence.

@@ -7,7 +7,7 @@ A TCP server that collects fire lookouts' bearings on smoke. It works out which 
     OFFICERS=jo:change-this-officer-token LOOKOUTS=ida:change-this-lookout-token \
       tmp/main --listen 127.0.0.1:7000 --declination 11.5
 
-`OFFICERS` and `LOOKOUTS` are `name:token` pairs, separated by commas. `LOOKOUTS` is optional, since an officer can type in what comes over the radio. `--declination` is how far magnetic north is east of true north, and is only needed for magnetic bearings. Everything is saved in `data`, or the folder that `--data` names. Connections aren't encrypted, so keep them on a private network.
+`OFFICERS` and `LOOKOUTS` are `name:token` pairs, separated by commas. `LOOKOUTS` is optional, since an officer can type in what comes over the radio. If a name in it isn't 1 to 32 letters, digits and hyphens, the server says so and exits with code 2. `--declination` is how far magnetic north is east of true north, and is only needed for magnetic bearings. Everything is saved in `data`, or the folder that `--data` names. Connections aren't encrypted, so keep them on a private network.
 
 ## An example
 Connect with any line client, such as `nc` or `telnet`, and type the lines marked `>`. Two lookouts see two fires, which makes four crossings. One bearing from a third shows which two are real.

@@ -23,6 +23,15 @@ pub fn tokens_from_env() -> Tokens {
     fail config.exit_error(2, "OFFICERS and LOOKOUTS share a token")
   }
 
+  for name in lookouts.names() {
+    _ = protocol.parse_name(name) catch _ {
+      fail config.exit_error(
+        2,
+        "LOOKOUTS: the name {name} isn't 1 to 32 letters, digits and hyphens",
+      )
+    }
+  }
+
   Tokens { officers, lookouts }
 }
 

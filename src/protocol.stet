@@ -71,7 +71,7 @@ pub fn parse(line: [u8], declination: Declination? = none) -> Request {
   }
 }
 
-fn parse_name(word: Str) -> Name { Name.of(word.lower_ascii()) else fail Rejection.bad(:label) }
+pub fn parse_name(word: Str) -> Name { Name.of(word.lower_ascii()) else fail Rejection.bad(:label) }
 
 fn parse_id(word: Str) -> SightingId {
   SightingId(word.parse_digits(10) else fail Rejection.bad(:id))
