@@ -1,9 +1,7 @@
 # Notes
 
 ## Open questions
-- **Do a kept fire's `ALSO` sightings count when looking for two plumes?** They're taken to. Otherwise two plumes that a lookout told apart at 14:00 could both go under one fire from 15:00, and the second would drop off the report.
-- **Should a fire be `contested` if an equally good explanation keeps only two of its bearings?** Today it isn't, since that explanation still has a fire there. So three bearings that meet by chance can be `confident`, while the real fire is only on an `OR` line. On simulated days with three lookouts and six fires, saying yes took the false confident fires from 15 to 10, and the true ones from 387 to 310.
-- **Should a crew right beside a fire support it?** If the best fit is under 50 m ahead of them, or behind them, their bearing stays `UNMATCHED`, and they may be asked to look another way. That happened 1 time in 8 at 200 m, and hardly ever at 500 m. The fire could be held 50 m ahead of them instead.
+- **Should an `OFF` be accepted from someone who isn't on duty?** Today it gets `ERR missing lookout`, and isn't remembered. So if a lookout goes home before their first sighting is typed in, that sighting still puts them on duty.
 
 ## Rules that must always hold
 1. A bearing supports at most one reported fire.
@@ -32,7 +30,7 @@
 - If a repeated bearing locates a fire that was behind the lookout for one of the earlier sightings, that sighting is listed as unmatched. It then bridges no gap of over 30 minutes, either to another bearing or to an older repeat, which is unmatched too.
 - A fire is `parallel` if no two of its bearings cross at 15° or more, and at more than their two accuracies. It's `unchecked` if no three all cross like that, and `vague` if its error is over 2 km. So two bearings never make a confident fire.
 - Bearings so nearly parallel that the error would be over 80 km make no fire, and stay unmatched.
-- A fire is `contested` if the search finds an explanation without it that has odds of better than about 1 to 20, or if its bearings could all be near misses of a stronger fire.
+- A fire is `contested` if the search finds an explanation without it that has odds of better than about 1 to 20, or if its bearings could all be near misses of a stronger fire. An explanation that keeps two of its bearings doesn't count.
 - Every fire is `crowded` if the search runs out of its budget, which took 500 to 900 different bearings in one district when it was tried.
 - The lookout to ask is the one with the fewest rival places in line, then the fewest doubts left, then the fewest other listed fires in line, and then the smallest ellipse. There's no map of the terrain, so they may have a ridge in the way.
 - For `again=`, a `FROM` line's time is in whole seconds, as it's printed, and the latest sighting's is exact. In its order, hyphens come before digits, and digits before letters, so `t10` is before `t2`.
@@ -40,7 +38,6 @@
 - A fire shows at most three rival places, and a lone bearing its three nearest burns.
 - A sighting more than 5 minutes ahead of the server's clock is refused.
 - There's room for 2,000 sightings (250 from one lookout), 200 lookouts on duty and 2,000 burns of up to 20 km radius. A full list refuses more, and nothing is dropped or expires. A full roster refuses a new name's `ON`. Their sighting is listed, and doesn't put them on duty.
-- An `OFF` for someone who isn't on duty is refused, and isn't remembered. So a late sighting can still put them on duty.
 - Names are 1 to 32 letters, digits and hyphens. Case doesn't matter in names or commands.
 - If `LOOKOUTS` can't be read as pairs at all, as when a name is empty, is over 255 bytes or has a space around it, the message gives the form and quotes nothing, since any part may be a token.
 - The server closes a connection after an unknown command, a wrong token, a line over 4,096 bytes, a failed save or an hour of silence.

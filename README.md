@@ -70,6 +70,8 @@ A reply is `OK …` or `ERR` and a reason, and a listing is `OK n` and then n li
 | `BURN` | `likely` for a confident fire inside a burn that all its sightings point at, `possible` if the ellipse or a lone bearing reaches one, and `out-of-hours` if the fire was seen before or after the burn's time. A fire has at most three, chosen and listed in that order, and then by nearest. |
 | `ASK`, `UNSETTLED` | The lookout who could best settle the doubt, and where to look, or that there's nobody. `again=` names the lookouts who need to take fresh bearings too, since their `FROM` lines are over 30 minutes older than the latest sighting on the list. |
 
+A crew right beside a fire may stay `UNMATCHED`, and may even be asked to look another way. That happens if the fire's best position is behind them or under 50 m ahead, which was 1 time in 8 at 200 m, and hardly ever at 500 m.
+
 ## One fire, sighted again
 Hourly rounds, a missed round or a rougher second look all locate the same fire again. One rule decides which fires are listed:
 - Fires are considered by fewest doubts, then smallest long error as printed, then latest sighting.
@@ -119,7 +121,7 @@ The search that groups the bearings isn't proved. Each fire that it finds, and e
 - It never has two plumes that a lookout told apart, counting repeats and `ALSO` sightings.
 
 ## What's only tested
-Everything else, including the geometry, the ellipses, which bearings are grouped, that a fair repeat is folded, which fires are duplicates, `contested` and `crowded`, the other burn notes, whom to ask, the rest of each line's wording, reading requests and tokens, that the store is handed each command and the report is handed the saved lists, and that an acknowledged sighting survives a power failure.
+Everything else, including the geometry, the ellipses, which bearings are grouped, that a fair repeat is folded, which fires are duplicates, `contested` and `crowded`, the other burn notes and their order, whom to ask and who has to look again, the rest of each line's wording, reading requests and tokens, that the store is handed each command and the report is handed the saved lists, and that an acknowledged sighting survives a power failure.
 
 Reports on drawn input are read back from their text, and held to the rules by code that has its own geometry. The whole server is compared with a plain model, on drawn logins, commands and power cuts. That also shows that a fair request is accepted, and that a denial gives nothing away.
 

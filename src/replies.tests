@@ -114,7 +114,7 @@ test "separate fires stay separate, whenever each is sighted" (rounds: List<Roun
   }
 }
 
-// One bearing on each of these smokes meets the other two by chance. NOTES.md has a question on it.
+// One bearing on each of these smokes meets the other two by chance.
 test "a fire that a chance crossing has robbed of a bearing is still named, as a rival place" {
   smokes = [km(10.0, 15.0), km(20.0, 18.0), km(8.0, 27.0)]
   entries = listed(sweep(smokes[1..], noon, 1, [0, 1, 1]) + sweep(smokes, noon, 1, [1, 1, 0]))
