@@ -174,19 +174,30 @@ fn PrintedFire.is_mostly_on(self, plume: Position) -> Bool {
   @from.count(row => audit.points_within(row.latest.sighting, plume, 0.02)) * 2 > @from.size
 }
 
-test "a wildfire that's 1 km or more from a burn never reads as likely, whenever each is sighted" (
+// The report after one visit to a 300 m burn, and one to a wildfire that's `away` from it, in km.
+fn beside_burn(away: earth.Offset, to_burn: Visit, to_wildfire: Visit) -> printed.Printed {
+  centre = km(10.0, 15.0)
+  burn = Burn { name: "stubble", centre, radius: 300, starts: noon, ends: noon + 2h }
+  plumes = [centre, km(10.0 + away.x, 15.0 + away.y)]
+  visits = [Visit { ..to_burn, order: 2 }, Visit { ..to_wildfire, order: 3 }]
+  entries = listed(visits.flat_map(visit => visit.sightings(plumes, noon)))
+  audit.check_report(report(entries, [], [burn]), entries, [burn])
+}
+
+test "a wildfire that's 1 km or more from a burn leaves a sign, whenever each is sighted" (
   side: Bearing,
   spacing: OfFour,
   to_burn: Visit,
   to_wildfire: Visit,
 ) {
-  centre = km(10.0, 15.0)
-  burn = Burn { name: "stubble", centre, radius: 300, starts: noon, ends: noon + 2h }
-  away = earth.step_along(side, 1.0 + 0.1 * F64(spacing))
-  plumes = [centre, km(10.0 + away.x, 15.0 + away.y)]
-  visits = [Visit { ..to_burn, order: 2 }, Visit { ..to_wildfire, order: 3 }]
-  entries = listed(visits.flat_map(visit => visit.sightings(plumes, noon)))
+  shown = beside_burn(earth.step_along(side, 1.0 + 0.1 * F64(spacing)), to_burn, to_wildfire)
+  expect shown.fires.any(fire => not fire.burns.has(("stubble", "likely")))
+    or not shown.unmatched.is_empty()
+}
 
-  fires = audit.check_report(report(entries, [], [burn]), entries, [burn]).fires
-  expect fires.any(fire => not fire.burns.has(("stubble", "likely")))
+test "a wildfire that two towers have in line with a burn is left as the third's lone bearing" {
+  visit = Visit { minutes: 0, is_rough: false, order: 0 }
+  shown = beside_burn(earth.step_along(114.45, 1.3), Visit { ..visit, minutes: 2 }, visit)
+  expect shown.fires.map(fire => fire.burns) == [[("stubble", "likely")]]
+  expect shown.unmatched.map(row => Int(row.latest.id)) == [4]
 }
