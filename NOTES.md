@@ -1,7 +1,7 @@
 # Notes
 
 ## Open questions
-- **Should an `OFF` be accepted from someone who isn't on duty?** Today it gets `ERR missing lookout`, and isn't remembered. So if a lookout goes home before their first sighting is typed in, that sighting still puts them on duty.
+- **For `ESCAPED`, when is a fire inside a burn's hours?** Today it's when the fire's time is, which is its latest `FROM` time. A `BURN` line asks that of every sighting. So smoke that was first seen just before a burn's hours can still be said to have escaped from it. The other reading would give fewer warnings.
 
 ## Rules that must always hold
 1. A bearing supports at most one reported fire.
@@ -18,6 +18,9 @@
 12. A fire is never `likely` a burn that one of its sightings doesn't point at.
 13. The roster never causes a sighting to be refused.
 14. Everything that's already saved still opens.
+15. `TRAILS` shows every listed sighting exactly once, and no trail has two plumes that a lookout told apart.
+16. No heading or `ESCAPED` line rests on a doubtful fire, or on a distance within the errors.
+17. An acknowledged name survives a power failure.
 
 ## Other rules
 - A bearing is within its accuracy of the smoke 19 times in 20.
@@ -36,6 +39,10 @@
 - For `again=`, a `FROM` line's time is in whole seconds, as it's printed, and the latest sighting's is exact. In its order, hyphens come before digits, and digits before letters, so `t10` is before `t2`.
 - Of two duplicates that tie on doubts, error and time, the one that would be listed first is kept.
 - A fire shows at most three rival places, and a lone bearing its three nearest burns.
+- `TRAILS` works from exact times, positions and errors, and not from the rounded ones that it prints. So two pairs tie only if their distances are exactly equal. A trail's or a fire's lowest id is that of all its sightings, with repeats and `ALSO` sightings.
+- In `TRAILS`, the other fires that count in choosing whom to ask are those of the last fire's round.
+- `names=` and `ESCAPED` lines have the same alphabetical order as `again=`.
+- An `OFF` for someone who isn't on duty is refused, and isn't remembered.
 - A sighting more than 5 minutes ahead of the server's clock is refused.
 - There's room for 2,000 sightings (250 from one lookout), 200 lookouts on duty and 2,000 burns of up to 20 km radius. A full list refuses more, and nothing is dropped or expires. A full roster refuses a new name's `ON`. Their sighting is listed, and doesn't put them on duty.
 - Names are 1 to 32 letters, digits and hyphens. Case doesn't matter in names or commands.
