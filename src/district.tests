@@ -29,6 +29,12 @@ pub fn sees(
   looks(lookout, position, position.place().bearing_to(smoke.place()), accuracy, seen)
 }
 
+// Three towers' bearings on one smoke, taken so long after noon.
+pub fn sighted(smoke: Position, after: Duration, accuracy: Accuracy = 1) -> List<Sighting> {
+  towers = [km(0.0, 0.0), km(25.0, 0.0), km(-5.0, 20.0)]
+  List.filled_by(3, at => sees("tower-{at}", towers[at], smoke, accuracy, noon + after))
+}
+
 // Numbers the sightings from 1.
 pub fn listed(sightings: [Sighting]) -> List<Entry> {
   List.filled_by(sightings.size, at => Entry { id: SightingId(at + 1), sighting: sightings[at] })

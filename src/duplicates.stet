@@ -67,8 +67,7 @@ fn absorb_duplicates(edit kept: Fire, others: [Listed]) -> List<Listed> {
 
 // Lower is better. The error is rounded as the report prints it.
 fn rank(fire: Fire) -> (Int, F64, Int) {
-  last_seen = fire.support.map(track => track.last_seen()).max() else panic("a fire has bearings")
-  (fire.doubts.size, fire.fix.precision.long_error().ceil(), -last_seen.micros())
+  (fire.doubts.size, fire.fix.precision.long_error().ceil(), -fire.time().micros())
 }
 
 fn goes_under(fire: Fire, kept: Fire) -> Bool {

@@ -59,11 +59,32 @@ spec fn none_told_apart(first: [Track], second: [Track]) -> Bool {
   }
 }
 
+// No sighting under one fire was told apart from a sighting under the other.
+pub spec fn never_two_plumes(a: Fire, b: Fire) -> Bool {
+  opaque
+  none_told_apart(a.support, b.support)
+    and none_told_apart(a.support, b.also)
+    and none_told_apart(a.also, b.support)
+    and none_told_apart(a.also, b.also)
+}
+
 pub spec fn times_under(fire: Fire, id: SightingId) -> Int {
   times_in(fire.support, id) + times_in(fire.also, id)
 }
 
 pub fn Fire.is_confident(self) -> Bool { @doubts.is_empty() }
+
+// The time of its latest FROM line.
+pub fn Fire.time(self) -> Moment {
+  @support.max_by(track => track.last_seen())?.last_seen() else panic("a fire has bearings")
+}
+
+pub fn Fire.distance_to(self, other: Fire) -> F64 { @fix.place.distance_to(other.fix.place) }
+
+// The id of every sighting that's shown under the fire.
+pub fn Fire.ids(self) -> List<SightingId> {
+  @support.flat_map(track => track.ids()) + @also.flat_map(track => track.ids())
+}
 
 // Tests every sighting that's shown under the fire.
 pub fn Fire.all_sightings(self, holds: fn(Sighting) -> Bool) -> Bool {

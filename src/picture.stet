@@ -8,7 +8,7 @@ import ./tracks { times_in, Track }
 
 pub type Picture { pub readonly fires: List<Fire> = [], pub readonly unmatched: List<Track> }
 
-spec fn times_shown(picture: Picture, id: SightingId) -> Int {
+pub spec fn times_shown(picture: Picture, id: SightingId) -> Int {
   picture.fires.sum(fire => times_under(fire, id)) + times_in(picture.unmatched, id)
 }
 

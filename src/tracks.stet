@@ -126,6 +126,8 @@ pub fn Track.all_sightings(self, holds: fn(Sighting) -> Bool) -> Bool {
   holds(@latest.sighting) and @earlier.all(entry => holds(entry.sighting))
 }
 
+pub fn Track.ids(self) -> List<SightingId> { [@latest.id] + @earlier.map(entry => entry.id) }
+
 pub fn Track.last_seen(self) -> Moment { @latest.sighting.seen }
 pub fn Track.first_seen(self) -> Moment { @earliest().seen }
 

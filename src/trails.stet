@@ -1,0 +1,136 @@
+// Follows each fire from round to round.
+import ./fires { times_under, Fire }
+import ./picture { times_shown, Picture }
+import ./rounds { Minutes }
+import ./sighting { Entry, SightingId }
+import ./tracks { times_in, Track }
+
+// How far a trail may go from one fire to the next, in metres and in time.
+const max_step = 5_000.0
+const max_gap = 90m
+
+pub type Trail {
+  pub readonly fires: List<Fire>,  // The earliest comes first.
+  pub readonly round: Int,         // The last fire's round.
+  position: Int,                   // Where the last fire comes in its round.
+}
+  claim @fires.size > 0
+
+  // No trail has two plumes that a lookout told apart.
+  claim every a in @fires {
+    every b in @fires { fires.never_two_plumes(a, b) }
+  }
+
+  // Each fire is within 5 km and 90 minutes of the one before.
+  claim every at in 1..@fires.size { is_short_step(@fires[at - 1], @fires[at]) }
+
+spec fn is_short_step(from: Fire, to: Fire) -> Bool {
+  from.distance_to(to) <= 5_000.0 and to.time() - from.time() <= 90m
+}
+
+pub spec fn times_along(trail: Trail, id: SightingId) -> Int {
+  trail.fires.sum(fire => times_under(fire, id))
+}
+
+pub fn Trail.last(self) -> read Fire { @fires[@fires.size - 1] }
+pub fn Trail.earlier(self) -> [Fire] { @fires[..@fires.size - 1] }
+pub fn Trail.ids(self) -> List<SightingId> { @fires.flat_map(fire => fire.ids()) }
+
+// `rounds` has each round's fires, and `unmatched` the sightings that matched nothing in theirs.
+pub type History {
+  pub readonly rounds: List<List<Fire>> = [],
+  pub readonly trails: List<Trail> = [],
+  pub readonly unmatched: List<Track> = [],
+}
+
+spec fn times_followed(history: History, id: SightingId) -> Int {
+  history.trails.sum(trail => times_along(trail, id)) + times_in(history.unmatched, id)
+}
+
+// The trails and the unmatched sightings come with the latest first.
+pub fn follow(entries: [Entry], minutes: Minutes) -> History {
+  // Each sighting is under one fire of one trail, or else it's unmatched.
+  claim every id: SightingId {
+    times_followed(result, id) == entries.count(entry => entry.id == id)
+  }
+
+  all = rounds.split(entries, minutes)
+  var history = History {}
+  for done, round in all {
+    invariant every id: SightingId {
+      times_followed(history, id) == all[..done].sum(each => each.count(it => it.id == id))
+    }
+
+    history.add_round(picture.build(round))
+  }
+
+  history.trails.sort_by(trail => (-trail.round, trail.position))
+  history.unmatched.sort_by(track => track.recency())
+  history
+}
+
+fn History.add_round(edit self, found: Picture) {
+  claim every id: SightingId {
+    times_followed(self, id) == times_followed(old self, id) + times_shown(found, id)
+  }
+
+  add_fires(edit @trails, found.fires, @rounds.size)
+  @rounds.push(found.fires)
+  @unmatched.extend(found.unmatched)
+}
+
+// Each of a round's fires continues a trail, or else starts one.
+fn add_fires(edit trails: List<Trail>, found: [Fire], round: Int) {
+  claim every id: SightingId {
+    trails.sum(trail => times_along(trail, id))
+      == (old trails).sum(trail => times_along(trail, id))
+        + found.sum(fire => times_under(fire, id))
+  }
+
+  var waiting: List<Fire?> = found.map(fire => some(fire))
+  for pair in nearest_pairs(trails, found) {
+    edit trail = trails[pair.trail]
+    if trail.round < round and waiting[pair.fire] is some(fire) and trail.may_continue_with(fire) {
+      trail.continue_with(fire, round, pair.fire)
+      waiting[pair.fire] = none
+    }
+  }
+
+  for position, left in waiting {
+    if left is some(fire) { trails.push(Trail { fires: [fire], round, position }) }
+  }
+}
+
+fn Trail.is_near(self, fire: Fire) -> Bool {
+  @last().distance_to(fire) <= max_step and fire.time() - @last().time() <= max_gap
+}
+
+fn Trail.may_continue_with(self, fire: Fire) -> Bool {
+  @is_near(fire) and not @fires.any(it => it.was_told_apart_from(fire))
+}
+
+fn Trail.continue_with(edit self, fire: Fire, round: Int, position: Int) {
+  proved require @may_continue_with(fire)
+
+  @fires.push(fire)
+  @round = round
+  @position = position
+}
+
+// A trail and a fire, by their positions in their lists. The lowest `rank` is joined first.
+type Pair { trail: Int, fire: Int, rank: (F64, Int, Int) }
+
+fn nearest_pairs(trails: [Trail], found: [Fire]) -> List<Pair> {
+  var pairs = List<Pair>()
+  for trail_at, trail in trails {
+    for fire_at, fire in found {
+      if not trail.is_near(fire) { continue }
+      rank = (trail.last().distance_to(fire), lowest(trail.ids()), lowest(fire.ids()))
+      pairs.push(Pair { trail: trail_at, fire: fire_at, rank })
+    }
+  }
+
+  pairs.sorted_by(pair => pair.rank)
+}
+
+fn lowest(ids: [SightingId]) -> Int { Int(ids.min() else panic("a fire has sightings")) }
