@@ -1,0 +1,47 @@
+import ./district { km, listed, sighted }
+import ./sighting { Sighting }
+
+// A confident fire that's so many km north of the first. Each has a long error of about 280 m.
+fn at(north: F64, time: Duration) -> List<Sighting> { sighted(km(10.0, 15.0 + north), time) }
+
+fn doubtful_at(north: F64, time: Duration) -> List<Sighting> { at(north, time)[..2] }
+
+fn motion_of(sightings: [Sighting]) -> Text {
+  [trail] = trails.follow(listed(sightings), 1).trails else panic("it's one trail")
+  match of_trail(trail) {
+    :unknown => "unknown"
+    :still => "still"
+    :moving(heading, speed) => "{(heading.units + 50) / 100 % 360} at {speed.to_fixed(0)}"
+  }
+}
+
+test "fires are compared only if they're at least 5 minutes apart" {
+  expect motion_of(at(0.0, 0m)) == "unknown"
+  expect motion_of(at(0.0, 0m) + at(1.0, 5m - 1us)) == "unknown"
+  expect motion_of(at(0.0, 0m) + at(1.0, 5m)) == "0 at 12"
+  expect motion_of(at(0.0, 0m) + at(2.0, 3m) + at(1.0, 6m)) == "0 at 10"
+}
+
+test "a move within the two errors is still, until enough of them add up" {
+  creeping = at(0.0, 0m) + at(0.4, 6m)
+  expect motion_of(creeping) == "still"
+  expect motion_of(creeping + at(0.8, 12m)) == "0 at 4"
+}
+
+test "the heading is from the most recent fire that's far enough" {
+  expect motion_of(at(0.0, 0m) + at(3.0, 15m) + at(2.0, 30m) + at(2.0, 45m)) == "180 at 2"
+}
+
+test "a doubtful fire has no part in the motion, wherever it comes" {
+  expect motion_of(doubtful_at(0.0, 0m) + at(2.0, 30m)) == "unknown"
+  expect motion_of(at(0.0, 0m) + doubtful_at(2.0, 30m)) == "unknown"
+  expect motion_of(at(0.0, 0m) + doubtful_at(2.0, 30m) + at(0.0, 1h)) == "still"
+  expect motion_of(at(2.0, 0m) + at(0.0, 30m) + doubtful_at(4.0, 1h)) == "180 at 4"
+}
+
+test "the 90 minutes go back from the last fire, even if that's doubtful" {
+  moved = at(0.0, 0m) + at(2.0, 30m)
+  expect motion_of(moved + doubtful_at(2.0, 90m)) == "0 at 4"
+  expect motion_of(moved + doubtful_at(2.0, 90m + 1us)) == "unknown"
+  expect motion_of(moved + at(2.0, 90m + 1us)) == "still"
+}
