@@ -18,7 +18,7 @@ pub type Line =
   | advice(Advice?)
   | unmatched(Track)
 
-spec fn times_on_line(line: Line, id: SightingId) -> Int {
+pub spec fn times_on_line(line: Line, id: SightingId) -> Int {
   match line {
     :from(track) | :also(track) | :unmatched(track) => times_in_track(track, id)
     :fire(_) | :doubt(_) | :rival(_, _) | :burn(_) | :advice(_) => 0
@@ -113,12 +113,9 @@ pub fn report_lines(entries: [Entry], roster: [Lookout], register: [Burn]) -> Li
 
     invariant identical(findings(lines), found.fires[..done].flat_map(it => outline(it)))
 
-    section = fire_lines(fire, register)
+    section = fire_lines(fire, found.fires, entries, roster, register)
     proof section_is_fair(lines, section, fire, register)
     lines.append(section)
-    if not fire.is_confident() {
-      lines.push(:advice(lookouts.advise(fire, found.fires, roster, entries)))
-    }
   }
 
   for done, track in found.unmatched {
@@ -133,12 +130,23 @@ pub fn report_lines(entries: [Entry], roster: [Lookout], register: [Burn]) -> Li
   lines
 }
 
-fn fire_lines(fire: Fire, register: [Burn]) -> List<Line> {
+pub fn fire_lines(
+  fire: Fire,
+  all_fires: [Fire],
+  entries: [Entry],
+  roster: [Lookout],
+  register: [Burn],
+) -> List<Line> {
   claim every id: SightingId { times_on(result, id) == times_under(fire, id) }
   claim identical(findings(result), outline(fire))
   claim is_section(result, fire, register)
 
-  evidence_lines(fire) + burn_lines(fire, register)
+  var lines = evidence_lines(fire) + burn_lines(fire, register)
+  if not fire.is_confident() {
+    lines.push(:advice(lookouts.advise(fire, all_fires, roster, entries)))
+  }
+
+  lines
 }
 
 fn evidence_lines(fire: Fire) -> List<Line> {
@@ -161,7 +169,7 @@ fn burn_lines(fire: Fire, register: [Burn]) -> List<Line> {
     + burns.notes_on_fire(register, fire).map(note => Line.burn(note))
 }
 
-fn unmatched_lines(track: Track, register: [Burn]) -> List<Line> {
+pub fn unmatched_lines(track: Track, register: [Burn]) -> List<Line> {
   claim every id: SightingId { times_on(result, id) == times_in_track(track, id) }
   claim identical(findings(result), [Line.unmatched(track)])
   claim is_section(result, none, register)

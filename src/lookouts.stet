@@ -28,7 +28,7 @@ pub fn advise(fire: Fire, all_fires: [Fire], on_duty: [Lookout], entries: [Entry
 
 // A bearing's age goes from its time as it's printed to the latest sighting on the whole list.
 fn with_old_bearings(fire: Fire, entries: [Entry]) -> List<Name> {
-  latest = entries.map(entry => entry.sighting.seen).max() else panic("a fire has sightings")
+  latest = sighting.latest_time(entries)
   var names = List<Name>()
   for track in fire.support {
     age = latest - track.last_seen().round_down(1s)

@@ -186,6 +186,7 @@ test "a stranger may do nothing, and a lookout may only speak for themselves" {
       "BURN b -37 145 500 2020-01-07T00:00:00Z 2020-01-07T08:00:00Z",
       "CANCEL b",
       "REPORT",
+      "TRAILS",
       "SIGHTINGS",
       "LOOKOUTS",
       "BURNS",
@@ -669,5 +670,117 @@ test "a burn that's in its hours comes before nearer ones that have expired" {
     expect outline()
       == "{round_fire}, FROM 1, FROM 2, FROM 3, "
         + "BURN today likely, BURN old1 out-of-hours, BURN old2 out-of-hours"
+  })
+}
+
+// ## Following fires through the afternoon
+
+// B is 1.3 km north of A, C is 1.8 km east of B, and D is 5.5 km north of A.
+const set_a = round
+const set_b = wildfire_round
+const set_c = ["ida -37.00 145.00 40.8", "hope -37.00 145.20 330.2", "camel -36.90 145.35 273.7"]
+const set_d = ["ida -37.00 145.00 28.2", "hope -37.00 145.20 331.8", "camel -36.90 145.35 283.9"]
+
+// The trails on one line, without their times, positions, doubts and FROM lines.
+fn trail_outline(request: Str = "TRAILS", connection: Str = "desk") -> Text {
+  lines = send(connection, request).lines()[1..].filter_map(line => {
+    words = line.words().list()
+    rest = match words[0] {
+      "FROM" | "DOUBT" => return none
+      "TRAIL" => words[2..]
+      "FIRE" => words[1..2]
+      "WAS" => words[5..]
+      else => words[1..]
+    }
+
+    some("{words[0]} {rest.join(" ")}")
+  })
+
+  lines.join(", ")
+}
+
+test "a fire that moves is one trail, whose heading follows the wind" {
+  with_server(() => {
+    expect send("desk", "TRAILS") == "OK 0"
+    sight(set_a, "14:00")
+    sight(set_b, "14:15")
+    expect send("desk", "TRAILS") == """
+      OK 6
+      TRAIL 2027-01-07T03:15:00Z age=0min heading=0 speed=5.3km/h
+      FIRE confident -36.88802 145.10001 error=306x284m axis=171
+        FROM 4 ida -37.00000 145.00000 35.7 1 2027-01-07T03:15:00Z
+        FROM 5 hope -37.00000 145.20000 324.3 1 2027-01-07T03:15:00Z
+        FROM 6 camel -36.90000 145.35000 273.4 1 2027-01-07T03:15:00Z
+        WAS 2027-01-07T03:00:00Z confident -36.89996 145.10000 ids=1,2,3
+      """
+
+    sight(set_c, "14:30")
+    expect trail_outline()
+      == "TRAIL age=0min heading=90 speed=7.2km/h, FIRE confident, WAS ids=4,5,6, WAS ids=1,2,3"
+  })
+}
+
+test "a fire that's over 90 minutes later or 5 km away starts a new trail" {
+  new_trail = "TRAIL age=0min unknown, FIRE confident"
+  (set, clock, expected) = each(
+    (set_a, "15:30", "TRAIL age=0min still, FIRE confident, WAS ids=1,2,3"),
+    (set_a, "15:31", "{new_trail}, TRAIL age=91min unknown, FIRE confident"),
+    (set_d, "14:15", "{new_trail}, TRAIL age=15min unknown, FIRE confident"),
+  )
+  with_server(() => {
+    sight(set_a, "14:00")
+    sight(set, clock)
+    expect trail_outline() == expected
+  })
+}
+
+test "a round can split bearings that a longer one crosses" {
+  with_server(() => {
+    sight([ida, hope], "14:00")
+    sight([camel], "14:11")
+    expect trail_outline()
+      == "TRAIL age=11min unknown, FIRE doubtful, ASK camel bearing=270 distance=22.3km, "
+        + "UNMATCHED 3 camel -36.90000 145.35000 270 1 2027-01-07T03:11:00Z"
+    expect trail_outline("TRAILS 11") == "TRAIL age=0min unknown, FIRE confident"
+  })
+}
+
+test "plumes that a lookout told apart across the end of a round are two trails" {
+  (clock, ending) =
+    each(("14:11", "TRAIL age=1min unknown, FIRE confident"), ("14:12", "WAS ids=1,2,3"))
+  with_server(() => {
+    sight([ida, hope], "14:00")
+    sight([camel], "14:10")
+    sight(set_b, clock)
+    expect trail_outline() == "TRAIL age=0min unknown, FIRE confident, {ending}"
+  })
+}
+
+test "a trail's age is rounded down, and it and again= go by the whole list" {
+  with_server(() => {
+    sight([ida], "14:00")
+    sight([hope], "14:01")
+    expect send("desk", "SIGHT {camel} 1 2027-01-07T03:30:59.9Z") == "OK 3"
+    expect trail_outline().starts_with(
+      "TRAIL age=29min unknown, FIRE doubtful, ASK camel bearing=270 distance=22.3km again=ida, "
+    )
+  })
+}
+
+test "a WAS line has the ids of repeats and ALSO sightings, in order, and its latest FROM time" {
+  with_server(() => {
+    sight(set_a, "14:08", accuracy: 2)
+    for clock in ["14:00", "14:04", "14:30"] { sight(set_a, clock) }
+
+    was = send("desk", "TRAILS").lines()[6].words().list()
+    expect (was[1], was[5]) == ("2027-01-07T03:04:00Z", "ids=1,2,3,4,5,6,7,8,9")
+  })
+}
+
+test "a round's length is refused unless it's a whole number from 1 to 30" {
+  with_server(() => {
+    for minutes in ["0", "31", "2.5"] {
+      expect send("desk", "TRAILS {minutes}") == "ERR bad minutes: use a whole number from 1 to 30"
+    }
   })
 }

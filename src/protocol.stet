@@ -3,11 +3,12 @@ import time
 import ./burns { Burn, Radius }
 import ./earth { Bearing, Declination, Degrees, Latitude, Longitude, Position }
 import ./rejection { Field, Rejection }
+import ./rounds { Minutes }
 import ./sighting { Accuracy, Name, Sighting, SightingId }
 
 pub type Role = officer | lookout
 pub type Request = login(role: Role, token: Text) | query(Query) | command(Command)
-pub type Query = sightings | lookouts | burns | report
+pub type Query = sightings | lookouts | burns | report | trails(Minutes)
 
 pub type Command =
   | sight(Sighting)
@@ -30,6 +31,7 @@ table Verb  | form: Str {
   cancel    | "CANCEL burn"
   burns     | "BURNS"
   report    | "REPORT"
+  trails    | "TRAILS [minutes]"
 }
 
 pub fn parse(line: [u8], declination: Declination? = none) -> Request {
@@ -67,6 +69,8 @@ pub fn parse(line: [u8], declination: Declination? = none) -> Request {
     (:cancel, [name]) => :command(:cancel(parse_name(name)))
     (:burns, []) => :query(:burns)
     (:report, []) => :query(:report)
+    (:trails, []) => :query(:trails(rounds.default_minutes))
+    (:trails, [minutes]) => :query(:trails(parse_minutes(minutes)))
     else => fail Rejection.usage(verb.form)
   }
 }
@@ -75,6 +79,11 @@ pub fn parse_name(word: Str) -> Name { Name.of(word.lower_ascii()) else fail Rej
 
 fn parse_id(word: Str) -> SightingId {
   SightingId(word.parse_digits(10) else fail Rejection.bad(:id))
+}
+
+fn parse_minutes(word: Str) -> Minutes {
+  number = word.to_int() else fail Rejection.bad(:minutes)
+  Minutes.of(number) else fail Rejection.bad(:minutes)
 }
 
 fn parse_number(word: Str, field: Field) -> F64 { word.to_float() else fail Rejection.bad(field) }

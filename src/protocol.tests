@@ -49,3 +49,13 @@ test "a magnetic bearing is turned into a true one, or refused if the declinatio
   expect parse(sight_with(4, "355"), 11.5) == parse(sight_with(4, "355"))
   expect parse(sight_with(4, "355M")) fails :magnetic
 }
+
+test "a round is a whole number of minutes from 1 to 30, and 10 by default" {
+  expect parse("trails") == :query(:trails(10))
+  for minutes in 1..=30 { expect parse("TRAILS {minutes}") == :query(:trails(minutes)) }
+
+  expect parse("TRAILS {each("0", "31", "-1", "2.5", "1e1", "ten", "9".repeat(30))}") fails :bad(
+    :minutes
+  )
+  expect parse("TRAILS 5 minutes") fails :usage(_)
+}

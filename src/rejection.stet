@@ -21,6 +21,7 @@ pub table Field | expected: Str {
   radius        | "radius: use whole metres from 1 to 20000"
   hours         | "hours: a burn has to end after it starts"
   time          | "time: write it like 2027-01-07T14:05:00+11:00"
+  minutes       | "minutes: use a whole number from 1 to 30"
 }
 
 pub Rejection is Shown {

@@ -5,8 +5,11 @@ import ./earth { Bearing, Degrees }
 import ./fires { Fire }
 import ./lookouts { Advice, Lookout }
 import ./layout { Line }
+import ./motion { Motion }
+import ./rounds
 import ./sighting { Entry }
 import ./tracks { Track }
+import ./trail_layout { TrailLine }
 
 // A listing is "OK n", and then n lines.
 pub fn listing(lines: [Text]) -> Text {
@@ -70,8 +73,11 @@ fn fire_line(fire: Fire) -> Text {
   precision = fire.fix.precision
   error = "{precision.long_error().ceil()}x{precision.short_error().ceil()}m"
   axis = whole_degrees(precision.long_axis()) % 180
-  verdict = if fire.is_confident() { "confident" } else { "doubtful" }
-  "FIRE {verdict} {fire.fix.place} error={error} axis={axis}"
+  "FIRE {verdict(fire)} {fire.fix.place} error={error} axis={axis}"
+}
+
+fn verdict(fire: Fire) -> Str {
+  if fire.is_confident() { "confident" } else { "doubtful" }
 }
 
 fn advice_line(advice: Advice?) -> Text {
@@ -80,6 +86,39 @@ fn advice_line(advice: Advice?) -> Text {
   again = if best.again.is_empty() { "" } else { " again={best.again.join(",")}" }
   "  ASK {best.lookout} bearing={whole_degrees(best.bearing)} distance={distance}km{again}"
 }
+
+pub fn trails(
+  entries: [Entry],
+  roster: [Lookout],
+  register: [Burn],
+  minutes: rounds.Minutes,
+) -> Text {
+  // Every line is sent, once and in order.
+  claim if trail_layout.lines(entries, roster, register, minutes) returns lines {
+    result == listing(lines.map(trail_line))
+  }
+
+  listing(trail_layout.lines(entries, roster, register, minutes).map(trail_line))
+}
+
+fn trail_line(line: TrailLine) -> Text {
+  match line {
+    :trail(trail, age, motion) =>
+      "TRAIL {utc(trail.last().time())} age={age / 1m}min {describe_motion(motion)}"
+    :report(shown) => report_line(shown)
+    :was(fire) => "  WAS {utc(fire.time())} {verdict(fire)} {fire.fix.place} ids={list_ids(fire)}"
+  }
+}
+
+fn describe_motion(motion: Motion) -> Text {
+  match motion {
+    :unknown => "unknown"
+    :still => "still"
+    :moving(heading, speed) => "heading={whole_degrees(heading)} speed={speed.to_fixed(1)}km/h"
+  }
+}
+
+fn list_ids(fire: Fire) -> Text { fire.ids().sorted().map(id => "{id}").join(",") }
 
 pub fn burn_line(burn: Burn) -> Text {
   "BURN {burn.name} {burn.centre} {burn.radius} {utc(burn.starts)} {utc(burn.ends)}"

@@ -30,3 +30,7 @@ pub type SightingId = distinct Int
 
 // A sighting that's on the list.
 pub data Entry { id: SightingId, sighting: Sighting }
+
+pub fn latest_time(entries: [Entry]) -> Moment {
+  entries.map(entry => entry.sighting.seen).max() else panic("a list with a fire has sightings")
+}

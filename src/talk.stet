@@ -10,6 +10,7 @@ import ./earth { Declination }
 import ./protocol { Command, Query }
 import ./rejection { Rejection }
 import ./replies
+import ./rounds { Minutes }
 import ./state { database }
 
 const max_line_size = 4_096
@@ -79,6 +80,7 @@ fn answer(query: Query) -> Text {
     :lookouts => replies.listing(database.state().roster().map(replies.lookout_line))
     :burns => replies.listing(database.state().burn_register().map(replies.burn_line))
     :report => report()
+    :trails(minutes) => trails(minutes)
   }
 }
 
@@ -89,6 +91,15 @@ fn report() -> Text {
   roster = saved.roster()
   register = saved.burn_register()
   cores.compute(() => replies.report(entries, roster, register)) else fail Rejection.busy
+}
+
+// Like a report, this is worked out on another thread.
+fn trails(minutes: Minutes) -> Text {
+  saved = database.state()
+  entries = saved.entries()
+  roster = saved.roster()
+  register = saved.burn_register()
+  cores.compute(() => replies.trails(entries, roster, register, minutes)) else fail Rejection.busy
 }
 
 pub fn send_goodbye(socket: net.Conn, reason: listener.EndReason) {
