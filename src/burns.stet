@@ -51,34 +51,49 @@ spec fn accounts_for(burn: Burn, fire: Fire) -> Bool {
   opaque
   fire.doubts.is_empty()
     and burn.distance_to(fire.fix.place) <= F64(burn.radius)
-    and seen_between(fire.support, burn.starts, burn.ends)
+    and sightings_fit(burn, fire)
+}
+
+spec fn sightings_fit(burn: Burn, fire: Fire) -> Bool {
+  opaque
+  seen_between(fire.support, burn.starts, burn.ends)
     and seen_between(fire.also, burn.starts, burn.ends)
     and all_point_at(fire.support, burn)
     and all_point_at(fire.also, burn)
 }
 
-pub spec fn is_likely(register: [Burn], name: Name, fire: Fire) -> Bool {
-  any burn in register { burn.name == name and accounts_for(burn, fire) }
+pub spec fn is_likely(register: [Burn], name: Name, fire: Fire, earlier: [Fire]) -> Bool {
+  any burn in register {
+    burn.name == name
+      and accounts_for(burn, fire)
+      and every past in earlier { sightings_fit(burn, past) }
+  }
 }
 
 // Returns none if the fire's ellipse doesn't touch the burn.
-fn Burn.likeness(self, fire: Fire) -> Likeness? {
-  claim if result is some(:likely) { accounts_for(self, fire) }
+fn Burn.likeness(self, fire: Fire, earlier: [Fire] = []) -> Likeness? {
+  claim if result is some(:likely) {
+    accounts_for(self, fire) and every past in earlier { sightings_fit(self, past) }
+  }
 
   if not fire.fix.reaches(@centre.place(), F64(@radius)) { return none }
   if not fire.all_sightings(it => @allows(it)) { return :out_of_hours }
   is_inside = @distance_to(fire.fix.place) <= F64(@radius)
   if not (is_inside and fire.is_confident()) { return :possible }
-  if fire.all_sightings(it => @is_pointed_at_by(it)) { :likely } else { :possible }
+  if not fire.all_sightings(it => @is_pointed_at_by(it)) { return :possible }
+  has_always_fitted =
+    earlier.all(past => past.all_sightings(it => @allows(it) and @is_pointed_at_by(it)))
+  if has_always_fitted { :likely } else { :possible }
 }
 
-// The burns that a fire may be, likeliest first and then nearest.
-pub fn notes_on_fire(register: [Burn], fire: Fire) -> List<Note> {
+// The burns that a fire may be, likeliest first and then nearest. `earlier` has the fires before
+// it, if it's on a trail.
+pub fn notes_on_fire(register: [Burn], fire: Fire, earlier: [Fire] = []) -> List<Note> {
   claim every note in result {
-    if note.likeness is :likely { is_likely(register, note.burn, fire) }
+    if note.likeness is :likely { is_likely(register, note.burn, fire, earlier) }
   }
 
-  best_notes(register, fire.fix.place, burn => burn.likeness(fire))
+  best_notes(register, fire.fix.place, burn => burn.likeness(fire, earlier))
 }
 
 // The nearest burns that a lone bearing points at during their hours.

@@ -86,3 +86,18 @@ test "a bearing from inside a burn points at it, and one from just outside has t
   expect behind.is_pointed_at_by(looks("c", crew, 100))
   expect not behind.is_pointed_at_by(looks("c", crew, 96))
 }
+
+// ## Burns and trails
+
+// A confident fire that's so many km north of the smoke.
+fn fire_at(north: F64, time: Duration) -> Fire {
+  picture.build(listed(district.sighted(km(10.0, 15.0 + north), time))).fires[0]
+}
+
+test "a burn that's likely for the whole trail comes before nearer ones that began too late" {
+  late = [1, 2, 3].map(n => burn_at(km(10.0, 15.0 + F64(n)), 5_000, "late-{n}"))
+  register = late + [Burn { ..burn_at(km(10.0, 19.0), 5_000, "all-day"), starts: noon - 1h }]
+  notes = notes_on_fire(register, fire_at(0.0, 0m), [fire_at(0.0, -1h)])
+  expect notes.map(note => "{note.burn} {note.likeness.word}")
+    == ["all-day likely", "late-1 possible", "late-2 possible"]
+}

@@ -56,12 +56,12 @@ spec fn open_fire(lines: [Line]) -> Fire? {
 spec fn is_fair(lines: [Line], register: [Burn]) -> Bool {
   last = lines.last() else return true
   above = lines[..lines.size - 1]
-  is_fair(above, register) and may_stand_under(last, open_fire(above), register)
+  is_fair(above, register) and may_stand_under(last, open_fire(above), register, [])
 }
 
-spec fn may_stand_under(line: Line, heading: Fire?, register: [Burn]) -> Bool {
+pub spec fn may_stand_under(line: Line, heading: Fire?, register: [Burn], earlier: [Fire]) -> Bool {
   if line is :burn(note) and note.likeness is :likely {
-    heading is some(fire) and burns.is_likely(register, note.burn, fire)
+    heading is some(fire) and burns.is_likely(register, note.burn, fire, earlier)
   } else {
     true
   }
@@ -73,7 +73,8 @@ spec fn is_section(lines: [Line], heading: Fire?, register: [Burn]) -> Bool {
     and lines[0] is :fire(_) | :unmatched(_)
     and identical(open_fire(lines[..1]), heading)
     and every at in 1..lines.size {
-      lines[at] is not :fire(_) | :unmatched(_) and may_stand_under(lines[at], heading, register)
+      lines[at] is not :fire(_) | :unmatched(_)
+        and may_stand_under(lines[at], heading, register, [])
     }
 }
 
@@ -136,12 +137,14 @@ pub fn fire_lines(
   entries: [Entry],
   roster: [Lookout],
   register: [Burn],
+  earlier: [Fire] = [],  // The fires before it, if it's on a trail.
 ) -> List<Line> {
   claim every id: SightingId { times_on(result, id) == times_under(fire, id) }
   claim identical(findings(result), outline(fire))
   claim is_section(result, fire, register)
+  claim every line in result { may_stand_under(line, fire, register, earlier) }
 
-  var lines = evidence_lines(fire) + burn_lines(fire, register)
+  var lines = evidence_lines(fire) + burn_lines(fire, register, earlier)
   if not fire.is_confident() {
     lines.push(:advice(lookouts.advise(fire, all_fires, roster, entries)))
   }
@@ -160,13 +163,13 @@ fn evidence_lines(fire: Fire) -> List<Line> {
   lines
 }
 
-fn burn_lines(fire: Fire, register: [Burn]) -> List<Line> {
+fn burn_lines(fire: Fire, register: [Burn], earlier: [Fire]) -> List<Line> {
   claim every line in result {
-    line is :rival(_, _) | :burn(_) and may_stand_under(line, fire, register)
+    line is :rival(_, _) | :burn(_) and may_stand_under(line, fire, register, earlier)
   }
 
   fire.rivals.map(rival => Line.rival(rival, burns.burn_at_rival(register, fire, rival)))
-    + burns.notes_on_fire(register, fire).map(note => Line.burn(note))
+    + burns.notes_on_fire(register, fire, earlier).map(note => Line.burn(note))
 }
 
 pub fn unmatched_lines(track: Track, register: [Burn]) -> List<Line> {

@@ -784,3 +784,20 @@ test "a round's length is refused unless it's a whole number from 1 to 30" {
     }
   })
 }
+
+const late_stubble = stubble.replace("T00:00", "T03:05")
+
+test "a trail is likely a burn only if all its sightings are in the hours and point at it" {
+  (is_late, first, motion, word) = each(
+    (false, set_a, "still", "likely"),
+    (true, set_a, "still", "possible"),
+    (false, set_b, "heading=180 speed=5.3km/h", "possible"),
+  )
+  with_server(() => {
+    expect send("desk", if is_late { late_stubble } else { stubble }) == "OK"
+    sight(first, "14:00")
+    sight(set_a, "14:15")
+    expect trail_outline()
+      == "TRAIL age=0min {motion}, FIRE confident, BURN stubble {word}, WAS ids=1,2,3"
+  })
+}

@@ -54,7 +54,8 @@ fn trail_lines(
 
   age = sighting.latest_time(entries) - trail.last().time()
   var shown: List<TrailLine> = [:trail(trail, age, motion.of_trail(trail))]
-  shown.append(as_in_report(layout.fire_lines(trail.last(), round, entries, roster, register)))
+  last = layout.fire_lines(trail.last(), round, entries, roster, register, trail.earlier())
+  shown.append(as_in_report(last))
   shown.append(trail.earlier().reversed().map(fire => TrailLine.was(fire)))
   shown
 }
