@@ -133,3 +133,40 @@ fn best_notes(register: [Burn], place: Place, compare: fn(Burn) -> Likeness?) ->
   notes.sort_by(((distance, note)) => (Int(note.likeness), distance))
   notes.first_items(max_notes).map(((_, note)) => note)
 }
+
+// A confident fire was inside the burn's circle and hours, and the latest confident one is outside
+// the circle by more than its error.
+pub spec fn has_escaped(register: [Burn], name: Name, trail: [Fire]) -> Bool {
+  opaque
+  latest = trail.last_where(fire => fire.doubts.is_empty()) else return false
+  any burn in register {
+    burn.name == name
+      and burn.distance_to(latest.fix.place) - F64(burn.radius) > latest.fix.precision.long_error()
+      and any fire in trail {
+        fire.doubts.is_empty()
+          and burn.distance_to(fire.fix.place) <= F64(burn.radius)
+          and burn.starts <= fire.time() <= burn.ends
+      }
+  }
+}
+
+// The burns that a trail has left, alphabetically. Its earliest fire comes first.
+pub fn escaped(register: [Burn], trail: [Fire]) -> List<Name> {
+  // No escape is missed, and none rests on a doubtful fire or on a distance within the error.
+  claim every name: Name { result.has(name) == has_escaped(register, name, trail) }
+
+  latest = trail.last_where(fire => fire.is_confident()) else return []
+  left = register.filter(burn => {
+    burn.is_clear_of(latest) and trail.any(fire => fire.is_confident() and burn.holds(fire))
+  })
+
+  left.map(burn => burn.name).sorted()
+}
+
+fn Burn.holds(self, fire: Fire) -> Bool {
+  @starts <= fire.time() <= @ends and @distance_to(fire.fix.place) <= F64(@radius)
+}
+
+fn Burn.is_clear_of(self, fire: Fire) -> Bool {
+  @distance_to(fire.fix.place) - F64(@radius) > fire.fix.precision.long_error()
+}

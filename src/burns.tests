@@ -89,9 +89,9 @@ test "a bearing from inside a burn points at it, and one from just outside has t
 
 // ## Burns and trails
 
-// A confident fire that's so many km north of the smoke.
-fn fire_at(north: F64, time: Duration) -> Fire {
-  picture.build(listed(district.sighted(km(10.0, 15.0 + north), time))).fires[0]
+// A fire that's so many km north of the smoke. It's confident if it has all three bearings.
+fn fire_at(north: F64, time: Duration, bearings: Size = 3) -> Fire {
+  picture.build(listed(district.sighted(km(10.0, 15.0 + north), time)[..bearings])).fires[0]
 }
 
 test "a burn that's likely for the whole trail comes before nearer ones that began too late" {
@@ -100,4 +100,33 @@ test "a burn that's likely for the whole trail comes before nearer ones that beg
   notes = notes_on_fire(register, fire_at(0.0, 0m), [fire_at(0.0, -1h)])
   expect notes.map(note => "{note.burn} {note.likeness.word}")
     == ["all-day likely", "late-1 possible", "late-2 possible"]
+}
+
+test "a fire has escaped once it's outside the circle by more than its long error" {
+  trail = [fire_at(0.0, 0m), fire_at(1.0, 3h)]
+  clearance = smoke.place().distance_to(trail[1].fix.place) - trail[1].fix.precision.long_error()
+  radius = clearance.floor().to_int(1, 1_000) else panic("it's about 700 m")
+  expect escaped([burn_at(smoke, radius)], trail) == ["stubble"]
+  expect escaped([burn_at(smoke, radius + 1)], trail) == []
+}
+
+test "a doubtful fire neither makes an escape nor undoes one" {
+  register = [burn_at(smoke)]
+  expect escaped(register, [fire_at(0.0, 0m, 2), fire_at(2.0, 1h)]) == []
+  expect escaped(register, [fire_at(0.0, 0m), fire_at(2.0, 1h, 2)]) == []
+  expect escaped(register, [fire_at(0.0, 0m), fire_at(2.0, 1h), fire_at(0.0, 2h, 2)]) == ["stubble"]
+  expect escaped(register, [fire_at(0.0, 0m), fire_at(2.0, 1h), fire_at(0.0, 2h)]) == []
+}
+
+test "one and the same fire has to be inside both the circle and the hours" {
+  (time, is_in_hours) = each((-1us, false), (0m, true), (2m, true), (2m + 1us, false))
+  trail = [fire_at(0.0, time), fire_at(2.0, 1h)]
+  expect escaped([burn_at(smoke)], trail).size == if is_in_hours { 1 } else { 0 }
+  expect escaped([burn_at(smoke)], [fire_at(0.0, -1h), fire_at(2.0, 0m)]) == []
+}
+
+test "every burn that was escaped is named, alphabetically" {
+  register = [4, 10, 3, 2].map(n => burn_at(smoke, name: "block-{n}"))
+  expect escaped(register, [fire_at(0.0, 0m), fire_at(2.0, 1h)])
+    == ["block-10", "block-2", "block-3", "block-4"]
 }

@@ -801,3 +801,14 @@ test "a trail is likely a burn only if all its sightings are in the hours and po
       == "TRAIL age=0min {motion}, FIRE confident, BURN stubble {word}, WAS ids=1,2,3"
   })
 }
+
+test "a fire that leaves a burn has escaped it, if it was there in the burn's hours" {
+  (is_late, escaped) = each((false, "ESCAPED stubble, "), (true, ""))
+  with_server(() => {
+    expect send("desk", if is_late { late_stubble } else { stubble }) == "OK"
+    sight(set_a, "14:00")
+    sight(set_b, "14:15")
+    expect trail_outline()
+      == "TRAIL age=0min heading=0 speed=5.3km/h, FIRE confident, {escaped}WAS ids=1,2,3"
+  })
+}

@@ -106,6 +106,7 @@ fn trail_line(line: TrailLine) -> Text {
     :trail(trail, age, motion) =>
       "TRAIL {utc(trail.last().time())} age={age / 1m}min {describe_motion(motion)}"
     :report(shown) => report_line(shown)
+    :escaped(burn) => "  ESCAPED {burn}"
     :was(fire) => "  WAS {utc(fire.time())} {verdict(fire)} {fire.fix.place} ids={list_ids(fire)}"
   }
 }

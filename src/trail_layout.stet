@@ -5,16 +5,20 @@ import ./layout { Line }
 import ./lookouts { Lookout }
 import ./motion { Motion }
 import ./rounds { Minutes }
-import ./sighting { Entry, SightingId }
+import ./sighting { Entry, Name, SightingId }
 import ./trails { times_along, Trail }
 
-pub type TrailLine = trail(trail: Trail, age: Duration, motion: Motion) | report(Line) | was(Fire)
+pub type TrailLine =
+  | trail(trail: Trail, age: Duration, motion: Motion)
+  | report(Line)
+  | escaped(Name)
+  | was(Fire)
 
 spec fn times_on(lines: [TrailLine], id: SightingId) -> Int {
   lines.sum(line => match line {
     :report(shown) => layout.times_on_line(shown, id)
     :was(fire) => times_under(fire, id)
-    :trail(_, _, _) => 0
+    :trail(_, _, _) | :escaped(_) => 0
   })
 }
 
@@ -56,6 +60,7 @@ fn trail_lines(
   var shown: List<TrailLine> = [:trail(trail, age, motion.of_trail(trail))]
   last = layout.fire_lines(trail.last(), round, entries, roster, register, trail.earlier())
   shown.append(as_in_report(last))
+  shown.append(burns.escaped(register, trail.fires).map(burn => TrailLine.escaped(burn)))
   shown.append(trail.earlier().reversed().map(fire => TrailLine.was(fire)))
   shown
 }
