@@ -67,7 +67,7 @@ pub spec fn speaker(command: Command) -> Name? {
   match command {
     :sight(sighting) => sighting.lookout
     :on_duty(name, _, _) | :off_duty(name) => name
-    :clear(_) | :clear_before(_) | :burn(_) | :cancel(_) => none
+    :clear(_) | :clear_before(_) | :burn(_) | :cancel(_) | :pin_name(_, _) | :unpin_name(_) => none
   }
 }
 

@@ -91,7 +91,7 @@ fn check_plumes(fire: PrintedFire) {
   expect not all.any(a => all.any(b => told_apart(a, b)))
 }
 
-fn told_apart(a: Sighting, b: Sighting) -> Bool {
+pub fn told_apart(a: Sighting, b: Sighting) -> Bool {
   a.bearing != b.bearing and (a.seen - b.seen).seconds().abs() < 120 and share_post(a, b)
 }
 
@@ -194,7 +194,7 @@ fn looks_like(fire: PrintedFire, burn: Burn, slack: F64) -> Bool {
     and fire.sightings().all(it => points_at_circle(it, burn.centre, radius))
 }
 
-fn points_at_circle(sighting: Sighting, centre: Position, radius: F64) -> Bool {
+pub fn points_at_circle(sighting: Sighting, centre: Position, radius: F64) -> Bool {
   distance = metres(sighting.position, centre)
   if distance <= radius { return true }
   half_span = (radius / distance).asin().to_degrees()

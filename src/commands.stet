@@ -58,6 +58,25 @@ pub fn run(edit state: State, command: Command, now: Moment) -> Text {
     state.on_duty.has(sighting.lookout) == (old state).on_duty.has(sighting.lookout)
   }
 
+  // Any listed sighting can be named, and no other.
+  claim if command is :pin_name(name, id) {
+    succeeds == (old state).sightings.has(id) and (fails or state.names.row(id) == some(name))
+  }
+
+  // A name stays on its sighting until it's replaced, moved or removed, or the sighting is cleared.
+  claim every id: SightingId {
+    if (old state).names.row(id) is some(had) and state.names.row(id) != some(had) {
+      (command is :pin_name(name, target) and (name == had or target == id))
+        or (command is :unpin_name(name) and name == had)
+        or not state.sightings.has(id)
+    }
+  }
+
+  // A cleared sighting leaves no name behind, so the names can't outgrow their table.
+  claim every id: SightingId {
+    if (old state).sightings.has(id) and not state.sightings.has(id) { not state.names.has(id) }
+  }
+
   match command {
     :sight(sighting) => return "OK {state.add_sighting(sighting, now)}"
     :clear(ids) => state.clear(ids)
@@ -67,6 +86,8 @@ pub fn run(edit state: State, command: Command, now: Moment) -> Text {
     :off_duty(name) => state.stand_down(name, now)
     :burn(burn) => state.register_burn(burn)
     :cancel(name) => state.cancel_burn(name)
+    :pin_name(name, id) => state.pin_name(name, id)
+    :unpin_name(name) => state.unpin_name(name)
   }
 
   "OK"

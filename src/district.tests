@@ -92,6 +92,29 @@ pub fn long_day(seed: Int, rounds: Size, interval: Duration) -> Day {
   Day { fires, entries: listed(sightings) }
 }
 
+// Five fires that run north at `speed` km/h, from the places in the result. Six lookouts sweep them
+// every 15 minutes for two hours. They're up to 4 minutes late, and miss one fire in five.
+pub fn windy_day(seed: Int, speed: F64) -> Day {
+  var rng = random.new(seed)
+  origins = List.filled_by(5, _ => (rng.float() * 55.0, rng.float() * 55.0))
+  var sightings = List<Sighting>()
+  for number in 0..6 {
+    tower = km(rng.float() * 55.0, rng.float() * 55.0)
+    for round in 0..=8 {
+      begun = 15m * round + 1s * rng.below(240)
+      for at, (east, north) in origins {
+        if rng.chance(0.2) { continue }
+        time = begun + 15s * at
+        fire = km(east, north + speed * time.float_seconds() / 3_600.0)
+        sightings.push(with_error(sees("tower-{number}", tower, fire, 1, noon + time), edit rng))
+      }
+    }
+  }
+
+  rng.shuffle(edit sightings)
+  Day { fires: origins.map(((east, north)) => km(east, north)), entries: listed(sightings) }
+}
+
 // One fire that every lookout sights once, to within 2°.
 pub fn well_watched_day(seed: Int, lookout_count: Size) -> Day {
   var rng = random.new(seed)

@@ -3,7 +3,7 @@ import ./burns { Burn }
 import ./district { km, noon }
 import ./earth { Position }
 import ./muddle { Look, OfFour, OfThree, Permit }
-import ./printed { degrees }
+import ./printed { degrees, utc }
 import ./sighting { Accuracy, Entry, Name, SightingId }
 
 pub type User = nobody | tower_0 | tower_1 | officer
@@ -34,7 +34,6 @@ pub const denied = "ERR denied: log in as an officer, or as the lookout that thi
 const depot = km(20.0, 30.0)
 
 fn exact(position: Position) -> Text { "{position.latitude} {position.longitude}" }
-fn utc(moment: Moment) -> Text { "{moment}".replace(".000Z", "Z") }
 
 pub fn Order.line(self) -> Text {
   match self {

@@ -187,6 +187,8 @@ test "a stranger may do nothing, and a lookout may only speak for themselves" {
       "CANCEL b",
       "REPORT",
       "TRAILS",
+      "NAME ridge 1",
+      "UNNAME ridge",
       "SIGHTINGS",
       "LOOKOUTS",
       "BURNS",
@@ -682,8 +684,8 @@ const set_c = ["ida -37.00 145.00 40.8", "hope -37.00 145.20 330.2", "camel -36.
 const set_d = ["ida -37.00 145.00 28.2", "hope -37.00 145.20 331.8", "camel -36.90 145.35 283.9"]
 
 // The trails on one line, without their times, positions, doubts and FROM lines.
-fn trail_outline(request: Str = "TRAILS", connection: Str = "desk") -> Text {
-  lines = send(connection, request).lines()[1..].filter_map(line => {
+fn trail_outline(request: Str = "TRAILS") -> Text {
+  lines = send("desk", request).lines()[1..].filter_map(line => {
     words = line.words().list()
     rest = match words[0] {
       "FROM" | "DOUBT" => return none
@@ -704,9 +706,10 @@ test "a fire that moves is one trail, whose heading follows the wind" {
     expect send("desk", "TRAILS") == "OK 0"
     sight(set_a, "14:00")
     sight(set_b, "14:15")
+    expect send("desk", "NAME Ridge 1") == "OK"
     expect send("desk", "TRAILS") == """
       OK 6
-      TRAIL 2027-01-07T03:15:00Z age=0min heading=0 speed=5.3km/h
+      TRAIL 2027-01-07T03:15:00Z age=0min heading=0 speed=5.3km/h names=ridge
       FIRE confident -36.88802 145.10001 error=306x284m axis=171
         FROM 4 ida -37.00000 145.00000 35.7 1 2027-01-07T03:15:00Z
         FROM 5 hope -37.00000 145.20000 324.3 1 2027-01-07T03:15:00Z
@@ -716,7 +719,8 @@ test "a fire that moves is one trail, whose heading follows the wind" {
 
     sight(set_c, "14:30")
     expect trail_outline()
-      == "TRAIL age=0min heading=90 speed=7.2km/h, FIRE confident, WAS ids=4,5,6, WAS ids=1,2,3"
+      == "TRAIL age=0min heading=90 speed=7.2km/h names=ridge, "
+        + "FIRE confident, WAS ids=4,5,6, WAS ids=1,2,3"
   })
 }
 
@@ -738,10 +742,11 @@ test "a round can split bearings that a longer one crosses" {
   with_server(() => {
     sight([ida, hope], "14:00")
     sight([camel], "14:11")
+    expect send("desk", "NAME spot 3") == "OK"
     expect trail_outline()
       == "TRAIL age=11min unknown, FIRE doubtful, ASK camel bearing=270 distance=22.3km, "
-        + "UNMATCHED 3 camel -36.90000 145.35000 270 1 2027-01-07T03:11:00Z"
-    expect trail_outline("TRAILS 11") == "TRAIL age=0min unknown, FIRE confident"
+        + "UNMATCHED 3 camel -36.90000 145.35000 270 1 2027-01-07T03:11:00Z names=spot"
+    expect trail_outline("TRAILS 11") == "TRAIL age=0min unknown names=spot, FIRE confident"
   })
 }
 
@@ -810,5 +815,79 @@ test "a fire that leaves a burn has escaped it, if it was there in the burn's ho
     sight(set_b, "14:15")
     expect trail_outline()
       == "TRAIL age=0min heading=0 speed=5.3km/h, FIRE confident, {escaped}WAS ids=1,2,3"
+  })
+}
+
+// ## Names
+
+// What the first TRAIL line has after its age.
+fn trail_ending(connection: Str) -> Text {
+  send(connection, "TRAILS").lines()[1].words().list()[3..].join(" ")
+}
+
+test "a name survives a power failure, and stays until it's replaced, moved, cleared or removed" {
+  with_server(() => {
+    for clock in ["14:00", "14:15"] { sight(set_a, clock) }
+    expect send("desk", "NAME ridge 1\nNAME gully 5") == "OK\nOK"
+    power_loss()
+    start([])
+    expect trail_ending("later") == "still names=gully,ridge"
+
+    for (request, reply, ending) in [
+      ("NAME creek 5", "OK", "still names=creek,ridge"),
+      ("NAME ridge 4", "OK", "still names=creek,ridge"),
+      ("CLEAR 1 2 3", "OK", "unknown names=creek,ridge"),
+      ("CLEAR 5", "OK", "unknown names=ridge"),
+      ("UNNAME creek", "ERR missing name creek", "unknown names=ridge"),
+      ("NAME ridge 5", "ERR missing sighting 5", "unknown names=ridge"),
+      ("NAME ridge 4", "OK", "unknown names=ridge"),
+      ("UNNAME ridge", "OK", "unknown"),
+    ] {
+      expect send("later", request) == reply and trail_ending("later") == ending
+    }
+  })
+}
+
+test "a name needs the usual form, and a listed sighting" {
+  with_server(() => {
+    expect send("desk", "NAME ridge 9") == "ERR missing sighting 9"
+    sight([ida], "14:00")
+    expect send("desk", "NAME mt_ida 1") == "ERR bad name: use 1 to 32 letters, digits and hyphens"
+  })
+}
+
+test "a repeat's name ends its UNMATCHED line in TRAILS, and no other listing has names" {
+  with_server(() => {
+    for clock in ["14:00", "14:05"] { sight([ida], clock) }
+    before = ["REPORT", "SIGHTINGS"].map(request => send("desk", request))
+    expect send("desk", "NAME gully 1\nNAME spot 2") == "OK\nOK"
+    expect send("desk", "TRAILS").ends_with("03:05:00Z repeats=1 names=gully,spot")
+    expect ["REPORT", "SIGHTINGS"].map(request => send("desk", request)) == before
+  })
+}
+
+test "whatever fails while a name is moved, it's on one sighting, and the new one if acknowledged" {
+  with_server(() => {
+    for clock in ["14:00", "15:00"] { sight([ida], clock) }
+    expect send("desk", "NAME ridge 1") == "OK"
+    reply = simulate(() => send("desk", "NAME ridge 2"))
+    power_loss()
+    start([])
+
+    is_named = send("later", "TRAILS").lines()[1..].map(line => line.ends_with(" names=ridge"))
+    expect is_named == [true, false] or (is_named == [false, true] and reply != "OK")
+  })
+}
+
+test "a sighting that's named and cleared at once leaves no name, and TRAILS shows one moment" {
+  with_server(() => {
+    expect send("desk", "SIGHT {west}") == "OK 1"
+    requests: List<Text> = ["NAME ridge 1", "CLEAR 1", "TRAILS"]
+    replies = simulate(only: [], () => tasks.map(requests, request => send(request, request)))
+    expect replies[0] is "OK" | "ERR missing sighting 1" and replies[1] == "OK"
+    expect replies[2] == "OK 0"
+      or replies[2] == "OK 1\nUNMATCHED 1 {west}"
+      or (replies[2] == "OK 1\nUNMATCHED 1 {west} names=ridge" and replies[0] == "OK")
+    expect send("desk", "UNNAME ridge") == "ERR missing name ridge"
   })
 }

@@ -102,3 +102,4 @@ fn position(north: Str, east: Str) -> Position {
 fn whole(word: Str) -> Int { word.to_int() else panic("it's a whole number") }
 fn decimal(word: Str) -> F64 { word.to_float() else panic("it's a number") }
 pub fn degrees(angle: Degrees) -> F64 { F64(angle.units) / 100.0 }
+pub fn utc(moment: Moment) -> Text { "{moment}".replace(".000Z", "Z") }

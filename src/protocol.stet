@@ -18,6 +18,8 @@ pub type Command =
   | off_duty(name: Name)
   | burn(Burn)
   | cancel(name: Name)
+  | pin_name(name: Name, id: SightingId)
+  | unpin_name(name: Name)
 
 table Verb  | form: Str {
   login     | "LOGIN OFFICER token, or LOGIN LOOKOUT token"
@@ -32,6 +34,8 @@ table Verb  | form: Str {
   burns     | "BURNS"
   report    | "REPORT"
   trails    | "TRAILS [minutes]"
+  name      | "NAME name id"
+  unname    | "UNNAME name"
 }
 
 pub fn parse(line: [u8], declination: Declination? = none) -> Request {
@@ -71,6 +75,8 @@ pub fn parse(line: [u8], declination: Declination? = none) -> Request {
     (:report, []) => :query(:report)
     (:trails, []) => :query(:trails(rounds.default_minutes))
     (:trails, [minutes]) => :query(:trails(parse_minutes(minutes)))
+    (:name, [name, id]) => :command(:pin_name(parse_name(name), parse_id(id)))
+    (:unname, [name]) => :command(:unpin_name(parse_name(name)))
     else => fail Rejection.usage(verb.form)
   }
 }

@@ -7,7 +7,7 @@ import ./lookouts { Advice, Lookout }
 import ./layout { Line }
 import ./motion { Motion }
 import ./rounds
-import ./sighting { Entry }
+import ./sighting { Entry, Name, SightingId }
 import ./tracks { Track }
 import ./trail_layout { TrailLine }
 
@@ -91,20 +91,25 @@ pub fn trails(
   entries: [Entry],
   roster: [Lookout],
   register: [Burn],
+  names: Map<SightingId, Name>,
   minutes: rounds.Minutes,
 ) -> Text {
   // Every line is sent, once and in order.
   claim if trail_layout.lines(entries, roster, register, minutes) returns lines {
-    result == listing(lines.map(trail_line))
+    result == listing(lines.map(line => trail_line(line, names)))
   }
 
-  listing(trail_layout.lines(entries, roster, register, minutes).map(trail_line))
+  listing(
+    trail_layout.lines(entries, roster, register, minutes).map(line => trail_line(line, names))
+  )
 }
 
-fn trail_line(line: TrailLine) -> Text {
+fn trail_line(line: TrailLine, names: Map<SightingId, Name>) -> Text {
   match line {
     :trail(trail, age, motion) =>
       "TRAIL {utc(trail.last().time())} age={age / 1m}min {describe_motion(motion)}"
+        + list_names(trail.ids(), names)
+    :report(:unmatched(track)) => report_line(:unmatched(track)) + list_names(track.ids(), names)
     :report(shown) => report_line(shown)
     :escaped(burn) => "  ESCAPED {burn}"
     :was(fire) => "  WAS {utc(fire.time())} {verdict(fire)} {fire.fix.place} ids={list_ids(fire)}"
@@ -117,6 +122,11 @@ fn describe_motion(motion: Motion) -> Text {
     :still => "still"
     :moving(heading, speed) => "heading={whole_degrees(heading)} speed={speed.to_fixed(1)}km/h"
   }
+}
+
+fn list_names(ids: [SightingId], names: Map<SightingId, Name>) -> Text {
+  found = ids.filter_map(id => names.get(id)).sorted()
+  if found.is_empty() { "" } else { " names={found.join(",")}" }
 }
 
 fn list_ids(fire: Fire) -> Text { fire.ids().sorted().map(id => "{id}").join(",") }

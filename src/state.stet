@@ -30,6 +30,7 @@ pub type State {
   pub readonly departures: store.Table<Name, Departure> = store.Table(max_rows: max_departures),
   departures_received: Int = 0,
   pub readonly burns: store.Table<Name, Burn> = store.Table(max_rows: max_burns),
+  pub readonly names: store.Table<SightingId, Name> = store.Table(max_rows: max_sightings),
 }
 
 pub State is store.Tables
@@ -77,7 +78,10 @@ pub fn State.clear(edit self, ids: [SightingId]) {
     if not @sightings.has(id) { fail Rejection.missing("sighting {id}") }
   }
 
-  for id in ids { @sightings.remove(id) }
+  for id in ids {
+    @sightings.remove(id)
+    @names.remove(id)
+  }
 }
 
 // Returns how many it cleared.
@@ -92,6 +96,24 @@ pub fn State.entries(self) -> List<Entry> {
   claim identical(result.map(entry => (entry.id, entry.sighting)), @sightings.entries())
 
   @sightings.all().to_list().map(((id, sighting)) => Entry { id, sighting })
+}
+
+// ## Names
+
+// This replaces the sighting's name, and moves a name that's in use.
+pub fn State.pin_name(edit self, name: Name, id: SightingId) {
+  if not @sightings.has(id) { fail Rejection.missing("sighting {id}") }
+  if @sighting_named(name) is some(other) { @names.remove(other) }
+  @names.put(id, name)
+}
+
+pub fn State.unpin_name(edit self, name: Name) {
+  id = @sighting_named(name) else fail Rejection.missing("name {name}")
+  @names.remove(id)
+}
+
+fn State.sighting_named(self, name: Name) -> SightingId? {
+  @names.all().keys().first_where(id => @names.get(id) == name)
 }
 
 // ## Lookouts

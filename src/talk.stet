@@ -99,7 +99,9 @@ fn trails(minutes: Minutes) -> Text {
   entries = saved.entries()
   roster = saved.roster()
   register = saved.burn_register()
-  cores.compute(() => replies.trails(entries, roster, register, minutes)) else fail Rejection.busy
+  names = saved.names.all().to_map()
+  cores.compute(() => replies.trails(entries, roster, register, names, minutes))
+    else fail Rejection.busy
 }
 
 pub fn send_goodbye(socket: net.Conn, reason: listener.EndReason) {
