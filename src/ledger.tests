@@ -2,12 +2,14 @@
 import ./burns { Burn }
 import ./district { km, noon }
 import ./earth { Position }
+import ./lookouts { Lookout }
 import ./muddle { Look, OfFour, OfThree, Permit }
 import ./printed { degrees, utc }
+import ./retrace
 import ./sighting { Accuracy, Entry, Name, SightingId }
 
 pub type User = nobody | tower_0 | tower_1 | officer
-pub type Listing = sightings | lookouts | burns | report
+pub type Listing = sightings | lookouts | burns | report | trails
 
 pub type Order =
   | sight(Look)
@@ -17,6 +19,8 @@ pub type Order =
   | clear_before(quarter_hours: OfFour)
   | burn(Permit, block: OfThree)
   | cancel(block: OfThree)
+  | pin(spot: OfThree, id: OfFour)
+  | unpin(spot: OfThree)
   | list(Listing)
 
 pub data Duty { position: Position, accuracy: Accuracy, as_of: Moment }
@@ -27,6 +31,7 @@ pub data Ledger {
   roster: Map<Name, Duty> = Map(),
   went_off: Map<Name, Moment> = Map(),
   register: Map<Name, Burn> = Map(),
+  pins: Map<Name, Int> = Map(),
 }
 
 pub const denied = "ERR denied: log in as an officer, or as the lookout that this is about"
@@ -50,6 +55,8 @@ pub fn Order.line(self) -> Text {
       "BURN {it.name} {exact(it.centre)} {it.radius} {it.starts} {it.ends}"
     }
     :cancel(block) => "CANCEL block-{block}"
+    :pin(spot, id) => "NAME Spot-{spot} {id}"
+    :unpin(spot) => "UNNAME SPOT-{spot}"
     :list(listing) => listing.name.upper_ascii()
   }
 }
@@ -79,20 +86,50 @@ pub fn Ledger.carry_out(edit self, order: Order, now: Moment) -> Text? {
     :clear(id) => {
       at = @entries.find_where(entry => Int(entry.id) == id) else return "ERR missing sighting {id}"
       @entries.remove(at)
+      @drop_loose_pins()
     }
     :clear_before(quarters) => {
       count = @entries.size
       @entries.retain(entry => entry.sighting.seen >= noon + 15m * quarters)
+      @drop_loose_pins()
       return "OK {count - @entries.size} cleared"
     }
     :burn(permit, block) => @register["block-{block}"] = permit.burn(block)
     :cancel(block) => if @register.swap_remove("block-{block}") is none {
       return "ERR missing burn block-{block}"
     }
+    :pin(spot, id) => {
+      if not @entries.any(entry => Int(entry.id) == id) { return "ERR missing sighting {id}" }
+      @pins.retain((_, pinned) => pinned != id)
+      @pins["spot-{spot}"] = id
+    }
+    :unpin(spot) => if @pins.swap_remove("spot-{spot}") is none {
+      return "ERR missing name spot-{spot}"
+    }
     :list(listing) => return @listed(listing)
   }
 
   "OK"
+}
+
+fn Ledger.drop_loose_pins(edit self) {
+  ids = @entries.map(entry => Int(entry.id))
+  @pins.retain((_, id) => ids.has(id))
+}
+
+fn Ledger.trails(self) -> Text {
+  roster = @roster.map((name, it) => {
+    Lookout { name, position: it.position, accuracy: it.accuracy, as_of: it.as_of }
+  })
+
+  lists = retrace.Lists {
+    entries: @entries,
+    roster: roster.sorted_by(it => it.name[..]),
+    register: @register.values().sorted_by(it => it.name[..]),
+    names: Map.of_pairs(@pins.map((name, id) => (SightingId(id), name))),
+  }
+
+  lists.trails(10)
 }
 
 fn Ledger.has_room_for(self, name: Name) -> Bool { @roster.size < 200 or @roster.has(name) }
@@ -130,6 +167,7 @@ pub fn Ledger.listed(self, listing: Listing) -> Text? {
       })
       .sorted()
     :report => return none
+    :trails => return @trails()
   }
 
   "OK {lines.size}" + lines.map(line => "\n{line}").join("")

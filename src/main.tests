@@ -383,7 +383,10 @@ test "each user may do just what the model allows, whoever was logged in before"
     }
 
     burn = Order.burn(Permit { smoke: 0, shift: 0, size: 0, starts: 0, lasts: 0 }, 0)
-    for order in [burn, :cancel(0), :clear(1), :clear_before(3)] { office.give(0, order) }
+    for order in [burn, :cancel(0), :pin(0, 1), :unpin(0), :clear(1), :clear_before(3)] {
+      office.give(0, order)
+    }
+
     for listing in Listing.all { office.give(0, :list(listing)) }
   })
 }

@@ -105,7 +105,7 @@ test "the register holds 2,000 burns, and one of those can still be replaced" {
   expect state.burn_register().size == 2_000
 }
 
-// ## The roster against a plain model
+// ## The roster and the names against a plain model
 
 // The state, and the model that it's compared with.
 data Desk { state: State = State {}, ledger: Ledger = Ledger {} }
@@ -132,6 +132,8 @@ fn Desk.give(edit self, order: Order, clock: Moment) {
   expect reply == @ledger.carry_out(order, clock)
   expect replies.listing(@state.roster().map(replies.lookout_line)) == @ledger.listed(:lookouts)
   expect @state.entries() == @ledger.entries
+  expect @state.names.all().to_list().map(((id, name)) => (name, Int(id))).sorted()
+    == @ledger.pins.map((name, id) => (name, id)).sorted()
 }
 
 type Call = sight(tower: OfFour, steps: OfThree, minute: OfThree) | on(OfFour) | off(OfFour) | wait
@@ -147,5 +149,17 @@ test "however full the roster is, it changes as the model does" (room: OfFour, c
       :off(tower) => desk.give(:off(tower), clock)
       :wait => clock += 1m
     }
+  }
+}
+
+test "names are pinned, moved and removed as the model does it" (orders: List<Order>) {
+  var desk = Desk {}
+  for at in 0..3 {
+    desk.give(:sight(Look { tower: at, steps: 0, smoke: 0, care: 0, slip: 0, when: 2 + at }), now)
+    desk.give(:pin(at, at + 1), now)
+  }
+
+  for order in orders {
+    if order is not :list(_) { desk.give(order, now) }
   }
 }
