@@ -1,7 +1,7 @@
 #!/bin/bash
 # Fills every list of the built server, with a costly mix of sharp and rough bearings. Checks that
-# the report still shows each sighting once, and that a lookout is heard while it's worked out.
-# Then fills the list again with 1,000 hourly rounds on one smoke.
+# REPORT and TRAILS still show each sighting once, and that a lookout is heard while each is worked
+# out. Then fills the list again with 1,000 hourly rounds on one smoke.
 set -e
 trap 'kill "$pid" 2> /dev/null || true' EXIT
 
@@ -15,7 +15,8 @@ read_report() {
   awk '$1 == "FROM" || $1 == "ALSO" || $1 == "UNMATCHED" {
     print $2
     if (sub(/^repeats=/, "", $NF)) { gsub(/,/, "\n", $NF); print $NF }
-  }' report.txt | sort -n > shown.txt
+  }
+  $1 == "WAS" { sub(/^ids=/, "", $NF); gsub(/,/, "\n", $NF); print $NF }' report.txt | sort -n > shown.txt
   seq "$1" "$2" | cmp - shown.txt || fail "the report doesn't show each sighting once"
 }
 
@@ -41,14 +42,17 @@ BEGIN {
 }' >&3 &
 [ "$(timeout 200 head -n 4000 <&3 | grep -c '^OK')" = 4000 ] || fail 'a line was refused'
 
-echo REPORT >&3
-sleep 0.1
-echo 'OFF truck-0' >&4
-read -r -t 20 reply <&4
-[ "$reply" = OK ] || fail "the lookout got $reply"
-if read -r -t 0 <&3; then fail 'the lookout had to wait for the report'; fi
+truck=0
+for request in REPORT TRAILS; do
+  echo "$request" >&3
+  sleep 0.1
+  echo "OFF truck-$((truck++))" >&4
+  read -r -t 20 reply <&4
+  [ "$reply" = OK ] || fail "the lookout got $reply"
+  if read -r -t 0 <&3; then fail "the lookout had to wait for $request"; fi
 
-read_report 1 2000
+  read_report 1 2000
+done
 
 echo 'CLEAR BEFORE 2021-01-01T00:00:00Z' >&3
 read -r -t 20 _ <&3
@@ -64,6 +68,17 @@ echo REPORT >&3
 read_report 2001 4000
 [ "$(grep -c '^FIRE' report.txt) $(grep -c '^  ALSO' report.txt)" = '1 1998' ] \
   || fail "the rounds aren't all under one fire"
+
+seq 2001 4000 | awk '{ print "NAME spot-" $1, $1 }' >&3 &
+[ "$(timeout 200 head -n 2000 <&3 | grep -c '^OK')" = 2000 ] || fail 'a name was refused'
+echo TRAILS >&3
+read_report 2001 4000
+
+# The rounds skip the last three days of January, which ends the first trail at sighting 3344.
+[ "$(grep -c '^TRAIL' report.txt) $(grep -c '^  WAS' report.txt)" = '2 998' ] \
+  || fail "each month's rounds aren't one trail"
+{ seq -s , -f 'spot-%g' 3345 4000; seq -s , -f 'spot-%g' 2001 3344; } > names.txt
+sed -n 's/.* names=//p' report.txt | cmp - names.txt || fail "the trails don't have their names"
 
 kill "$pid"
 wait "$pid"
