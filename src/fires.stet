@@ -13,6 +13,8 @@ pub type Fire {
   pub readonly doubts: List<Doubt>,
   pub readonly rivals: List<Place>,  // Where else its bearings may be pointing.
 }
+  claim @support.size >= 2
+
   // No fire is placed behind a lookout who supports it, and no other sighting that's shown under it
   // has it behind either.
   claim all_face(@support, @fix.place)
@@ -83,7 +85,9 @@ pub fn Fire.distance_to(self, other: Fire) -> F64 { @fix.place.distance_to(other
 
 // The id of every sighting that's shown under the fire.
 pub fn Fire.ids(self) -> List<SightingId> {
-  @support.flat_map(track => track.ids()) + @also.flat_map(track => track.ids())
+  claim every id: SightingId { result.count(it => it == id) == times_under(self, id) }
+
+  tracks.ids_in(@support) + tracks.ids_in(@also)
 }
 
 // Tests every sighting that's shown under the fire.
@@ -129,7 +133,7 @@ pub fn locate(
 ) -> Fire? {
   claim if result is some(fire) { identical(fire.support, old support) }
 
-  if not all_cross(support) or any_told_apart(support, support) { return none }
+  if support.size < 2 or not all_cross(support) or any_told_apart(support, support) { return none }
   bearings = support.map(track => track.ray())
   fix = try fixes.fit(bearings, start)
   if not support.all(track => track.earlier.all(it => faces(it.sighting, fix.place))) {

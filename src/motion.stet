@@ -24,26 +24,33 @@ spec fn is_beyond_errors(from: Fire, to: Fire) -> Bool {
     > from.fix.precision.long_error() + to.fix.precision.long_error()
 }
 
-pub fn of_trail(trail: Trail) -> Motion {
-  // No heading rests on a doubtful fire, or on a distance within the errors.
-  claim if result is :moving(heading, _) {
-    any from in trail.fires {
-      any to in trail.fires {
-        are_comparable(from, to, trail)
-          and is_beyond_errors(from, to)
-          and heading == from.fix.place.bearing_to(to.fix.place)
-      }
-    }
+spec fn shows(from: Fire, to: Fire, motion: Motion) -> Bool {
+  if motion is :moving(heading, _) {
+    is_beyond_errors(from, to)
+      and if from.fix.place.bearing_to(to.fix.place) returns bearing { heading == bearing }
+  } else {
+    not is_beyond_errors(from, to)
   }
+}
 
-  // Nor is a fire called still for lack of evidence.
-  claim if result is :still {
-    any from in trail.fires {
-      any to in trail.fires {
-        are_comparable(from, to, trail) and not is_beyond_errors(from, to)
-      }
-    }
+// No heading rests on a doubtful fire, or on a distance within the errors. Nor is a fire called
+// still for lack of evidence.
+pub spec fn is_founded(motion: Motion, trail: Trail) -> Bool {
+  opaque
+  motion is :unknown or any from in trail.fires {
+    any to in trail.fires { are_comparable(from, to, trail) and shows(from, to, motion) }
   }
+}
+
+proof fn founded_on(from: Fire, to: Fire, motion: Motion, trail: Trail) {
+  require any fire in trail.fires { identical(fire, from) }
+  require any fire in trail.fires { identical(fire, to) }
+  require are_comparable(from, to, trail), shows(from, to, motion)
+  claim is_founded(motion, trail)
+}
+
+pub fn of_trail(trail: Trail) -> Motion {
+  claim is_founded(result, trail)
 
   now = trail.last().time()
   recent = trail.fires.filter(fire => fire.is_confident() and now - fire.time() <= max_age)
@@ -51,9 +58,16 @@ pub fn of_trail(trail: Trail) -> Motion {
   older = recent.filter(fire => latest.time() - fire.time() >= min_interval)
   if older.is_empty() { return :unknown }
 
-  start = older.last_where(fire => has_moved(fire, latest)) else return :still
+  start = older.last_where(fire => has_moved(fire, latest)) else {
+    proof founded_on(older[0], latest, :still, trail)
+    return :still
+  }
+
   hours = (latest.time() - start.time()).float_seconds() / 3_600.0
-  :moving(start.fix.place.bearing_to(latest.fix.place), start.distance_to(latest) / 1_000.0 / hours)
+  heading = start.fix.place.bearing_to(latest.fix.place)
+  found = Motion.moving(heading, start.distance_to(latest) / 1_000.0 / hours)
+  proof founded_on(start, latest, found, trail)
+  found
 }
 
 fn has_moved(from: Fire, to: Fire) -> Bool {

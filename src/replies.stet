@@ -105,6 +105,15 @@ pub fn trails(
 }
 
 fn trail_line(line: TrailLine, names: Map<SightingId, Name>) -> Text {
+  // Each line has the words that the duty officer acts on.
+  claim match line {
+    :trail(_, _, _) => result.starts_with("TRAIL ")
+    :report(shown) => result.starts_with(report_line(shown))
+    :escaped(burn) => result == "  ESCAPED {burn}"
+    :was(fire) =>
+      result.starts_with("  WAS ") and result.ends_with(" ids=".bytes + list_ids(fire).bytes)
+  }
+
   match line {
     :trail(trail, age, motion) =>
       "TRAIL {utc(trail.last().time())} age={age / 1m}min {describe_motion(motion)}"

@@ -146,6 +146,19 @@ pub spec fn times_in(tracks: [Track], id: SightingId) -> Int {
   tracks.sum(track => times_in_track(track, id))
 }
 
+pub fn ids_in(tracks: [Track]) -> List<SightingId> {
+  claim every id: SightingId { result.count(it => it == id) == times_in(tracks, id) }
+
+  var ids = List<SightingId>()
+  for done, track in tracks {
+    invariant every id: SightingId { ids.count(it => it == id) == times_in(tracks[..done], id) }
+
+    ids.append(track.ids())
+  }
+
+  ids
+}
+
 // Returns the tracks with the most recent first.
 pub fn fold_repeats(entries: [Entry]) -> List<Track> {
   // No sighting is lost or doubled.

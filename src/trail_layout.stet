@@ -6,6 +6,7 @@ import ./lookouts { Lookout }
 import ./motion { Motion }
 import ./rounds { Minutes }
 import ./sighting { Entry, Name, SightingId }
+import ./tracks { times_in, times_in_track, Track }
 import ./trails { times_along, Trail }
 
 pub type TrailLine =
@@ -22,6 +23,48 @@ spec fn times_on(lines: [TrailLine], id: SightingId) -> Int {
   })
 }
 
+// The trail that the last of these lines is under, if any.
+spec fn open_trail(shown: [TrailLine]) -> Trail? {
+  match try shown.last() {
+    :trail(trail, _, _) => trail
+    :report(:unmatched(_)) => none
+    else => open_trail(shown[..shown.size - 1])
+  }
+}
+
+// Each motion, `likely` and ESCAPED is true of the trail that it's under.
+spec fn is_fair(shown: [TrailLine], register: [Burn]) -> Bool {
+  last = shown.last() else return true
+  is_fair(shown[..shown.size - 1], register) and is_true_of(last, open_trail(shown), register)
+}
+
+spec fn is_true_of(line: TrailLine, open: Trail?, register: [Burn]) -> Bool {
+  trail = open else return line is :report(it) and layout.may_stand_under(it, none, register, [])
+  match line {
+    :trail(_, _, moving) => motion.is_founded(moving, trail)
+    :report(it) => layout.may_stand_under(it, trail.last(), register, trail.earlier())
+    :escaped(burn) => burns.has_escaped(register, burn, trail.fires)
+    :was(_) => true
+  }
+}
+
+// The first line is the heading, and they're all true of it.
+spec fn is_section(shown: [TrailLine], open: Trail?, register: [Burn]) -> Bool {
+  shown.size > 0 and identical(open_trail(shown[..1]), open) and every at, line in shown {
+    (line is :trail(_, _, _) | :report(:unmatched(_))) == (at == 0)
+      and is_true_of(line, open, register)
+  }
+}
+
+proof fn section_is_fair(above: [TrailLine], section: [TrailLine], open: Trail?, register: [Burn]) {
+  require is_fair(above, register), is_section(section, open, register)
+  claim is_fair(above + section, register) and identical(open_trail(above + section), open)
+
+  if section.size > 1 {
+    section_is_fair(above, section[..section.size - 1], open, register)
+  }
+}
+
 pub fn lines(
   entries: [Entry],
   roster: [Lookout],
@@ -33,14 +76,29 @@ pub fn lines(
     times_on(result, id) == entries.count(entry => entry.id == id)
   }
 
+  claim is_fair(result, register)
+
   history = trails.follow(entries, minutes)
   var shown = List<TrailLine>()
-  for trail in history.trails {
-    shown.append(trail_lines(trail, history.rounds[trail.round], entries, roster, register))
+  for done, trail in history.trails {
+    invariant every id: SightingId {
+      times_on(shown, id) == trails.times_on(history.trails[..done], id)
+    }
+
+    section = trail_lines(trail, history.rounds[trail.round], entries, roster, register)
+    proof section_is_fair(shown, section, trail, register)
+    shown.append(section)
   }
 
-  for track in history.unmatched {
-    shown.append(as_in_report(layout.unmatched_lines(track, register)))
+  for done, track in history.unmatched {
+    invariant every id: SightingId {
+      times_on(shown, id)
+        == trails.times_on(history.trails, id) + times_in(history.unmatched[..done], id)
+    }
+
+    section = unmatched_lines(track, register)
+    proof section_is_fair(shown, section, none, register)
+    shown.append(section)
   }
 
   shown
@@ -55,6 +113,7 @@ fn trail_lines(
   register: [Burn],
 ) -> List<TrailLine> {
   claim every id: SightingId { times_on(result, id) == times_along(trail, id) }
+  claim is_section(result, trail, register)
 
   age = sighting.latest_time(entries) - trail.last().time()
   var shown: List<TrailLine> = [:trail(trail, age, motion.of_trail(trail))]
@@ -63,6 +122,13 @@ fn trail_lines(
   shown.append(burns.escaped(register, trail.fires).map(burn => TrailLine.escaped(burn)))
   shown.append(trail.earlier().reversed().map(fire => TrailLine.was(fire)))
   shown
+}
+
+fn unmatched_lines(track: Track, register: [Burn]) -> List<TrailLine> {
+  claim every id: SightingId { times_on(result, id) == times_in_track(track, id) }
+  claim is_section(result, none, register)
+
+  as_in_report(layout.unmatched_lines(track, register))
 }
 
 fn as_in_report(section: [Line]) -> List<TrailLine> { section.map(line => TrailLine.report(line)) }

@@ -32,6 +32,10 @@ pub spec fn times_along(trail: Trail, id: SightingId) -> Int {
   trail.fires.sum(fire => times_under(fire, id))
 }
 
+pub spec fn times_on(trails: [Trail], id: SightingId) -> Int {
+  trails.sum(trail => times_along(trail, id))
+}
+
 pub fn Trail.last(self) -> read Fire { @fires[@fires.size - 1] }
 pub fn Trail.earlier(self) -> [Fire] { @fires[..@fires.size - 1] }
 pub fn Trail.ids(self) -> List<SightingId> { @fires.flat_map(fire => fire.ids()) }
@@ -44,7 +48,7 @@ pub type History {
 }
 
 spec fn times_followed(history: History, id: SightingId) -> Int {
-  history.trails.sum(trail => times_along(trail, id)) + times_in(history.unmatched, id)
+  times_on(history.trails, id) + times_in(history.unmatched, id)
 }
 
 // The trails and the unmatched sightings come with the latest first.
@@ -79,16 +83,23 @@ fn History.add_round(edit self, found: Picture) {
   @unmatched.extend(found.unmatched)
 }
 
+spec fn times_waiting(waiting: [Fire?], id: SightingId) -> Int {
+  waiting.sum(left => if left is some(fire) { times_under(fire, id) } else { 0 })
+}
+
 // Each of a round's fires continues a trail, or else starts one.
 fn add_fires(edit trails: List<Trail>, found: [Fire], round: Int) {
   claim every id: SightingId {
-    trails.sum(trail => times_along(trail, id))
-      == (old trails).sum(trail => times_along(trail, id))
-        + found.sum(fire => times_under(fire, id))
+    times_on(trails, id) == times_on(old trails, id) + found.sum(fire => times_under(fire, id))
   }
 
   var waiting: List<Fire?> = found.map(fire => some(fire))
   for pair in nearest_pairs(trails, found) {
+    invariant every id: SightingId {
+      times_on(trails, id) + times_waiting(waiting, id)
+        == times_on(old trails, id) + found.sum(fire => times_under(fire, id))
+    }
+
     edit trail = trails[pair.trail]
     if trail.round < round and waiting[pair.fire] is some(fire) and trail.may_continue_with(fire) {
       trail.continue_with(fire, round, pair.fire)
@@ -97,6 +108,11 @@ fn add_fires(edit trails: List<Trail>, found: [Fire], round: Int) {
   }
 
   for position, left in waiting {
+    invariant every id: SightingId {
+      times_on(trails, id) + times_waiting(waiting[position..], id)
+        == times_on(old trails, id) + found.sum(fire => times_under(fire, id))
+    }
+
     if left is some(fire) { trails.push(Trail { fires: [fire], round, position }) }
   }
 }
