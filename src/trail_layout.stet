@@ -96,9 +96,7 @@ pub fn lines(
         == trails.times_on(history.trails, id) + times_in(history.unmatched[..done], id)
     }
 
-    section = unmatched_lines(track, register)
-    proof section_is_fair(shown, section, none, register)
-    shown.append(section)
+    shown.append(unmatched_lines(track, register))
   }
 
   shown
