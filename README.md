@@ -1,5 +1,5 @@
 # Crossed Bearings on Smoke
-A TCP server that collects fire lookouts' bearings on smoke. It works out which bearings are of the same plume, rejects the false crossings, and compares the fires with registered burns. The duty officer reads where each fire is, how sure that is, and whom to ask about a doubtful one.
+A TCP server that collects fire lookouts' bearings on smoke. It works out which bearings are of the same plume, rejects the false crossings, and compares the fires with registered burns. The duty officer reads where each fire is, how sure that is, and whom to ask about a doubtful one, and can follow each fire as it moves.
 
 ## Running it
 
@@ -53,6 +53,8 @@ Connect with any line client, such as `nc` or `telnet`, and type the lines marke
 | `BURN name latitude longitude radius starts ends`, `CANCEL name` | Registers or replaces a burn, or removes one. The radius is in metres. |
 | `CLEAR id ...`, `CLEAR BEFORE time` | Takes sightings off the list. Nothing else does. |
 | `REPORT` | Lists the fires, least doubtful first, and then the sightings that match nothing. |
+| `TRAILS [minutes]` | Follows each fire from round to round, with its latest position, heading and names. A round is 1 to 30 whole minutes, and 10 by default. |
+| `NAME name id`, `UNNAME name` | Pins a name to a listed sighting, or removes one. `NAME` replaces that sighting's name, and moves a name that's in use. Clearing a sighting removes its name, so move the name to a later one first. |
 | `SIGHTINGS`, `LOOKOUTS`, `BURNS` | Lists what's saved. |
 
 Positions are decimal degrees, with south negative. A bearing is in degrees from true north, or from magnetic north if it ends in `M`. Its accuracy is plus or minus that many degrees, from 0.1 to 30. Replies use true bearings and UTC.
@@ -81,7 +83,7 @@ Hourly rounds, a missed round or a rougher second look all locate the same fire 
 
 `ALSO` sightings don't change the kept fire's position, error, doubts or whom to ask. They do count as times when it was seen, for a burn's hours. The rule doesn't change the unmatched sightings, or the order of the listed fires.
 
-It has two limits. A new fire on the spot of an uncleared one shows as the same fire, and a fire that has moved may still show twice. With rough bearings, that spot is wide: at 5°, it takes in a new fire 2 km away.
+It has two limits. A new fire on the spot of an uncleared one shows as the same fire, and a fire that has moved may still show twice, so use `TRAILS` for that. With rough bearings, that spot is wide: at 5°, it takes in a new fire 2 km away.
 
 So a lookout who sees two plumes close together should give both bearings, with times less than 2 minutes apart. Otherwise one can be taken for a repeat of the other.
 
@@ -89,6 +91,39 @@ So a lookout who sees two plumes close together should give both bearings, with 
 A wildfire's sightings can become the repeats or `ALSO` lines of a burn's fire. So `likely` needs every sighting under the fire to point at the burn, which means that it misses the circle by at most half its own accuracy, or was taken inside it. Otherwise the burn is only `possible`. That raises false alarms, above all for a small burn, since 1 bearing in 3 is out by more than half its accuracy. When three lookouts gave a real 300 m burn four rounds of 2° bearings, from 14 to 22 km away, it was `likely` only 1 time in 3.
 
 Bearings can't always settle this. A wildfire can still pass as `likely` if every bearing on it also points at the burn. From 15 km away, that takes in 130 m to either side of the circle with bearings good to 1°, 260 m at 2° and 650 m at 5°, and more if they err toward the burn. And a bearing gives no distance, so a wildfire that's only sighted in line with the burn, or from inside it, may be any way off. If just one lookout has it clear of the burn, the only sign of it may be their `UNMATCHED` line, so look into those even when the fire is `likely`.
+
+## Following a fire
+`REPORT` may list a moving fire at each place where it was seen. `TRAILS` joins those places up. Here three lookouts sighted a fire at 03:00, and again at 03:15:
+
+    > NAME ridge 1
+    OK
+    > TRAILS
+    OK 6
+    TRAIL 2027-01-07T03:15:00Z age=0min heading=0 speed=5.3km/h names=ridge
+    FIRE confident -36.88802 145.10001 error=306x284m axis=171
+      FROM 4 ida -37.00000 145.00000 35.7 1 2027-01-07T03:15:00Z
+      FROM 5 hope -37.00000 145.20000 324.3 1 2027-01-07T03:15:00Z
+      FROM 6 camel -36.90000 145.35000 273.4 1 2027-01-07T03:15:00Z
+      WAS 2027-01-07T03:00:00Z confident -36.89996 145.10000 ids=1,2,3
+
+The earliest sighting starts a round, which takes everything timed up to `minutes` later. The earliest left starts the next. Each round's fires are located as `REPORT` would with only those sightings, and a fire's time is its latest `FROM` time.
+
+A fire may continue a trail whose last fire is within 5 km and 90 minutes, unless a post told it apart from any fire on that trail. The nearest pair is joined first, and a trail takes at most one fire a round. Ties go to the trail, and then the fire, with the lowest sighting id. Other fires start new trails.
+
+Trails go by their last fire, with the latest round first and then in that round's order. All rounds' `UNMATCHED` lines follow.
+
+| Line | Meaning |
+|-|-|
+| `TRAIL` | The last fire's time, how many whole minutes that is before the latest sighting on the list, and the motion. It ends with `names=` if any of its sightings is named, and so does an `UNMATCHED` line. |
+| `FIRE` and its lines | The last fire, as in a report. A burn that would be `likely` is only `possible` unless every sighting on the trail is within its hours and points at it, so false alarms grow with the trail. |
+| `ESCAPED` | A confident fire on the trail was inside this burn's circle, with its time in the burn's hours, and the latest confident fire is outside the circle by more than its long error. |
+| `WAS` | An earlier fire, latest first, with the ids of all its sightings. |
+
+Motion uses only the confident fires from at most 90 minutes before the trail's last fire. The latest of those is compared with the ones that are at least 5 minutes older, and it's `unknown` if there are none. `heading` and `speed` go from the most recent that's further from it than their two long errors added. If none is that far, it's `still`, though the fire may have moved by less than that.
+
+It has two limits:
+- **Bearings can't tell a fire that ran from a new one nearby.** A new fire within 5 km of a trail can continue it. That gives a false heading, and perhaps a false `ESCAPED`, and leaves the old fire as just a `WAS` line though it may still be burning.
+- **Rounds can split bearings that `REPORT` would cross.** A fire that's confident there may be doubtful here, or only `UNMATCHED` lines. The answer to an `ASK` may fall in the next round too. Try longer rounds, and read `REPORT` as well.
 
 ## What's proved
 The proofs are about calls that finish, and take the store's library on trust. Wherever a rule needs a distance or a direction, measuring it is only tested.
@@ -102,6 +137,13 @@ None of them says that each real fire is found, or that two close ones are both 
 - Registering a burn hides no fire. The `FIRE`, `FROM`, `ALSO`, `DOUBT` and `UNMATCHED` lines are the same whatever is registered, and no `BURN` or `CANCEL` touches a sighting.
 - A repeat is from the post of the latest sighting, no more accurate, and within their two accuracies of it. It was taken 2 to 30 minutes before the next, or sooner if the bearing is the same.
 
+**The trails**
+- Each sighting that `TRAILS` is given is on exactly one `FROM`, `ALSO`, `WAS` or `UNMATCHED` line. Writing out a `WAS` line's ids is only tested.
+- No trail has two plumes that a lookout told apart, counting repeats and `ALSO` sightings. Each of its fires is at most 5 km from the one before, and at most 90 minutes later.
+- A heading goes between two of its trail's confident fires, which are at least 5 minutes apart, and further apart than their two long errors. `still` needs two such fires that aren't that far apart. Which two are chosen, the speed and the wording are only tested.
+- An `ESCAPED` line names a burn that had one of that trail's confident fires inside its circle and hours, and the trail's last confident fire is outside the circle by more than its long error.
+- A `BURN` line says `likely` only if the trail's last fire is confident and inside that burn, and every sighting on the trail is within its hours and points at it.
+
 **Who may do what**
 - No list is read unless the connection's latest login was an officer's. None is changed unless it was an officer's, or it was a lookout's and the command is a `SIGHT`, `ON` or `OFF` in their own name.
 - A login succeeds only if the library finds its token among that role's, and a lookout gets the name that goes with it.
@@ -112,6 +154,7 @@ None of them says that each real fire is found, or that two close ones are both 
 - The roster never refuses a sighting. A `SIGHT` that's well formed and allowed is refused only for a time over 5 minutes ahead, or when there are 2,000 sightings, or 250 from that lookout. Saving it can still fail.
 - An `OFF` that succeeds is remembered, and while it is, no sighting from that time or earlier puts its lookout back on duty. That the last 200 stay remembered is only tested.
 - No command alters a sighting, and none removes one except a `CLEAR` that covers it.
+- A `NAME` that's well formed and allowed is refused just when its sighting isn't listed. Otherwise it names that sighting, though saving can still fail. The name stays until it's replaced, moved or removed, or the sighting is cleared, which always removes it. That a moved name leaves its old sighting, and that `UNNAME` removes one, are only tested.
 
 ## What's checked on every report
 The search that groups the bearings isn't proved. Each fire that it finds, and each duplicate, is checked against these rules, and the proof is that none skips the check. A duplicate that fails stays listed. If the search ever gave a fire that failed, the `REPORT` would get no reply.
@@ -121,14 +164,18 @@ The search that groups the bearings isn't proved. Each fire that it finds, and e
 - It never has two plumes that a lookout told apart, counting repeats and `ALSO` sightings.
 
 ## What's only tested
-Everything else, including the geometry, the ellipses, which bearings are grouped, that a fair repeat is folded, which fires are duplicates, `contested` and `crowded`, the other burn notes and their order, whom to ask and who has to look again, the rest of each line's wording, reading requests and tokens, that the store is handed each command and the report is handed the saved lists, and that an acknowledged sighting survives a power failure.
+Everything else, including the geometry, the ellipses, which bearings are grouped, that a fair repeat is folded, which fires are duplicates, `contested` and `crowded`, the other burn notes and their order, whom to ask and who has to look again, where rounds end, which fire continues which trail, the order of trails and of their fires, `names=`, the rest of each line's wording, reading requests and tokens, that the store is handed each command and the report is handed the saved lists, and that an acknowledged sighting or name survives a power failure.
 
-Reports on drawn input are read back from their text, and held to the rules by code that has its own geometry. The whole server is compared with a plain model, on drawn logins, commands and power cuts. That also shows that a fair request is accepted, and that a denial gives nothing away.
+Reports on drawn input are read back from their text, and held to the rules by code that has its own geometry. `TRAILS` is compared word for word with a slow model, which shares its geometry and the way that one round is located. The whole server is compared with a plain model, on drawn logins, commands and power cuts. That also shows that a fair request is accepted, and that a denial gives nothing away.
 
 The grouping is a search, and can be wrong, since three bearings do sometimes meet by chance. On simulated days with six lookouts, eight fires and bearings good to 1°, it finds 19 fires in 20, and at most 1 confident fire in 100 is false. With only three lookouts and six fires, about 1 in 20 was false.
 
 With six lookouts, six fires and four rounds that are 10, 25 or 60 minutes apart, 19 fires in 20 are listed by themselves, and at most 1 confident fire in 50 is false. Up to 1 fire in 10 shows twice, though it hasn't moved, because imperfect bearings don't always meet the rule on duplicates. False doubtful fires build up with the rounds, so clear old sightings.
 
+With six lookouts and five fires that run at 3 km/h for two hours, sighted every 15 minutes, `REPORT` lists about 25 fires and `TRAILS` about 5. At least 9 fires in 10 get a heading, and 49 headings in 50 are within 30°.
+
 When 10 to 200 lookouts all see one smoke, it's a single confident fire at least 19 times in 20.
 
 A report on 600 bearings takes a second or two, and one on 200 lookouts' bearings on 10 fires takes about 5. The worst full list that was tried, with 250 bearings good to 30° from each of eight lookouts, took about 90.
+
+`TRAILS` does a report's work on each round, and took 1 to 9 seconds on the full lists that it was tried on. Its longest reply, with 333 trails that had each escaped 2,000 burns, was 29 MB and took about 210 MB of memory.
