@@ -1,12 +1,12 @@
 # Notes
 
 ## Open questions
-- **For `ESCAPED`, when is a fire inside a burn's hours?** Today it's when the fire's time is, which is its latest `FROM` time. A `BURN` line asks that of every sighting. So smoke that was first seen just before a burn's hours can still be said to have escaped from it. The other reading would give fewer warnings.
+- **Should a trail confirm a `parallel` fire?** Today it doesn't. The ticket on missed rounds rules out only `vague`, `contested` and `crowded` fires, but SPEC.md says that nearly parallel bearings never produce a confident position (rule 3), so such a fire keeps its doubts. It can have an error under 2 km, as when the two lookouts who are left face each other across the smoke. Confirming it would need an exception in SPEC.md.
 
 ## Rules that must always hold
 1. A bearing supports at most one reported fire.
 2. No fire is placed behind a lookout who supports it.
-3. Nearly parallel bearings never produce a confident position.
+3. Nearly parallel bearings never produce a confident position, even on a trail.
 4. A sighting that matches nothing stays on the list.
 5. A sighting that was acknowledged is kept until somebody clears it, even through a power failure.
 6. A registered burn never hides a fire, and a doubtful fire is never passed off as a burn.
@@ -21,6 +21,7 @@
 15. `TRAILS` shows every listed sighting exactly once, and no trail has two plumes that a lookout told apart.
 16. No heading or `ESCAPED` line rests on a doubtful fire, or on a distance within the errors.
 17. An acknowledged name survives a power failure.
+18. A fire is only ever confirmed in `TRAILS`, by an earlier one on its own trail that was confident by itself, within 2 km and 90 minutes. It then counts as confident, and not as doubtful, for rules 6 and 16.
 
 ## Other rules
 - A bearing is within its accuracy of the smoke 19 times in 20.
@@ -31,7 +32,7 @@
 - A sighting replaces an earlier one as its repeat if it's from the same post, 2 to 30 minutes later, at least as accurate, and within their two accuracies of it. The very same bearing may come sooner. In a run of repeats, the time is measured to the next one, and the rest to the latest.
 - It doesn't replace one of two plumes that the lookout told apart if it's closer to the other, unless the later sweep has a closer bearing on that one.
 - If a repeated bearing locates a fire that was behind the lookout for one of the earlier sightings, that sighting is listed as unmatched. It then bridges no gap of over 30 minutes, either to another bearing or to an older repeat, which is unmatched too.
-- A fire is `parallel` if no two of its bearings cross at 15° or more, and at more than their two accuracies. It's `unchecked` if no three all cross like that, and `vague` if its error is over 2 km. So two bearings never make a confident fire.
+- A fire is `parallel` if no two of its bearings cross at 15° or more, and at more than their two accuracies. It's `unchecked` if no three all cross like that, and `vague` if its error is over 2 km. So two bearings never make a fire that's confident by itself.
 - Bearings so nearly parallel that the error would be over 80 km make no fire, and stay unmatched.
 - A fire is `contested` if the search finds an explanation without it that has odds of better than about 1 to 20, or if its bearings could all be near misses of a stronger fire. An explanation that keeps two of its bearings doesn't count.
 - Every fire is `crowded` if the search runs out of its budget, which took 500 to 900 different bearings in one district when it was tried.
@@ -39,6 +40,7 @@
 - For `again=`, a `FROM` line's time is in whole seconds, as it's printed, and the latest sighting's is exact. In its order, hyphens come before digits, and digits before letters, so `t10` is before `t2`.
 - Of two duplicates that tie on doubts, error and time, the one that would be listed first is kept.
 - A fire shows at most three rival places, and a lone bearing its three nearest burns.
+- A trail confirms a fire only if `unchecked` is its one doubt. A `CONFIRMED` line has the time of the latest fire that confirms it, which needn't be the latest confident one.
 - `TRAILS` works from exact times, positions and errors, and not from the rounded ones that it prints. So two pairs tie only if their distances are exactly equal. A trail's or a fire's lowest id is that of all its sightings, with repeats and `ALSO` sightings.
 - In `TRAILS`, the other fires that count in choosing whom to ask are those of the last fire's round.
 - `names=` and `ESCAPED` lines have the same alphabetical order as `again=`.
