@@ -12,6 +12,9 @@ pub type Fire {
   pub readonly also: List<Track> = [],  // From its duplicates. These have no part in the fix.
   pub readonly doubts: List<Doubt>,
   pub readonly rivals: List<Place>,  // Where else its bearings may be pointing.
+
+  // The time of the earlier fire that settled its doubt, if it's on a trail that did.
+  pub readonly confirmed: Moment? = none,
 }
   claim @support.size >= 2
 
@@ -38,9 +41,11 @@ pub type Fire {
   claim none_told_apart(@support, @support)
   claim none_told_apart(@support, @also) and none_told_apart(@also, @also)
 
-  // Nearly parallel bearings never produce a confident position, and nor does a crossing that no
-  // third bearing confirms.
-  claim if @doubts.is_empty() { has_three_angles(@support.map(track => track.ray())) }
+  // Nearly parallel bearings never produce a confident position, and nor does a crossing that
+  // neither a third bearing nor a trail confirms.
+  claim if @doubts.is_empty() and @confirmed is none {
+    has_three_angles(@support.map(track => track.ray()))
+  }
 
   // No crew is sent with confidence to search more than 2 km around.
   claim if @doubts.is_empty() { @fix.precision.long_error() <= 2_000.0 }
@@ -75,6 +80,18 @@ pub spec fn times_under(fire: Fire, id: SightingId) -> Int {
 }
 
 pub fn Fire.is_confident(self) -> Bool { @doubts.is_empty() }
+pub fn Fire.is_confident_by_itself(self) -> Bool { @is_confident() and @confirmed is none }
+
+// An earlier fire can stand in for a third bearing, but it settles no other doubt. That includes
+// `parallel`, since nearly parallel bearings never produce a confident position.
+pub fn Fire.can_be_confirmed(self) -> Bool { @doubts == [:unchecked] }
+
+pub fn Fire.confirm(edit self, witness: Fire) {
+  proved require @can_be_confirmed()
+
+  @doubts = []
+  @confirmed = witness.time()
+}
 
 // The time of its latest FROM line.
 pub fn Fire.time(self) -> Moment {

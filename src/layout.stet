@@ -13,6 +13,7 @@ pub type Line =
   | from(Track)
   | also(Track)
   | doubt(Doubt)
+  | confirmed(Moment)
   | rival(place: Place, burn: Name?)
   | burn(Note)
   | advice(Advice?)
@@ -21,7 +22,7 @@ pub type Line =
 pub spec fn times_on_line(line: Line, id: SightingId) -> Int {
   match line {
     :from(track) | :also(track) | :unmatched(track) => times_in_track(track, id)
-    :fire(_) | :doubt(_) | :rival(_, _) | :burn(_) | :advice(_) => 0
+    :fire(_) | :doubt(_) | :confirmed(_) | :rival(_, _) | :burn(_) | :advice(_) => 0
   }
 }
 
@@ -33,7 +34,7 @@ spec fn times_on(lines: [Line], id: SightingId) -> Int {
 spec fn findings(lines: [Line]) -> [Line] { lines.filter(line => is_finding(line)) }
 
 spec fn is_finding(line: Line) -> Bool {
-  line is :fire(_) | :from(_) | :also(_) | :doubt(_) | :unmatched(_)
+  line is :fire(_) | :from(_) | :also(_) | :doubt(_) | :confirmed(_) | :unmatched(_)
 }
 
 spec fn outline(fire: Fire) -> [Line] {
@@ -41,6 +42,7 @@ spec fn outline(fire: Fire) -> [Line] {
     + fire.support.map(track => Line.from(track))
     + fire.also.map(track => Line.also(track))
     + fire.doubts.map(doubt => Line.doubt(doubt))
+    + if fire.confirmed is some(time) { [Line.confirmed(time)] } else { [] }
 }
 
 // The fire that the last of these lines is under, if any.
@@ -160,6 +162,7 @@ fn evidence_lines(fire: Fire) -> List<Line> {
   lines.append(fire.support.map(track => Line.from(track)))
   lines.append(fire.also.map(track => Line.also(track)))
   lines.append(fire.doubts.map(doubt => Line.doubt(doubt)))
+  if fire.confirmed is some(time) { lines.push(:confirmed(time)) }
   lines
 }
 

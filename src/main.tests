@@ -821,6 +821,138 @@ test "a fire that leaves a burn has escaped it, if it was there in the burn's ho
   })
 }
 
+// ## A tower misses a round
+
+// Each FIRE and WAS line's verdict and each doubt's name, in the order that TRAILS gives them.
+fn verdicts() -> Text {
+  lines = send("desk", "TRAILS").lines().filter_map(line => match line.words().list() {
+    ["FIRE", verdict, ..] | ["WAS", _, verdict, ..] => some(verdict)
+    ["DOUBT", name, ..] => some(name.trim_suffix(":"))
+    else => none
+  })
+
+  lines.join(" ")
+}
+
+test "a known fire that only two towers sight is confirmed in TRAILS, and doubtful in REPORT" {
+  with_server(() => {
+    sight(set_a, "14:00")
+    sight(set_b[..2], "14:15")
+    before = send("desk", "REPORT")
+    expect send("desk", "TRAILS") == """
+      OK 6
+      TRAIL 2027-01-07T03:15:00Z age=0min heading=0 speed=5.2km/h
+      FIRE confident -36.88817 145.10000 error=396x284m axis=0
+        FROM 4 ida -37.00000 145.00000 35.7 1 2027-01-07T03:15:00Z
+        FROM 5 hope -37.00000 145.20000 324.3 1 2027-01-07T03:15:00Z
+        CONFIRMED 2027-01-07T03:00:00Z
+        WAS 2027-01-07T03:00:00Z confident -36.89996 145.10000 ids=1,2,3
+      """
+
+    expect before.contains("FIRE doubtful -36.88817 145.10000") and not before.contains("CONFIRMED")
+    expect send("desk", "REPORT") == before
+
+    expect send("desk", "CLEAR 3") == "OK"
+    expect verdicts() == "doubtful unchecked doubtful"
+  })
+}
+
+test "a confirmed fire doesn't confirm another" {
+  with_server(() => {
+    sight(set_a, "14:00")
+    sight(set_b[..2], "14:15")
+    sight(set_c[..2], "14:30")
+    expect trail_outline()
+      == "TRAIL age=0min heading=0 speed=5.2km/h, FIRE doubtful, "
+        + "ASK camel bearing=274 distance=20.5km, WAS ids=4,5, WAS ids=1,2,3"
+    expect verdicts() == "doubtful unchecked confident confident"
+    expect send("desk", "TRAILS")
+      .contains("\n  WAS 2027-01-07T03:15:00Z confident -36.88817 145.10000 ids=4,5\n")
+  })
+}
+
+test "a fire confirms others for 90 minutes" {
+  (clock, opening, verdict) = each(
+    ("15:30", "still, FIRE confident, CONFIRMED 2027-01-07T03:00:00Z", "confident"),
+    ("15:31", "unknown, FIRE doubtful, {ask_camel.trim()}", "doubtful unchecked"),
+  )
+  with_server(() => {
+    sight(set_a, "14:00")
+    for time in ["14:45", clock] { sight(set_a[..2], time) }
+    expect trail_outline() == "TRAIL age=0min {opening}, WAS ids=4,5, WAS ids=1,2,3"
+    expect verdicts() == "{verdict} confident confident"
+  })
+}
+
+test "a later fire doesn't confirm an earlier one" {
+  with_server(() => {
+    sight(set_a[..2], "14:00")
+    sight(set_b, "14:15")
+    expect trail_outline() == "TRAIL age=0min unknown, FIRE confident, WAS ids=1,2"
+    expect verdicts() == "confident doubtful"
+  })
+}
+
+test "CONFIRMED has the time of the latest fire that confirms it" {
+  with_server(() => {
+    sight(set_a, "14:00")
+    sight(set_b, "14:15")
+    sight(set_b[..2], "14:30")
+    expect trail_outline()
+      == "TRAIL age=0min heading=0 speed=2.6km/h, FIRE confident, "
+        + "CONFIRMED 2027-01-07T03:15:00Z, WAS ids=4,5,6, WAS ids=1,2,3"
+  })
+}
+
+test "a confirmed fire can have escaped a burn, or be likely one" {
+  (set, motion, note) = each(
+    (set_b, "heading=0 speed=5.2km/h", "ESCAPED stubble"),
+    (set_a, "still", "BURN stubble likely"),
+  )
+  with_server(() => {
+    expect send("desk", stubble) == "OK"
+    sight(set_a, "14:00")
+    sight(set[..2], "14:15")
+    expect trail_outline()
+      == "TRAIL age=0min {motion}, FIRE confident, "
+        + "CONFIRMED 2027-01-07T03:00:00Z, {note}, WAS ids=1,2,3"
+  })
+}
+
+test "a contested fire isn't confirmed" {
+  with_server(() => {
+    sight(set_a, "14:00")
+    sight(set_a[..2] + set_b[..2], "14:15")
+    sections = trail_outline().split_text("TRAIL ").list()[1..]
+    expect sections.size == 2 and not sections.any(section => section.contains("CONFIRMED"))
+    expect verdicts() == "doubtful unchecked contested confident doubtful unchecked contested"
+  })
+}
+
+test "a vague fire isn't confirmed" {
+  with_server(() => {
+    sight(set_a, "14:00")
+    sight(set_a[..2], "14:15", accuracy: 10)
+    reply = send("desk", "TRAILS")
+    expect reply.contains(" error=3434x2755m ") and not reply.contains("CONFIRMED")
+    expect verdicts() == "doubtful unchecked vague confident"
+  })
+}
+
+// The truck faces ida across the smoke, and their bearings cross at 11.5°.
+test "nearly parallel bearings aren't confirmed, even with an error under 2 km" {
+  with_server(() => {
+    expect send("desk", stubble) == "OK"
+    sight(set_a, "14:00")
+    sight([ida, "truck -36.87 145.145 230.3"], "14:15")
+    expect send("desk", "TRAILS").contains("-36.89985 145.10022 error=1610x105m")
+    expect trail_outline()
+      == "TRAIL age=0min unknown, FIRE doubtful, BURN stubble possible, "
+        + "ASK hope bearing=321 distance=14.2km, WAS ids=1,2,3"
+    expect verdicts() == "doubtful parallel unchecked confident"
+  })
+}
+
 // ## Names
 
 // What the first TRAIL line has after its age.

@@ -4,6 +4,7 @@ import ./sighting { Sighting }
 // A confident fire that's so many km north of the first. Each has a long error of about 280 m.
 fn at(north: F64, time: Duration) -> List<Sighting> { sighted(km(10.0, 15.0 + north), time) }
 
+// It stays doubtful unless its trail has an earlier confident fire within 2 km.
 fn doubtful_at(north: F64, time: Duration) -> List<Sighting> { at(north, time)[..2] }
 
 fn motion_of(sightings: [Sighting]) -> Text {
@@ -41,7 +42,14 @@ test "a doubtful fire has no part in the motion, wherever it comes" {
 
 test "the 90 minutes go back from the last fire, even if that's doubtful" {
   moved = at(0.0, 0m) + at(2.0, 30m)
-  expect motion_of(moved + doubtful_at(2.0, 90m)) == "0 at 4"
-  expect motion_of(moved + doubtful_at(2.0, 90m + 1us)) == "unknown"
+  expect motion_of(moved + doubtful_at(4.5, 90m)) == "0 at 4"
+  expect motion_of(moved + doubtful_at(4.5, 90m + 1us)) == "unknown"
   expect motion_of(moved + at(2.0, 90m + 1us)) == "still"
+}
+
+test "a confirmed fire counts at either end of the motion" {
+  moved = at(0.0, 0m) + at(2.0, 30m)
+  expect motion_of(moved + doubtful_at(2.0, 90m)) == "0 at 1"
+  expect motion_of(moved + doubtful_at(2.0, 90m + 1us)) == "still"
+  expect motion_of(at(0.0, 0m) + doubtful_at(1.5, 30m) + at(0.5, 1h)) == "180 at 2"
 }

@@ -53,6 +53,7 @@ fn report_line(line: Line) -> Text {
     :from(track) => "  FROM {describe_track(track)}"
     :also(track) => "  ALSO {describe_track(track)}"
     :doubt(doubt) => "  DOUBT {doubt.name}: {doubt.meaning}"
+    :confirmed(moment) => "  CONFIRMED {utc(moment)}"
     :rival(place, some(burn)) => "  OR {place} burn={burn}"
     :rival(place, none) => "  OR {place}"
     :burn(note) => "  BURN {note.burn} {note.likeness.word}"

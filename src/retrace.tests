@@ -19,7 +19,9 @@ pub data Lists {
 
 // A FIRE or UNMATCHED line of one round's report, with the lines under it.
 type Section { lines: List<Text>, time: Moment, entries: List<Entry> }
-type Stop { section: Section, fire: Fire }
+
+// `fire` and `section` are as the round's report has them, even if the trail confirms the fire.
+type Stop { section: Section, fire: Fire, confirmed: Moment? = none }
 
 // The latest stop comes first.
 type Route { stops: List<Stop> }
@@ -29,9 +31,18 @@ fn Stop.error(self) -> F64 { @fire.fix.precision.long_error() }
 fn Stop.metres_from(self, place: Place) -> F64 { place.distance_to(@place()) }
 fn Stop.outside(self, burn: Burn) -> F64 { @metres_from(burn.centre.place()) - F64(burn.radius) }
 fn Stop.seconds_after(self, other: Stop) -> Int { (@section.time - other.section.time).seconds() }
+fn Stop.is_confident(self) -> Bool { @fire.doubts.is_empty() or @confirmed is not none }
+
+fn Stop.fire_line(self) -> Text {
+  if @is_confident() {
+    @section.lines[0].replace("doubtful", "confident")
+  } else {
+    @section.lines[0]
+  }
+}
 
 fn Route.entries(self) -> List<Entry> { @stops.flat_map(stop => stop.section.entries) }
-fn Route.confident(self) -> List<Stop> { @stops.filter(stop => stop.fire.doubts.is_empty()) }
+fn Route.confident(self) -> List<Stop> { @stops.filter(stop => stop.is_confident()) }
 
 fn ids_of(entries: [Entry]) -> List<Int> { entries.map(entry => Int(entry.id)).sorted() }
 
@@ -44,7 +55,7 @@ pub fn Lists.trails(self, minutes: Int) -> Text {
   }
 
   lone.sort_by(section => (-section.time.seconds(), Int(section.entries[0].id)))
-  sections = routes.map(route => @section_of(route)) + lone
+  sections = routes.map(route => @section_of(route.with_confirmations())) + lone
   replies.listing(sections.flat_map(section => {
     names = section.entries.filter_map(entry => @names.get(entry.id)).sorted()
     ending = if names.is_empty() { "" } else { " names=" + names.join(",") }
@@ -102,18 +113,41 @@ fn may_continue(route: Route, stop: Stop) -> Bool {
     })
 }
 
+fn Route.with_confirmations(take self) -> Route {
+  for at in 0..@stops.size {
+    stop = @stops[at]
+    is_barred = stop.fire.doubts.any(doubt => doubt is :contested | :crowded | :parallel)
+    if stop.fire.doubts.is_empty() or stop.error() > 2_000.0 or is_barred { continue }
+    witnesses = @stops[at + 1..].filter(past => {
+      past.fire.doubts.is_empty()
+        and stop.metres_from(past.place()) <= 2_000.0
+        and stop.seconds_after(past) <= 5_400
+    })
+
+    @stops[at].confirmed = witnesses.map(past => past.section.time).max()
+  }
+
+  self
+}
+
 fn Lists.section_of(self, route: Route) -> Section {
   last = route.stops[0]
   time = last.section.time
   now = @entries.map(entry => entry.sighting.seen).max() else panic("a trail has sightings")
   var lines: List<Text> = [
     "TRAIL {printed.utc(time)} age={(now - time).seconds() / 60}min {route.motion()}",
+    last.fire_line(),
   ]
-  lines += last.section.lines.filter(
+  lines += last.section.lines[1..].filter(
     line => line.words().first() is not some("BURN" | "ASK" | "UNSETTLED")
   )
+  if last.confirmed is some(witnessed) {
+    lines.retain(line => not line.starts_with("  DOUBT"))
+    lines.push("  CONFIRMED {printed.utc(witnessed)}")
+  }
+
   lines += route.burn_lines(@register)
-  if not last.fire.doubts.is_empty() { lines.push(last.advice(now)) }
+  if not last.is_confident() { lines.push(last.advice(now)) }
 
   sure = route.confident()
   for burn in @register.sorted_by(it => it.name[..]) {
@@ -125,7 +159,7 @@ fn Lists.section_of(self, route: Route) -> Section {
   }
 
   for stop in route.stops[1..] {
-    found = stop.section.lines[0].words().list()[1..4].join(" ")
+    found = stop.fire_line().words().list()[1..4].join(" ")
     ids = ids_of(stop.section.entries).map(id => "{id}").join(",")
     lines.push("  WAS {printed.utc(stop.section.time)} {found} ids={ids}")
   }
@@ -149,10 +183,10 @@ fn Route.burn_lines(self, register: [Burn]) -> List<Text> {
         and audit.points_at_circle(entry.sighting, burn.centre, F64(burn.radius))
     })
 
-    likeness = if note.likeness is :likely and not all_fit {
-      burns.Likeness.possible
-    } else {
-      note.likeness
+    is_sure_inside = @stops[0].is_confident() and @stops[0].outside(burn) <= 0.0
+    likeness: burns.Likeness = match note.likeness {
+      :likely | :possible => if is_sure_inside and all_fit { :likely } else { :possible }
+      :out_of_hours => :out_of_hours
     }
 
     distance = @stops[0].metres_from(burn.centre.place())

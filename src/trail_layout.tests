@@ -20,7 +20,7 @@ test "TRAILS replies as the model does" (drawn: Muddle, seed: Int, minutes: Minu
 test "on windy days, TRAILS replies as the model does, and has every kind of line" {
   kinds: List<Text> = [
     " heading=", " still", " unknown", " names=", " again=", " likely", " possible", "  ESCAPED",
-    "  WAS", "UNMATCHED",
+    "  CONFIRMED", "  WAS", "UNMATCHED",
   ]
   all = List.filled_by(100, seed => {
     day = district.windy_day(seed, F64(seed % 4))

@@ -1,4 +1,4 @@
-// Follows each fire from round to round.
+// Follows each fire from round to round, and confirms one that's where a sure one lately was.
 import ./fires { times_under, Fire }
 import ./picture { times_shown, Picture }
 import ./rounds { Minutes }
@@ -8,6 +8,10 @@ import ./tracks { times_in, Track }
 // How far a trail may go from one fire to the next, in metres and in time.
 const max_step = 5_000.0
 const max_gap = 90m
+
+// How far a fire may be from the earlier one that confirms it.
+const max_witness_distance = 2_000.0
+const max_witness_age = 90m
 
 pub type Trail {
   pub readonly fires: List<Fire>,  // The earliest comes first.
@@ -128,9 +132,25 @@ fn Trail.may_continue_with(self, fire: Fire) -> Bool {
 fn Trail.continue_with(edit self, fire: Fire, round: Int, position: Int) {
   proved require @may_continue_with(fire)
 
-  @fires.push(fire)
+  @fires.push(@confirmed(fire))
   @round = round
   @position = position
+}
+
+// Returns the fire as it is, unless one on this trail confirms it.
+fn Trail.confirmed(self, take fire: Fire) -> Fire {
+  if fire.can_be_confirmed() and @fires.last_where(past => confirms(past, fire)) is some(witness) {
+    fire.confirm(witness)
+  }
+
+  fire
+}
+
+// A fire that was itself confirmed is no witness, or one sure fire could vouch for a whole trail.
+fn confirms(past: Fire, fire: Fire) -> Bool {
+  past.is_confident_by_itself()
+    and past.distance_to(fire) <= max_witness_distance
+    and fire.time() - past.time() <= max_witness_age
 }
 
 // A trail and a fire, by their positions in their lists. The lowest `rank` is joined first.

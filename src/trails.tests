@@ -1,5 +1,6 @@
 import ./district { km, listed, looks, noon, sees, sighted }
 import ./sighting { Sighting }
+import ./doubts
 import ./earth
 
 // Each trail's fires, earliest first, by their lowest ids.
@@ -60,4 +61,47 @@ test "the unmatched sightings of all rounds come latest first, and then by lowes
   }))
 
   expect follow(entries, 10).unmatched.map(track => Int(track.latest.id)) == [2, 4, 1, 3]
+}
+
+// ## Confirming a fire
+
+// A fire that's so many km north of the first, as all three towers see it, or just two.
+fn sure(north: F64, time: Duration) -> List<Sighting> { sighted(km(10.0, 15.0 + north), time) }
+fn unchecked(north: F64, time: Duration) -> List<Sighting> { sure(north, time)[..2] }
+
+// How long after noon the fire was that confirms the first trail's last one.
+fn confirmed_from(sightings: [Sighting]) -> Duration? {
+  follow(listed(sightings), 10).trails[0].last().confirmed.map(time => time - noon)
+}
+
+test "a fire is confirmed from up to 2 km and 90 minutes away" {
+  expect confirmed_from(sure(0.0, 0m) + unchecked(1.99, 90m)) == 0m
+  expect confirmed_from(sure(0.0, 0m) + unchecked(2.01, 90m)) is none
+  expect confirmed_from(sure(0.0, 0m) + unchecked(0.0, 45m) + unchecked(0.0, 90m + 1us)) is none
+}
+
+test "a fire is confirmed past later ones that are too far away, doubtful or confirmed" {
+  between = each(sure(3.0, 15m), unchecked(3.0, 15m), unchecked(1.0, 15m))
+  expect confirmed_from(sure(0.0, 0m) + between + unchecked(0.0, 30m)) == 0m
+}
+
+test "a fire that's confident by itself isn't confirmed" {
+  expect confirmed_from(sure(0.0, 0m) + sure(0.0, 15m)) is none
+}
+
+test "a fire on another trail confirms nothing, however near" {
+  sightings = sure(0.0, 10m) + [looks("crew", km(0.0, -5.0), 180)] + unchecked(1.0, 11m)
+  expect trails_of(sightings) == [[5], [1]] and confirmed_from(sightings) is none
+}
+
+test "a fire that the search doubts isn't confirmed, however many bearings it has" {
+  doubt = each(doubts.Doubt.contested, doubts.Doubt.crowded)
+  known = picture.build(listed(sure(0.0, 0m))).fires[0]
+  again = picture.build(listed(each(sure(0.0, 15m), unchecked(0.0, 15m)))).fires[0]
+  doubted = fires.locate(again.support, again.fix.place, [doubt], []) else panic("it was located")
+  var trails = List<Trail>()
+  add_fires(edit trails, [known], 0)
+  add_fires(edit trails, [doubted], 1)
+  expect trails.size == 1 and trails[0].last().doubts == again.doubts + [doubt]
+  expect trails[0].last().confirmed is none
 }
