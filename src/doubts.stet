@@ -17,6 +17,12 @@ pub table Doubt | meaning: Str {
   crowded       | "there are too many crossings to compare them all, so clear old sightings"
 }
 
+pub spec fn has_two_angles(bearings: [Ray]) -> Bool {
+  any a in bearings {
+    any b in bearings { not nearly_parallel(a, b) }
+  }
+}
+
 pub spec fn has_three_angles(bearings: [Ray]) -> Bool {
   any a in bearings {
     any b in bearings {
@@ -38,6 +44,8 @@ spec fn nearly_parallel(a: Ray, b: Ray) -> Bool {
 // The doubts that come from a fire's own bearings, whatever else is on the list.
 pub fn of_geometry(bearings: [Ray], precision: Precision) -> List<Doubt> {
   claim result.is_empty() == (has_three_angles(bearings) and precision.long_error() <= 2_000.0)
+  claim result.has(:parallel) == not has_two_angles(bearings)
+  claim result.has(:vague) == not (precision.long_error() <= 2_000.0)
 
   var found = List<Doubt>()
   if not bearings.any(a => bearings.any(b => cuts(a, b))) { found.push(:parallel) }

@@ -11,6 +11,10 @@ spec fn times_listed(listed: [Listed], id: SightingId) -> Int {
   listed.sum(it => times_under(it.fire, id))
 }
 
+spec fn none_confirmed(listed: [Listed]) -> Bool {
+  every it in listed { it.fire.confirmed is none }
+}
+
 // Puts each duplicate under the best fire that it could be. The rest keep their order.
 pub fn merge(found: [Fire]) -> List<Fire> {
   // No sighting is lost or doubled.
@@ -18,11 +22,15 @@ pub fn merge(found: [Fire]) -> List<Fire> {
     result.sum(fire => times_under(fire, id)) == found.sum(fire => times_under(fire, id))
   }
 
+  claim if fires.none_confirmed(found) { fires.none_confirmed(result) }
+
   var waiting = List<Listed>()
   for position, fire in found {
     invariant every id: SightingId {
       times_listed(waiting, id) == found[..position].sum(it => times_under(it, id))
     }
+
+    invariant if fires.none_confirmed(found) { none_confirmed(waiting) }
 
     waiting.push(Listed { position, fire })
   }
@@ -32,6 +40,8 @@ pub fn merge(found: [Fire]) -> List<Fire> {
     invariant every id: SightingId {
       times_listed(kept, id) + times_listed(waiting, id) == found.sum(it => times_under(it, id))
     }
+
+    invariant if fires.none_confirmed(found) { none_confirmed(kept) and none_confirmed(waiting) }
 
     var best = waiting.remove(at)
     waiting = absorb_duplicates(edit best.fire, waiting)
@@ -50,6 +60,9 @@ fn absorb_duplicates(edit kept: Fire, others: [Listed]) -> List<Listed> {
     times_under(kept, id) + times_listed(result, id)
       == times_under(old kept, id) + times_listed(others, id)
   }
+
+  claim kept.confirmed == (old kept).confirmed
+  claim if none_confirmed(others) { none_confirmed(result) }
 
   nearest_first = others.sorted_by(it => it.fire.fix.place.distance_to(kept.fix.place))
   var rest = List<Listed>()

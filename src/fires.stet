@@ -1,6 +1,6 @@
 // A fire as it's reported. No other module can make one, so its claims hold whatever the search
 // does.
-import ./doubts { has_three_angles, Doubt }
+import ./doubts { has_three_angles, has_two_angles, Doubt }
 import ./earth { Place }
 import ./fixes { Fix }
 import ./sighting { Sighting, SightingId }
@@ -41,14 +41,19 @@ pub type Fire {
   claim none_told_apart(@support, @support)
   claim none_told_apart(@support, @also) and none_told_apart(@also, @also)
 
-  // Nearly parallel bearings never produce a confident position, and nor does a crossing that
-  // neither a third bearing nor a trail confirms.
+  // Nearly parallel bearings never produce a confident position, even on a trail.
+  claim @doubts.has(:parallel) or has_two_angles(@support.map(track => track.ray()))
+
+  // Nor does a crossing that neither a third bearing nor a trail confirms.
   claim if @doubts.is_empty() and @confirmed is none {
     has_three_angles(@support.map(track => track.ray()))
   }
 
   // No crew is sent with confidence to search more than 2 km around.
-  claim if @doubts.is_empty() { @fix.precision.long_error() <= 2_000.0 }
+  claim @doubts.has(:vague) or @fix.precision.long_error() <= 2_000.0
+
+  // A confirmed fire counts as confident.
+  claim @confirmed is none or @doubts.is_empty()
 
 spec fn all_face(shown: [Track], place: Place) -> Bool {
   every track in shown { track_faces(track, place) }
@@ -75,6 +80,10 @@ pub spec fn never_two_plumes(a: Fire, b: Fire) -> Bool {
     and none_told_apart(a.also, b.also)
 }
 
+pub spec fn none_confirmed(found: [Fire]) -> Bool {
+  every fire in found { fire.confirmed is none }
+}
+
 pub spec fn times_under(fire: Fire, id: SightingId) -> Int {
   times_in(fire.support, id) + times_in(fire.also, id)
 }
@@ -84,10 +93,17 @@ pub fn Fire.is_confident_by_itself(self) -> Bool { @is_confident() and @confirme
 
 // An earlier fire can stand in for a third bearing, but it settles no other doubt. That includes
 // `parallel`, since nearly parallel bearings never produce a confident position.
-pub fn Fire.can_be_confirmed(self) -> Bool { @doubts == [:unchecked] }
+pub fn Fire.can_be_confirmed(self) -> Bool {
+  claim if @doubts.has(:contested) or @doubts.has(:crowded) { not result }
+
+  @doubts == [:unchecked]
+}
 
 pub fn Fire.confirm(edit self, witness: Fire) {
   proved require @can_be_confirmed()
+
+  // Its position, error and sightings stay the same.
+  claim identical(self, Fire { ..old self, doubts: [], confirmed: witness.time() })
 
   @doubts = []
   @confirmed = witness.time()
@@ -148,7 +164,9 @@ pub fn locate(
   search_doubts: [Doubt],
   take rivals: List<Place>,
 ) -> Fire? {
-  claim if result is some(fire) { identical(fire.support, old support) }
+  claim if result is some(fire) {
+    identical(fire.support, old support) and fire.confirmed is none
+  }
 
   if support.size < 2 or not all_cross(support) or any_told_apart(support, support) { return none }
   bearings = support.map(track => track.ray())

@@ -45,6 +45,10 @@ spec fn outline(fire: Fire) -> [Line] {
     + if fire.confirmed is some(time) { [Line.confirmed(time)] } else { [] }
 }
 
+spec fn is_unconfirmed(line: Line) -> Bool {
+  if line is :fire(fire) { fire.confirmed is none } else { line is not :confirmed(_) }
+}
+
 // The fire that the last of these lines is under, if any.
 spec fn open_fire(lines: [Line]) -> Fire? {
   match try lines.last() {
@@ -106,6 +110,9 @@ pub fn report_lines(entries: [Entry], roster: [Lookout], register: [Burn]) -> Li
 
   // No fire is passed off as a burn, and nor is a lone bearing.
   claim is_fair(result, register)
+
+  // A report trusts a fire only on its own bearings.
+  claim every line in result { is_unconfirmed(line) }
 
   found = picture.build(entries)
   var lines = List<Line>()

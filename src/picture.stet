@@ -7,6 +7,7 @@ import ./sighting { Entry, SightingId }
 import ./tracks { times_in, Track }
 
 pub type Picture { pub readonly fires: List<Fire> = [], pub readonly unmatched: List<Track> }
+  claim fires.none_confirmed(@fires)  // Only a trail confirms a fire.
 
 pub spec fn times_shown(picture: Picture, id: SightingId) -> Int {
   picture.fires.sum(fire => times_under(fire, id)) + times_in(picture.unmatched, id)

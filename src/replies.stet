@@ -34,6 +34,7 @@ fn report_line(line: Line) -> Text {
   // The words that the duty officer acts on are on just the lines that mean them.
   claim result.starts_with("FIRE ") == (line is :fire(_))
   claim result.starts_with("FIRE confident") == (line is :fire(fire) and fire.doubts.is_empty())
+  claim result.starts_with("  CONFIRMED ") == (line is :confirmed(_))
   claim (result.starts_with("  BURN ") and result.ends_with(" likely"))
     == (line is :burn(note) and note.likeness is :likely)
   claim if line is :burn(note) { result.starts_with("  BURN {note.burn} ") }

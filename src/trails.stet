@@ -28,6 +28,26 @@ pub type Trail {
   // Each fire is within 5 km and 90 minutes of the one before.
   claim every at in 1..@fires.size { is_short_step(@fires[at - 1], @fires[at]) }
 
+  // A fire is confirmed only by an earlier one on this trail, and has the time of the last that
+  // could. None that only lacks a third bearing is left doubtful if there's such a fire.
+  claim every at, fire in @fires { is_judged_by(@fires[..at], fire) }
+
+spec fn is_judged_by(earlier: [Fire], fire: Fire) -> Bool {
+  opaque
+  if earlier.last_where(past => vouches_for(past, fire)) is some(witness) {
+    fire.doubts != [:unchecked] and (fire.confirmed is none or fire.confirmed == witness.time())
+  } else {
+    fire.confirmed is none
+  }
+}
+
+spec fn vouches_for(past: Fire, fire: Fire) -> Bool {
+  past.doubts.is_empty()
+    and past.confirmed is none
+    and past.distance_to(fire) <= 2_000.0
+    and fire.time() - past.time() <= 90m
+}
+
 spec fn is_short_step(from: Fire, to: Fire) -> Bool {
   from.distance_to(to) <= 5_000.0 and to.time() - from.time() <= 90m
 }
@@ -93,6 +113,7 @@ spec fn times_waiting(waiting: [Fire?], id: SightingId) -> Int {
 
 // Each of a round's fires continues a trail, or else starts one.
 fn add_fires(edit trails: List<Trail>, found: [Fire], round: Int) {
+  proved require fires.none_confirmed(found)
   claim every id: SightingId {
     times_on(trails, id) == times_on(old trails, id) + found.sum(fire => times_under(fire, id))
   }
@@ -130,15 +151,24 @@ fn Trail.may_continue_with(self, fire: Fire) -> Bool {
 }
 
 fn Trail.continue_with(edit self, fire: Fire, round: Int, position: Int) {
-  proved require @may_continue_with(fire)
+  proved require @may_continue_with(fire), fire.confirmed is none
 
-  @fires.push(@confirmed(fire))
+  next = @confirmed(fire)
+  prove every past in @fires {
+    fires.never_two_plumes(past, next) and fires.never_two_plumes(next, past)
+  }
+
+  @fires.push(next)
   @round = round
   @position = position
 }
 
 // Returns the fire as it is, unless one on this trail confirms it.
 fn Trail.confirmed(self, take fire: Fire) -> Fire {
+  proved require fire.confirmed is none
+  claim is_judged_by(@fires, result)
+  claim identical(result.support, (old fire).support) and identical(result.also, (old fire).also)
+
   if fire.can_be_confirmed() and @fires.last_where(past => confirms(past, fire)) is some(witness) {
     fire.confirm(witness)
   }
