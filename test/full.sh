@@ -1,7 +1,8 @@
 #!/bin/bash
 # Fills every list of the built server, with a costly mix of sharp and rough bearings. Checks that
 # REPORT and TRAILS still show each sighting once, and that a lookout is heard while each is worked
-# out. Then fills the list again with 1,000 hourly rounds on one smoke.
+# out. Then fills the list again with 1,000 hourly rounds on one smoke, and with 999 rounds that a
+# third tower misses after the first.
 set -e
 trap 'kill "$pid" 2> /dev/null || true' EXIT
 
@@ -79,6 +80,22 @@ read_report 2001 4000
   || fail "each month's rounds aren't one trail"
 { seq -s , -f 'spot-%g' 3345 4000; seq -s , -f 'spot-%g' 2001 3344; } > names.txt
 sed -n 's/.* names=//p' report.txt | cmp - names.txt || fail "the trails don't have their names"
+
+echo 'CLEAR BEFORE 2021-01-01T00:00:00Z' >&3
+read -r -t 20 _ <&3
+awk 'BEGIN {
+  print "SIGHT camel -36.9 145.35 270 1 2020-01-01T00:00:00Z"
+  for (n = 0; n < 1998; n++) {
+    minute = int(n / 2) * 15
+    seen = sprintf("2020-01-%02dT%02d:%02d:00Z", 1 + minute / 1440, minute / 60 % 24, minute % 60)
+    print "SIGHT truck-" n % 8, (n % 2 ? "-37 145 38.8" : "-37 145.2 321.2"), 1, seen
+  }
+}' >&3 &
+[ "$(timeout 200 head -n 1999 <&3 | grep -c '^OK')" = 1999 ] || fail 'a round was refused'
+echo TRAILS >&3
+read_report 4001 5999
+[ "$(grep -c '^TRAIL' report.txt) $(grep -c ' confident ' report.txt)" = '1 7' ] \
+  || fail "the first round doesn't confirm just the six in the next 90 minutes"
 
 kill "$pid"
 wait "$pid"
