@@ -110,19 +110,23 @@ The earliest sighting starts a round, which takes everything timed up to `minute
 
 A fire may continue a trail whose last fire is within 5 km and 90 minutes, unless a post told it apart from any fire on that trail. The nearest pair is joined first, and a trail takes at most one fire a round. Ties go to the trail, and then the fire, with the lowest sighting id. Other fires start new trails.
 
+When a tower misses a round, the trail can stand in for it. A fire whose only doubt is `unchecked` is confirmed if an earlier fire on its trail is within 2 km of it, at most 90 minutes earlier, and was confident by itself and not by being confirmed. It then counts as confident throughout `TRAILS`, with the same position and error. A fire that's `parallel`, `vague`, `contested` or `crowded` is never confirmed, and `REPORT` confirms nothing.
+
 Trails go by their last fire, with the latest round first and then in that round's order. All rounds' `UNMATCHED` lines follow.
 
 | Line | Meaning |
 |-|-|
 | `TRAIL` | The last fire's time, how many whole minutes that is before the latest sighting on the list, and the motion. It ends with `names=` if any of its sightings is named, and so does an `UNMATCHED` line. |
-| `FIRE` and its lines | The last fire, as in a report. A burn that would be `likely` is only `possible` unless every sighting on the trail is within its hours and points at it, so false alarms grow with the trail. |
+| `FIRE` and its lines | The last fire, as in a report unless it's confirmed. A burn that would be `likely` is only `possible` unless every sighting on the trail is within its hours and points at it, so false alarms grow with the trail. |
+| `CONFIRMED` | The last fire is confirmed, and this is the time of the latest fire that confirms it. It comes where the `DOUBT` lines would, and there's no `ASK` or `UNSETTLED`. |
 | `ESCAPED` | A confident fire on the trail was inside this burn's circle, with its time in the burn's hours, and the latest confident fire is outside the circle by more than its long error. |
 | `WAS` | An earlier fire, latest first, with the ids of all its sightings. |
 
 Motion uses only the confident fires from at most 90 minutes before the trail's last fire. The latest of those is compared with the ones that are at least 5 minutes older, and it's `unknown` if there are none. `heading` and `speed` go from the most recent that's further from it than their two long errors added. If none is that far, it's `still`, though the fire may have moved by less than that.
 
-It has two limits:
+It has three limits:
 - **Bearings can't tell a fire that ran from a new one nearby.** A new fire within 5 km of a trail can continue it. That gives a false heading, and perhaps a false `ESCAPED`, and leaves the old fire as just a `WAS` line though it may still be burning.
+- **A new fire or a false crossing within 2 km of a known fire can be confirmed by it.** It then shows as confident, with nobody to ask, and can give a false heading, `ESCAPED` or `likely`. A `WAS` line doesn't say whether its fire was confirmed.
 - **Rounds can split bearings that `REPORT` would cross.** A fire that's confident there may be doubtful here, or only `UNMATCHED` lines. The answer to an `ASK` may fall in the next round too. Try longer rounds, and read `REPORT` as well.
 
 ## What's proved
@@ -132,7 +136,7 @@ None of them says that each real fire is found, or that two close ones are both 
 
 **The printed report**
 - Each sighting that the report is given is on exactly one `FROM`, `ALSO` or `UNMATCHED` line, by its id or in `repeats=`. So a fire that's put under another is never also listed. Every line is in the reply, in order.
-- A line says `FIRE confident` just when the fire has no doubts. Such a fire has an error of at most 2 km, and three bearings of which each two are 15° or more from parallel, and more than their two accuracies. That's by their compass readings, which in Australia can differ by about 1° from the angle on the ground.
+- A line says `FIRE confident` just when the fire has no doubts, and no fire in a report is confirmed. A confident one has an error of at most 2 km, and three bearings of which each two are 15° or more from parallel, and more than their two accuracies. That's by their compass readings, which in Australia can differ by about 1° from the angle on the ground.
 - A `BURN` line says `likely` only under a fire that's confident and inside the burn that it names, with every sighting within the burn's hours and pointing at it, including repeats and `ALSO` sightings. Working out whether one sighting points at a burn is only tested.
 - Registering a burn hides no fire. The `FIRE`, `FROM`, `ALSO`, `DOUBT` and `UNMATCHED` lines are the same whatever is registered, and no `BURN` or `CANCEL` touches a sighting.
 - A repeat is from the post of the latest sighting, no more accurate, and within their two accuracies of it. It was taken 2 to 30 minutes before the next, or sooner if the bearing is the same.
@@ -140,6 +144,8 @@ None of them says that each real fire is found, or that two close ones are both 
 **The trails**
 - Each sighting that `TRAILS` is given is on exactly one `FROM`, `ALSO`, `WAS` or `UNMATCHED` line. Writing out a `WAS` line's ids is only tested.
 - No trail has two plumes that a lookout told apart, counting repeats and `ALSO` sightings. Each of its fires is at most 5 km from the one before, and at most 90 minutes later.
+- A fire is confirmed only by an earlier one on its own trail that was confident by itself, within 2 km and 90 minutes. It's given the time of the last such fire on the trail, and its position, error and sightings don't change. A fire whose only doubt is `unchecked` is always confirmed if there's such a fire.
+- A confirmed fire wasn't `contested` or `crowded`. It has an error of at most 2 km, and two bearings that are 15° or more from parallel, and more than their two accuracies. It counts as confident in the next three rules. Writing out the `CONFIRMED` time and a `WAS` line's verdict, and that there's no `ASK` or `UNSETTLED`, are only tested.
 - A heading goes between two of its trail's confident fires, which are at least 5 minutes apart, and further apart than their two long errors. `still` needs two such fires that aren't that far apart. Which two are chosen, the speed and the wording are only tested.
 - An `ESCAPED` line names a burn that had one of that trail's confident fires inside its circle and hours, and the trail's last confident fire is outside the circle by more than its long error.
 - A `BURN` line says `likely` only if the trail's last fire is confident and inside that burn, and every sighting on the trail is within its hours and points at it.
