@@ -124,15 +124,18 @@ Trails go by their last fire, with the latest round first and then in that round
 
 Motion uses only the confident fires from at most 90 minutes before the trail's last fire. The latest of those is compared with the ones that are at least 5 minutes older, and it's `unknown` if there are none. `heading` and `speed` go from the most recent that's further from it than their two long errors added. If none is that far, it's `still`, though the fire may have moved by less than that.
 
-It has three limits:
+It has four limits:
 - **Bearings can't tell a fire that ran from a new one nearby.** A new fire within 5 km of a trail can continue it. That gives a false heading, and perhaps a false `ESCAPED`, and leaves the old fire as just a `WAS` line though it may still be burning.
+- **Two fires that run close together can swap trails,** as when one reaches the place that the other has just left. Their motion and names are then wrong, even if the lookouts gave both bearings in every round.
 - **A new fire or a false crossing within 2 km of a known fire can be confirmed by it.** It then shows as confident, with nobody to ask, and can give a false heading, `ESCAPED` or `likely`. A `WAS` line doesn't say whether its fire was confirmed.
 - **Rounds can split bearings that `REPORT` would cross.** A fire that's confident there may be doubtful here, or only `UNMATCHED` lines. The answer to an `ASK` may fall in the next round too. Try longer rounds, and read `REPORT` as well.
 
 ## What's proved
 The proofs are about calls that finish, and take the store's library on trust. Wherever a rule needs a distance or a direction, measuring it is only tested.
 
-None of them says that each real fire is found, or that two close ones are both listed. That's only tested.
+None of them says that each real fire is found, or that two close ones are both listed. That's only tested, and REVIEWS.md has cases where one of two close fires drops off the report.
+
+Two sightings are "told apart" if one post gave them different bearings less than 2 minutes apart. The rules on that are about those two sightings, and not about later ones of the same plumes.
 
 **The printed report**
 - Each sighting that the report is given is on exactly one `FROM`, `ALSO` or `UNMATCHED` line, by its id or in `repeats=`. So a fire that's put under another is never also listed. Every line is in the reply, in order.
@@ -142,13 +145,18 @@ None of them says that each real fire is found, or that two close ones are both 
 - A repeat is from the post of the latest sighting, no more accurate, and within their two accuracies of it. It was taken 2 to 30 minutes before the next, or sooner if the bearing is the same.
 
 **The trails**
-- Each sighting that `TRAILS` is given is on exactly one `FROM`, `ALSO`, `WAS` or `UNMATCHED` line. Writing out a `WAS` line's ids is only tested.
-- No trail has two plumes that a lookout told apart, counting repeats and `ALSO` sightings. Each of its fires is at most 5 km from the one before, and at most 90 minutes later.
-- A fire is confirmed only by an earlier one on its own trail that was confident by itself, within 2 km and 90 minutes. It's given the time of the last such fire on the trail, and its position, error and sightings don't change. A fire whose only doubt is `unchecked` is always confirmed if there's such a fire.
-- A confirmed fire wasn't `contested` or `crowded`. It has an error of at most 2 km, and two bearings that are 15° or more from parallel, and more than their two accuracies. It counts as confident in the next three rules. Writing out the `CONFIRMED` time and a `WAS` line's verdict, and that there's no `ASK` or `UNSETTLED`, are only tested.
-- A heading goes between two of its trail's confident fires, which are at least 5 minutes apart, and further apart than their two long errors. `still` needs two such fires that aren't that far apart. Which two are chosen, the speed and the wording are only tested.
-- An `ESCAPED` line names a burn that had one of that trail's confident fires inside its circle and hours, and the trail's last confident fire is outside the circle by more than its long error.
+
+These rules take each fire's time on trust, and that a trail's fires are in time order. Both are only tested.
+- Each sighting that `TRAILS` is given is on exactly one `FROM`, `ALSO`, `WAS` or `UNMATCHED` line.
+- No trail has two sightings that were told apart, counting repeats and `ALSO` sightings. That doesn't stop two fires from swapping trails.
+- Each fire on a trail is at most 5 km from the one before, and at most 90 minutes later.
+- A fire is confirmed only by an earlier one on its own trail that was confident by itself, within 2 km and 90 minutes. It always is if there's such a fire and its only doubt is `unchecked`. It's given the time of the last such fire, and its position, error and sightings don't change.
+- A confirmed fire wasn't `contested` or `crowded`. It has an error of at most 2 km, and two bearings that are 15° or more from parallel, and more than their two accuracies. It counts as confident in the next three rules.
+- A heading goes between two of its trail's confident fires, which are at least 5 minutes apart, and further apart than their two long errors added. `still` needs two such fires that aren't that far apart. That a moving fire gets a heading at all, which two fires are compared, and the speed are only tested.
+- An `ESCAPED` line names a burn that had one of that trail's confident fires inside its circle and hours, and the trail's last confident fire is outside the circle by more than its long error. That each such burn gets its line is only tested.
 - A `BURN` line says `likely` only if the trail's last fire is confident and inside that burn, and every sighting on the trail is within its hours and points at it.
+
+Writing out the motion, the `CONFIRMED` time and a `WAS` line's verdict and ids is only tested. So is that a confirmed fire has no `ASK` or `UNSETTLED` line.
 
 **Who may do what**
 - No list is read unless the connection's latest login was an officer's. None is changed unless it was an officer's, or it was a lookout's and the command is a `SIGHT`, `ON` or `OFF` in their own name.
@@ -163,11 +171,11 @@ None of them says that each real fire is found, or that two close ones are both 
 - A `NAME` that's well formed and allowed is refused just when its sighting isn't listed. Otherwise it names that sighting, though saving can still fail. The name stays until it's replaced, moved or removed, or the sighting is cleared, which always removes it. That a moved name leaves its old sighting, and that `UNNAME` removes one, are only tested.
 
 ## What's checked on every report
-The search that groups the bearings isn't proved. Each fire that it finds, and each duplicate, is checked against these rules, and the proof is that none skips the check. A duplicate that fails stays listed. If the search ever gave a fire that failed, the `REPORT` would get no reply.
+The search that groups the bearings isn't proved. Each fire that it finds, and each duplicate, is checked against these rules, and the proof is that none skips the check. A duplicate that fails stays listed. If the search ever gave a fire that failed, the `REPORT` or `TRAILS` would get no reply.
 - No sighting is under a fire that was behind its lookout, whether it's a `FROM`, an `ALSO` or a repeat.
 - A fire has at most one `FROM` bearing from each post.
 - Each two of its `FROM` bearings, or their repeats, were taken within 30 minutes of each other.
-- It never has two plumes that a lookout told apart, counting repeats and `ALSO` sightings.
+- It never has two sightings that were told apart, counting repeats and `ALSO` sightings.
 
 ## What's only tested
 Everything else, including the geometry, the ellipses, which bearings are grouped, that a fair repeat is folded, which fires are duplicates, `contested` and `crowded`, the other burn notes and their order, whom to ask and who has to look again, where rounds end, which fire continues which trail, the order of trails and of their fires, `names=`, the rest of each line's wording, reading requests and tokens, that the store is handed each command and the report is handed the saved lists, and that an acknowledged sighting or name survives a power failure.
