@@ -583,6 +583,38 @@ test "a sighting may miss a likely burn by half its accuracy, and no more" {
   })
 }
 
+// ## Second looks at one of two plumes
+
+// The same lookouts' bearings, with a dash for one who gives none.
+fn bearings(set: Str) -> List<Text> {
+  posts = ["ida -37.00 145.00", "hope -37.00 145.20", "camel -36.90 145.35"]
+  given = set.split('/').list()
+  [0, 1, 2].filter(at => given[at] != "-").map(at => "{posts[at]} {given[at]}")
+}
+
+fn sight_set(set: Str, clock: Str, accuracy: Int = 1) {
+  for bearing in bearings(set) { sight([bearing], clock, accuracy) }
+}
+
+test "a wildfire stays on the report when the burn beside it is sighted again" {
+  (accuracy, wildfire, place) = each(
+    (2, "35.5/318.7/269.8", "-36.89927 145.08961"),
+    (5, "31/315.5/269.5", "-36.89889 145.07586"),
+  )
+  with_server(() => {
+    expect send("desk", stubble) == "OK"
+    sight(round, "14:00", accuracy)
+    sight_set(wildfire, "14:00", accuracy)
+    sight([camel], "14:20", accuracy)
+    sight(round, "14:40", accuracy)
+
+    [_, burn, other] = outline().split_text("FIRE ").list() else panic("there are two fires")
+    expect burn.starts_with("confident ") and burn.contains("BURN stubble likely")
+    expect other.starts_with("confident {place} ") and other.contains("FROM 4, FROM 5")
+    expect not other.contains("likely")
+  })
+}
+
 // ## Who is on duty
 
 test "a full roster still lists a new lookout's smoke, and doesn't put them on duty" {
