@@ -615,6 +615,21 @@ test "a wildfire stays on the report when the burn beside it is sighted again" {
   })
 }
 
+test "a rougher second look at one fire leaves it and its neighbour as they were" {
+  (clock, accuracy) = (each("14:01", "14:15", "14:30"), each(2, 5))
+  with_server(() => {
+    sight(round, "14:00")
+    sight_set("-/324.4/274.5", "14:00")
+    before = outline()
+    expect before.starts_with(
+      "{round_fire}, FROM 1, FROM 2, FROM 3, FIRE doubtful -36.88370 145.09639 "
+    )
+
+    sight([ida], clock, accuracy)
+    expect outline() == "{before}, UNMATCHED 6"
+  })
+}
+
 // ## Who is on duty
 
 test "a full roster still lists a new lookout's smoke, and doesn't put them on duty" {
