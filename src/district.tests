@@ -115,6 +115,40 @@ pub fn windy_day(seed: Int, speed: F64) -> Day {
   Day { fires: origins.map(((east, north)) => km(east, north)), entries: listed(sightings) }
 }
 
+// A sweep of two plumes, and then bearings on just the first. `on_other` has the second's ids.
+pub data Revisit { plumes: [Position; 2], sweep: List<Sighting>, on_other: List<Int>, later: List<Sighting> }
+
+// The plumes are 0.4 to 4.4 km apart, and every bearing is exact. One of three to five lookouts gives
+// both, and the rest may miss either. Those who gave the first give it again, up to three times in
+// the next hour, and as roughly or as carefully as they like.
+pub fn revisit(edit rng: random.Rng) -> Revisit {
+  accuracies: List<Accuracy> = [0.5, 1, 2, 5]
+  towers = [km(0.0, 0.0), km(18.0, 0.0), km(31.0, 11.0), km(-5.0, 20.0), km(12.0, 30.0)]
+  away = earth.step_along(Degrees.units(rng.below(36_000)), 0.4 + 4.0 * rng.float() * rng.float())
+  plumes = [km(9.0, 11.0), km(9.0 + away.x, 11.0 + away.y)]
+  count = 3 + rng.below(3)
+  (teller, accuracy) = (rng.below(count), accuracies[rng.below(4)])
+  times = List.filled_by(1 + rng.below(3), _ => noon + 1m * (2 + rng.below(59)))
+
+  var day = Revisit { plumes, sweep: [], on_other: [], later: [] }
+  for at, tower in towers[..count] {
+    if at == teller or rng.chance(0.75) {
+      day.sweep.push(sees("tower-{at}", tower, plumes[0], accuracy))
+      for seen in times {
+        again = sees("tower-{at}", tower, plumes[0], accuracies[rng.below(4)], seen)
+        if rng.chance(0.6) { day.later.push(again) }
+      }
+    }
+
+    if at == teller or rng.chance(0.75) {
+      day.sweep.push(sees("tower-{at}", tower, plumes[1], accuracy))
+      day.on_other.push(day.sweep.size)
+    }
+  }
+
+  day
+}
+
 // One fire that every lookout sights once, to within 2°.
 pub fn well_watched_day(seed: Int, lookout_count: Size) -> Day {
   var rng = random.new(seed)

@@ -1,5 +1,6 @@
+import random
 import ./audit { metres }
-import ./district { km, listed, noon, sees }
+import ./district { km, listed, noon, sees, Revisit }
 import ./earth { Position }
 import ./muddle { Muddle, OfFour, Slip }
 import ./printed { PrintedFire }
@@ -172,6 +173,28 @@ test "each of two plumes that were told apart is listed where it is, whichever i
 
 fn PrintedFire.is_mostly_on(self, plume: Position) -> Bool {
   @from.count(row => audit.points_within(row.latest.sighting, plume, 0.02)) * 2 > @from.size
+}
+
+fn PrintedFire.from_ids(self) -> List<Int> { @from.map(row => Int(row.latest.id)).sorted() }
+
+// The second plume's fire, if the sweep locates it from its own bearings, and it was told apart.
+fn Revisit.other_fire(self) -> PrintedFire? {
+  fires_in(listed(@sweep)).first_where(fire => {
+    fire.entries().all(entry => @on_other.has(Int(entry.id)))
+      and fire.sightings().any(a => @sweep.any(b => audit.told_apart(a, b)))
+  })
+}
+
+test "lookouts who give one of two plumes again leave the other's fire where it was" (seed: Int) {
+  var rng = random.new(seed)
+  for _ in 0..50 {
+    day = district.revisit(edit rng)
+    was = day.other_fire() else continue
+    expect fires_in(listed(day.sweep + day.later)).any(fire => {
+      metres(fire.position, was.position) < 100.0
+        and fire.from_ids().count(id => day.on_other.has(id)) >= 2
+    })
+  }
 }
 
 // The report after one visit to a 300 m burn, and one to a wildfire that's `away` from it, in km.
