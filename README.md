@@ -87,6 +87,17 @@ It has two limits. A new fire on the spot of an uncleared one shows as the same 
 
 So a lookout who sees two plumes close together should give both bearings, with times less than 2 minutes apart. Otherwise one can be taken for a repeat of the other.
 
+## Two plumes, and a second look at one
+A second look is a lookout's later bearing that's within the two accuracies of one they gave before. It's no evidence against another plume. So the fires are also located without the second looks, and a fire that was told apart from another plume is held as it was if they'd drop it, move it or add to its doubts. A second look that's left over goes under its own fire, or is `UNMATCHED`.
+
+Where a look could be on either plume, it counts for the one that it passes closer to. The exception is a lookout who gave a fire one of its bearings, and is within their accuracy of it again. They're taken to mean that fire, unless they gave both plumes and are closer to their other bearing.
+
+So one of two plumes can still be lost:
+- **The plumes are within a lookout's accuracy of each other, and that lookout gave only one.** Their bearing on the other then replaces it. With rough first bearings, a look can also pass closer to the wrong plume.
+- **A lookout's first bearing on a plume is new evidence.** It can show that a fire was a false crossing, or seem to, above all if that fire is `contested`.
+- **A doubtful fire isn't held if one of its own bearings is a second look,** as when that lookout has earlier given a burn in nearly the same direction. Nor is any fire when the report is `crowded`.
+- **Second looks aren't left out of a round in which a lookout takes up a plume or drops one.** That's from 10 minutes before such a sweep to 2 minutes after it, so the rule does less on a day with many fires.
+
 ## A wildfire beside a burn
 A wildfire's sightings can become the repeats or `ALSO` lines of a burn's fire. So `likely` needs every sighting under the fire to point at the burn, which means that it misses the circle by at most half its own accuracy, or was taken inside it. Otherwise the burn is only `possible`. That raises false alarms, above all for a small burn, since 1 bearing in 3 is out by more than half its accuracy. When three lookouts gave a real 300 m burn four rounds of 2° bearings, from 14 to 22 km away, it was `likely` only 1 time in 3.
 

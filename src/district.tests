@@ -116,11 +116,16 @@ pub fn windy_day(seed: Int, speed: F64) -> Day {
 }
 
 // A sweep of two plumes, and then bearings on just the first. `on_other` has the second's ids.
-pub data Revisit { plumes: [Position; 2], sweep: List<Sighting>, on_other: List<Int>, later: List<Sighting> }
+pub data Revisit {
+  plumes: [Position; 2],
+  sweep: List<Sighting>,
+  on_other: List<Int>,
+  later: List<Sighting>,
+}
 
-// The plumes are 0.4 to 4.4 km apart, and every bearing is exact. One of three to five lookouts gives
-// both, and the rest may miss either. Those who gave the first give it again, up to three times in
-// the next hour, and as roughly or as carefully as they like.
+// The plumes are 0.4 to 4.4 km apart, and every bearing is exact. One of three to five lookouts
+// gives both, and the rest may miss either. Those who gave the first give it again, up to three
+// times in the next hour, and as roughly or as carefully as they like.
 pub fn revisit(edit rng: random.Rng) -> Revisit {
   accuracies: List<Accuracy> = [0.5, 1, 2, 5]
   towers = [km(0.0, 0.0), km(18.0, 0.0), km(31.0, 11.0), km(-5.0, 20.0), km(12.0, 30.0)]

@@ -90,6 +90,7 @@ pub spec fn times_under(fire: Fire, id: SightingId) -> Int {
 
 pub fn Fire.is_confident(self) -> Bool { @doubts.is_empty() }
 pub fn Fire.is_confident_by_itself(self) -> Bool { @is_confident() and @confirmed is none }
+pub fn Fire.is_contested(self) -> Bool { @doubts.has(:contested) }
 
 // An earlier fire can stand in for a third bearing, but it settles no other doubt. That includes
 // `parallel`, since nearly parallel bearings never produce a confident position.

@@ -3,6 +3,7 @@ import ./duplicates
 import ./fires { times_under, Fire }
 import ./groups { Scene }
 import ./search { Finding }
+import ./second_looks
 import ./sighting { Entry, SightingId }
 import ./tracks { times_in, Track }
 
@@ -20,16 +21,77 @@ pub fn build(entries: [Entry]) -> Picture {
     times_shown(result, id) == entries.count(entry => entry.id == id)
   }
 
-  all = tracks.fold_repeats(entries)
-  var picture = Picture { unmatched: all }
-  for finding in search.explain(Scene(all)) {
-    picture.add_fire(finding.group.members.map(at => all[at].latest.id), finding)
+  var picture = search_all(entries)
+  held = picture.upset_by_second_looks(entries)
+  if not held.is_empty() {
+    picture = search_all(without(entries, held))
+    picture.fires.append(held)
   }
 
   picture.unmatched.sort_by(track => track.recency())
   picture.fires.sort_by(fire => (fire.doubts.size, -fire.support.size))
   picture.fires = duplicates.merge(picture.fires)
   picture
+}
+
+// The fires are in no order, and may have duplicates.
+fn search_all(entries: [Entry]) -> Picture {
+  claim every id: SightingId {
+    times_shown(result, id) == entries.count(entry => entry.id == id)
+  }
+
+  all = tracks.fold_repeats(entries)
+  var picture = Picture { unmatched: all }
+  for finding in search.explain(Scene(all)) {
+    picture.add_fire(finding.group.members.map(at => all[at].latest.id), finding)
+  }
+
+  picture
+}
+
+// Returns those fires as they were. A crowded search has already used up the time for a report.
+fn Picture.upset_by_second_looks(self, entries: [Entry]) -> List<Fire> {
+  claim fires.none_confirmed(result)
+
+  if @fires.any(fire => fire.doubts.has(:crowded)) { return [] }
+  looks = second_looks.find(entries) else return []
+  before = search_all(entries.filter(entry => not looks.is_late(entry)))
+  looks.fires_to_hold(before.fires, @fires)
+}
+
+fn without(entries: [Entry], held: [Fire]) -> List<Entry> {
+  claim every id: SightingId {
+    result.count(entry => entry.id == id) + held.sum(fire => times_under(fire, id))
+      == entries.count(entry => entry.id == id)
+  }
+
+  var rest = copy entries
+  for done, fire in held {
+    invariant every id: SightingId {
+      rest.count(entry => entry.id == id) + held[..done].sum(it => times_under(it, id))
+        == entries.count(entry => entry.id == id)
+    }
+
+    remove_each(edit rest, fire.ids())
+  }
+
+  rest
+}
+
+fn remove_each(edit entries: List<Entry>, ids: [SightingId]) {
+  claim every id: SightingId {
+    entries.count(entry => entry.id == id) + ids.count(it => it == id)
+      == (old entries).count(entry => entry.id == id)
+  }
+
+  for done, next in ids {
+    invariant every id: SightingId {
+      entries.count(entry => entry.id == id) + ids[..done].count(it => it == id)
+        == (old entries).count(entry => entry.id == id)
+    }
+
+    entries.remove(entries.find_where(entry => entry.id == next) else panic("it's on the list"))
+  }
 }
 
 // Moves these sightings' tracks from the unmatched list to a new fire. A repeat that had the fire

@@ -74,6 +74,9 @@ pub fn is_in_sight(lookout: Place, smoke: Place) -> Bool {
 // How far a place is to the right of the bearing, in standard deviations.
 pub fn Ray.miss(self, place: Place) -> F64 { @angle_to(place) / @deviation }
 
+// How far the bearing misses a place, in radians.
+pub fn Ray.angle_off(self, place: Place) -> F64 { @angle_to(place).abs() }
+
 fn Ray.angle_to(self, place: Place) -> F64 { @distance_right(place).atan2(@distance_ahead(place)) }
 
 // How fast `miss` grows as the place moves east and north.

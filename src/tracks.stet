@@ -8,7 +8,7 @@ import ./sighting { Entry, Sighting, SightingId }
 pub const max_gap = 30m
 
 // Different bearings that a lookout takes within this time are of different plumes.
-const sweep_time = 2m
+pub const sweep_time = 2m
 
 // `latest` gives the bearing, and `earlier` goes back in time from it.
 pub type Track { pub readonly latest: Entry, pub readonly earlier: List<Entry> = [] }
@@ -243,15 +243,32 @@ fn Track.repeats(self, older: Sighting) -> Bool {
 }
 
 // For each sighting, the bearings of the other plumes that its lookout told it apart from.
-type Sweeps { others: Map<SightingId, List<Bearing>> }
+pub type Sweeps { others: Map<SightingId, List<Bearing>> }
 
-fn Sweeps.new(entries: [Entry]) -> Sweeps {
+pub fn Sweeps.new(entries: [Entry]) -> Sweeps {
   others = Map.of(entries, entry => {
     sweep = entries.filter(other => are_two_plumes(entry.sighting, other.sighting))
     (entry.id, sweep.map(other => other.sighting.bearing))
   })
 
   Sweeps { others }
+}
+
+// Whether any of these sightings was told apart from another plume.
+pub fn Sweeps.any_told_apart(self, ids: [SightingId]) -> Bool {
+  ids.any(id => not @others[id].is_empty())
+}
+
+// Whether a lookout gave much the same bearing again. Unlike a repeat, it may be rougher, or any
+// time later.
+pub fn Sweeps.is_second_look(self, newer: Entry, older: Entry) -> Bool {
+  (again, first) = (newer.sighting, older.sighting)
+  again.seen > first.seen
+    and earth.angle_between(again.bearing, first.bearing) <= again.accuracy + first.accuracy
+    and again.is_from(first.lookout, first.position)
+    and not are_two_plumes(again, first)
+    and not @is_of_another_plume(newer, older)
+    and not @is_of_another_plume(older, newer)
 }
 
 // Whether `newer` is closer to another plume of the older sweep, which the newer sweep has no

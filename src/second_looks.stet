@@ -1,0 +1,116 @@
+// A lookout's second look at one plume is no evidence against another. But it can replace a bearing
+// on the other, or cross with one, and so take that fire off the report. This finds the fires that
+// second looks have upset, so that they can be held as they were.
+import ./earth
+import ./fires { Fire }
+import ./sighting { Entry, SightingId }
+import ./tracks { sweep_time, Sweeps, Track }
+
+// A sighting is in the same round as a sweep that comes up to this much later.
+const round_time = 10m
+
+// `late` has those of them that came after the plumes which they may upset.
+pub type SecondLooks { sweeps: Sweeps, all: Set<SightingId>, late: Map<SightingId, Entry> }
+
+// Returns none if there are no late ones.
+pub fn find(entries: [Entry]) -> SecondLooks? {
+  sweeps = Sweeps(entries)
+  looks = entries.filter(look => entries.any(older => sweeps.is_second_look(look, older)))
+  all = Set.of(looks.map(look => look.id))
+
+  // Each lookout's first and last sightings of the plumes that they told apart.
+  firsts = entries.filter(entry => not all.has(entry.id) and sweeps.any_told_apart([entry.id]))
+  lasts = tracks.fold_repeats(entries).filter(track => {
+    sweeps.any_told_apart(track.ids())
+      and not looks.any(look => sweeps.is_second_look(look, track.latest))
+  })
+
+  // A round in which a plume is taken up or dropped is kept whole. With only part of that round,
+  // the plume's bearings would stand in for the missing ones.
+  dropped = lasts.filter(track => looks.any(look => is_in_later_sweep(look, track)))
+  turns = firsts.map(entry => entry.sighting.seen) + dropped.map(track => track.last_seen())
+  since = try lasts.map(track => track.last_seen()).min()
+  late = looks.filter(look => {
+    seen = look.sighting.seen
+    is_in_turn = turns.any(turn => -sweep_time < turn - seen <= round_time)
+    is_said_twice =
+      entries.any(it => seen - it.sighting.seen < sweep_time and sweeps.is_second_look(look, it))
+    seen > since and (is_said_twice or not is_in_turn)
+  })
+
+  if late.is_empty() { return none }
+  SecondLooks { sweeps, all, late: Map.of(late, look => (look.id, look)) }
+}
+
+fn is_in_later_sweep(look: Entry, track: Track) -> Bool {
+  look.sighting.seen - track.last_seen() >= sweep_time
+    and look.sighting.lookout == track.latest.sighting.lookout
+}
+
+pub fn SecondLooks.is_late(self, entry: Entry) -> Bool { @late.has(entry.id) }
+
+// `before` has the fires that are found without the late looks, and `after` those that are found
+// with them. Returns some of `before`, or nothing if no fire was upset.
+pub fn SecondLooks.fires_to_hold(self, before: [Fire], after: [Fire]) -> List<Fire> {
+  claim if fires.none_confirmed(before) { fires.none_confirmed(result) }
+
+  upset = before.filter(fire => @protects(fire) and @upset(fire, before, after))
+  if upset.is_empty() { return [] }
+
+  // The next search mustn't upset another fire, or be left sure of one side of a contest.
+  before.filter(
+    fire => is_intact(fire, after) or upset.any(other => {
+      other.ids() == fire.ids()
+        or (other.is_contested() and fire.is_contested() and other.was_told_apart_from(fire))
+    })
+  )
+}
+
+// A doubtful fire that itself rests on a second look may be the very false crossing to be rid of.
+fn SecondLooks.protects(self, fire: Fire) -> Bool {
+  @sweeps.any_told_apart(fire.ids())
+    and (fire.is_confident() or not fire.support.any(track => @all.has_all(Set.of(track.ids()))))
+}
+
+fn is_intact(fire: Fire, after: [Fire]) -> Bool {
+  ids = fire.ids().sorted()
+  after.any(it => it.doubts.size <= fire.doubts.size and it.ids().sorted() == ids)
+}
+
+// A fire that no late look is on should be intact. Any other may have moved, and only has to be
+// found, and confident if it was. If it was contested, it may even have been shown to be false.
+fn SecondLooks.upset(self, fire: Fire, before: [Fire], after: [Fire]) -> Bool {
+  if is_intact(fire, after) { return false }
+  neighbours = (before + after).filter(other => other.was_told_apart_from(fire))
+  own = @late.filter_map((id, look) => if @is_on(look, fire, neighbours) { id } else { none })
+  if own.is_empty() { return true }
+
+  ids = Set.of(fire.ids() + own)
+  is_found = after.any(it => {
+    it.support.count(track => track.ids().any(id => ids.has(id))) >= 2
+      and (it.is_confident() or not fire.is_confident())
+      and not it.was_told_apart_from(fire)
+  })
+
+  not is_found and not fire.is_contested()
+}
+
+// A look is on whichever plume it passes closer to. But a lookout who supports the fire has to be
+// giving that bearing again, and is believed if they're within their accuracy of it.
+fn SecondLooks.is_on(self, look: Entry, fire: Fire, neighbours: [Fire]) -> Bool {
+  sighting = look.sighting
+  ray = tracks.ray_of(sighting)
+  miss = ray.angle_off(fire.fix.place)
+  given = fire.support.first_where(track => {
+    track.latest.sighting.is_from(sighting.lookout, sighting.position)
+  })
+
+  if given is some(track) {
+    if not @sweeps.is_second_look(look, track.latest) { return false }
+    if miss <= earth.radians(sighting.accuracy) { return true }
+  } else if not ray.points_at(fire.fix.place) {
+    return false
+  }
+
+  not neighbours.any(it => ray.points_at(it.fix.place) and ray.angle_off(it.fix.place) < miss)
+}
