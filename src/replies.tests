@@ -197,6 +197,17 @@ test "lookouts who give one of two plumes again leave the other's fire where it 
   }
 }
 
+test "other lookouts who later sight one of two plumes don't take in the other's fire" (seed: Int) {
+  var rng = random.new(seed)
+  for _ in 0..50 {
+    day = district.revisit(edit rng)
+    was = day.other_fire() else continue
+    relief =
+      district.sighted(day.plumes[0], 1h, 0.2).map(it => Sighting { ..it, lookout: "relief" })
+    expect fires_in(listed(day.sweep + relief)).any(fire => fire.from_ids() == was.from_ids())
+  }
+}
+
 // The report after one visit to a 300 m burn, and one to a wildfire that's `away` from it, in km.
 fn beside_burn(away: earth.Offset, to_burn: Visit, to_wildfire: Visit) -> printed.Printed {
   centre = km(10.0, 15.0)
