@@ -79,6 +79,7 @@ Hourly rounds, a missed round or a rougher second look all locate the same fire 
 - Fires are considered by fewest doubts, then smallest long error as printed, then latest sighting.
 - A fire isn't listed if each of its `FROM` bearings points at a fire that's already kept: it misses that position by at most twice its accuracy, and has it within sight. It goes under the first such fire, however far apart the times are, and its sightings become `ALSO` lines.
 - It doesn't go under a fire if one post gave the two of them different bearings less than 2 minutes apart, counting repeats and `ALSO` sightings. That lookout saw two plumes. If either of two such plumes could go under a kept fire, the nearer one does.
+- Nor does it go under a fire that's closer to a plume that it was told apart from, even if that plume stays listed or is only an `UNMATCHED` bearing. So a fire may show twice if a false crossing lies between its two positions.
 - Nor does it go under a fire that was behind the lookout for one of its repeats.
 
 `ALSO` sightings don't change the kept fire's position, error, doubts or whom to ask. They do count as times when it was seen, for a burn's hours. The rule doesn't change the unmatched sightings, or the order of the listed fires.

@@ -29,7 +29,7 @@ pub fn check_report(reply: Str, entries: [Entry], register: [Burn]) -> Printed {
     check_ask(fire, entries)
     check_burns(fire, register)
     check_burn_order(fire, register)
-    expect not report.fires.any(other => belongs_under(fire, other))
+    expect not report.fires.any(other => belongs_under(fire, other, report))
   }
 
   report
@@ -128,7 +128,7 @@ fn check_ask(fire: PrintedFire, entries: [Entry]) {
 }
 
 // Whether the rule on duplicates plainly puts one fire under the other, even allowing for rounding.
-fn belongs_under(fire: PrintedFire, better: PrintedFire) -> Bool {
+fn belongs_under(fire: PrintedFire, better: PrintedFire, report: Printed) -> Bool {
   (better.doubts.size, better.long_error) < (fire.doubts.size, fire.long_error)
     and fire.from.all(row => {
       latest = row.latest.sighting
@@ -139,6 +139,27 @@ fn belongs_under(fire: PrintedFire, better: PrintedFire) -> Bool {
       points_within(a, better.position, 90.0, slack: -rounding)
         and not better.sightings().any(b => told_apart(a, b))
     })
+    and not may_have_closer_plume(fire, better.position, report)
+}
+
+// Whether the fire was told apart from another fire that's nearer to a place, or from a lone
+// bearing that passes closer to it. A duplicate's position isn't printed, so any may be nearer.
+fn may_have_closer_plume(fire: PrintedFire, place: Position, report: Printed) -> Bool {
+  has_nearer_fire = report.fires.any(other => {
+    is_nearer = metres(other.position, place) < metres(fire.position, place) + 4.0 * rounding
+    rows = if is_nearer { other.from + other.also } else { copy other.also }
+    rows.any(row => any_told_apart(row.sightings(), fire.sightings()))
+  })
+
+  has_nearer_fire or report.unmatched.any(lone => fire.from.any(row => {
+    own_miss = degrees_off(row.latest.sighting, place)
+    any_told_apart(lone.sightings(), row.sightings())
+      and points_within(lone.latest.sighting, place, own_miss, slack: 2.0 * rounding)
+  }))
+}
+
+fn any_told_apart(first: [Sighting], second: [Sighting]) -> Bool {
+  first.any(a => second.any(b => told_apart(a, b)))
 }
 
 fn check_burns(fire: PrintedFire, register: [Burn]) {
@@ -207,9 +228,12 @@ pub fn points_within(
   allowed: F64,
   slack: F64 = rounding,
 ) -> Bool {
-  (distance, bearing) = course(sighting.position, smoke)
-  miss = ((bearing - degrees(sighting.bearing) + 180.0).floor_mod(360.0) - 180.0).abs()
-  miss <= allowed + (slack / distance).to_degrees()
+  degrees_off(sighting, smoke) <= allowed + (slack / metres(sighting.position, smoke)).to_degrees()
+}
+
+fn degrees_off(sighting: Sighting, smoke: Position) -> F64 {
+  (_, bearing) = course(sighting.position, smoke)
+  ((bearing - degrees(sighting.bearing) + 180.0).floor_mod(360.0) - 180.0).abs()
 }
 
 pub fn metres(from: Position, to: Position) -> F64 { course(from, to).0 }

@@ -2,7 +2,7 @@
 // lists that fire once.
 import ./fires { times_under, Fire }
 import ./sighting { SightingId }
-import ./tracks
+import ./tracks { Track }
 
 // `position` is where the fire comes in the report.
 type Listed { position: Int, fire: Fire }
@@ -16,7 +16,7 @@ spec fn none_confirmed(listed: [Listed]) -> Bool {
 }
 
 // Puts each duplicate under the best fire that it could be. The rest keep their order.
-pub fn merge(found: [Fire]) -> List<Fire> {
+pub fn merge(found: [Fire], unmatched: [Track]) -> List<Fire> {
   // No sighting is lost or doubled.
   claim every id: SightingId {
     result.sum(fire => times_under(fire, id)) == found.sum(fire => times_under(fire, id))
@@ -44,7 +44,7 @@ pub fn merge(found: [Fire]) -> List<Fire> {
     invariant if fires.none_confirmed(found) { none_confirmed(kept) and none_confirmed(waiting) }
 
     var best = waiting.remove(at)
-    waiting = absorb_duplicates(edit best.fire, waiting)
+    waiting = absorb_duplicates(edit best.fire, waiting, found, unmatched)
     kept.push(best)
   }
 
@@ -55,7 +55,12 @@ pub fn merge(found: [Fire]) -> List<Fire> {
 // Returns the fires that don't go under this one. Only one of two plumes that were told apart can,
 // so the nearest are tried first. Otherwise this fire could take in its neighbour, and leave its
 // own duplicate listed.
-fn absorb_duplicates(edit kept: Fire, others: [Listed]) -> List<Listed> {
+fn absorb_duplicates(
+  edit kept: Fire,
+  others: [Listed],
+  found: [Fire],
+  unmatched: [Track],
+) -> List<Listed> {
   claim every id: SightingId {
     times_under(kept, id) + times_listed(result, id)
       == times_under(old kept, id) + times_listed(others, id)
@@ -72,7 +77,11 @@ fn absorb_duplicates(edit kept: Fire, others: [Listed]) -> List<Listed> {
         == times_under(old kept, id) + times_listed(nearest_first[..done], id)
     }
 
-    if goes_under(next.fire, kept) { kept.absorb(next.fire) } else { rest.push(next) }
+    if goes_under(next.fire, kept) and not is_other_plume(next.fire, kept, found, unmatched) {
+      kept.absorb(next.fire)
+    } else {
+      rest.push(next)
+    }
   }
 
   rest
@@ -88,4 +97,16 @@ fn goes_under(fire: Fire, kept: Fire) -> Bool {
   fire.support.all(track => track.ray().points_roughly_at(place))
     and not kept.was_told_apart_from(fire)
     and fire.all_sightings(sighting => tracks.faces(sighting, place))  // A repeat may not.
+}
+
+// Whether the kept fire is closer to a plume that this one was told apart from. That plume may not
+// have gone under it, since it may be too sharp to point at it, or only a lone bearing.
+fn is_other_plume(fire: Fire, kept: Fire, found: [Fire], unmatched: [Track]) -> Bool {
+  place = kept.fix.place
+  found.any(other => {
+    other.distance_to(kept) < fire.distance_to(kept) and other.was_told_apart_from(fire)
+  })
+    or unmatched.any(lone => fire.support.any(track => {
+      lone.was_told_apart_from(track) and lone.ray().angle_off(place) < track.ray().angle_off(place)
+    }))
 }

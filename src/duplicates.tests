@@ -90,12 +90,12 @@ test "two plumes don't both go under a later fire" {
 }
 
 test "a fire doesn't go under a later one that's closer to the plume it was told apart from" {
-  other = turned(round(3, 1m, 2), 2)
+  other = round(3, 1m, 1, km(10.4, 15.0))
   later = round(3, 1h, 0.1).map(it => Sighting { ..it, lookout: "relief" })
 
   // That plume is a lone bearing, or a fire that's too sharp to go under the later one.
   expect outline(later + other + round(1, 0m)) == "1 2 3 (), 4 5 6 ()"
-  expect outline(later + other + turned(round(2, 0m, 0.1), 0.3)) == "1 2 3 (), 4 5 6 (), 7 8 ()"
+  expect outline(later + other + round(2, 0m, 0.1, km(9.9, 15.0))) == "1 2 3 (), 4 5 6 (), 7 8 ()"
 }
 
 test "a fire goes under the best one that it could be, and the listed fires keep their order" {

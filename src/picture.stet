@@ -30,7 +30,7 @@ pub fn build(entries: [Entry]) -> Picture {
 
   picture.unmatched.sort_by(track => track.recency())
   picture.fires.sort_by(fire => (fire.doubts.size, -fire.support.size))
-  picture.fires = duplicates.merge(picture.fires)
+  picture.fires = duplicates.merge(picture.fires, picture.unmatched)
   picture
 }
 
