@@ -1000,6 +1000,19 @@ test "nearly parallel bearings aren't confirmed, even with an error under 2 km" 
   })
 }
 
+test "a trail isn't still when its doubtful last fire is beyond the errors" {
+  (second, accuracy, motion) =
+    each((set_a, 1, "unknown"), (set_a, 10, "still"), (set_b, 1, "heading=0 speed=5.3km/h"))
+  with_server(() => {
+    sight(set_a, "14:00")
+    sight(second, "14:15")
+    sight_set("30.6/329.4/-", "14:30", accuracy)
+    expect trail_outline()
+      == "TRAIL age=0min {motion}, FIRE doubtful, "
+        + "ASK camel bearing=280 distance=22.6km, WAS ids=4,5,6, WAS ids=1,2,3"
+  })
+}
+
 // ## Names
 
 // What the first TRAIL line has after its age.
