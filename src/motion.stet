@@ -33,10 +33,17 @@ spec fn shows(from: Fire, to: Fire, motion: Motion) -> Bool {
   }
 }
 
+// The last fire is further from the latest confident one than their errors allow.
+spec fn has_run_on(trail: Trail) -> Bool {
+  trail.fires.last_where(fire => fire.doubts.is_empty()) is some(sure)
+    and is_beyond_errors(sure, trail.last())
+}
+
 // No heading rests on a doubtful fire, or on a distance within the errors. Nor is a fire called
-// still for lack of evidence.
+// still for lack of evidence, or once it has been seen somewhere else.
 pub spec fn is_founded(motion: Motion, trail: Trail) -> Bool {
   opaque
+  if motion is :still and has_run_on(trail) { return false }
   motion is :unknown or any from in trail.fires {
     any to in trail.fires { are_comparable(from, to, trail) and shows(from, to, motion) }
   }
@@ -46,6 +53,7 @@ proof fn founded_on(from: Fire, to: Fire, motion: Motion, trail: Trail) {
   require any fire in trail.fires { identical(fire, from) }
   require any fire in trail.fires { identical(fire, to) }
   require are_comparable(from, to, trail), shows(from, to, motion)
+  require motion is not :still or not has_run_on(trail)
   claim is_founded(motion, trail)
 }
 

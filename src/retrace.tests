@@ -210,5 +210,10 @@ fn Route.motion(self) -> Text {
     }
   }
 
+  if verdict == "still" and not @stops[0].is_confident() {
+    gap = @stops[0].metres_from(recent[0].place())
+    if gap > @stops[0].error() + recent[0].error() { return "unknown" }
+  }
+
   verdict
 }
