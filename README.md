@@ -134,7 +134,7 @@ Trails go by their last fire, with the latest round first and then in that round
 | `ESCAPED` | A confident fire on the trail was inside this burn's circle, with its time in the burn's hours, and the latest confident fire is outside the circle by more than its long error. |
 | `WAS` | An earlier fire, latest first, with the ids of all its sightings. |
 
-Motion uses only the confident fires from at most 90 minutes before the trail's last fire. The latest of those is compared with the ones that are at least 5 minutes older, and it's `unknown` if there are none. `heading` and `speed` go from the most recent that's further from it than their two long errors added. If none is that far, it's `still`, though the fire may have moved by less than that.
+Motion uses only the confident fires from at most 90 minutes before the trail's last fire. The latest of those is compared with the ones that are at least 5 minutes older, and it's `unknown` if there are none. `heading` and `speed` go from the most recent that's further from it than their two long errors added. If none is that far, it's `still`, though the fire may have moved by less than that. But it's `unknown`, and not `still`, if the trail's last fire is doubtful and further from the latest confident one than their two long errors added.
 
 It has four limits:
 - **Bearings can't tell a fire that ran from a new one nearby.** A new fire within 5 km of a trail can continue it. That gives a false heading, and perhaps a false `ESCAPED`, and leaves the old fire as just a `WAS` line though it may still be burning.
@@ -164,7 +164,7 @@ These rules take each fire's time on trust, and that a trail's fires are in time
 - Each fire on a trail is at most 5 km from the one before, and at most 90 minutes later.
 - A fire is confirmed only by an earlier one on its own trail that was confident by itself, within 2 km and 90 minutes. It always is if there's such a fire and its only doubt is `unchecked`. It's given the time of the last such fire, and its position, error and sightings don't change.
 - A confirmed fire wasn't `contested` or `crowded`. It has an error of at most 2 km, and two bearings that are 15° or more from parallel, and more than their two accuracies. It counts as confident in the next three rules.
-- A heading goes between two of its trail's confident fires, which are at least 5 minutes apart, and further apart than their two long errors added. `still` needs two such fires that aren't that far apart. That a moving fire gets a heading at all, which two fires are compared, and the speed are only tested.
+- A heading goes between two of its trail's confident fires, which are at least 5 minutes apart, and further apart than their two long errors added. `still` needs two such fires that aren't that far apart, and the trail's last fire is never that far from its last confident one. That a moving fire gets a heading at all, which two fires are compared, and the speed are only tested.
 - An `ESCAPED` line names a burn that had one of that trail's confident fires inside its circle and hours, and the trail's last confident fire is outside the circle by more than its long error. That each such burn gets its line is only tested.
 - A `BURN` line says `likely` only if the trail's last fire is confident and inside that burn, and every sighting on the trail is within its hours and points at it.
 

@@ -67,6 +67,7 @@ pub fn of_trail(trail: Trail) -> Motion {
   if older.is_empty() { return :unknown }
 
   start = older.last_where(fire => has_moved(fire, latest)) else {
+    if has_doubtful_move(trail) { return :unknown }
     proof founded_on(older[0], latest, :still, trail)
     return :still
   }
@@ -80,4 +81,12 @@ pub fn of_trail(trail: Trail) -> Motion {
 
 fn has_moved(from: Fire, to: Fire) -> Bool {
   from.distance_to(to) > from.fix.precision.long_error() + to.fix.precision.long_error()
+}
+
+// A doubtful last fire gives no heading, but it can show that the fire may not be still.
+fn has_doubtful_move(trail: Trail) -> Bool {
+  claim result == has_run_on(trail)
+
+  trail.fires.last_where(fire => fire.is_confident()) is some(sure)
+    and has_moved(sure, trail.last())
 }

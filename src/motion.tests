@@ -40,6 +40,14 @@ test "a doubtful fire has no part in the motion, wherever it comes" {
   expect motion_of(at(2.0, 0m) + at(0.0, 30m) + doubtful_at(4.0, 1h)) == "180 at 4"
 }
 
+test "a still trail is unknown while its last fire is doubtful, and beyond the two errors" {
+  quiet = at(0.0, 0m) + at(0.0, 15m)
+  rough = sighted(km(10.0, 19.0), 30m, accuracy: 10)[..2]
+  expect motion_of(quiet + doubtful_at(4.0, 30m)) == "unknown"
+  expect motion_of(quiet + rough) == "still"
+  expect motion_of(quiet + doubtful_at(4.0, 30m) + doubtful_at(0.0, 45m)) == "still"
+}
+
 test "the 90 minutes go back from the last fire, even if that's doubtful" {
   moved = at(0.0, 0m) + at(2.0, 30m)
   expect motion_of(moved + doubtful_at(4.5, 90m)) == "0 at 4"
