@@ -112,6 +112,19 @@ test "a sighting stays until it's cleared, and its id isn't used again" {
   })
 }
 
+test "a CLEAR BEFORE that's over 5 minutes ahead is refused, and clears nothing" {
+  with_server(() => {
+    for line in [west, east, north] { _ = send("desk", "SIGHT {line}") }
+    for ahead in [6m, day * 365] {
+      expect say("desk", "CLEAR BEFORE {Clock.now() + ahead}")
+        == "ERR future time: check your clock and time zone"
+      expect say("desk", "SIGHTINGS").starts_with("OK 3\n")
+    }
+
+    expect say("desk", "CLEAR BEFORE {Clock.now() + 4m}") == "OK 3 cleared"
+  })
+}
+
 test "lookouts who report at once are all heard" {
   with_server(() => {
     replies = simulate(only: [], () => {
