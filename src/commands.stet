@@ -15,6 +15,11 @@ pub fn run(edit state: State, command: Command, now: Moment) -> Text {
     }
   }
 
+  // A time that's over 5 minutes ahead clears nothing, and no other time is refused.
+  claim if command is :clear_before(cutoff) {
+    fails == (cutoff > now + 5m) and (succeeds or identical(state, old state))
+  }
+
   // Whatever a lookout sends, it touches no burn, no listed sighting and nobody else on the roster.
   claim if access.speaker(command) is some(own) {
     identical(state.burns, (old state).burns)
