@@ -23,6 +23,7 @@
 17. An acknowledged name survives a power failure.
 18. A fire is only ever confirmed in `TRAILS`, by an earlier one on its own trail that was confident by itself, within 2 km and 90 minutes. It then counts as confident, and not as doubtful, for rules 6 and 16.
 19. A trail is never `still` when its last fire is further from its latest confident one than their two long errors added.
+20. A `CLEAR BEFORE` that's more than 5 minutes ahead of the server's clock removes nothing.
 
 ## Other rules
 - A bearing is within its accuracy of the smoke 19 times in 20.

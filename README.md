@@ -51,7 +51,7 @@ Connect with any line client, such as `nc` or `telnet`, and type the lines marke
 | `SIGHT lookout latitude longitude bearing accuracy time` | Lists a sighting, puts its lookout on duty if there's room, and replies with its id. |
 | `ON lookout latitude longitude accuracy`, `OFF lookout` | Says who is on duty, and so can be asked. A sighting that's timed at or before its lookout's latest `OFF`, by the server's clock, leaves them off duty. That's remembered for the last 200 lookouts to go off. |
 | `BURN name latitude longitude radius starts ends`, `CANCEL name` | Registers or replaces a burn, or removes one. The radius is in metres. |
-| `CLEAR id ...`, `CLEAR BEFORE time` | Takes sightings off the list. Nothing else does. |
+| `CLEAR id ...`, `CLEAR BEFORE time` | Takes sightings off the list. Nothing else does. A time that's more than 5 minutes ahead of the server's clock is refused, as it is for a `SIGHT`. |
 | `REPORT` | Lists the fires, least doubtful first, and then the sightings that match nothing. |
 | `TRAILS [minutes]` | Follows each fire from round to round, with its latest position, heading and names. A round is 1 to 30 whole minutes, and 10 by default. |
 | `NAME name id`, `UNNAME name` | Pins a name to a listed sighting, or removes one. `NAME` replaces that sighting's name, and moves a name that's in use. Clearing a sighting removes its name, so move the name to a later one first. |
@@ -180,6 +180,7 @@ Writing out the motion, the `CONFIRMED` time and a `WAS` line's verdict and ids 
 - The roster never refuses a sighting. A `SIGHT` that's well formed and allowed is refused only for a time over 5 minutes ahead, or when there are 2,000 sightings, or 250 from that lookout. Saving it can still fail.
 - An `OFF` that succeeds is remembered, and while it is, no sighting from that time or earlier puts its lookout back on duty. That the last 200 stay remembered is only tested.
 - No command alters a sighting, and none removes one except a `CLEAR` that covers it.
+- A `CLEAR BEFORE` that's well formed and allowed is refused just when its time is over 5 minutes ahead, and then it changes nothing. Saving it can still fail.
 - A `NAME` that's well formed and allowed is refused just when its sighting isn't listed. Otherwise it names that sighting, though saving can still fail. The name stays until it's replaced, moved or removed, or the sighting is cleared, which always removes it. That a moved name leaves its old sighting, and that `UNNAME` removes one, are only tested.
 
 ## What's checked on every report

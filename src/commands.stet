@@ -85,7 +85,7 @@ pub fn run(edit state: State, command: Command, now: Moment) -> Text {
   match command {
     :sight(sighting) => return "OK {state.add_sighting(sighting, now)}"
     :clear(ids) => state.clear(ids)
-    :clear_before(cutoff) => return "OK {state.clear_before(cutoff)} cleared"
+    :clear_before(cutoff) => return "OK {state.clear_before(cutoff, now)} cleared"
     :on_duty(name, position, accuracy) =>
       state.put_on_duty(Lookout { name, position, accuracy, as_of: now })
     :off_duty(name) => state.stand_down(name, now)

@@ -89,6 +89,10 @@ pub fn Ledger.carry_out(edit self, order: Order, now: Moment) -> Text? {
       @drop_loose_pins()
     }
     :clear_before(quarters) => {
+      if noon + 15m * quarters - now > 5m {
+        return "ERR future time: check your clock and time zone"
+      }
+
       count = @entries.size
       @entries.retain(entry => entry.sighting.seen >= noon + 15m * quarters)
       @drop_loose_pins()

@@ -85,7 +85,9 @@ pub fn State.clear(edit self, ids: [SightingId]) {
 }
 
 // Returns how many it cleared.
-pub fn State.clear_before(edit self, cutoff: Moment) -> Size {
+pub fn State.clear_before(edit self, cutoff: Moment, now: Moment) -> Size {
+  if cutoff > now + max_clock_error { fail Rejection.future }
+
   ids = @sightings.all().keys().filter(id => @sightings.get(id) is some(row) and row.seen < cutoff)
   @clear(ids)
   ids.size

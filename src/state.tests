@@ -152,6 +152,14 @@ test "however full the roster is, it changes as the model does" (room: OfFour, c
   }
 }
 
+test "sightings are cleared as the model does it, whatever the server's clock says" {
+  clock = each(noon, noon + 10m - 1us, noon + 10m, now)
+  var desk = Desk {}
+  desk.give(:sight(Look { tower: 0, steps: 0, smoke: 0, care: 0, slip: 0, when: 0 }), clock)
+  desk.give(:clear_before(1), clock)
+  expect desk.state.entries().is_empty() == (clock >= noon + 10m)
+}
+
 test "names are pinned, moved and removed as the model does it" (orders: List<Order>) {
   var desk = Desk {}
   for at in 0..3 {
