@@ -691,8 +691,8 @@ test "an OFF and a late sighting that arrive at once leave the lookout off duty"
 
 const ask_camel = "  ASK camel bearing=270 distance=22.3km"
 
-fn asks() -> List<Text> {
-  send("desk", "REPORT").lines().filter(line => line.starts_with("  ASK")).map(line => "{line}")
+fn asks(request: Str = "REPORT") -> List<Text> {
+  send("desk", request).lines().filter(line => line.starts_with("  ASK")).map(line => "{line}")
 }
 
 test "after an answer that comes too late, ASK names the lookouts whose fresh bearings settle it" {
@@ -714,6 +714,41 @@ test "a bearing is too old once any sighting is more than 30 minutes later" {
     sight([hope], "14:01")
     sight(["camel -36.90 145.35 90"], clock)
     expect asks() == ["{ask_camel}{ending}"]
+  })
+}
+
+// ## A lookout who has another fire in line
+
+// The second fire is doubtful, and both are due west of camel.
+fn sight_two_in_line() {
+  sight(round, "14:00")
+  sight_set("330.7/294.7/-", "14:00")
+}
+
+test "a lookout who has already given a fire's bearing is passed over for one who can settle it" {
+  with_server(() => {
+    expect send("desk", "ON alex -36.92 145.38 1") == "OK"
+    sight_two_in_line()
+    for request in ["REPORT", "TRAILS"] {
+      expect asks(request) == ["  ASK alex bearing=273 distance=40.2km"]
+    }
+
+    sight(["alex -36.92 145.38 273"], "14:05")
+    expect outline().count("FIRE confident") == 2
+  })
+}
+
+test "if there's nobody else, ASK has the lines on which the lookout gave that bearing" {
+  ask = "  ASK camel bearing=270 distance=37.4km"
+  with_server(() => {
+    sight_two_in_line()
+    expect asks() == ["{ask} given=3"]
+    sight([camel], "14:05")
+    expect asks() == ["{ask} given=6"] and asks("TRAILS") == ["{ask} given=6"]
+
+    sight(round, "15:00")
+    expect asks() == ["{ask} again=hope,ida given=6,9"]
+    expect asks("TRAILS") == ["{ask} again=hope,ida given=6"]
   })
 }
 
