@@ -2,13 +2,19 @@
 // their own geometry, so that they share no mistake with the server.
 import ./burns { Burn }
 import ./earth { Position }
+import ./lookouts { Lookout }
 import ./printed { degrees, Printed, PrintedFire, Row }
 import ./sighting { Entry, Sighting }
 
 // A printed position is rounded, by up to this many metres.
 const rounding = 1.0
 
-pub fn check_report(reply: Str, entries: [Entry], register: [Burn]) -> Printed {
+pub fn check_report(
+  reply: Str,
+  entries: [Entry],
+  register: [Burn],
+  roster: [Lookout] = [],
+) -> Printed {
   report = printed.read_report(reply, entries)
 
   // Every sighting is shown exactly once.
@@ -26,7 +32,8 @@ pub fn check_report(reply: Str, entries: [Entry], register: [Burn]) -> Printed {
     check_times(fire)
     check_plumes(fire)
     check_doubts(fire)
-    check_ask(fire, entries)
+    check_again(fire, entries)
+    check_given(fire, report, roster)
     check_burns(fire, register)
     check_burn_order(fire, register)
     expect not report.fires.any(other => belongs_under(fire, other, report))
@@ -119,12 +126,46 @@ fn cross_well(a: Sighting, b: Sighting) -> Bool {
 }
 
 // ASK names each lookout whose FROM line is over 30 minutes older than the latest sighting of all.
-fn check_ask(fire: PrintedFire, entries: [Entry]) {
+fn check_again(fire: PrintedFire, entries: [Entry]) {
   ending = fire.ask_ending else return
   latest = entries.map(entry => entry.sighting.seen).max() else panic("a fire has sightings")
   stale = fire.from.map(row => row.latest.sighting).filter(it => it.seen + 1_800s < latest)
   names = Set.of(stale.map(it => it.lookout)).keys().sorted()
-  expect ending == if names.is_empty() { "" } else { "again=" + names.join(",") }
+  expect ending.cut_text("given=").0.trim_end()
+    == if names.is_empty() { "" } else { "again=" + names.join(",") }
+}
+
+// Nobody is asked for a bearing that they've given while somebody else could be, and ASK says so if
+// they have.
+fn check_given(fire: PrintedFire, report: Printed, roster: [Lookout]) {
+  (name, ending) = (fire.asked else return, fire.ask_ending else return)
+  asked = roster.first_where(it => it.name == name) else panic("they aren't on duty")
+  shown = ending.cut_text("given=").1.map(ids => ids.split(',').map(printed.whole)) else []
+  expect shown == Set.of(shown).keys().sorted()
+  expect given_by(asked, fire, report, -2.0 * rounding).all(id => shown.has(id))
+  expect shown.all(id => given_by(asked, fire, report, rounding).has(id))
+  if shown.is_empty() { return }
+
+  for other in roster {
+    could_be_asked = 50.0 + rounding <= metres(other.position, fire.position) <= 80_000.0 - rounding
+      and not fire.from.any(row => is_from_post(row, other))
+    expect not could_be_asked or not given_by(other, fire, report, rounding).is_empty()
+  }
+}
+
+// The lookout's lines under other fires that point at this one, if its error were `slack` longer.
+fn given_by(lookout: Lookout, fire: PrintedFire, report: Printed, slack: F64) -> List<Int> {
+  rows = report.fires.filter(other => other != fire).flat_map(other => other.from + other.also)
+  radius = max(F64(fire.long_error) + slack, 0.0)
+  rows
+    .filter(row => is_from_post(row, lookout))
+    .filter(row => points_at_circle(row.latest.sighting, fire.position, radius, accuracies: 1.0))
+    .map(row => Int(row.latest.id))
+}
+
+fn is_from_post(row: Row, lookout: Lookout) -> Bool {
+  sighting = row.latest.sighting
+  sighting.lookout == lookout.name and metres(sighting.position, lookout.position) <= 200.0
 }
 
 // Whether the rule on duplicates plainly puts one fire under the other, even allowing for rounding.
@@ -215,11 +256,16 @@ fn looks_like(fire: PrintedFire, burn: Burn, slack: F64) -> Bool {
     and fire.sightings().all(it => points_at_circle(it, burn.centre, radius))
 }
 
-pub fn points_at_circle(sighting: Sighting, centre: Position, radius: F64) -> Bool {
+pub fn points_at_circle(
+  sighting: Sighting,
+  centre: Position,
+  radius: F64,
+  accuracies: F64 = 0.5,
+) -> Bool {
   distance = metres(sighting.position, centre)
   if distance <= radius { return true }
   half_span = (radius / distance).asin().to_degrees()
-  points_within(sighting, centre, half_span + degrees(sighting.accuracy) / 2.0, slack: 0.0)
+  points_within(sighting, centre, half_span + accuracies * degrees(sighting.accuracy), slack: 0.0)
 }
 
 pub fn points_within(

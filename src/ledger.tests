@@ -121,14 +121,16 @@ fn Ledger.drop_loose_pins(edit self) {
   @pins.retain((_, id) => ids.has(id))
 }
 
-fn Ledger.trails(self) -> Text {
-  roster = @roster.map((name, it) => {
+pub fn Ledger.lookouts(self) -> List<Lookout> {
+  @roster.map((name, it) => {
     Lookout { name, position: it.position, accuracy: it.accuracy, as_of: it.as_of }
   })
+}
 
+fn Ledger.trails(self) -> Text {
   lists = retrace.Lists {
     entries: @entries,
-    roster: roster.sorted_by(it => it.name[..]),
+    roster: @lookouts().sorted_by(it => it.name[..]),
     register: @register.values().sorted_by(it => it.name[..]),
     names: Map.of_pairs(@pins.map((name, id) => (SightingId(id), name))),
   }

@@ -345,7 +345,7 @@ fn Office.give(edit self, connection: OfFour, order: Order) {
   } else if @ledger.carry_out(order, Clock.now()) is some(expected) {
     expect reply == expected
   } else {
-    _ = audit.check_report(reply, @ledger.entries, @ledger.register.values())
+    _ = audit.check_report(reply, @ledger.entries, @ledger.register.values(), @ledger.lookouts())
   }
 }
 

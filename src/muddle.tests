@@ -64,6 +64,15 @@ pub fn roster() -> List<Lookout> {
   [Lookout { name: "spare", position: km(20.0, 30.0), accuracy: 1, as_of: noon }]
 }
 
+// Each tower is on duty where its last look in the list was taken, and the spare on some days.
+pub fn Muddle.roster(self) -> List<Lookout> {
+  on_duty = Map.of(@looks, look => (look.tower, look.sighting())).values().map(it => {
+    Lookout { name: it.lookout, position: it.position, accuracy: it.accuracy, as_of: it.seen }
+  })
+
+  if @looks.size % 2 == 0 { roster() + on_duty } else { on_duty }
+}
+
 // Drawn lists are mostly short, so this makes a fuller one. It often keeps to the first few values
 // of a choice, as on a day with one smoke or one sweep.
 pub fn busy(seed: Int) -> Muddle {

@@ -16,6 +16,7 @@ pub data PrintedFire {
   rivals: List<Position> = [],
   burns: List<(Text, Text)> = [],  // Each burn's name, and the word after it.
   has_advice: Bool = false,
+  asked: Text? = none,
   ask_ending: Text? = none,  // What an ASK line has after its distance.
 }
 
@@ -64,8 +65,9 @@ fn PrintedFire.add_line(edit self, words: [Str], entries: [Entry]) {
     ["DOUBT", name, ..] => @doubts.push(name.trim_suffix(":"))
     ["OR", north, east, ..] => @rivals.push(position(north, east))
     ["BURN", name, word] => @burns.push((name, word))
-    ["ASK", _, _, _, ..] => {
+    ["ASK", name, _, _, ..] => {
       @has_advice = true
+      @asked = name
       @ask_ending = words[4..].join(" ")
     }
     ["UNSETTLED", ..] => {
@@ -99,7 +101,7 @@ fn position(north: Str, east: Str) -> Position {
   Position { latitude: decimal(north), longitude: decimal(east) }
 }
 
-fn whole(word: Str) -> Int { word.to_int() else panic("it's a whole number") }
+pub fn whole(word: Str) -> Int { word.to_int() else panic("it's a whole number") }
 fn decimal(word: Str) -> F64 { word.to_float() else panic("it's a number") }
 pub fn degrees(angle: Degrees) -> F64 { F64(angle.units) / 100.0 }
 pub fn utc(moment: Moment) -> Text { "{moment}".replace(".000Z", "Z") }

@@ -7,12 +7,17 @@ import ./printed { PrintedFire }
 import ./sighting { Accuracy, Sighting }
 
 fn report_on(day: Muddle, register: [Burn]) -> Text {
-  report(day.entries(), muddle.roster(), register)
+  report(day.entries(), day.roster(), register)
 }
 
 test "a printed report keeps the rules" (drawn: Muddle, seed: Int) {
   for day in [drawn, muddle.busy(seed)] {
-    _ = audit.check_report(report_on(day, day.register()), day.entries(), day.register())
+    _ = audit.check_report(
+      report_on(day, day.register()),
+      day.entries(),
+      day.register(),
+      day.roster(),
+    )
   }
 }
 
@@ -20,12 +25,12 @@ test "printed reports on busy days keep the rules, and have every kind of line" 
   kinds: List<Text> = [
     "FIRE confident", "  ALSO", "repeats=", "DOUBT parallel", "DOUBT unchecked", "DOUBT vague",
     "DOUBT contested", " burn=", " likely", " possible", " out-of-hours", "  ASK", " again=",
-    "UNMATCHED",
+    " given=", "UNMATCHED",
   ]
   replies = List.filled_by(1_000, seed => {
     day = muddle.busy(seed)
     reply = report_on(day, day.register())
-    _ = audit.check_report(reply, day.entries(), day.register())
+    _ = audit.check_report(reply, day.entries(), day.register(), day.roster())
     reply
   })
 

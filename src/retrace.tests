@@ -168,10 +168,12 @@ fn Lists.section_of(self, route: Route) -> Section {
 }
 
 fn Stop.advice(self, now: Moment) -> Text {
-  line = @section.lines[@section.lines.size - 1].cut_text(" again=").0
+  in_round = @section.lines[@section.lines.size - 1]
+  (opening, given) = in_round.cut_text(" given=")
   stale = @fire.support.map(track => track.latest.sighting).filter(it => it.seen + 30m < now)
-  if stale.is_empty() or not line.starts_with("  ASK") { return line }
-  "{line} again=" + Set.of(stale.map(it => it.lookout)).keys().sorted().join(",")
+  if stale.is_empty() or not in_round.starts_with("  ASK") { return in_round }
+  again = Set.of(stale.map(it => it.lookout)).keys().sorted().join(",")
+  "{opening.cut_text(" again=").0} again={again}" + (given.map(ids => " given={ids}") else "")
 }
 
 fn Route.burn_lines(self, register: [Burn]) -> List<Text> {

@@ -12,7 +12,7 @@ fn checked_trails(lists: Lists, minutes: Minutes) -> Text {
 
 test "TRAILS replies as the model does" (drawn: Muddle, seed: Int, minutes: Minutes) {
   for day in [drawn, muddle.busy(seed)] {
-    lists = Lists { entries: day.entries(), roster: muddle.roster(), register: day.register() }
+    lists = Lists { entries: day.entries(), roster: day.roster(), register: day.register() }
     for length in [minutes, 1, 30] { _ = checked_trails(lists, length) }
   }
 }
