@@ -41,13 +41,13 @@
 - Bearings so nearly parallel that the error would be over 80 km make no fire, and stay unmatched.
 - A fire is `contested` if the search finds an explanation without it that has odds of better than about 1 to 20, or if its bearings could all be near misses of a stronger fire. An explanation that keeps two of its bearings doesn't count.
 - Every fire is `crowded` if the search runs out of its budget, which took 500 to 900 different bearings in one district when it was tried.
-- The lookout to ask is the one with the fewest rival places in line, then the fewest doubts left, then the fewest other listed fires in line, and then the smallest ellipse. There's no map of the terrain, so they may have a ridge in the way.
+- Of the lookouts who haven't already given the bearing, or of them all if they all have, the one to ask has the fewest rival places in line, then the fewest doubts left, then the fewest other listed fires in line, and then the smallest ellipse. There's no map of the terrain, so they may have a ridge in the way.
 - For `again=`, a `FROM` line's time is in whole seconds, as it's printed, and the latest sighting's is exact. In its order, hyphens come before digits, and digits before letters, so `t10` is before `t2`.
 - Of two duplicates that tie on doubts, error and time, the one that would be listed first is kept.
 - A fire shows at most three rival places, and a lone bearing its three nearest burns.
 - A trail confirms a fire only if `unchecked` is its one doubt. A `CONFIRMED` line has the time of the latest fire that confirms it, which needn't be the latest confident one.
 - `TRAILS` works from exact times, positions and errors, and not from the rounded ones that it prints. So two pairs tie only if their distances are exactly equal. A trail's or a fire's lowest id is that of all its sightings, with repeats and `ALSO` sightings.
-- In `TRAILS`, the other fires that count in choosing whom to ask are those of the last fire's round.
+- In `TRAILS`, the other fires that count in choosing whom to ask, and for `given=`, are those of the last fire's round.
 - `names=` and `ESCAPED` lines have the same alphabetical order as `again=`.
 - An `OFF` for someone who isn't on duty is refused, and isn't remembered.
 - A sighting more than 5 minutes ahead of the server's clock is refused.

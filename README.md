@@ -70,7 +70,9 @@ A reply is `OK …` or `ERR` and a reason, and a listing is `OK n` and then n li
 | `DOUBT` | Why a fire isn't confident: `parallel`, `unchecked`, `vague`, `contested` or `crowded`, with a few words on it. |
 | `OR` | Another place that a contested fire's bearings may be pointing at, with `burn=` if a burn covers it. |
 | `BURN` | `likely` for a confident fire inside a burn that all its sightings point at, `possible` if the ellipse or a lone bearing reaches one, and `out-of-hours` if the fire was seen before or after the burn's time. A fire has at most three, chosen and listed in that order, and then by nearest. |
-| `ASK`, `UNSETTLED` | The lookout who could best settle the doubt, and where to look, or that there's nobody. `again=` names the lookouts who need to take fresh bearings too, since their `FROM` lines are over 30 minutes older than the latest sighting on the list. |
+| `ASK`, `UNSETTLED` | The lookout who could best settle the doubt, and where to look, or that there's nobody. `again=` names the lookouts who need to take fresh bearings too, since their `FROM` lines are over 30 minutes older than the latest sighting on the list. `given=` comes last, and has the ids of the lines on which this lookout has already given the bearing. |
+
+A lookout has already given a fire's bearing if they have a `FROM` or `ALSO` line under another listed fire, from their present post, that points at this one. That means that it misses the circle of this fire's long error by at most its own accuracy, or was taken inside it. They're asked only if everyone who could be asked has given it. The same bearing again won't help, since it only goes under the other fire. So on `given=`, put someone on duty who has another view, or have that lookout move.
 
 A crew right beside a fire may stay `UNMATCHED`, and may even be asked to look another way. That happens if the fire's best position is behind them or under 50 m ahead, which was 1 time in 8 at 200 m, and hardly ever at 500 m.
 
@@ -191,7 +193,7 @@ The search that groups the bearings isn't proved. Each fire that it finds, and e
 - It never has two sightings that were told apart, counting repeats and `ALSO` sightings.
 
 ## What's only tested
-Everything else, including the geometry, the ellipses, which bearings are grouped, that a fair repeat is folded, which fires are duplicates, `contested` and `crowded`, the other burn notes and their order, whom to ask and who has to look again, where rounds end, which fire continues which trail, the order of trails and of their fires, `names=`, the rest of each line's wording, reading requests and tokens, that the store is handed each command and the report is handed the saved lists, and that an acknowledged sighting or name survives a power failure.
+Everything else, including the geometry, the ellipses, which bearings are grouped, that a fair repeat is folded, which fires are duplicates, `contested` and `crowded`, the other burn notes and their order, whom to ask, who has to look again and who has already given a bearing, where rounds end, which fire continues which trail, the order of trails and of their fires, `names=`, the rest of each line's wording, reading requests and tokens, that the store is handed each command and the report is handed the saved lists, and that an acknowledged sighting or name survives a power failure.
 
 Reports on drawn input are read back from their text, and held to the rules by code that has its own geometry. `TRAILS` is compared word for word with a slow model, which shares its geometry and the way that one round is located. The whole server is compared with a plain model, on drawn logins, commands and power cuts. That also shows that a fair request is accepted, and that a denial gives nothing away.
 

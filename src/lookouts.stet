@@ -3,27 +3,63 @@ import ./doubts
 import ./earth { Bearing, Place, Position }
 import ./fires { Fire }
 import ./rays { Ray }
-import ./sighting { Accuracy, Entry, Name }
+import ./sighting { Accuracy, Entry, Name, SightingId }
 import ./tracks
 
 // `as_of` is when the lookout was known to be at that position.
 pub data Lookout { name: Name, position: Position, accuracy: Accuracy, as_of: Moment }
 
 // Whom to ask, and where they should look. The distance is in metres. `again` has the lookouts
-// whose bearings are too old to cross with the answer.
-pub data Advice { lookout: Name, bearing: Bearing, distance: F64, again: List<Name> }
+// whose bearings are too old to cross with the answer. `given` has the lines under other fires on
+// which this lookout has already given the bearing.
+pub data Advice {
+  lookout: Name,
+  bearing: Bearing,
+  distance: F64,
+  again: List<Name>,
+  given: List<SightingId>,
+}
 
 // Returns none if nobody else is within sight of the fire.
 pub fn advise(fire: Fire, all_fires: [Fire], on_duty: [Lookout], entries: [Entry]) -> Advice? {
   available = on_duty.filter(lookout => lookout.has_fresh_view_of(fire))
-  best = try available.min_by(lookout => lookout.doubt_left(fire, all_fires))
+  in_line = lines_pointing_at(fire, all_fires)
+
+  // Whoever has given the bearing comes last, since it would only go under the other fire again.
+  best = try available.min_by(lookout => {
+    (not lookout.own_ids(in_line).is_empty(), lookout.doubt_left(fire, all_fires))
+  })
+
   ray = best.ray_to(fire.fix.place)
   Advice {
     lookout: best.name,
     bearing: ray.bearing,
     distance: ray.origin.distance_to(fire.fix.place),
     again: with_old_bearings(fire, entries),
+    given: best.own_ids(in_line).sorted(),
   }
+}
+
+// The other fires' FROM and ALSO lines that miss this one's error by at most their accuracy.
+fn lines_pointing_at(fire: Fire, all_fires: [Fire]) -> List<Entry> {
+  error = fire.fix.precision.long_error()
+  var lines = List<Entry>()
+  for other in all_fires {
+    if other.support[0].latest.id == fire.support[0].latest.id { continue }
+    for track in other.support + other.also {
+      ray = track.ray()
+      if ray.angle_outside(fire.fix.place, error) <= earth.radians(ray.accuracy) {
+        lines.push(track.latest)
+      }
+    }
+  }
+
+  lines
+}
+
+// The ids of those that the lookout took from their present post.
+fn Lookout.own_ids(self, lines: [Entry]) -> List<SightingId> {
+  lines.filter(line => line.sighting.is_from(@name, @position)).map(line => line.id)
 }
 
 // A bearing's age goes from its time as it's printed to the latest sighting on the whole list.

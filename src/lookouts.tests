@@ -66,3 +66,38 @@ test "a bearing's age is from the time on its line, which has neither repeats no
   expect again_at(noon + 50m, sightings) == ["b"]
   expect again_at(noon + 50m + 500ms, sightings) == ["a", "b"]
 }
+
+// ## Bearings that were already given
+
+// The lines that `side` has given, when their bearing on a nearer fire is turned so far from
+// `smoke`.
+fn given_when(turn: earth.Degrees, post: Lookout) -> List<Int> {
+  tower = km(-30.0, 20.0)
+  aim = earth.bearing_of(tower.place().bearing_to(smoke.place()) + turn)
+  pair = [sees("a", km(-15.0, 0.0), smoke), sees("b", km(15.0, 0.0), smoke)]
+  nearer = [district.looks("side", tower, aim), district.looks("c", km(-25.0, 15.0), 0)]
+  later = nearer.map(it => Sighting { ..it, seen: noon + 1h })
+  advice(pair[..] + later, [post])?.given.map(id => Int(id)) else panic("side is asked")
+}
+
+// From there, the circle of the fire's long error reaches 1.2° to either side.
+test "a line is given if it misses the fire's error by at most its own accuracy" {
+  rough = on_duty("side", -30.0, 20.0, accuracy: 10)
+  expect given_when(2.1, rough) == [3] and given_when(-2.1, rough) == [3]
+  expect given_when(2.3, rough) == [] and given_when(-2.3, rough) == []
+}
+
+test "a line from another post isn't given" {
+  expect given_when(0, on_duty("side", -30.0, 20.19)) == [3]
+  expect given_when(0, on_duty("side", -30.0, 20.21)) == []
+}
+
+test "a fire's own ALSO line isn't given" {
+  pair = [sees("a", km(-15.0, 0.0), smoke), sees("b", km(15.0, 0.0), smoke)]
+  rough = [
+    sees("side", km(-30.0, 20.0), smoke, 5, noon + 1h),
+    sees("b", km(15.0, 0.0), smoke, 5, noon + 1h),
+  ]
+  expect picture.build(listed(pair[..] + rough)).fires.map(fire => fire.also.size) == [2]
+  expect advice(pair[..] + rough, [on_duty("side", -30.0, 20.0)])?.given == []
+}

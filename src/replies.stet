@@ -86,7 +86,8 @@ fn advice_line(advice: Advice?) -> Text {
   best = advice else return "  UNSETTLED no other lookout on duty is within sight"
   distance = (best.distance / 1_000.0).to_fixed(1)
   again = if best.again.is_empty() { "" } else { " again={best.again.join(",")}" }
-  "  ASK {best.lookout} bearing={whole_degrees(best.bearing)} distance={distance}km{again}"
+  given = if best.given.is_empty() { "" } else { " given={best.given.map(id => "{id}").join(",")}" }
+  "  ASK {best.lookout} bearing={whole_degrees(best.bearing)} distance={distance}km{again}{given}"
 }
 
 pub fn trails(
