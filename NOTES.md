@@ -1,7 +1,7 @@
 # Notes
 
 ## Open questions
-- **Should a trail confirm a `parallel` fire?** Today it doesn't. The ticket on missed rounds rules out only `vague`, `contested` and `crowded` fires, but SPEC.md says that nearly parallel bearings never produce a confident position (rule 3), so such a fire keeps its doubts. It can have an error under 2 km, as when the two lookouts who are left face each other across the smoke. Confirming it would need an exception in SPEC.md.
+None.
 
 ## Rules that must always hold
 1. A bearing supports at most one reported fire.
@@ -39,13 +39,13 @@
 - If a repeated bearing locates a fire that was behind the lookout for one of the earlier sightings, that sighting is listed as unmatched. It then bridges no gap of over 30 minutes, either to another bearing or to an older repeat, which is unmatched too.
 - A fire is `parallel` if no two of its bearings cross at 15° or more, and at more than their two accuracies. It's `unchecked` if no three all cross like that, and `vague` if its error is over 2 km. So two bearings never make a fire that's confident by itself.
 - Bearings so nearly parallel that the error would be over 80 km make no fire, and stay unmatched.
-- A fire is `contested` if the search finds an explanation without it that has odds of better than about 1 to 20, or if its bearings could all be near misses of a stronger fire. An explanation that keeps two of its bearings doesn't count.
+- A fire is `contested` if the search finds an explanation without it that has odds of better than about 1 to 20, or if its bearings could all be near misses of a stronger fire. An explanation counts even if it keeps two of the fire's bearings, so long as it has no fire inside this one's ellipse.
 - Every fire is `crowded` if the search runs out of its budget, which took 500 to 900 different bearings in one district when it was tried.
 - Of the lookouts who haven't already given the bearing, or of them all if they all have, the one to ask has the fewest rival places in line, then the fewest doubts left, then the fewest other listed fires in line, and then the smallest ellipse. There's no map of the terrain, so they may have a ridge in the way.
 - For `again=`, a `FROM` line's time is in whole seconds, as it's printed, and the latest sighting's is exact. In its order, hyphens come before digits, and digits before letters, so `t10` is before `t2`.
 - Of two duplicates that tie on doubts, error and time, the one that would be listed first is kept.
 - A fire shows at most three rival places, and a lone bearing its three nearest burns.
-- A trail confirms a fire only if `unchecked` is its one doubt. A `CONFIRMED` line has the time of the latest fire that confirms it, which needn't be the latest confident one.
+- A trail confirms a fire only if `unchecked` is its one doubt, so it never confirms a `parallel` one. A `CONFIRMED` line has the time of the latest fire that confirms it, which needn't be the latest confident one.
 - `TRAILS` works from exact times, positions and errors, and not from the rounded ones that it prints. So two pairs tie only if their distances are exactly equal. A trail's or a fire's lowest id is that of all its sightings, with repeats and `ALSO` sightings.
 - In `TRAILS`, the other fires that count in choosing whom to ask, and for `given=`, are those of the last fire's round.
 - `names=` and `ESCAPED` lines have the same alphabetical order as `again=`.

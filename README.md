@@ -72,6 +72,8 @@ A reply is `OK …` or `ERR` and a reason, and a listing is `OK n` and then n li
 | `BURN` | `likely` for a confident fire inside a burn that all its sightings point at, `possible` if the ellipse or a lone bearing reaches one, and `out-of-hours` if the fire was seen before or after the burn's time. A fire has at most three, chosen and listed in that order, and then by nearest. |
 | `ASK`, `UNSETTLED` | The lookout who could best settle the doubt, and where to look, or that there's nobody. `again=` names the lookouts who need to take fresh bearings too, since their `FROM` lines are over 30 minutes older than the latest sighting on the list. `given=` comes last, and has the ids of the lines on which this lookout has already given the bearing. |
 
+A fire can be `contested` by a rival that keeps two of its bearings, when that rival is somewhere else. That catches false crossings. But a rough third bearing can cause it even though it agrees, and so hold back a heading or `ESCAPED` in `TRAILS`.
+
 A lookout has already given a fire's bearing if they have a `FROM` or `ALSO` line under another listed fire, from their present post, that points at this one. That means that it misses the circle of this fire's long error by at most its own accuracy, or was taken inside it. They're asked only if everyone who could be asked has given it. The same bearing again won't help, since it only goes under the other fire. So on `given=`, put someone on duty who has another view, or have that lookout move.
 
 A crew right beside a fire may stay `UNMATCHED`, and may even be asked to look another way. That happens if the fire's best position is behind them or under 50 m ahead, which was 1 time in 8 at 200 m, and hardly ever at 500 m.
