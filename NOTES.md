@@ -35,7 +35,7 @@ None.
 - It doesn't replace one of two plumes that the lookout told apart if it's closer to the other, unless the later sweep has a closer bearing on that one.
 - A second look is a later bearing from the same post, within their two accuracies of an earlier one, and not told apart from it. It may be rougher, or any time later. It isn't one if either sweep has a bearing that's a better match for the other sighting, as with repeats.
 - When second looks upset a fire that was told apart, it's held as it's found without them, and so are the fires that they left alone. If it's contested, so are the contested fires that it was told apart from. The other sightings are then grouped afresh.
-- A fire that has had a second look of its own is held only if it wasn't contested, and is no longer found from two of its lookouts, or is no longer confident.
+- A fire is held only if a lookout who told it apart hasn't given it again, and at most one other has. If one has, it's held only if it wasn't contested, and it's no longer found from two of its lookouts or no longer confident.
 - If a repeated bearing locates a fire that was behind the lookout for one of the earlier sightings, that sighting is listed as unmatched. It then bridges no gap of over 30 minutes, either to another bearing or to an older repeat, which is unmatched too.
 - A fire is `parallel` if no two of its bearings cross at 15° or more, and at more than their two accuracies. It's `unchecked` if no three all cross like that, and `vague` if its error is over 2 km. So two bearings never make a fire that's confident by itself.
 - Bearings so nearly parallel that the error would be over 80 km make no fire, and stay unmatched.

@@ -100,6 +100,7 @@ Where a look could be on either plume, it counts for the one that it passes clos
 So one of two plumes can still be lost:
 - **The plumes are within a lookout's accuracy of each other, and that lookout gave only one.** Their bearing on the other then replaces it. With rough first bearings, a look can also pass closer to the wrong plume.
 - **A lookout's first bearing on a plume is new evidence.** It can show that a fire was a false crossing, or seem to, above all if that fire is `contested`.
+- **A fire that two lookouts have given again isn't held,** since it may have moved. Nor is one that's been given again by all who told it apart.
 - **A doubtful fire isn't held if one of its own bearings is a second look,** as when that lookout has earlier given a burn in nearly the same direction. Nor is any fire when the report is `crowded`.
 - **Second looks aren't left out of a round in which a lookout takes up a plume or drops one.** That's from 10 minutes before such a sweep to 2 minutes after it, so the rule does less on a day with many fires.
 

@@ -9,8 +9,12 @@ import ./tracks { sweep_time, Sweeps, Track }
 // A sighting is in the same round as a sweep that comes up to this much later.
 const round_time = 10m
 
-// `late` has those of them that came after the plumes which they may upset.
-pub type SecondLooks { sweeps: Sweeps, all: Set<SightingId>, late: Map<SightingId, Entry> }
+pub type SecondLooks {
+  sweeps: Sweeps,
+  all: Set<SightingId>,
+  late: Map<SightingId, Entry>,  // Those that came after the plumes which they may upset.
+  final: Set<SightingId>,        // Each lookout's last sighting of each plume that they told apart.
+}
 
 // Returns none if there are no late ones.
 pub fn find(entries: [Entry]) -> SecondLooks? {
@@ -39,7 +43,8 @@ pub fn find(entries: [Entry]) -> SecondLooks? {
   })
 
   if late.is_empty() { return none }
-  SecondLooks { sweeps, all, late: Map.of(late, look => (look.id, look)) }
+  final = Set.of(lasts.map(track => track.latest.id))
+  SecondLooks { sweeps, all, late: Map.of(late, look => (look.id, look)), final }
 }
 
 fn is_in_later_sweep(look: Entry, track: Track) -> Bool {
@@ -66,9 +71,10 @@ pub fn SecondLooks.fires_to_hold(self, before: [Fire], after: [Fire]) -> List<Fi
   )
 }
 
-// A doubtful fire that itself rests on a second look may be the very false crossing to be rid of.
+// Some lookout has to have told the fire apart, and left it at that. And a doubtful fire that rests
+// on a second look may be the very false crossing to be rid of.
 fn SecondLooks.protects(self, fire: Fire) -> Bool {
-  @sweeps.any_told_apart(fire.ids())
+  fire.ids().any(id => @final.has(id))
     and (fire.is_confident() or not fire.support.any(track => @all.has_all(Set.of(track.ids()))))
 }
 
@@ -77,15 +83,16 @@ fn is_intact(fire: Fire, after: [Fire]) -> Bool {
   after.any(it => it.doubts.size <= fire.doubts.size and it.ids().sorted() == ids)
 }
 
-// A fire that no late look is on should be intact. Any other may have moved, and only has to be
-// found, and confident if it was. If it was contested, it may even have been shown to be false.
+// A fire that no late look is on should be intact. If one lookout looked at it again, it may have
+// moved, or have been shown to be false if it was contested. Two can locate it afresh.
 fn SecondLooks.upset(self, fire: Fire, before: [Fire], after: [Fire]) -> Bool {
   if is_intact(fire, after) { return false }
   neighbours = (before + after).filter(other => other.was_told_apart_from(fire))
-  own = @late.filter_map((id, look) => if @is_on(look, fire, neighbours) { id } else { none })
+  own = @late.values().filter(look => @is_on(look, fire, neighbours))
   if own.is_empty() { return true }
+  if own.any(look => look.sighting.lookout != own[0].sighting.lookout) { return false }
 
-  ids = Set.of(fire.ids() + own)
+  ids = Set.of(fire.ids() + own.map(look => look.id))
   is_found = after.any(it => {
     it.support.count(track => track.ids().any(id => ids.has(id))) >= 2
       and (it.is_confident() or not fire.is_confident())

@@ -62,3 +62,15 @@ test "repeats that bring a third lookout's bearing within 30 minutes still settl
   expect fire_at(first, sightings) == "[] [5, 6, 7]"
   expect fire_at(other, sightings) == "[unchecked] [3, 4]"
 }
+
+test "a fire that two lookouts follow as it moves isn't held where it was" {
+  moved = km(8.7, 13.7)
+  sightings = look([0, 1, 2], first, 0m, 0.2)
+    + look([2], other, 0m, 0.2)
+    + look([0, 1], other)
+    + look([0, 1], moved, 15m)
+
+  // The third lookout's old bearing now crosses each of the new ones somewhere else.
+  expect fire_at(moved, sightings) == "[unchecked, contested] [7, 8]"
+  expect fire_at(other, sightings) == "none"
+}
