@@ -2,7 +2,7 @@
 # Fills every list of the built server, with a costly mix of sharp and rough bearings. Checks that
 # REPORT and TRAILS still show each sighting once, and that a lookout is heard while each is worked
 # out. Then fills the list again with 1,000 hourly rounds on one smoke, and with 999 rounds that a
-# third tower misses after the first.
+# third tower misses after the first. Last, 330 pairs of plumes each get a rough second look.
 set -e
 trap 'kill "$pid" 2> /dev/null || true' EXIT
 
@@ -96,6 +96,31 @@ echo TRAILS >&3
 read_report 4001 5999
 [ "$(grep -c '^TRAIL' report.txt) $(grep -c ' confident ' report.txt)" = '1 7' ] \
   || fail "the first round doesn't confirm just the six in the next 90 minutes"
+
+echo 'CLEAR BEFORE 2021-01-01T00:00:00Z' >&3
+read -r -t 20 _ <&3
+awk 'BEGIN {
+  for (n = 0; n < 330; n++) {
+    west = 115 + 2 * (n % 20)
+    south = -37 + 2 * int(n / 20)
+    sight("ida", 0, 0, 38.8, 1, "00")
+    sight("hope", 0, 0.2, 321.2, 1, "00")
+    sight("camel", 0.1, 0.35, 270, 1, "00")
+    sight("hope", 0, 0.2, 324.4, 1, "00")
+    sight("camel", 0.1, 0.35, 274.5, 1, "00")
+    sight("ida", 0, 0, 38.8, 2, "15")
+  }
+}
+function sight(name, north, east, bearing, accuracy, minute) {
+  stretch = cos(37 * 0.0174533) / cos(south * 0.0174533)
+  printf "SIGHT %s-%d %.5f %.5f %s %s 2020-01-07T03:%s:00Z\n",
+    name, n % 60, south + north, west + east * stretch, bearing, accuracy, minute
+}' >&3 &
+[ "$(timeout 200 head -n 1980 <&3 | grep -c '^OK')" = 1980 ] || fail 'a sweep was refused'
+echo REPORT >&3
+read_report 6000 7979
+[ "$(grep -c '^FIRE confident' report.txt) $(grep -c '^UNMATCHED.* ida-' report.txt)" = '330 330' ] \
+  || fail "a second look has upset a fire"
 
 kill "$pid"
 wait "$pid"
