@@ -150,7 +150,7 @@ It has four limits:
 ## What's proved
 The proofs are about calls that finish, and take the store's library on trust. Wherever a rule needs a distance or a direction, measuring it is only tested.
 
-None of them says that each real fire is found, or that two close ones are both listed. That's only tested, and REVIEWS.md has cases where one of two close fires drops off the report.
+None of them says that each real fire is found, or that two close ones are both listed. That's only tested, and "Two plumes, and a second look at one" says when one can drop off the report.
 
 Two sightings are "told apart" if one post gave them different bearings less than 2 minutes apart. The rules on that are about those two sightings, and not about later ones of the same plumes.
 
@@ -169,7 +169,7 @@ These rules take each fire's time on trust, and that a trail's fires are in time
 - Each fire on a trail is at most 5 km from the one before, and at most 90 minutes later.
 - A fire is confirmed only by an earlier one on its own trail that was confident by itself, within 2 km and 90 minutes. It always is if there's such a fire and its only doubt is `unchecked`. It's given the time of the last such fire, and its position, error and sightings don't change.
 - A confirmed fire wasn't `contested` or `crowded`. It has an error of at most 2 km, and two bearings that are 15° or more from parallel, and more than their two accuracies. It counts as confident in the next three rules.
-- A heading goes between two of its trail's confident fires, which are at least 5 minutes apart, and further apart than their two long errors added. `still` needs two such fires that aren't that far apart, and the trail's last fire is never that far from its last confident one. That a moving fire gets a heading at all, which two fires are compared, and the speed are only tested.
+- A heading goes between two of its trail's confident fires, which are at least 5 minutes apart, and further apart than their two long errors added. `still` needs two such fires that aren't that far apart. Nor is a trail `still` if its last fire is further from its last confident one than their two long errors added. That a moving fire gets a heading at all, which two fires are compared, and the speed are only tested.
 - An `ESCAPED` line names a burn that had one of that trail's confident fires inside its circle and hours, and the trail's last confident fire is outside the circle by more than its long error. That each such burn gets its line is only tested.
 - A `BURN` line says `likely` only if the trail's last fire is confident and inside that burn, and every sighting on the trail is within its hours and points at it.
 
@@ -196,7 +196,7 @@ The search that groups the bearings isn't proved. Each fire that it finds, and e
 - It never has two sightings that were told apart, counting repeats and `ALSO` sightings.
 
 ## What's only tested
-Everything else, including the geometry, the ellipses, which bearings are grouped, that a fair repeat is folded, which fires are duplicates, `contested` and `crowded`, the other burn notes and their order, whom to ask, who has to look again and who has already given a bearing, where rounds end, which fire continues which trail, the order of trails and of their fires, `names=`, the rest of each line's wording, reading requests and tokens, that the store is handed each command and the report is handed the saved lists, and that an acknowledged sighting or name survives a power failure.
+Everything else, including the geometry, the ellipses, which bearings are grouped, that a fair repeat is folded, which fires are held after a second look, which are duplicates, `contested` and `crowded`, the other burn notes and their order, whom to ask, who has to look again and who has already given a bearing, where rounds end, which fire continues which trail, the order of trails and of their fires, `names=`, the rest of each line's wording, reading requests and tokens, that the store is handed each command and the report is handed the saved lists, and that an acknowledged sighting or name survives a power failure.
 
 Reports on drawn input are read back from their text, and held to the rules by code that has its own geometry. `TRAILS` is compared word for word with a slow model, which shares its geometry and the way that one round is located. The whole server is compared with a plain model, on drawn logins, commands and power cuts. That also shows that a fair request is accepted, and that a denial gives nothing away.
 
@@ -204,10 +204,12 @@ The grouping is a search, and can be wrong, since three bearings do sometimes me
 
 With six lookouts, six fires and four rounds that are 10, 25 or 60 minutes apart, 19 fires in 20 are listed by themselves, and at most 1 confident fire in 50 is false. Up to 1 fire in 10 shows twice, though it hasn't moved, because imperfect bearings don't always meet the rule on duplicates. False doubtful fires build up with the rounds, so clear old sightings.
 
+On drawn days with two plumes and exact bearings, lookouts who give one plume again leave the other's fire where it was, however roughly and however often they do.
+
 With six lookouts and five fires that run at 3 km/h for two hours, sighted every 15 minutes, `REPORT` lists about 25 fires and `TRAILS` about 5. At least 9 fires in 10 get a heading, and 49 headings in 50 are within 30°.
 
 When 10 to 200 lookouts all see one smoke, it's a single confident fire at least 19 times in 20.
 
-A report on 600 bearings takes a second or two, and one on 200 lookouts' bearings on 10 fires takes about 5. The worst full list that was tried, with 250 bearings good to 30° from each of eight lookouts, took about 90.
+A report on 600 bearings takes a second or two, and one on 200 lookouts' bearings on 10 fires takes about 5. The worst full list that was tried, with 250 bearings good to 30° from each of eight lookouts, took about 90. Second looks can take two more searches, unless the report is `crowded`. That added up to a second on the full lists that were tried.
 
 `TRAILS` does a report's work on each round, and took 1 to 9 seconds on the full lists that it was tried on. Its longest reply, with 333 trails that had each escaped 2,000 burns, was 29 MB and took about 210 MB of memory.
