@@ -66,14 +66,7 @@ fn without(entries: [Entry], held: [Fire]) -> List<Entry> {
   }
 
   var rest = copy entries
-  for done, fire in held {
-    invariant every id: SightingId {
-      rest.count(entry => entry.id == id) + held[..done].sum(it => times_under(it, id))
-        == entries.count(entry => entry.id == id)
-    }
-
-    remove_each(edit rest, fire.ids())
-  }
+  for fire in held { remove_each(edit rest, fire.ids()) }
 
   rest
 }
@@ -84,12 +77,7 @@ fn remove_each(edit entries: List<Entry>, ids: [SightingId]) {
       == (old entries).count(entry => entry.id == id)
   }
 
-  for done, next in ids {
-    invariant every id: SightingId {
-      entries.count(entry => entry.id == id) + ids[..done].count(it => it == id)
-        == (old entries).count(entry => entry.id == id)
-    }
-
+  for next in ids {
     entries.remove(entries.find_where(entry => entry.id == next) else panic("it's on the list"))
   }
 }
