@@ -1,7 +1,7 @@
 # Notes
 
 ## Open questions
-None.
+- **Is rule 11 worth slower reports on a busy day?** README.md lists where one of two plumes can still be lost. Some of those are bearings that can't settle it, but two are for speed: no fire is held in a `crowded` report, and second looks aren't left out of a round in which a lookout takes up or drops any plume. Closing the second would take another search for each such round.
 
 ## Rules that must always hold
 1. A bearing supports at most one reported fire.
