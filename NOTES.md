@@ -1,29 +1,15 @@
 # Notes
 
-## Open questions
-- **Is rule 11 worth slower reports on a busy day?** README.md lists where one of two plumes can still be lost. Some of those are bearings that can't settle it, but two are for speed: no fire is held in a `crowded` report, and second looks aren't left out of a round in which a lookout takes up or drops any plume. Closing the second would take another search for each such round.
-
 ## Rules that must always hold
-1. A bearing supports at most one reported fire.
-2. No fire is placed behind a lookout who supports it.
-3. Nearly parallel bearings never produce a confident position, even on a trail.
-4. A sighting that matches nothing stays on the list.
-5. A sighting that was acknowledged is kept until somebody clears it, even through a power failure.
-6. A registered burn never hides a fire, and a doubtful fire is never passed off as a burn.
-7. A fire that's put under another is never also listed.
-8. Every sighting is shown exactly once, and never under a fire that's behind its lookout.
-9. A fire with any sighting outside a burn's hours is never `likely` that burn.
-10. Two plumes that a lookout told apart are never put together: no fire has two different bearings that one post gave less than 2 minutes apart, counting repeats and `ALSO` sightings.
-11. Later bearings that are plainly on one of those two plumes don't take the other off the report.
-12. A fire is never `likely` a burn that one of its sightings doesn't point at.
-13. The roster never causes a sighting to be refused.
-14. Everything that's already saved still opens.
-15. `TRAILS` shows every listed sighting exactly once, and no trail has two plumes that a lookout told apart.
-16. No heading or `ESCAPED` line rests on a doubtful fire, or on a distance within the errors.
-17. An acknowledged name survives a power failure.
-18. A fire is only ever confirmed in `TRAILS`, by an earlier one on its own trail that was confident by itself, within 2 km and 90 minutes. It then counts as confident, and not as doubtful, for rules 6 and 16.
-19. A trail is never `still` when its last fire is further from its latest confident one than their two long errors added.
-20. A `CLEAR BEFORE` that's more than 5 minutes ahead of the server's clock removes nothing.
+1. `REPORT` and `TRAILS` show every listed sighting exactly once, and never under a fire that's behind its lookout. So a bearing supports at most one fire, a fire that's put under another is never also listed, and a sighting that matches nothing stays on the list.
+2. Nearly parallel bearings never produce a confident position, even on a trail.
+3. A registered burn never hides a fire. A fire is never `likely` a burn if it's doubtful, or if any of its sightings is outside that burn's hours or doesn't point at it.
+4. Two plumes that a lookout told apart are never put together. No fire or trail has two different bearings that one post gave less than 2 minutes apart, counting repeats and `ALSO` sightings.
+5. Later bearings that are plainly on one of those two plumes don't take the other off the report. This rule has limits, which README.md lists under "Two plumes, and a second look at one".
+6. No heading or `ESCAPED` line rests on a doubtful fire, or on a distance within the errors. Nor is a trail `still` when its last fire is further from its latest confident one than their two long errors added.
+7. A fire is only ever confirmed in `TRAILS`, by an earlier one on its own trail that was confident by itself, within 2 km and 90 minutes. It then counts as confident, and not as doubtful, for rules 3 and 6.
+8. Acknowledged sightings and names survive a power failure, and saved data opens after an upgrade. A sighting is kept until somebody clears it, and a `CLEAR BEFORE` that's more than 5 minutes ahead of the server's clock removes nothing.
+9. The roster never causes a sighting to be refused.
 
 ## Other rules
 - A bearing is within its accuracy of the smoke 19 times in 20.
