@@ -6,11 +6,12 @@ import server/scenarios {
 import ./audit
 import ./ledger { Ledger, Listing, Order, User }
 import ./muddle { Look, OfFour, Permit }
+import ./scenes/desk {
+  east, fire_a, north, officer_token, outline, say, send, set_a, set_b, set_c, set_d, set_e, sight,
+  stubble, trail_outline, verdicts, west, west_token,
+}
 
 with scenarios
-
-const officer_token = "officer-0123456789"
-const west_token = "west-0123456789abc"
 
 fn with_server(scenario: fn()) {
   scenarios.run(
@@ -24,23 +25,6 @@ fn with_server(scenario: fn()) {
     scenario,
   )
 }
-
-// Sends a request on the named connection, which stays open. Returns the reply, which is empty if
-// there wasn't one.
-fn say(connection: Str, request: Str) -> Text {
-  write_bytes(connection, "{request}\n", 10s).bytes().utf8_lossy().trim_end()
-}
-
-// The same, as the duty officer.
-fn send(connection: Str, request: Str) -> Text {
-  _ = say(connection, "LOGIN OFFICER {officer_token}")
-  say(connection, request)
-}
-
-// Three bearings on a fire at -36.9 145.1.
-const west = "west -37.00000 145.00000 38.78 1 2020-01-07T03:00:00Z"
-const east = "east -37.00000 145.20000 321.22 1 2020-01-07T03:01:00Z"
-const north = "north -36.80000 145.10000 180 1 2020-01-07T03:02:00Z"
 
 test "a sighting is listed once, however often it's sent, and survives a power failure" {
   with_server(() => {
@@ -406,38 +390,10 @@ test "each user may do just what the model allows, whoever was logged in before"
 
 // ## One smoke that's sighted in several rounds
 
-// A lookout's post, and their bearing on a fire at -36.9 145.1.
-const ida = "ida -37.00 145.00 38.8"
-const hope = "hope -37.00 145.20 321.2"
-const camel = "camel -36.90 145.35 270"
-const round = [ida, hope, camel]
-const round_fire = "FIRE confident -36.89996 145.10000 error=279x276m axis=179"
-
-fn sight(bearings: [Str], clock: Str, accuracy: Int = 1) {
-  for bearing in bearings {
-    reply = send("desk", "SIGHT {bearing} {accuracy} 2027-01-07T{clock}:00+11:00")
-    expect reply.starts_with("OK")
-  }
-}
-
-// The report on one line, with each sighting cut down to its id and its repeats.
-fn outline() -> Text {
-  lines = send("desk", "REPORT").lines()[1..].map(line => {
-    words = line.words().list()
-    match words[0] {
-      "FROM" | "ALSO" | "UNMATCHED" => (words[..2] + words[8..]).join(" ")
-      "DOUBT" | "ASK" => "{words[0]} {words[1].trim_suffix(":")}"
-      else => words.join(" ")
-    }
-  })
-
-  lines.join(", ")
-}
-
 test "a rougher second round is shown under the fire of the first" {
   with_server(() => {
-    sight(round, "14:00")
-    sight(round, "14:10", accuracy: 2)
+    sight(set_a, "14:00")
+    sight(set_a, "14:10", accuracy: 2)
     expect send("desk", "REPORT") == """
       OK 7
       FIRE confident -36.89995 145.10000 error=279x276m axis=179
@@ -453,20 +409,20 @@ test "a rougher second round is shown under the fire of the first" {
 
 test "lookouts who miss a round don't make a second fire" {
   with_server(() => {
-    sight(round, "14:00")
-    sight([camel], "14:20")
-    sight(round, "14:40")
-    expect outline() == "{round_fire}, FROM 5, FROM 6, FROM 7 repeats=4,3, ALSO 1, ALSO 2"
+    sight(set_a, "14:00")
+    sight(set_a, "14:20", from: [:camel])
+    sight(set_a, "14:40")
+    expect outline() == "{fire_a}, FROM 5, FROM 6, FROM 7 repeats=4,3, ALSO 1, ALSO 2"
   })
 }
 
 test "hourly rounds make one fire, from the latest round that's still listed" {
   with_server(() => {
-    for clock in ["14:00", "15:00", "16:00"] { sight(round, clock) }
+    for clock in ["14:00", "15:00", "16:00"] { sight(set_a, clock) }
     expect outline()
-      == "{round_fire}, FROM 7, FROM 8, FROM 9, ALSO 4, ALSO 5, ALSO 6, ALSO 1, ALSO 2, ALSO 3"
+      == "{fire_a}, FROM 7, FROM 8, FROM 9, ALSO 4, ALSO 5, ALSO 6, ALSO 1, ALSO 2, ALSO 3"
     expect send("desk", "CLEAR 7 8 9") == "OK"
-    expect outline() == "{round_fire}, FROM 4, FROM 5, FROM 6, ALSO 1, ALSO 2, ALSO 3"
+    expect outline() == "{fire_a}, FROM 4, FROM 5, FROM 6, ALSO 1, ALSO 2, ALSO 3"
   })
 }
 
@@ -474,20 +430,20 @@ test "a fire that's seen again after a burn's hours is no longer likely that bur
   with_server(() => {
     hours = "2027-01-07T09:00:00+11:00 2027-01-07T17:00:00+11:00"
     expect send("desk", "BURN stubble -36.90 145.10 500 {hours}") == "OK"
-    sight(round, "14:00")
-    expect outline() == "{round_fire}, FROM 1, FROM 2, FROM 3, BURN stubble likely"
-    sight([ida, hope], "18:00")
+    sight(set_a, "14:00")
+    expect outline() == "{fire_a}, FROM 1, FROM 2, FROM 3, BURN stubble likely"
+    sight(set_a, "18:00", from: [:ida, :hope])
     expect outline()
-      == "{round_fire}, FROM 1, FROM 2, FROM 3, ALSO 4, ALSO 5, BURN stubble out-of-hours"
+      == "{fire_a}, FROM 1, FROM 2, FROM 3, ALSO 4, ALSO 5, BURN stubble out-of-hours"
   })
 }
 
 test "two close plumes that the lookouts told apart stay two fires" {
   with_server(() => {
-    sight(round, "14:00")
-    sight(["ida -37.00 145.00 39.8", "hope -37.00 145.20 322.2"], "14:01")
+    sight(set_a, "14:00")
+    sight("39.8/322.2/-", "14:01")
     expect outline()
-      == "{round_fire}, FROM 1, FROM 2, FROM 3, "
+      == "{fire_a}, FROM 1, FROM 2, FROM 3, "
         + "FIRE doubtful -36.90012 145.10357 error=344x276m axis=177, FROM 4, FROM 5, "
         + "DOUBT unchecked, ASK camel"
   })
@@ -495,11 +451,11 @@ test "two close plumes that the lookouts told apart stay two fires" {
 
 test "a later fire elsewhere is listed, and a lone later bearing stays unmatched" {
   with_server(() => {
-    sight(round, "14:00")
-    sight(["ida -37.00 145.00 28.2", "hope -37.00 145.20 331.8"], "15:00")
-    sight([camel], "17:00")
+    sight(set_a, "14:00")
+    sight(set_d, "15:00", from: [:ida, :hope])
+    sight(set_a, "17:00", from: [:camel])
     expect outline()
-      == "{round_fire}, FROM 1, FROM 2, FROM 3, "
+      == "{fire_a}, FROM 1, FROM 2, FROM 3, "
         + "FIRE doubtful -36.85008 145.10000 error=605x324m axis=0, FROM 4, FROM 5, "
         + "DOUBT unchecked, ASK camel, UNMATCHED 6"
   })
@@ -507,8 +463,8 @@ test "a later fire elsewhere is listed, and a lone later bearing stays unmatched
 
 test "two doubtful crossings of one smoke make one fire, which is no less doubtful" {
   with_server(() => {
-    sight([ida, hope], "14:00")
-    sight([ida, camel], "15:00")
+    sight(set_a, "14:00", from: [:ida, :hope])
+    sight(set_a, "15:00", from: [:ida, :camel])
     expect outline()
       == "FIRE doubtful -36.90007 145.10000 error=344x276m axis=0, "
         + "FROM 1, FROM 2, ALSO 3, ALSO 4, DOUBT unchecked, ASK camel"
@@ -517,20 +473,13 @@ test "two doubtful crossings of one smoke make one fire, which is no less doubtf
 
 // ## Two close plumes, of which only one is sighted again
 
-// The same lookouts' bearings on a second fire, 1 km north of the first.
-const northern_round = [
-  "ida -37.00 145.00 36.4",
-  "hope -37.00 145.20 323.6",
-  "camel -36.90 145.35 272.5",
-]
-
 test "a repeat of a burn's smoke doesn't swallow the wildfire that was sighted just after it" {
   with_server(() => {
     hours = "2027-01-07T09:00:00+11:00 2027-01-07T17:00:00+11:00"
     expect send("desk", "BURN stubble -36.90 145.10 200 {hours}") == "OK"
-    sight(round, "14:00", accuracy: 2)
-    sight(northern_round, "14:01", accuracy: 2)
-    sight(round, "14:10", accuracy: 2)
+    sight(set_a, "14:00", accuracy: 2)
+    sight(set_e, "14:01", accuracy: 2)
+    sight(set_a, "14:10", accuracy: 2)
     expect outline()
       == "FIRE confident -36.89996 145.10000 error=558x552m axis=179, "
         + "FROM 7 repeats=1, FROM 8 repeats=2, FROM 9 repeats=3, BURN stubble likely, "
@@ -540,9 +489,9 @@ test "a repeat of a burn's smoke doesn't swallow the wildfire that was sighted j
 
 test "a fire that's sighted again an hour later takes in its own duplicate, and not its neighbour" {
   with_server(() => {
-    sight(round, "14:00", accuracy: 2)
-    sight(northern_round, "14:01", accuracy: 2)
-    sight(northern_round, "15:00")
+    sight(set_a, "14:00", accuracy: 2)
+    sight(set_e, "14:01", accuracy: 2)
+    sight(set_e, "15:00")
     expect outline()
       == "FIRE confident -36.89100 145.10000 error=299x282m axis=172, "
         + "FROM 7, FROM 8, FROM 9, ALSO 4, ALSO 5, ALSO 6, "
@@ -552,31 +501,22 @@ test "a fire that's sighted again an hour later takes in its own duplicate, and 
 
 // ## A wildfire beside a burn, which no lookout told apart from it
 
-// The same lookouts' bearings on a fire 1.3 km north of the first.
-const wildfire_round = [
-  "ida -37.00 145.00 35.7",
-  "hope -37.00 145.20 324.3",
-  "camel -36.90 145.35 273.4",
-]
-
-const stubble = "BURN stubble -36.90 145.10 300 2027-01-07T00:00:00Z 2027-01-07T08:00:00Z"
-
 test "a fire is only possibly a burn once a wildfire's sightings are its ALSO lines" {
   with_server(() => {
     expect send("desk", stubble) == "OK"
-    sight(round, "14:00")
-    expect outline() == "{round_fire}, FROM 1, FROM 2, FROM 3, BURN stubble likely"
-    sight(wildfire_round, "16:00", accuracy: 2)
+    sight(set_a, "14:00")
+    expect outline() == "{fire_a}, FROM 1, FROM 2, FROM 3, BURN stubble likely"
+    sight(set_b, "16:00", accuracy: 2)
     expect outline()
-      == "{round_fire}, FROM 1, FROM 2, FROM 3, ALSO 4, ALSO 5, ALSO 6, BURN stubble possible"
+      == "{fire_a}, FROM 1, FROM 2, FROM 3, ALSO 4, ALSO 5, ALSO 6, BURN stubble possible"
   })
 }
 
 test "a fire is only possibly a burn once a wildfire's sightings are its repeats" {
   with_server(() => {
     expect send("desk", stubble) == "OK"
-    sight(wildfire_round, "13:57", accuracy: 2)
-    sight(round, "14:00", accuracy: 2)
+    sight(set_b, "13:57", accuracy: 2)
+    sight(set_a, "14:00", accuracy: 2)
     expect outline()
       == "FIRE confident -36.89996 145.10000 error=558x552m axis=179, "
         + "FROM 4 repeats=1, FROM 5 repeats=2, FROM 6 repeats=3, BURN stubble possible"
@@ -589,25 +529,14 @@ test "a sighting may miss a likely burn by half its accuracy, and no more" {
     each(("36.7", "likely"), ("36.58", "likely"), ("36.56", "possible"), ("36.4", "possible"))
   with_server(() => {
     expect send("desk", stubble) == "OK"
-    sight(round, "14:00")
-    sight(["ida -37.00 145.00 {bearing}", hope, camel], "16:00", accuracy: 2)
+    sight(set_a, "14:00")
+    sight("{bearing}/321.2/270", "16:00", accuracy: 2)
     expect outline()
-      == "{round_fire}, FROM 1, FROM 2, FROM 3, ALSO 4, ALSO 5, ALSO 6, BURN stubble {word}"
+      == "{fire_a}, FROM 1, FROM 2, FROM 3, ALSO 4, ALSO 5, ALSO 6, BURN stubble {word}"
   })
 }
 
 // ## Second looks at one of two plumes
-
-// The same lookouts' bearings, with a dash for one who gives none.
-fn bearings(set: Str) -> List<Text> {
-  posts = ["ida -37.00 145.00", "hope -37.00 145.20", "camel -36.90 145.35"]
-  given = set.split('/').list()
-  [0, 1, 2].filter(at => given[at] != "-").map(at => "{posts[at]} {given[at]}")
-}
-
-fn sight_set(set: Str, clock: Str, accuracy: Int = 1) {
-  for bearing in bearings(set) { sight([bearing], clock, accuracy) }
-}
 
 test "a wildfire stays on the report when the burn beside it is sighted again" {
   (accuracy, wildfire, place) = each(
@@ -616,10 +545,10 @@ test "a wildfire stays on the report when the burn beside it is sighted again" {
   )
   with_server(() => {
     expect send("desk", stubble) == "OK"
-    sight(round, "14:00", accuracy)
-    sight_set(wildfire, "14:00", accuracy)
-    sight([camel], "14:20", accuracy)
-    sight(round, "14:40", accuracy)
+    sight(set_a, "14:00", accuracy)
+    sight(wildfire, "14:00", accuracy)
+    sight(set_a, "14:20", accuracy, from: [:camel])
+    sight(set_a, "14:40", accuracy)
 
     [_, burn, other] = outline().split_text("FIRE ").list() else panic("there are two fires")
     expect burn.starts_with("confident ") and burn.contains("BURN stubble likely")
@@ -631,14 +560,14 @@ test "a wildfire stays on the report when the burn beside it is sighted again" {
 test "a rougher second look at one fire leaves it and its neighbour as they were" {
   (clock, accuracy) = (each("14:01", "14:15", "14:30"), each(2, 5))
   with_server(() => {
-    sight(round, "14:00")
-    sight_set("-/324.4/274.5", "14:00")
+    sight(set_a, "14:00")
+    sight("-/324.4/274.5", "14:00")
     before = outline()
     expect before.starts_with(
-      "{round_fire}, FROM 1, FROM 2, FROM 3, FIRE doubtful -36.88370 145.09639 "
+      "{fire_a}, FROM 1, FROM 2, FROM 3, FIRE doubtful -36.88370 145.09639 "
     )
 
-    sight([ida], clock, accuracy)
+    sight(set_a, clock, accuracy, from: [:ida])
     expect outline() == "{before}, UNMATCHED 6"
   })
 }
@@ -649,7 +578,7 @@ test "a full roster still lists a new lookout's smoke, and doesn't put them on d
   with_server(() => {
     for tower in 1..=200 { expect send("desk", "ON t{tower} -37 145 1") == "OK" }
     roster = send("desk", "LOOKOUTS")
-    expect send("desk", "SIGHT {ida} 1 2027-01-07T03:00:00Z") == "OK 1"
+    expect send("desk", "SIGHT ida -37 145 38.8 1 2027-01-07T03:00:00Z") == "OK 1"
     expect outline() == "UNMATCHED 1"
     expect send("desk", "LOOKOUTS") == roster and roster.starts_with("OK 200\n")
     expect send("desk", "ON ida -37 145 1") == "ERR full list of lookouts"
@@ -658,14 +587,15 @@ test "a full roster still lists a new lookout's smoke, and doesn't put them on d
 
 test "a sighting from before an OFF leaves its lookout off duty, even after a restart" {
   with_server(() => {
-    expect send("desk", "SIGHT {ida} 1 2027-01-07T03:00:00Z") == "OK 1"
+    expect send("desk", "SIGHT ida -37 145 38.8 1 2027-01-07T03:00:00Z") == "OK 1"
     expect send("desk", "OFF ida") == "OK"
     power_loss()
     start([])
-    expect send("later", "SIGHT {ida} 1 2027-01-07T03:05:00Z") == "OK 2"
+    expect send("later", "SIGHT ida -37 145 38.8 1 2027-01-07T03:05:00Z") == "OK 2"
     expect send("later", "LOOKOUTS") == "OK 0"
 
-    expect send("later", "SIGHT {ida} 1 {Moment.from_ms(checkpoint().at) + 1m}") == "OK 3"
+    expect send("later", "SIGHT ida -37 145 38.8 1 {Moment.from_ms(checkpoint().at) + 1m}")
+      == "OK 3"
     expect send("later", "LOOKOUTS") == "OK 1\nLOOKOUT ida -37.00000 145.00000 1"
   })
 }
@@ -697,22 +627,22 @@ fn asks(request: Str = "REPORT") -> List<Text> {
 
 test "after an answer that comes too late, ASK names the lookouts whose fresh bearings settle it" {
   with_server(() => {
-    sight([ida], "14:00")
-    sight([hope], "14:01")
-    sight([camel], "14:32")
+    sight(set_a, "14:00", from: [:ida])
+    sight(set_a, "14:01", from: [:hope])
+    sight(set_a, "14:32", from: [:camel])
     expect asks() == ["{ask_camel} again=hope,ida"]
 
-    sight([ida, hope], "14:35")
-    expect outline() == "{round_fire}, FROM 4, FROM 5, FROM 3, ALSO 2, ALSO 1"
+    sight(set_a, "14:35", from: [:ida, :hope])
+    expect outline() == "{fire_a}, FROM 4, FROM 5, FROM 3, ALSO 2, ALSO 1"
   })
 }
 
 test "a bearing is too old once any sighting is more than 30 minutes later" {
   (clock, ending) = each(("14:31", " again=ida"), ("14:30", ""))
   with_server(() => {
-    sight([ida], "14:00")
-    sight([hope], "14:01")
-    sight(["camel -36.90 145.35 90"], clock)
+    sight(set_a, "14:00", from: [:ida])
+    sight(set_a, "14:01", from: [:hope])
+    sight("-/-/90", clock)
     expect asks() == ["{ask_camel}{ending}"]
   })
 }
@@ -721,8 +651,8 @@ test "a bearing is too old once any sighting is more than 30 minutes later" {
 
 // The second fire is doubtful, and both are due west of camel.
 fn sight_two_in_line() {
-  sight(round, "14:00")
-  sight_set("330.7/294.7/-", "14:00")
+  sight(set_a, "14:00")
+  sight("330.7/294.7/-", "14:00")
 }
 
 test "a lookout who has already given a fire's bearing is passed over for one who can settle it" {
@@ -733,7 +663,7 @@ test "a lookout who has already given a fire's bearing is passed over for one wh
       expect asks(request) == ["  ASK alex bearing=273 distance=40.2km"]
     }
 
-    sight(["alex -36.92 145.38 273"], "14:05")
+    expect send("desk", "SIGHT alex -36.92 145.38 273 1 2027-01-07T03:05:00Z") == "OK 6"
     expect outline().count("FIRE confident") == 2
   })
 }
@@ -743,10 +673,10 @@ test "if there's nobody else, ASK has the lines on which the lookout gave that b
   with_server(() => {
     sight_two_in_line()
     expect asks() == ["{ask} given=3"]
-    sight([camel], "14:05")
+    sight(set_a, "14:05", from: [:camel])
     expect asks() == ["{ask} given=6"] and asks("TRAILS") == ["{ask} given=6"]
 
-    sight(round, "15:00")
+    sight(set_a, "15:00")
     expect asks() == ["{ask} again=hope,ida given=6,9"]
     expect asks("TRAILS") == ["{ask} again=hope,ida given=6"]
   })
@@ -766,38 +696,14 @@ test "a burn that's in its hours comes before nearer ones that have expired" {
       expect send("desk", "BURN {name} {latitude} 145.10 500 {hours}") == "OK"
     }
 
-    sight(round, "14:00")
+    sight(set_a, "14:00")
     expect outline()
-      == "{round_fire}, FROM 1, FROM 2, FROM 3, "
+      == "{fire_a}, FROM 1, FROM 2, FROM 3, "
         + "BURN today likely, BURN old1 out-of-hours, BURN old2 out-of-hours"
   })
 }
 
 // ## Following fires through the afternoon
-
-// B is 1.3 km north of A, C is 1.8 km east of B, and D is 5.5 km north of A.
-const set_a = round
-const set_b = wildfire_round
-const set_c = ["ida -37.00 145.00 40.8", "hope -37.00 145.20 330.2", "camel -36.90 145.35 273.7"]
-const set_d = ["ida -37.00 145.00 28.2", "hope -37.00 145.20 331.8", "camel -36.90 145.35 283.9"]
-
-// The trails on one line, without their times, positions, doubts and FROM lines.
-fn trail_outline(request: Str = "TRAILS") -> Text {
-  lines = send("desk", request).lines()[1..].filter_map(line => {
-    words = line.words().list()
-    rest = match words[0] {
-      "FROM" | "DOUBT" => return none
-      "TRAIL" => words[2..]
-      "FIRE" => words[1..2]
-      "WAS" => words[5..]
-      else => words[1..]
-    }
-
-    some("{words[0]} {rest.join(" ")}")
-  })
-
-  lines.join(", ")
-}
 
 test "a fire that moves is one trail, whose heading follows the wind" {
   with_server(() => {
@@ -838,8 +744,8 @@ test "a fire that's over 90 minutes later or 5 km away starts a new trail" {
 
 test "a round can split bearings that a longer one crosses" {
   with_server(() => {
-    sight([ida, hope], "14:00")
-    sight([camel], "14:11")
+    sight(set_a, "14:00", from: [:ida, :hope])
+    sight(set_a, "14:11", from: [:camel])
     expect send("desk", "NAME spot 3") == "OK"
     expect trail_outline()
       == "TRAIL age=11min unknown, FIRE doubtful, ASK camel bearing=270 distance=22.3km, "
@@ -852,8 +758,8 @@ test "plumes that a lookout told apart across the end of a round are two trails"
   (clock, ending) =
     each(("14:11", "TRAIL age=1min unknown, FIRE confident"), ("14:12", "WAS ids=1,2,3"))
   with_server(() => {
-    sight([ida, hope], "14:00")
-    sight([camel], "14:10")
+    sight(set_a, "14:00", from: [:ida, :hope])
+    sight(set_a, "14:10", from: [:camel])
     sight(set_b, clock)
     expect trail_outline() == "TRAIL age=0min unknown, FIRE confident, {ending}"
   })
@@ -861,9 +767,9 @@ test "plumes that a lookout told apart across the end of a round are two trails"
 
 test "a trail's age is rounded down, and it and again= go by the whole list" {
   with_server(() => {
-    sight([ida], "14:00")
-    sight([hope], "14:01")
-    expect send("desk", "SIGHT {camel} 1 2027-01-07T03:30:59.9Z") == "OK 3"
+    sight(set_a, "14:00", from: [:ida])
+    sight(set_a, "14:01", from: [:hope])
+    expect send("desk", "SIGHT camel -36.9 145.35 270 1 2027-01-07T03:30:59.9Z") == "OK 3"
     expect trail_outline().starts_with(
       "TRAIL age=29min unknown, FIRE doubtful, ASK camel bearing=270 distance=22.3km again=ida, "
     )
@@ -918,21 +824,10 @@ test "a fire that leaves a burn has escaped it, if it was there in the burn's ho
 
 // ## A tower misses a round
 
-// Each FIRE and WAS line's verdict and each doubt's name, in the order that TRAILS gives them.
-fn verdicts() -> Text {
-  lines = send("desk", "TRAILS").lines().filter_map(line => match line.words().list() {
-    ["FIRE", verdict, ..] | ["WAS", _, verdict, ..] => some(verdict)
-    ["DOUBT", name, ..] => some(name.trim_suffix(":"))
-    else => none
-  })
-
-  lines.join(" ")
-}
-
 test "a known fire that only two towers sight is confirmed in TRAILS, and doubtful in REPORT" {
   with_server(() => {
     sight(set_a, "14:00")
-    sight(set_b[..2], "14:15")
+    sight(set_b, "14:15", from: [:ida, :hope])
     before = send("desk", "REPORT")
     expect send("desk", "TRAILS") == """
       OK 6
@@ -955,8 +850,8 @@ test "a known fire that only two towers sight is confirmed in TRAILS, and doubtf
 test "a confirmed fire doesn't confirm another" {
   with_server(() => {
     sight(set_a, "14:00")
-    sight(set_b[..2], "14:15")
-    sight(set_c[..2], "14:30")
+    sight(set_b, "14:15", from: [:ida, :hope])
+    sight(set_c, "14:30", from: [:ida, :hope])
     expect trail_outline()
       == "TRAIL age=0min heading=0 speed=5.2km/h, FIRE doubtful, "
         + "ASK camel bearing=274 distance=20.5km, WAS ids=4,5, WAS ids=1,2,3"
@@ -973,7 +868,7 @@ test "a fire confirms others for 90 minutes" {
   )
   with_server(() => {
     sight(set_a, "14:00")
-    for time in ["14:45", clock] { sight(set_a[..2], time) }
+    for time in ["14:45", clock] { sight(set_a, time, from: [:ida, :hope]) }
     expect trail_outline() == "TRAIL age=0min {opening}, WAS ids=4,5, WAS ids=1,2,3"
     expect verdicts() == "{verdict} confident confident"
   })
@@ -981,7 +876,7 @@ test "a fire confirms others for 90 minutes" {
 
 test "a later fire doesn't confirm an earlier one" {
   with_server(() => {
-    sight(set_a[..2], "14:00")
+    sight(set_a, "14:00", from: [:ida, :hope])
     sight(set_b, "14:15")
     expect trail_outline() == "TRAIL age=0min unknown, FIRE confident, WAS ids=1,2"
     expect verdicts() == "confident doubtful"
@@ -992,7 +887,7 @@ test "CONFIRMED has the time of the latest fire that confirms it" {
   with_server(() => {
     sight(set_a, "14:00")
     sight(set_b, "14:15")
-    sight(set_b[..2], "14:30")
+    sight(set_b, "14:30", from: [:ida, :hope])
     expect trail_outline()
       == "TRAIL age=0min heading=0 speed=2.6km/h, FIRE confident, "
         + "CONFIRMED 2027-01-07T03:15:00Z, WAS ids=4,5,6, WAS ids=1,2,3"
@@ -1007,7 +902,7 @@ test "a confirmed fire can have escaped a burn, or be likely one" {
   with_server(() => {
     expect send("desk", stubble) == "OK"
     sight(set_a, "14:00")
-    sight(set[..2], "14:15")
+    sight(set, "14:15", from: [:ida, :hope])
     expect trail_outline()
       == "TRAIL age=0min {motion}, FIRE confident, "
         + "CONFIRMED 2027-01-07T03:00:00Z, {note}, WAS ids=1,2,3"
@@ -1017,7 +912,7 @@ test "a confirmed fire can have escaped a burn, or be likely one" {
 test "a contested fire isn't confirmed" {
   with_server(() => {
     sight(set_a, "14:00")
-    sight(set_a[..2] + set_b[..2], "14:15")
+    for set in [set_a, set_b] { sight(set, "14:15", from: [:ida, :hope]) }
     sections = trail_outline().split_text("TRAIL ").list()[1..]
     expect sections.size == 2 and not sections.any(section => section.contains("CONFIRMED"))
     expect verdicts() == "doubtful unchecked contested confident doubtful unchecked contested"
@@ -1027,7 +922,7 @@ test "a contested fire isn't confirmed" {
 test "a vague fire isn't confirmed" {
   with_server(() => {
     sight(set_a, "14:00")
-    sight(set_a[..2], "14:15", accuracy: 10)
+    sight(set_a, "14:15", accuracy: 10, from: [:ida, :hope])
     reply = send("desk", "TRAILS")
     expect reply.contains(" error=3434x2755m ") and not reply.contains("CONFIRMED")
     expect verdicts() == "doubtful unchecked vague confident"
@@ -1039,7 +934,8 @@ test "nearly parallel bearings aren't confirmed, even with an error under 2 km" 
   with_server(() => {
     expect send("desk", stubble) == "OK"
     sight(set_a, "14:00")
-    sight([ida, "truck -36.87 145.145 230.3"], "14:15")
+    sight(set_a, "14:15", from: [:ida])
+    expect send("desk", "SIGHT truck -36.87 145.145 230.3 1 2027-01-07T03:15:00Z") == "OK 5"
     expect send("desk", "TRAILS").contains("-36.89985 145.10022 error=1610x105m")
     expect trail_outline()
       == "TRAIL age=0min unknown, FIRE doubtful, BURN stubble possible, "
@@ -1054,7 +950,7 @@ test "a trail isn't still when its doubtful last fire is beyond the errors" {
   with_server(() => {
     sight(set_a, "14:00")
     sight(second, "14:15")
-    sight_set("30.6/329.4/-", "14:30", accuracy)
+    sight("30.6/329.4/-", "14:30", accuracy)
     expect trail_outline()
       == "TRAIL age=0min {motion}, FIRE doubtful, "
         + "ASK camel bearing=280 distance=22.6km, WAS ids=4,5,6, WAS ids=1,2,3"
@@ -1094,14 +990,14 @@ test "a name survives a power failure, and stays until it's replaced, moved, cle
 test "a name needs the usual form, and a listed sighting" {
   with_server(() => {
     expect send("desk", "NAME ridge 9") == "ERR missing sighting 9"
-    sight([ida], "14:00")
+    sight(set_a, "14:00", from: [:ida])
     expect send("desk", "NAME mt_ida 1") == "ERR bad name: use 1 to 32 letters, digits and hyphens"
   })
 }
 
 test "a repeat's name ends its UNMATCHED line in TRAILS, and no other listing has names" {
   with_server(() => {
-    for clock in ["14:00", "14:05"] { sight([ida], clock) }
+    for clock in ["14:00", "14:05"] { sight(set_a, clock, from: [:ida]) }
     before = ["REPORT", "SIGHTINGS"].map(request => send("desk", request))
     expect send("desk", "NAME gully 1\nNAME spot 2") == "OK\nOK"
     expect send("desk", "TRAILS").ends_with("03:05:00Z repeats=1 names=gully,spot")
@@ -1111,7 +1007,7 @@ test "a repeat's name ends its UNMATCHED line in TRAILS, and no other listing ha
 
 test "whatever fails while a name is moved, it's on one sighting, and the new one if acknowledged" {
   with_server(() => {
-    for clock in ["14:00", "15:00"] { sight([ida], clock) }
+    for clock in ["14:00", "15:00"] { sight(set_a, clock, from: [:ida]) }
     expect send("desk", "NAME ridge 1") == "OK"
     reply = simulate(() => send("desk", "NAME ridge 2"))
     power_loss()
