@@ -1,26 +1,23 @@
 // These tests run the real main on a simulated network, disk and clock.
 import tasks
 import server/scenarios {
-  checkpoint, close, day, move_clock, power_loss, send_sigterm, start, write_bytes,
+  checkpoint, day, move_clock, power_loss, send_sigterm, start, write_bytes,
 }
-import ./audit
-import ./ledger { Ledger, Listing, Order, User }
-import ./muddle { Look, OfFour, Permit }
 import ./scenes/desk {
   east, fire_a, north, officer_token, outline, say, send, set_a, set_b, set_c, set_d, set_e, sight,
-  stubble, trail_outline, verdicts, west, west_token,
+  stubble, token_for, trail_outline, verdicts, west, west_token,
 }
 
 with scenarios
 
-fn with_server(scenario: fn()) {
+pub fn with_server(scenario: fn()) {
   scenarios.run(
     main,
     settings: [
       "--listen",
       "127.0.0.1:8090",
       "OFFICERS=jo:{officer_token}",
-      "LOOKOUTS=West:{west_token},tower-0:{User.tower_0.token()},Tower-1:{User.tower_1.token()}",
+      "LOOKOUTS=West:{west_token},tower-0:{token_for(:tower_0)},Tower-1:{token_for(:tower_1)}",
     ],
     scenario,
   )
@@ -167,44 +164,6 @@ test "a shutdown doesn't wait for an idle client" {
   })
 }
 
-test "a stranger may do nothing, and a lookout may only speak for themselves" {
-  with_server(() => {
-    expect say("tower", "SIGHT {west}").starts_with("ERR denied")
-    expect say("tower", "LOGIN LOOKOUT {west_token}") == "OK"
-    expect say("tower", "SIGHT {west}") == "OK 1"
-    for request in ["OFF west", "ON west -37 145 1"] { expect say("tower", request) == "OK" }
-
-    forbidden: List<Text> = [
-      "SIGHT {east}",
-      "ON east -37 145 1",
-      "OFF east",
-      "CLEAR 1",
-      "CLEAR BEFORE 2021-01-01T00:00:00Z",
-      "BURN b -37 145 500 2020-01-07T00:00:00Z 2020-01-07T08:00:00Z",
-      "CANCEL b",
-      "REPORT",
-      "TRAILS",
-      "NAME ridge 1",
-      "UNNAME ridge",
-      "SIGHTINGS",
-      "LOOKOUTS",
-      "BURNS",
-    ]
-    for request in forbidden {
-      for caller in ["tower", "stranger"] { expect say(caller, request).starts_with("ERR denied") }
-    }
-
-    expect send("desk", "SIGHTINGS") == "OK 1\nSIGHTING 1 {west}"
-  })
-}
-
-test "a lookout's token doesn't make an officer, and a wrong token closes the connection" {
-  with_server(() => {
-    reply = write_bytes("tower", "LOGIN OFFICER {west_token}\nREPORT\n", 10s)
-    expect reply.bytes() == "ERR token not accepted\n" and reply.is_closed()
-  })
-}
-
 test "the server won't start if a lookout has an officer's token" {
   with_server(() => {
     send_sigterm()
@@ -277,114 +236,6 @@ test "a report that's made while sightings arrive and are cleared shows one mome
     expect shown[1] == 1 and shown.all(times => times <= 1)
     expect replies[0].count("FIRE") == if shown.sum() >= 2 { 1 } else { 0 }
     expect replies[0].contains("confident") == (shown.sum() == 3)
-  })
-}
-
-// ## The server against a plain model
-
-fn User.token(self) -> Text {
-  if self is :officer { officer_token } else { "{@name}-0123456789" }
-}
-
-type Step =
-  | orders(connection: OfFour, Orders)
-  | login(connection: OfFour, as_officer: Bool, token_of: User)
-  | hang_up(connection: OfFour)
-  | power_cut
-
-type Orders = List<Order> where it.size <= 8
-type Steps = List<Step> where it.size <= 16
-
-// The model, and who is logged in on each of four connections.
-data Office { ledger: Ledger = Ledger {}, users: [User; 4] = [:nobody; 4] }
-
-fn Office.log_in(edit self, connection: OfFour, as_officer: Bool, user: User) {
-  role = if as_officer { "OFFICER" } else { "LOOKOUT" }
-  reply = write_bytes("line-{connection}", "LOGIN {role} {user.token()}\n", 10s)
-  if user is not :nobody and as_officer == (user is :officer) {
-    expect reply.bytes() == "OK\n"
-    @users[connection] = user
-  } else {
-    expect reply.bytes() == "ERR token not accepted\n" and reply.is_closed()
-    @hang_up(connection)
-  }
-}
-
-fn Office.hang_up(edit self, connection: OfFour) {
-  _ = write_bytes("line-{connection}", "", 1ms)  // A scene can only close one that it has opened.
-  close("line-{connection}")
-  @users[connection] = :nobody
-}
-
-// Each user starts on a connection of their own.
-fn Office.open(edit self) {
-  for connection in 1..4 { @log_in(connection, connection == 3, User.all[connection]) }
-}
-
-// Every reply is compared in full, so a refusal can't give away a token or what's on a list.
-fn Office.give(edit self, connection: OfFour, order: Order) {
-  reply = say("line-{connection}", order.line())
-  if not @users[connection].may_give(order) {
-    expect reply == ledger.denied
-  } else if @ledger.carry_out(order, Clock.now()) is some(expected) {
-    expect reply == expected
-  } else {
-    _ = audit.check_report(reply, @ledger.entries, @ledger.register.values(), @ledger.lookouts())
-  }
-}
-
-fn Office.take_step(edit self, step: Step) {
-  match step {
-    :orders(connection, orders) => for order in orders { @give(connection, order) }
-    :login(connection, as_officer, user) => @log_in(connection, as_officer, user)
-    :hang_up(connection) => @hang_up(connection)
-    :power_cut => {
-      power_loss()
-      start([])
-      for connection in 0..4 { @hang_up(connection) }
-      @open()
-    }
-  }
-}
-
-// The day begins with a few lines from the officer, so that there's something to harm.
-test "whoever sends what, the server replies and saves as the model does" (
-  steps: Steps,
-  seed: Int,
-) {
-  with_server(() => {
-    var office = Office {}
-    office.open()
-    morning = muddle.busy(seed)
-    for look in morning.looks { office.give(3, :sight(look)) }
-    for at, permit in morning.permits { office.give(3, :burn(permit, at % 3)) }
-
-    for step in steps { office.take_step(step) }
-
-    office.log_in(0, true, :officer)
-    for listing in Listing.all { office.give(0, :list(listing)) }
-  })
-}
-
-test "each user may do just what the model allows, whoever was logged in before" {
-  (before, user) = (each(User.tower_1, User.officer), each(User.all))
-  with_server(() => {
-    var office = Office {}
-    office.log_in(0, before is :officer, before)
-    office.log_in(0, user is :officer, user)
-    look = muddle.busy(1).looks[0]
-    for tower in 0..4 {
-      for order in [Order.sight(Look { ..look, tower }), :on(tower), :off(tower)] {
-        office.give(0, order)
-      }
-    }
-
-    burn = Order.burn(Permit { smoke: 0, shift: 0, size: 0, starts: 0, lasts: 0 }, 0)
-    for order in [burn, :cancel(0), :pin(0, 1), :unpin(0), :clear(1), :clear_before(3)] {
-      office.give(0, order)
-    }
-
-    for listing in Listing.all { office.give(0, :list(listing)) }
   })
 }
 

@@ -1,10 +1,15 @@
 // What the scenes share: talking to the server, the lookouts' bearings, and shortened replies.
 import server/scenarios { write_bytes }
+import ../ledger { User }
 
 // ## Talking to the server
 
 pub const officer_token = "officer-0123456789"
 pub const west_token = "west-0123456789abc"
+
+pub fn token_for(user: User) -> Text {
+  if user is :officer { officer_token } else { "{user.name}-0123456789" }
+}
 
 // Sends a request on the named connection, which stays open. Returns the reply, which is empty if
 // there wasn't one.
