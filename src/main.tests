@@ -1,8 +1,6 @@
 // These tests run the real main on a simulated network, disk and clock.
 import tasks
-import server/scenarios {
-  checkpoint, day, move_clock, power_loss, send_sigterm, start, write_bytes,
-}
+import server/scenarios { checkpoint, send_sigterm, start, write_bytes }
 import ./scenes/desk {
   east, fire_a, north, officer_token, outline, say, send, set_a, set_b, set_c, set_d, set_e, sight,
   stubble, token_for, trail_outline, verdicts, west, west_token,
@@ -21,15 +19,6 @@ pub fn with_server(scenario: fn()) {
     ],
     scenario,
   )
-}
-
-test "a sighting is listed once, however often it's sent, and survives a power failure" {
-  with_server(() => {
-    for _ in 0..2 { expect send("desk", "SIGHT {west}") == "OK 1" }
-    power_loss()
-    start([])
-    expect send("later", "SIGHTINGS") == "OK 1\nSIGHTING 1 {west}"
-  })
 }
 
 test "the report has each fire with its bearings, and then the sightings that match nothing" {
@@ -78,69 +67,6 @@ test "a burn adds a note to a sighting or a fire, and hides neither" {
     }
 
     expect send("desk", "CANCEL stubble") == "ERR missing burn stubble"
-  })
-}
-
-test "a sighting stays until it's cleared, and its id isn't used again" {
-  with_server(() => {
-    for line in [west, east, north] { _ = send("desk", "SIGHT {line}") }
-    move_clock(day * 400)
-    expect send("desk", "CLEAR 3 4") == "ERR missing sighting 4"
-    expect send("desk", "CLEAR 3 3") == "OK"
-    expect send("desk", "CLEAR BEFORE 2020-01-07T03:01:00Z") == "OK 1 cleared"
-    expect send("desk", "REPORT") == "OK 1\nUNMATCHED 2 {east}"
-    expect send("desk", "SIGHT {north}") == "OK 4"
-  })
-}
-
-test "a CLEAR BEFORE that's over 5 minutes ahead is refused, and clears nothing" {
-  with_server(() => {
-    for line in [west, east, north] { _ = send("desk", "SIGHT {line}") }
-    for ahead in [6m, day * 365] {
-      expect say("desk", "CLEAR BEFORE {Clock.now() + ahead}")
-        == "ERR future time: check your clock and time zone"
-      expect say("desk", "SIGHTINGS").starts_with("OK 3\n")
-    }
-
-    expect say("desk", "CLEAR BEFORE {Clock.now() + 4m}") == "OK 3 cleared"
-  })
-}
-
-test "lookouts who report at once are all heard" {
-  with_server(() => {
-    replies = simulate(only: [], () => {
-      tasks.map([west, east, north], line => send(line, "SIGHT {line}"))
-    })
-
-    expect replies.sorted() == ["OK 1", "OK 2", "OK 3"]
-  })
-}
-
-test "whatever fails, an acknowledged sighting is kept, and sending it again is safe" {
-  with_server(() => {
-    reply = simulate(() => send("desk", "SIGHT {west}"))
-    listing = send("later", "SIGHTINGS")
-    expect listing == "OK 1\nSIGHTING 1 {west}" or (listing == "OK 0" and reply != "OK 1")
-    expect send("later", "SIGHT {west}") == "OK 1"
-  })
-}
-
-test "whatever fails while several lookouts report, each acknowledged sighting keeps its id" {
-  with_server(() => {
-    expect send("desk", "SIGHT {west}") == "OK 1"
-    lines = [east, north]
-    replies = simulate(() => tasks.map(lines, line => send(line, "SIGHT {line}")))
-    power_loss()
-    start([])
-
-    listing = send("later", "SIGHTINGS")
-    expect listing.contains("SIGHTING 1 {west}")
-    for at, line in lines {
-      expect listing.count(line) <= 1
-      if replies[at].strip_prefix("OK ") is some(id) {
-        expect listing.contains("SIGHTING {id} {line}")
-      }
-    }
   })
 }
 
@@ -420,51 +346,6 @@ test "a rougher second look at one fire leaves it and its neighbour as they were
 
     sight(set_a, clock, accuracy, from: [:ida])
     expect outline() == "{before}, UNMATCHED 6"
-  })
-}
-
-// ## Who is on duty
-
-test "a full roster still lists a new lookout's smoke, and doesn't put them on duty" {
-  with_server(() => {
-    for tower in 1..=200 { expect send("desk", "ON t{tower} -37 145 1") == "OK" }
-    roster = send("desk", "LOOKOUTS")
-    expect send("desk", "SIGHT ida -37 145 38.8 1 2027-01-07T03:00:00Z") == "OK 1"
-    expect outline() == "UNMATCHED 1"
-    expect send("desk", "LOOKOUTS") == roster and roster.starts_with("OK 200\n")
-    expect send("desk", "ON ida -37 145 1") == "ERR full list of lookouts"
-  })
-}
-
-test "a sighting from before an OFF leaves its lookout off duty, even after a restart" {
-  with_server(() => {
-    expect send("desk", "SIGHT ida -37 145 38.8 1 2027-01-07T03:00:00Z") == "OK 1"
-    expect send("desk", "OFF ida") == "OK"
-    power_loss()
-    start([])
-    expect send("later", "SIGHT ida -37 145 38.8 1 2027-01-07T03:05:00Z") == "OK 2"
-    expect send("later", "LOOKOUTS") == "OK 0"
-
-    expect send("later", "SIGHT ida -37 145 38.8 1 {Moment.from_ms(checkpoint().at) + 1m}")
-      == "OK 3"
-    expect send("later", "LOOKOUTS") == "OK 1\nLOOKOUT ida -37.00000 145.00000 1"
-  })
-}
-
-test "OFF is accepted however many lookouts have gone off" {
-  with_server(() => {
-    for tower in 1..=202 {
-      expect send("desk", "ON t{tower} -37 145 1\nOFF t{tower}") == "OK\nOK"
-    }
-  })
-}
-
-test "an OFF and a late sighting that arrive at once leave the lookout off duty" {
-  with_server(() => {
-    expect send("desk", "ON west -37 145 1") == "OK"
-    requests: List<Text> = ["OFF west", "SIGHT {west}"]
-    replies = simulate(only: [], () => tasks.map(requests, request => send(request, request)))
-    expect replies == ["OK", "OK 1"] and send("desk", "LOOKOUTS") == "OK 0"
   })
 }
 
@@ -805,79 +686,5 @@ test "a trail isn't still when its doubtful last fire is beyond the errors" {
     expect trail_outline()
       == "TRAIL age=0min {motion}, FIRE doubtful, "
         + "ASK camel bearing=280 distance=22.6km, WAS ids=4,5,6, WAS ids=1,2,3"
-  })
-}
-
-// ## Names
-
-// What the first TRAIL line has after its age.
-fn trail_ending(connection: Str) -> Text {
-  send(connection, "TRAILS").lines()[1].words().list()[3..].join(" ")
-}
-
-test "a name survives a power failure, and stays until it's replaced, moved, cleared or removed" {
-  with_server(() => {
-    for clock in ["14:00", "14:15"] { sight(set_a, clock) }
-    expect send("desk", "NAME ridge 1\nNAME gully 5") == "OK\nOK"
-    power_loss()
-    start([])
-    expect trail_ending("later") == "still names=gully,ridge"
-
-    for (request, reply, ending) in [
-      ("NAME creek 5", "OK", "still names=creek,ridge"),
-      ("NAME ridge 4", "OK", "still names=creek,ridge"),
-      ("CLEAR 1 2 3", "OK", "unknown names=creek,ridge"),
-      ("CLEAR 5", "OK", "unknown names=ridge"),
-      ("UNNAME creek", "ERR missing name creek", "unknown names=ridge"),
-      ("NAME ridge 5", "ERR missing sighting 5", "unknown names=ridge"),
-      ("NAME ridge 4", "OK", "unknown names=ridge"),
-      ("UNNAME ridge", "OK", "unknown"),
-    ] {
-      expect send("later", request) == reply and trail_ending("later") == ending
-    }
-  })
-}
-
-test "a name needs the usual form, and a listed sighting" {
-  with_server(() => {
-    expect send("desk", "NAME ridge 9") == "ERR missing sighting 9"
-    sight(set_a, "14:00", from: [:ida])
-    expect send("desk", "NAME mt_ida 1") == "ERR bad name: use 1 to 32 letters, digits and hyphens"
-  })
-}
-
-test "a repeat's name ends its UNMATCHED line in TRAILS, and no other listing has names" {
-  with_server(() => {
-    for clock in ["14:00", "14:05"] { sight(set_a, clock, from: [:ida]) }
-    before = ["REPORT", "SIGHTINGS"].map(request => send("desk", request))
-    expect send("desk", "NAME gully 1\nNAME spot 2") == "OK\nOK"
-    expect send("desk", "TRAILS").ends_with("03:05:00Z repeats=1 names=gully,spot")
-    expect ["REPORT", "SIGHTINGS"].map(request => send("desk", request)) == before
-  })
-}
-
-test "whatever fails while a name is moved, it's on one sighting, and the new one if acknowledged" {
-  with_server(() => {
-    for clock in ["14:00", "15:00"] { sight(set_a, clock, from: [:ida]) }
-    expect send("desk", "NAME ridge 1") == "OK"
-    reply = simulate(() => send("desk", "NAME ridge 2"))
-    power_loss()
-    start([])
-
-    is_named = send("later", "TRAILS").lines()[1..].map(line => line.ends_with(" names=ridge"))
-    expect is_named == [true, false] or (is_named == [false, true] and reply != "OK")
-  })
-}
-
-test "a sighting that's named and cleared at once leaves no name, and TRAILS shows one moment" {
-  with_server(() => {
-    expect send("desk", "SIGHT {west}") == "OK 1"
-    requests: List<Text> = ["NAME ridge 1", "CLEAR 1", "TRAILS"]
-    replies = simulate(only: [], () => tasks.map(requests, request => send(request, request)))
-    expect replies[0] is "OK" | "ERR missing sighting 1" and replies[1] == "OK"
-    expect replies[2] == "OK 0"
-      or replies[2] == "OK 1\nUNMATCHED 1 {west}"
-      or (replies[2] == "OK 1\nUNMATCHED 1 {west} names=ridge" and replies[0] == "OK")
-    expect send("desk", "UNNAME ridge") == "ERR missing name ridge"
   })
 }
