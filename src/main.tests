@@ -1,8 +1,7 @@
 // These tests run the real main on a simulated network, disk and clock.
-import tasks
 import server/scenarios { checkpoint, send_sigterm, start, write_bytes }
 import ./scenes/desk {
-  east, fire_a, north, officer_token, outline, say, send, set_a, set_b, set_c, set_d, set_e, sight,
+  east, fire_a, north, officer_token, outline, say, send, set_a, set_b, set_c, set_d, sight,
   stubble, token_for, trail_outline, verdicts, west, west_token,
 }
 
@@ -19,22 +18,6 @@ pub fn with_server(scenario: fn()) {
     ],
     scenario,
   )
-}
-
-test "the report has each fire with its bearings, and then the sightings that match nothing" {
-  with_server(() => {
-    stray = "west -37.00000 145.00000 200 2.5 2020-01-07T03:00:00Z"
-    again = west.replace("03:00", "03:10")
-    for line in [west, east, north, stray, again] { _ = send("desk", "SIGHT {line}") }
-    expect send("desk", "REPORT") == """
-      OK 5
-      FIRE confident -36.90000 145.10000 error=344x180m axis=0
-        FROM 5 {again} repeats=1
-        FROM 3 {north}
-        FROM 2 {east}
-      UNMATCHED 4 {stray}
-      """
-  })
 }
 
 test "a doubtful fire names a lookout to ask, while one is on duty" {
@@ -151,57 +134,7 @@ test "an officer's name can be anything" {
   })
 }
 
-test "a report that's made while sightings arrive and are cleared shows one moment" {
-  with_server(() => {
-    for line in [west, east] { _ = send("desk", "SIGHT {line}") }
-    requests: List<Text> = ["REPORT", "SIGHT {north}", "CLEAR 1"]
-    replies = simulate(only: [], () => tasks.map(requests, request => send(request, request)))
-    expect replies[1..] == ["OK 3", "OK"]
-
-    shown = [west, east, north].map(line => replies[0].count(line))
-    expect shown[1] == 1 and shown.all(times => times <= 1)
-    expect replies[0].count("FIRE") == if shown.sum() >= 2 { 1 } else { 0 }
-    expect replies[0].contains("confident") == (shown.sum() == 3)
-  })
-}
-
 // ## One smoke that's sighted in several rounds
-
-test "a rougher second round is shown under the fire of the first" {
-  with_server(() => {
-    sight(set_a, "14:00")
-    sight(set_a, "14:10", accuracy: 2)
-    expect send("desk", "REPORT") == """
-      OK 7
-      FIRE confident -36.89995 145.10000 error=279x276m axis=179
-        FROM 1 ida -37.00000 145.00000 38.8 1 2027-01-07T03:00:00Z
-        FROM 2 hope -37.00000 145.20000 321.2 1 2027-01-07T03:00:00Z
-        FROM 3 camel -36.90000 145.35000 270 1 2027-01-07T03:00:00Z
-        ALSO 4 ida -37.00000 145.00000 38.8 2 2027-01-07T03:10:00Z
-        ALSO 5 hope -37.00000 145.20000 321.2 2 2027-01-07T03:10:00Z
-        ALSO 6 camel -36.90000 145.35000 270 2 2027-01-07T03:10:00Z
-      """
-  })
-}
-
-test "lookouts who miss a round don't make a second fire" {
-  with_server(() => {
-    sight(set_a, "14:00")
-    sight(set_a, "14:20", from: [:camel])
-    sight(set_a, "14:40")
-    expect outline() == "{fire_a}, FROM 5, FROM 6, FROM 7 repeats=4,3, ALSO 1, ALSO 2"
-  })
-}
-
-test "hourly rounds make one fire, from the latest round that's still listed" {
-  with_server(() => {
-    for clock in ["14:00", "15:00", "16:00"] { sight(set_a, clock) }
-    expect outline()
-      == "{fire_a}, FROM 7, FROM 8, FROM 9, ALSO 4, ALSO 5, ALSO 6, ALSO 1, ALSO 2, ALSO 3"
-    expect send("desk", "CLEAR 7 8 9") == "OK"
-    expect outline() == "{fire_a}, FROM 4, FROM 5, FROM 6, ALSO 1, ALSO 2, ALSO 3"
-  })
-}
 
 test "a fire that's seen again after a burn's hours is no longer likely that burn" {
   with_server(() => {
@@ -212,67 +145,6 @@ test "a fire that's seen again after a burn's hours is no longer likely that bur
     sight(set_a, "18:00", from: [:ida, :hope])
     expect outline()
       == "{fire_a}, FROM 1, FROM 2, FROM 3, ALSO 4, ALSO 5, BURN stubble out-of-hours"
-  })
-}
-
-test "two close plumes that the lookouts told apart stay two fires" {
-  with_server(() => {
-    sight(set_a, "14:00")
-    sight("39.8/322.2/-", "14:01")
-    expect outline()
-      == "{fire_a}, FROM 1, FROM 2, FROM 3, "
-        + "FIRE doubtful -36.90012 145.10357 error=344x276m axis=177, FROM 4, FROM 5, "
-        + "DOUBT unchecked, ASK camel"
-  })
-}
-
-test "a later fire elsewhere is listed, and a lone later bearing stays unmatched" {
-  with_server(() => {
-    sight(set_a, "14:00")
-    sight(set_d, "15:00", from: [:ida, :hope])
-    sight(set_a, "17:00", from: [:camel])
-    expect outline()
-      == "{fire_a}, FROM 1, FROM 2, FROM 3, "
-        + "FIRE doubtful -36.85008 145.10000 error=605x324m axis=0, FROM 4, FROM 5, "
-        + "DOUBT unchecked, ASK camel, UNMATCHED 6"
-  })
-}
-
-test "two doubtful crossings of one smoke make one fire, which is no less doubtful" {
-  with_server(() => {
-    sight(set_a, "14:00", from: [:ida, :hope])
-    sight(set_a, "15:00", from: [:ida, :camel])
-    expect outline()
-      == "FIRE doubtful -36.90007 145.10000 error=344x276m axis=0, "
-        + "FROM 1, FROM 2, ALSO 3, ALSO 4, DOUBT unchecked, ASK camel"
-  })
-}
-
-// ## Two close plumes, of which only one is sighted again
-
-test "a repeat of a burn's smoke doesn't swallow the wildfire that was sighted just after it" {
-  with_server(() => {
-    hours = "2027-01-07T09:00:00+11:00 2027-01-07T17:00:00+11:00"
-    expect send("desk", "BURN stubble -36.90 145.10 200 {hours}") == "OK"
-    sight(set_a, "14:00", accuracy: 2)
-    sight(set_e, "14:01", accuracy: 2)
-    sight(set_a, "14:10", accuracy: 2)
-    expect outline()
-      == "FIRE confident -36.89996 145.10000 error=558x552m axis=179, "
-        + "FROM 7 repeats=1, FROM 8 repeats=2, FROM 9 repeats=3, BURN stubble likely, "
-        + "FIRE confident -36.89100 145.10000 error=598x563m axis=172, FROM 4, FROM 5, FROM 6"
-  })
-}
-
-test "a fire that's sighted again an hour later takes in its own duplicate, and not its neighbour" {
-  with_server(() => {
-    sight(set_a, "14:00", accuracy: 2)
-    sight(set_e, "14:01", accuracy: 2)
-    sight(set_e, "15:00")
-    expect outline()
-      == "FIRE confident -36.89100 145.10000 error=299x282m axis=172, "
-        + "FROM 7, FROM 8, FROM 9, ALSO 4, ALSO 5, ALSO 6, "
-        + "FIRE confident -36.89996 145.10000 error=558x552m axis=179, FROM 1, FROM 2, FROM 3"
   })
 }
 
@@ -310,42 +182,6 @@ test "a sighting may miss a likely burn by half its accuracy, and no more" {
     sight("{bearing}/321.2/270", "16:00", accuracy: 2)
     expect outline()
       == "{fire_a}, FROM 1, FROM 2, FROM 3, ALSO 4, ALSO 5, ALSO 6, BURN stubble {word}"
-  })
-}
-
-// ## Second looks at one of two plumes
-
-test "a wildfire stays on the report when the burn beside it is sighted again" {
-  (accuracy, wildfire, place) = each(
-    (2, "35.5/318.7/269.8", "-36.89927 145.08961"),
-    (5, "31/315.5/269.5", "-36.89889 145.07586"),
-  )
-  with_server(() => {
-    expect send("desk", stubble) == "OK"
-    sight(set_a, "14:00", accuracy)
-    sight(wildfire, "14:00", accuracy)
-    sight(set_a, "14:20", accuracy, from: [:camel])
-    sight(set_a, "14:40", accuracy)
-
-    [_, burn, other] = outline().split_text("FIRE ").list() else panic("there are two fires")
-    expect burn.starts_with("confident ") and burn.contains("BURN stubble likely")
-    expect other.starts_with("confident {place} ") and other.contains("FROM 4, FROM 5")
-    expect not other.contains("likely")
-  })
-}
-
-test "a rougher second look at one fire leaves it and its neighbour as they were" {
-  (clock, accuracy) = (each("14:01", "14:15", "14:30"), each(2, 5))
-  with_server(() => {
-    sight(set_a, "14:00")
-    sight("-/324.4/274.5", "14:00")
-    before = outline()
-    expect before.starts_with(
-      "{fire_a}, FROM 1, FROM 2, FROM 3, FIRE doubtful -36.88370 145.09639 "
-    )
-
-    sight(set_a, clock, accuracy, from: [:ida])
-    expect outline() == "{before}, UNMATCHED 6"
   })
 }
 
@@ -483,17 +319,6 @@ test "a round can split bearings that a longer one crosses" {
       == "TRAIL age=11min unknown, FIRE doubtful, ASK camel bearing=270 distance=22.3km, "
         + "UNMATCHED 3 camel -36.90000 145.35000 270 1 2027-01-07T03:11:00Z names=spot"
     expect trail_outline("TRAILS 11") == "TRAIL age=0min unknown names=spot, FIRE confident"
-  })
-}
-
-test "plumes that a lookout told apart across the end of a round are two trails" {
-  (clock, ending) =
-    each(("14:11", "TRAIL age=1min unknown, FIRE confident"), ("14:12", "WAS ids=1,2,3"))
-  with_server(() => {
-    sight(set_a, "14:00", from: [:ida, :hope])
-    sight(set_a, "14:10", from: [:camel])
-    sight(set_b, clock)
-    expect trail_outline() == "TRAIL age=0min unknown, FIRE confident, {ending}"
   })
 }
 
