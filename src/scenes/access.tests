@@ -1,7 +1,7 @@
 // Logins, and who may do what.
-import server/scenarios { write_bytes }
+import server/scenarios { send_sigterm, start, write_bytes }
 import ../main { with_server }
-import ./desk { east, say, send, west, west_token }
+import ./desk { east, officer_token, say, send, west, west_token }
 
 with scenarios
 
@@ -40,5 +40,16 @@ test "a lookout's token doesn't make an officer, and a wrong token closes the co
   with_server(() => {
     reply = write_bytes("tower", "LOGIN OFFICER {west_token}\nREPORT\n", 10s)
     expect reply.bytes() == "ERR token not accepted\n" and reply.is_closed()
+  })
+}
+
+test "a token with a space in it can't log in, and the connection stays open" {
+  token = "correct horse battery staple"
+  with_server(() => {
+    send_sigterm()
+    start(["LOOKOUTS=ida:{token}"])
+    reply = write_bytes("tower", "LOGIN LOOKOUT {token}\n", 10s)
+    expect reply.bytes() == "ERR usage LOGIN OFFICER token, or LOGIN LOOKOUT token\n"
+    expect not reply.is_closed() and say("tower", "LOGIN OFFICER {officer_token}") == "OK"
   })
 }

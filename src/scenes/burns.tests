@@ -2,7 +2,8 @@
 import server/scenarios
 import ../main { with_server }
 import ./desk {
-  east, fire_a, north, outline, send, set_a, set_b, sight, stubble, trail_outline, west,
+  east, fire_a, north, outline, send, set_a, set_b, set_e, verdicts, sight, stubble, trail_outline,
+  west,
 }
 
 with scenarios
@@ -139,5 +140,72 @@ test "a confirmed fire can have escaped a burn, or be likely one" {
     expect trail_outline()
       == "TRAIL age=0min {motion}, FIRE confident, "
         + "CONFIRMED 2027-01-07T03:00:00Z, {note}, WAS ids=1,2,3"
+  })
+}
+
+// ## Where an escape isn't shown, as README.md warns
+
+test "sightings that come every 10 minutes need shorter rounds to show an escape" {
+  with_server(() => {
+    expect send("desk", stubble) == "OK"
+    sight(set_a, "14:00")
+    sight(set_e, "14:10")
+    sight("34.3/325.7/275.1", "14:20")
+    expect trail_outline()
+      == "TRAIL age=0min heading=0 speed=6.0km/h, FIRE confident, WAS ids=4,5,6, "
+        + "TRAIL age=20min unknown, FIRE confident, BURN stubble likely"
+    expect trail_outline("TRAILS 5")
+      == "TRAIL age=0min heading=0 speed=6.0km/h, FIRE confident, "
+        + "ESCAPED stubble, WAS ids=4,5,6, WAS ids=1,2,3"
+  })
+}
+
+fn sight_an_escape() {
+  expect send("desk", stubble) == "OK"
+  sight(set_a, "14:00")
+  sight(set_b, "14:15")
+  expect trail_outline().contains("ESCAPED stubble")
+}
+
+test "sighting the burn again takes back its escape" {
+  with_server(() => {
+    sight_an_escape()
+    sight(set_a, "14:30", from: [:ida, :hope])
+    expect trail_outline()
+      == "TRAIL age=0min heading=180 speed=5.3km/h, FIRE confident, "
+        + "CONFIRMED 2027-01-07T03:15:00Z, BURN stubble possible, WAS ids=4,5,6, WAS ids=1,2,3"
+  })
+}
+
+test "clearing a burn's early sightings takes back its escape" {
+  with_server(() => {
+    sight_an_escape()
+    expect send("desk", "CLEAR BEFORE 2027-01-07T03:10:00Z") == "OK 3 cleared"
+    expect trail_outline() == "TRAIL age=0min unknown, FIRE confident"
+    expect send("desk", "TRAILS").contains("\nFIRE confident -36.88802 145.10001 ")
+  })
+}
+
+test "a fire that was never placed inside a small burn hasn't escaped it" {
+  with_server(() => {
+    small = "BURN small -36.901 145.10 50 2027-01-07T00:00:00Z 2027-01-07T08:00:00Z"
+    expect send("desk", small) == "OK"
+    sight(set_a, "14:00")
+    expect trail_outline() == "TRAIL age=0min unknown, FIRE confident, BURN small possible"
+    sight(set_b, "14:15")
+    expect trail_outline()
+      == "TRAIL age=0min heading=0 speed=5.3km/h, FIRE confident, WAS ids=1,2,3"
+  })
+}
+
+test "two towers alone give neither an escape nor a heading" {
+  with_server(() => {
+    expect send("desk", stubble) == "OK"
+    sight(set_a, "14:00", from: [:ida, :hope])
+    sight(set_b, "14:15", from: [:ida, :hope])
+    expect trail_outline()
+      == "TRAIL age=0min unknown, FIRE doubtful, "
+        + "UNSETTLED no other lookout on duty is within sight, WAS ids=1,2"
+    expect verdicts() == "doubtful unchecked doubtful"
   })
 }

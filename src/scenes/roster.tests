@@ -2,7 +2,7 @@
 import tasks
 import server/scenarios { checkpoint, power_loss, start }
 import ../main { with_server }
-import ./desk { outline, send, west }
+import ./desk { outline, send, set_a, sight, west }
 
 with scenarios
 
@@ -46,5 +46,18 @@ test "an OFF and a late sighting that arrive at once leave the lookout off duty"
     requests: List<Text> = ["OFF west", "SIGHT {west}"]
     replies = simulate(only: [], () => tasks.map(requests, request => send(request, request)))
     expect replies == ["OK", "OK 1"] and send("desk", "LOOKOUTS") == "OK 0"
+  })
+}
+
+test "clearing a mistyped sighting doesn't move its lookout back, but ON does" {
+  with_server(() => {
+    sight(set_a, "14:00", from: [:ida, :hope])
+    expect send("desk", "SIGHT camel 36.9 145.35 270 1 2027-01-07T03:05:00Z") == "OK 3"
+    expect send("desk", "CLEAR 3") == "OK"
+    expect send("desk", "LOOKOUTS").lines().has("LOOKOUT camel 36.90000 145.35000 1")
+    expect send("desk", "REPORT").contains("\n  UNSETTLED ")
+
+    expect send("desk", "ON camel -36.9 145.35 1") == "OK"
+    expect send("desk", "REPORT").ends_with("\n  ASK camel bearing=270 distance=22.3km")
   })
 }

@@ -16,6 +16,21 @@ test "two close plumes that the lookouts told apart stay two fires" {
   })
 }
 
+test "different bearings on one smoke are two fires if they're less than 2 minutes apart" {
+  (clock, places, repeats) = each(
+    ("14:01", "-36.90007 145.10018, -36.89972 145.10018", ""),
+    ("14:02", "-36.89984 145.10036", "FROM 4 repeats=1, FROM 5 repeats=2, FROM 6 repeats=3"),
+  )
+  with_server(() => {
+    sight(set_a, "14:00")
+    sight("38.9/321.3/270.1", clock)
+    fires = outline().split_text("FIRE ").list()[1..]
+    expect fires.all(fire => fire.starts_with("confident "))
+    expect fires.map(fire => fire.words().list()[1..3].join(" ")).join(", ") == places
+    expect outline().ends_with(repeats)
+  })
+}
+
 test "a repeat of a burn's smoke doesn't swallow the wildfire that was sighted just after it" {
   with_server(() => {
     hours = "2027-01-07T09:00:00+11:00 2027-01-07T17:00:00+11:00"
