@@ -1,12 +1,9 @@
-import ./district { km, listed, looks, noon, sees }
+import ./district { km, listed, looks, noon, sees, sighted, smoke, three_towers, two_towers }
 import ./picture
-
-const smoke = km(10.0, 15.0)
 
 // It's confident if all three lookouts saw it, at noon and in the next two minutes.
 fn fire_seen_by(count: Size) -> Fire {
-  towers = [km(0.0, 0.0), km(25.0, 0.0), km(-5.0, 20.0)]
-  sightings = List.filled_by(count, at => sees("t{at}", towers[at], smoke, seen: noon + 1m * at))
+  sightings = List.filled_by(count, at => three_towers[at].sees(smoke, 1m * at))
   picture.build(listed(sightings)).fires[0]
 }
 
@@ -58,11 +55,8 @@ test "a rival place names the burn that it's in, during that burn's hours" {
 }
 
 test "a duplicate's sightings and their repeats count toward a burn's hours" {
-  towers = [km(0.0, 0.0), km(25.0, 0.0), km(-5.0, 20.0)]
-  sightings = [(2, noon - 70m), (2, noon - 1h), (3, noon)].flat_map(((count, seen)) => {
-    List.filled_by(count, at => sees("t{at}", towers[at], smoke, seen: seen))
-  })
-
+  sightings =
+    sighted(smoke, -70m, from: two_towers) + sighted(smoke, -1h, from: two_towers) + sighted(smoke)
   [fire] = picture.build(listed(sightings)).fires else panic("it's one fire")
   in_time = Burn { ..burn_at(smoke), starts: noon - 70m }
   too_late = Burn { ..in_time, starts: noon - 69m }
@@ -73,11 +67,7 @@ test "a duplicate's sightings and their repeats count toward a burn's hours" {
 
 test "a bearing from inside a burn points at it, and one from just outside has to face it" {
   crew = km(10.0, 14.0)
-  sightings = [
-    sees("a", km(0.0, 0.0), smoke),
-    sees("b", km(25.0, 0.0), smoke),
-    sees("c", crew, smoke),
-  ]
+  sightings = sighted(smoke, from: two_towers) + [sees("c", crew, smoke)]
   fire = picture.build(listed(sightings)).fires[0]
   expect burn_at(km(10.0, 13.0), 3_000).likeness(fire) == :likely
 
@@ -91,7 +81,7 @@ test "a bearing from inside a burn points at it, and one from just outside has t
 
 // A fire that's so many km north of the smoke. It's confident if it has all three bearings.
 fn fire_at(north: F64, time: Duration, bearings: Size = 3) -> Fire {
-  picture.build(listed(district.sighted(km(10.0, 15.0 + north), time)[..bearings])).fires[0]
+  picture.build(listed(sighted(km(10.0, 15.0 + north), time)[..bearings])).fires[0]
 }
 
 test "a burn that's likely for the whole trail comes before nearer ones that began too late" {

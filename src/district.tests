@@ -22,17 +22,48 @@ pub fn looks(
 pub fn sees(
   lookout: Name,
   position: Position,
-  smoke: Position,
+  plume: Position,
   accuracy: Accuracy = 1,
   seen: Moment = noon,
 ) -> Sighting {
-  looks(lookout, position, position.place().bearing_to(smoke.place()), accuracy, seen)
+  looks(lookout, position, position.place().bearing_to(plume.place()), accuracy, seen)
 }
 
-// Three towers' bearings on one smoke, taken so long after noon.
-pub fn sighted(smoke: Position, after: Duration, accuracy: Accuracy = 1) -> List<Sighting> {
-  towers = [km(0.0, 0.0), km(25.0, 0.0), km(-5.0, 20.0)]
-  List.filled_by(3, at => sees("tower-{at}", towers[at], smoke, accuracy, noon + after))
+// Where most tests put their fire.
+pub const smoke = km(10.0, 15.0)
+
+pub table Tower | km_east: F64 | km_north: F64 {
+  west          | 0.0          | 0.0
+  east          | 25.0         | 0.0
+  north         | -5.0         | 20.0
+  peak          | 10.0         | 30.0
+  mill          | 18.0         | 0.0
+  ridge         | 31.0         | 11.0
+  gap           | 12.0         | 30.0
+}
+
+// Two of these leave a fire at `smoke` unchecked, and three make it confident.
+pub const two_towers: List<Tower> = [:west, :east]
+pub const three_towers: List<Tower> = [:west, :east, :north]
+pub const four_towers: List<Tower> = [:west, :east, :north, :peak]
+
+// The tower's exact bearing on a plume, taken so long after noon.
+pub fn Tower.sees(self, plume: Position, after: Duration = 0m, accuracy: Accuracy = 1) -> Sighting {
+  sees(Name(@name), km(@km_east, @km_north), plume, accuracy, noon + after)
+}
+
+// One such bearing from each of these towers.
+pub fn sighted(
+  plume: Position,
+  after: Duration = 0m,
+  accuracy: Accuracy = 1,
+  from: [Tower] = three_towers,
+) -> List<Sighting> {
+  from.map(tower => tower.sees(plume, after, accuracy))
+}
+
+pub fn turned(sighting: Sighting, angle: Degrees) -> Sighting {
+  Sighting { ..sighting, bearing: earth.bearing_of(sighting.bearing + angle) }
 }
 
 // Numbers the sightings from 1.
@@ -128,25 +159,25 @@ pub data Revisit {
 // times in the next hour, and as roughly or as carefully as they like.
 pub fn revisit(edit rng: random.Rng) -> Revisit {
   accuracies: List<Accuracy> = [0.5, 1, 2, 5]
-  towers = [km(0.0, 0.0), km(18.0, 0.0), km(31.0, 11.0), km(-5.0, 20.0), km(12.0, 30.0)]
+  towers = [Tower.west, :mill, :ridge, :north, :gap]
   away = earth.step_along(Degrees.units(rng.below(36_000)), 0.4 + 4.0 * rng.float() * rng.float())
   plumes = [km(9.0, 11.0), km(9.0 + away.x, 11.0 + away.y)]
   count = 3 + rng.below(3)
   (teller, accuracy) = (rng.below(count), accuracies[rng.below(4)])
-  times = List.filled_by(1 + rng.below(3), _ => noon + 1m * (2 + rng.below(59)))
+  times = List.filled_by(1 + rng.below(3), _ => 1m * (2 + rng.below(59)))
 
   var day = Revisit { plumes, sweep: [], on_other: [], later: [] }
   for at, tower in towers[..count] {
     if at == teller or rng.chance(0.75) {
-      day.sweep.push(sees("tower-{at}", tower, plumes[0], accuracy))
-      for seen in times {
-        again = sees("tower-{at}", tower, plumes[0], accuracies[rng.below(4)], seen)
+      day.sweep.push(tower.sees(plumes[0], 0m, accuracy))
+      for after in times {
+        again = tower.sees(plumes[0], after, accuracies[rng.below(4)])
         if rng.chance(0.6) { day.later.push(again) }
       }
     }
 
     if at == teller or rng.chance(0.75) {
-      day.sweep.push(sees("tower-{at}", tower, plumes[1], accuracy))
+      day.sweep.push(tower.sees(plumes[1], 0m, accuracy))
       day.on_other.push(day.sweep.size)
     }
   }
@@ -168,6 +199,5 @@ pub fn well_watched_day(seed: Int, lookout_count: Size) -> Day {
 
 fn with_error(sighting: Sighting, edit rng: random.Rng) -> Sighting {
   hundredths = (rng.normal() * F64(sighting.accuracy.units) / 2.0).round()
-  error = Degrees.units(hundredths.to_int() else panic("it's small"))
-  Sighting { ..sighting, bearing: earth.bearing_of(sighting.bearing + error) }
+  turned(sighting, Degrees.units(hundredths.to_int() else panic("it's small")))
 }

@@ -1,4 +1,4 @@
-import ./district { km, listed, looks, noon, sees }
+import ./district { km, listed, looks, noon, sees, smoke }
 import ./sighting { Sighting }
 
 // The ids of the sightings in each group.
@@ -9,8 +9,6 @@ fn grouped(sightings: [Sighting]) -> List<List<Int>> {
   picked = scene.pick_greedily(scene.candidates(scene.bearings(), [], edit work))
   picked.map(group => group.members.map(at => Int(all[at].latest.id)).sorted()).sorted()
 }
-
-const smoke = km(10.0, 15.0)
 
 test "three lookouts tell two fires from their false crossings" {
   sightings = [smoke, km(14.0, 24.0)].flat_map(fire => [

@@ -9,7 +9,8 @@ import ./sighting { Accuracy, Entry, Sighting }
 
 // The first two plumes are close, and the truck drives through the first.
 const smokes = [(10.0, 15.0), (10.3, 15.1), (14.0, 25.0)]
-const towers = [(10.0, 14.9), (0.0, 0.0), (25.0, 0.0), (-5.0, 20.0)]
+const truck: List<(F64, F64)> = [(10.0, 14.9)]
+const towers = truck + district.three_towers.map(tower => (tower.km_east, tower.km_north))
 const minutes = [0, 1, 2, 20, 30, 31, 50, 61]
 
 pub type OfThree = Int where 0 <= it < 3

@@ -1,4 +1,6 @@
-import ./district { bad_day, km, listed, looks, noon, sees, well_watched_day }
+import ./district {
+  bad_day, four_towers, km, listed, looks, noon, sees, sighted, smoke, two_towers, well_watched_day,
+}
 import ./doubts { Doubt }
 import ./earth { Bearing, Degrees, Position }
 import ./sighting { Accuracy, Name, Sighting }
@@ -8,8 +10,6 @@ fn ids(shown: [Track]) -> List<Int> { shown.map(track => Int(track.latest.id)).s
 fn doubts_of(sightings: [Sighting]) -> List<List<Doubt>> {
   build(listed(sightings)).fires.map(fire => fire.doubts)
 }
-
-const smoke = km(10.0, 15.0)
 
 expect build([]).fires.is_empty() and build([]).unmatched.is_empty()
 
@@ -56,10 +56,7 @@ test "any two bearings that cross well and within sight make a fire there" (
 }
 
 test "a second round of bearings doesn't make a second fire, or shrink the ellipse" {
-  sightings = [noon, noon + 10m].flat_map(seen => [
-    sees("west", km(0.0, 0.0), smoke, seen: seen),
-    sees("east", km(25.0, 0.0), smoke, seen: seen),
-  ])
+  sightings = [0m, 10m].flat_map(after => sighted(smoke, after, from: two_towers))
   once = build(listed(sightings[..2]))
   twice = build(listed(sightings))
   expect twice.fires.map(fire => ids(fire.support)) == [[3, 4]] and twice.unmatched.is_empty()
@@ -67,9 +64,9 @@ test "a second round of bearings doesn't make a second fire, or shrink the ellip
 }
 
 test "two bearings make a doubtful fire, and a third from another angle makes it confident" {
-  two = [sees("west", km(0.0, 0.0), smoke), sees("east", km(25.0, 0.0), smoke)]
+  two = sighted(smoke, from: two_towers)
   expect doubts_of(two) == [[:unchecked]]
-  expect doubts_of(two + [sees("north", km(-5.0, 20.0), smoke)]) == [[]]
+  expect doubts_of(two + sighted(smoke, from: [:north])) == [[]]
   expect doubts_of(two + [sees("opposite", km(20.0, 30.0), smoke)]) == [[:unchecked]]
   expect doubts_of(two + [sees("same-tower", km(0.0, 0.0), smoke)]) == [[:unchecked]]
 }
@@ -92,10 +89,7 @@ test "rough bearings from far away give a vague position" {
 
 test "two lookouts can't tell two fires from their false crossings, and say so" {
   other = km(14.0, 25.0)
-  sightings = [smoke, other].flat_map(fire => [
-    sees("west", km(0.0, 0.0), fire),
-    sees("east", km(25.0, 0.0), fire),
-  ])
+  sightings = [smoke, other].flat_map(fire => sighted(fire, from: two_towers))
   unsure = build(listed(sightings)).fires
   expect unsure.size == 2
   expect unsure.all(fire => fire.doubts.has(:contested) and fire.rivals.size == 2)
@@ -103,7 +97,7 @@ test "two lookouts can't tell two fires from their false crossings, and say so" 
   expect [smoke, other].all(real => mentioned.any(place => place.distance_to(real.place()) < 10.0))
 
   // One more bearing, on either fire, settles both.
-  expect doubts_of(sightings + [sees("north", km(-5.0, 20.0), smoke)]) == [[], [:unchecked]]
+  expect doubts_of(sightings + sighted(smoke, from: [:north])) == [[], [:unchecked]]
 }
 
 test "bearings that just miss a well-seen fire don't make a second confident one" {
@@ -206,15 +200,13 @@ data Look { tower: Step, care: Step, minutes: u8 }
 test "one smoke is one fire, whoever sights it again, whenever and however carefully" (
   again: List<Look>,
 ) {
-  towers = [km(0.0, 0.0), km(25.0, 0.0), km(-5.0, 20.0), km(10.0, 30.0)]
   accuracies: List<Accuracy> = [0.5, 1, 2, 5]
   first: List<Look> = [
     Look { tower: 0, care: 1, minutes: 0 },
     Look { tower: 1, care: 1, minutes: 0 },
   ]
   sightings = (first + again).map(look => {
-    seen = noon + 1m * look.minutes
-    sees("tower-{look.tower}", towers[look.tower], smoke, accuracies[look.care], seen)
+    four_towers[look.tower].sees(smoke, 1m * look.minutes, accuracies[look.care])
   })
 
   found = build(listed(sightings)).fires

@@ -1,6 +1,6 @@
 import random
 import ./audit { metres }
-import ./district { km, listed, noon, sees, Revisit }
+import ./district { km, listed, noon, sighted, turned, Revisit }
 import ./earth { Position }
 import ./muddle { Muddle, OfFour, Slip }
 import ./printed { PrintedFire }
@@ -85,22 +85,25 @@ test "over four rounds, 19 fires in 20 are listed by themselves, and few are dou
   expect confident >= 1_125 and false_crossings * 50 <= confident
 }
 
-const towers = [km(0.0, 0.0), km(25.0, 0.0), km(-5.0, 20.0)]
-
-// Every tower sights each of the smokes, and may be out by half its accuracy.
-fn sweep(smokes: [Position], seen: Moment, accuracy: Accuracy, slips: [Slip; 3]) -> List<Sighting> {
-  smokes.flat_map(smoke => List.filled_by(3, at => {
-    sighting = sees("tower-{at}", towers[at], smoke, accuracy, seen)
-    slip = Degrees.units(accuracy.units * slips[at] / 4)
-    Sighting { ..sighting, bearing: earth.bearing_of(sighting.bearing + slip) }
-  }))
+// The three towers sight each of the smokes, and each tower may be out by half its accuracy.
+fn sweep(
+  smokes: [Position],
+  after: Duration,
+  accuracy: Accuracy,
+  slips: [Slip; 3],
+) -> List<Sighting> {
+  exact = smokes.flat_map(smoke => sighted(smoke, after, accuracy))
+  List.filled_by(
+    exact.size,
+    at => turned(exact[at], Degrees.units(accuracy.units * slips[at % 3] / 4)),
+  )
 }
 
 data Round { minutes: u8, is_rough: Bool, slips: [Slip; 3], is_smoking: [Bool; 3] }
 
 fn Round.sightings(self, smokes: [Position; 3]) -> List<Sighting> {
   smoking = [0, 1, 2].filter(at => @is_smoking[at]).map(at => smokes[at])
-  sweep(smoking, noon + 2m * @minutes, if @is_rough { 1 } else { 0.5 }, @slips)
+  sweep(smoking, 2m * @minutes, if @is_rough { 1 } else { 0.5 }, @slips)
 }
 
 test "separate fires stay separate, whenever each is sighted" (rounds: List<Round>) {
@@ -123,7 +126,7 @@ test "separate fires stay separate, whenever each is sighted" (rounds: List<Roun
 // One bearing on each of these smokes meets the other two by chance.
 test "a fire that a chance crossing has robbed of a bearing is still named, as a rival place" {
   smokes = [km(10.0, 15.0), km(20.0, 18.0), km(8.0, 27.0)]
-  entries = listed(sweep(smokes[1..], noon, 1, [0, 1, 1]) + sweep(smokes, noon, 1, [1, 1, 0]))
+  entries = listed(sweep(smokes[1..], 0m, 1, [0, 1, 1]) + sweep(smokes, 0m, 1, [1, 1, 0]))
   named = fires_in(entries).flat_map(fire => fire.rivals + [fire.position])
   expect smokes.all(smoke => named.any(place => metres(place, smoke) < 300.0))
 }
@@ -132,7 +135,7 @@ test "two close plumes that were once told apart stay two fires, whatever is sig
   rounds: List<Round>,
 ) {
   smokes = [km(10.0, 15.0), km(10.2, 15.1), km(10.1, 15.05)]
-  first = sweep(smokes[..2], noon - 2m, 1, [0, 0, 0])
+  first = sighted(smokes[0], -2m) + sighted(smokes[1], -2m)
   fires = fires_in(listed(first + rounds.flat_map(round => round.sightings(smokes))))
   expect fires.count(fire => metres(fire.position, smokes[2]) < 1_000.0) >= 2
   for id in 1..=3 {
@@ -147,12 +150,12 @@ type Minutes = Int where 0 <= it <= 90
 // Every tower sights one of two plumes, or both, 30 seconds apart and without error.
 data Visit { minutes: Minutes, is_rough: Bool, order: OfFour }
 
-fn Visit.sightings(self, plumes: [Position; 2], start: Moment) -> List<Sighting> {
+fn Visit.sightings(self, plumes: [Position; 2], start: Duration) -> List<Sighting> {
   orders: List<List<Int>> = [[0, 1], [1, 0], [0], [1]]
   var sightings = List<Sighting>()
   for turn, at in orders[@order] {
-    seen = start + 1m * @minutes + 30s * turn
-    sightings.append(sweep([plumes[at]], seen, if @is_rough { 2 } else { 1 }, [0, 0, 0]))
+    after = start + 1m * @minutes + 30s * turn
+    sightings.append(sighted(plumes[at], after, if @is_rough { 2 } else { 1 }))
   }
 
   sightings
@@ -167,8 +170,8 @@ test "each of two plumes that were told apart is listed where it is, whichever i
   apart = 0.2 * F64(spacing + 1)
   plumes = [km(10.0, 15.0), km(10.0 + apart, 15.0 + apart / 2.0)]
   first = Visit { minutes: 0, is_rough, order: if is_reversed { 1 } else { 0 } }
-  later = visits.flat_map(visit => visit.sightings(plumes, noon + 3m))
-  fires = fires_in(listed(first.sightings(plumes, noon) + later))
+  later = visits.flat_map(visit => visit.sightings(plumes, 3m))
+  fires = fires_in(listed(first.sightings(plumes, 0m) + later))
 
   // With plumes this close, the search may give one lookout's bearing to the wrong one.
   for plume in plumes {
@@ -207,8 +210,7 @@ test "other lookouts who later sight one of two plumes don't take in the other's
   for _ in 0..50 {
     day = district.revisit(edit rng)
     was = day.other_fire() else continue
-    relief =
-      district.sighted(day.plumes[0], 1h, 0.2).map(it => Sighting { ..it, lookout: "relief" })
+    relief = sighted(day.plumes[0], 1h, 0.2).map(it => Sighting { ..it, lookout: "relief" })
     expect fires_in(listed(day.sweep + relief)).any(fire => fire.from_ids() == was.from_ids())
   }
 }
@@ -219,7 +221,7 @@ fn beside_burn(away: earth.Offset, to_burn: Visit, to_wildfire: Visit) -> printe
   burn = Burn { name: "stubble", centre, radius: 300, starts: noon, ends: noon + 2h }
   plumes = [centre, km(10.0 + away.x, 15.0 + away.y)]
   visits = [Visit { ..to_burn, order: 2 }, Visit { ..to_wildfire, order: 3 }]
-  entries = listed(visits.flat_map(visit => visit.sightings(plumes, noon)))
+  entries = listed(visits.flat_map(visit => visit.sightings(plumes, 0m)))
   audit.check_report(report(entries, [], [burn]), entries, [burn])
 }
 
