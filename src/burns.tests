@@ -1,10 +1,13 @@
-import ./district { km, listed, looks, noon, sees, sighted, smoke, three_towers, two_towers }
+import ./district {
+  km, listed, looks, noon, sees, sighted, smoke, sure, three_towers, two_towers, unchecked,
+}
 import ./picture
+
+fn fire_of(sightings: [Sighting]) -> Fire { picture.build(listed(sightings)).fires[0] }
 
 // It's confident if all three lookouts saw it, at noon and in the next two minutes.
 fn fire_seen_by(count: Size) -> Fire {
-  sightings = List.filled_by(count, at => three_towers[at].sees(smoke, 1m * at))
-  picture.build(listed(sightings)).fires[0]
+  fire_of(List.filled_by(count, at => three_towers[at].sees(smoke, 1m * at)))
 }
 
 fn burn_at(centre: Position, radius: Radius = 500, name: Name = "stubble") -> Burn {
@@ -68,7 +71,7 @@ test "a duplicate's sightings and their repeats count toward a burn's hours" {
 test "a bearing from inside a burn points at it, and one from just outside has to face it" {
   crew = km(10.0, 14.0)
   sightings = sighted(smoke, from: two_towers) + [sees("c", crew, smoke)]
-  fire = picture.build(listed(sightings)).fires[0]
+  fire = fire_of(sightings)
   expect burn_at(km(10.0, 13.0), 3_000).likeness(fire) == :likely
 
   behind = burn_at(km(10.0, 13.0), 990)
@@ -79,21 +82,16 @@ test "a bearing from inside a burn points at it, and one from just outside has t
 
 // ## Burns and trails
 
-// A fire that's so many km north of the smoke. It's confident if it has all three bearings.
-fn fire_at(north: F64, time: Duration, bearings: Size = 3) -> Fire {
-  picture.build(listed(sighted(km(10.0, 15.0 + north), time)[..bearings])).fires[0]
-}
-
 test "a burn that's likely for the whole trail comes before nearer ones that began too late" {
   late = [1, 2, 3].map(n => burn_at(km(10.0, 15.0 + F64(n)), 5_000, "late-{n}"))
   register = late + [Burn { ..burn_at(km(10.0, 19.0), 5_000, "all-day"), starts: noon - 1h }]
-  notes = notes_on_fire(register, fire_at(0.0, 0m), [fire_at(0.0, -1h)])
+  notes = notes_on_fire(register, fire_of(sure(0.0, 0m)), [fire_of(sure(0.0, -1h))])
   expect notes.map(note => "{note.burn} {note.likeness.word}")
     == ["all-day likely", "late-1 possible", "late-2 possible"]
 }
 
 test "a fire has escaped once it's outside the circle by more than its long error" {
-  trail = [fire_at(0.0, 0m), fire_at(1.0, 3h)]
+  trail = [fire_of(sure(0.0, 0m)), fire_of(sure(1.0, 3h))]
   clearance = smoke.place().distance_to(trail[1].fix.place) - trail[1].fix.precision.long_error()
   radius = clearance.floor().to_int(1, 1_000) else panic("it's about 700 m")
   expect escaped([burn_at(smoke, radius)], trail) == ["stubble"]
@@ -102,21 +100,23 @@ test "a fire has escaped once it's outside the circle by more than its long erro
 
 test "a doubtful fire neither makes an escape nor undoes one" {
   register = [burn_at(smoke)]
-  expect escaped(register, [fire_at(0.0, 0m, 2), fire_at(2.0, 1h)]) == []
-  expect escaped(register, [fire_at(0.0, 0m), fire_at(2.0, 1h, 2)]) == []
-  expect escaped(register, [fire_at(0.0, 0m), fire_at(2.0, 1h), fire_at(0.0, 2h, 2)]) == ["stubble"]
-  expect escaped(register, [fire_at(0.0, 0m), fire_at(2.0, 1h), fire_at(0.0, 2h)]) == []
+  expect escaped(register, [fire_of(unchecked(0.0, 0m)), fire_of(sure(2.0, 1h))]) == []
+  expect escaped(register, [fire_of(sure(0.0, 0m)), fire_of(unchecked(2.0, 1h))]) == []
+
+  escape = [fire_of(sure(0.0, 0m)), fire_of(sure(2.0, 1h))]
+  expect escaped(register, escape[..] + [fire_of(unchecked(0.0, 2h))]) == ["stubble"]
+  expect escaped(register, escape[..] + [fire_of(sure(0.0, 2h))]) == []
 }
 
 test "one and the same fire has to be inside both the circle and the hours" {
   (time, is_in_hours) = each((-1us, false), (0m, true), (2m, true), (2m + 1us, false))
-  trail = [fire_at(0.0, time), fire_at(2.0, 1h)]
+  trail = [fire_of(sure(0.0, time)), fire_of(sure(2.0, 1h))]
   expect escaped([burn_at(smoke)], trail).size == if is_in_hours { 1 } else { 0 }
-  expect escaped([burn_at(smoke)], [fire_at(0.0, -1h), fire_at(2.0, 0m)]) == []
+  expect escaped([burn_at(smoke)], [fire_of(sure(0.0, -1h)), fire_of(sure(2.0, 0m))]) == []
 }
 
 test "every burn that was escaped is named, alphabetically" {
   register = [4, 10, 3, 2].map(n => burn_at(smoke, name: "block-{n}"))
-  expect escaped(register, [fire_at(0.0, 0m), fire_at(2.0, 1h)])
+  expect escaped(register, [fire_of(sure(0.0, 0m)), fire_of(sure(2.0, 1h))])
     == ["block-10", "block-2", "block-3", "block-4"]
 }

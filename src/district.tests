@@ -62,6 +62,14 @@ pub fn sighted(
   from.map(tower => tower.sees(plume, after, accuracy))
 }
 
+// Sightings of a fire that's so many km north of `smoke`. Its long error is about 280 m.
+pub fn sure(north: F64, after: Duration) -> List<Sighting> {
+  sighted(km(10.0, 15.0 + north), after)
+}
+
+// The same without the third tower, so it's doubtful unless a trail confirms it.
+pub fn unchecked(north: F64, after: Duration) -> List<Sighting> { sure(north, after)[..2] }
+
 pub fn turned(sighting: Sighting, angle: Degrees) -> Sighting {
   Sighting { ..sighting, bearing: earth.bearing_of(sighting.bearing + angle) }
 }

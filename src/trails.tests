@@ -1,4 +1,4 @@
-import ./district { km, listed, looks, noon, sees, sighted }
+import ./district { km, listed, looks, noon, sees, sighted, smoke, sure, unchecked }
 import ./sighting { Sighting }
 import ./doubts
 import ./earth
@@ -30,7 +30,6 @@ test "the nearest pair is joined first, even if that leaves another fire with no
 
 // The first two fires are in the very same place, and are two trails since they were told apart.
 test "of two trails that tie, the one with the lowest id is continued" {
-  smoke = km(10.0, 15.0)
   first = sighted(smoke, 0m) + sighted(km(10.02, 15.0), 10m, accuracy: 2)
   (second, third) = (sighted(smoke, 11m), sighted(smoke, 30m))
   expect trails_of(first + second + third) == [[1, 10], [7]]
@@ -38,7 +37,6 @@ test "of two trails that tie, the one with the lowest id is continued" {
 }
 
 test "of two fires that tie, the one with the lowest id continues the trail" {
-  smoke = km(10.0, 15.0)
   entries = listed([0m, 15m, 15m].flat_map(time => sighted(smoke, time)))
   found = [0, 3, 6].map(at => picture.build(entries[at..at + 3]).fires[0])
   var trails = List<Trail>()
@@ -64,10 +62,6 @@ test "the unmatched sightings of all rounds come latest first, and then by lowes
 }
 
 // ## Confirming a fire
-
-// A fire that's so many km north of the first, as all three towers see it, or just two.
-fn sure(north: F64, time: Duration) -> List<Sighting> { sighted(km(10.0, 15.0 + north), time) }
-fn unchecked(north: F64, time: Duration) -> List<Sighting> { sure(north, time)[..2] }
 
 // How long after noon the fire was that confirms the first trail's last one.
 fn confirmed_from(sightings: [Sighting]) -> Duration? {
