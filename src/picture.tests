@@ -1,8 +1,10 @@
+import ./audit
 import ./district {
   bad_day, four_towers, km, listed, looks, noon, sees, sighted, smoke, two_towers, well_watched_day,
 }
 import ./doubts { Doubt }
 import ./earth { Bearing, Degrees, Position }
+import ./replies
 import ./sighting { Accuracy, Name, Sighting }
 
 fn ids(shown: [Track]) -> List<Int> { shown.map(track => Int(track.latest.id)).sorted() }
@@ -159,40 +161,11 @@ fn Glance.sighting(self) -> Sighting {
   )
 }
 
-// The navigator's formula for a sphere, on the printed position. It shares no code with the server.
-fn degrees_off(sighting: Sighting, printed: Str) -> F64 {
-  to = printed.words().map(word => (word.to_float() else panic("it's a number")).to_radians())
-  from = sighting.position.latitude.to_radians()
-  across = to[1] - sighting.position.longitude.to_radians()
-  north = from.cos() * to[0].sin() - from.sin() * to[0].cos() * across.cos()
-  bearing = (across.sin() * to[0].cos()).atan2(north).to_degrees()
-  ((bearing - F64(sighting.bearing.units) / 100.0 + 180.0).floor_mod(360.0) - 180.0).abs()
-}
-
-fn points_within(sighting: Sighting, fire: Fire, degrees: F64) -> Bool {
-  allowed = degrees + 0.2  // The Earth isn't quite a sphere.
-  rounding = (1.0 / sighting.position.place().distance_to(fire.fix.place)).to_degrees()
-  degrees_off(sighting, "{fire.fix.place}") <= allowed + rounding
-}
-
 test "on awkward input, each sighting is shown once, and points at its fire" (
   glances: List<Glance>,
 ) {
-  picture = build(listed(glances.map(glance => glance.sighting())))
-  for fire in picture.fires {
-    expect fire.support.size >= 2
-    for (under, accuracies) in [(fire.support, 1.5), (fire.also, 2.0)] {
-      for track in under {
-        latest = track.latest.sighting
-        expect points_within(latest, fire, F64(latest.accuracy.units) / 100.0 * accuracies)
-        expect track.earlier.all(entry => points_within(entry.sighting, fire, 90.0))
-      }
-    }
-  }
-
-  shown = picture.fires.flat_map(fire => fire.support + fire.also) + picture.unmatched
-  numbers = shown.flat_map(track => track.earlier + [track.latest]).map(entry => Int(entry.id))
-  expect numbers.sorted() == List.filled_by(glances.size, at => at + 1)
+  entries = listed(glances.map(glance => glance.sighting()))
+  _ = audit.check_report(replies.report(entries, [], []), entries, [])
 }
 
 data Look { tower: Step, care: Step, minutes: u8 }
