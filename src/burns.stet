@@ -2,6 +2,7 @@
 // burn can escape and a wildfire can start next to one.
 import ./earth { Place, Position }
 import ./fires { Fire }
+import ./rays
 import ./sighting { Name, Sighting }
 import ./tracks { Track }
 
@@ -32,7 +33,7 @@ spec fn seen_between(shown: [Track], starts: Moment, ends: Moment) -> Bool {
 
 // Whether a sighting misses the burn by at most half its accuracy, or was taken inside it.
 fn Burn.is_pointed_at_by(self, sighting: Sighting) -> Bool {
-  miss = tracks.ray_of(sighting).angle_outside(@centre.place(), F64(@radius))
+  miss = rays.ray_of(sighting).angle_outside(@centre.place(), F64(@radius))
   miss <= earth.radians(sighting.accuracy) / 2.0
 }
 

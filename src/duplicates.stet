@@ -1,6 +1,7 @@
 // Sightings that aren't repeats, such as an hourly round, give the search the same fire again. This
 // lists that fire once.
 import ./fires { times_under, Fire }
+import ./rays
 import ./sighting { SightingId }
 import ./tracks { Track }
 
@@ -96,7 +97,7 @@ fn goes_under(fire: Fire, kept: Fire) -> Bool {
   place = kept.fix.place
   fire.support.all(track => track.ray().points_roughly_at(place))
     and not kept.was_told_apart_from(fire)
-    and fire.all_sightings(sighting => tracks.faces(sighting, place))  // A repeat may not.
+    and fire.all_sightings(sighting => rays.faces(sighting, place))  // A repeat may not.
 }
 
 // Whether the kept fire is closer to a plume that this one was told apart from. That plume may not

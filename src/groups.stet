@@ -52,7 +52,7 @@ pub fn Scene.new(all: [Track]) -> Scene {
     worth: (earth.radians(360) / earth.radians(track.latest.sighting.accuracy)).ln(),
     partners: all.map(other => track.can_cross(other)),
     last_seen: track.last_seen(),
-    repeats: track.earlier.map(entry => (tracks.ray_of(entry.sighting), entry.sighting.seen)),
+    repeats: track.earlier.map(entry => (rays.ray_of(entry.sighting), entry.sighting.seen)),
   })
 
   Scene { lines }

@@ -1,7 +1,7 @@
 // A bearing as a line in space, from the lookout toward the smoke.
 import vectors { Vec3 }
 import ./earth { Bearing, Degrees, Offset, Place }
-import ./sighting { Accuracy }
+import ./sighting { Accuracy, Sighting }
 
 // How near and how far a lookout can take a bearing on smoke, in metres.
 const min_range = 50.0
@@ -25,6 +25,15 @@ pub fn Ray.new(origin: Place, bearing: Bearing, accuracy: Accuracy) -> Ray {
   right = origin.in_space(earth.step_along(earth.bearing_of(bearing + 90), 1.0))
   deviation = earth.radians(accuracy) / 2.0
   Ray { origin, bearing, accuracy, ahead, right, deviation, fan: (max_miss * deviation).tan() }
+}
+
+pub fn ray_of(sighting: Sighting) -> Ray {
+  Ray(sighting.position.place(), sighting.bearing, sighting.accuracy)
+}
+
+// Whether a place was in front of the lookout.
+pub fn faces(sighting: Sighting, place: Place) -> Bool {
+  ray_of(sighting).distance_ahead(place) > 0.0
 }
 
 // This is negative for a place that's behind the lookout.

@@ -3,6 +3,7 @@
 // second looks have upset, so that they can be held as they were.
 import ./earth
 import ./fires { Fire }
+import ./rays
 import ./sighting { Entry, SightingId }
 import ./tracks { sweep_time, Sweeps, Track }
 
@@ -106,7 +107,7 @@ fn SecondLooks.upset(self, fire: Fire, before: [Fire], after: [Fire]) -> Bool {
 // giving that bearing again, and is believed if they're within their accuracy of it.
 fn SecondLooks.is_on(self, look: Entry, fire: Fire, neighbours: [Fire]) -> Bool {
   sighting = look.sighting
-  ray = tracks.ray_of(sighting)
+  ray = rays.ray_of(sighting)
   miss = ray.angle_off(fire.fix.place)
   given = fire.support.first_where(track => {
     track.latest.sighting.is_from(sighting.lookout, sighting.position)

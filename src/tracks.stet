@@ -76,16 +76,7 @@ proof fn repeats_leave_no_gap(track: Track, count: Int, moment: Moment) {
 pub fn Track.ray(self) -> Ray {
   claim result.bearing == @latest.sighting.bearing and result.accuracy == @latest.sighting.accuracy
 
-  ray_of(@latest.sighting)
-}
-
-pub fn ray_of(sighting: Sighting) -> Ray {
-  Ray(sighting.position.place(), sighting.bearing, sighting.accuracy)
-}
-
-// Whether a place was in front of the lookout.
-pub fn faces(sighting: Sighting, place: Place) -> Bool {
-  ray_of(sighting).distance_ahead(place) > 0.0
+  rays.ray_of(@latest.sighting)
 }
 
 fn are_two_plumes(a: Sighting, b: Sighting) -> Bool {
@@ -198,7 +189,7 @@ pub fn Track.remove_repeats_facing_away(edit self, place: Place) -> List<Track> 
         == times_in_track(self, id) - @earlier[done..].count(it => it.id == id)
     }
 
-    if faces(entry.sighting, place) and kept.repeats(entry.sighting) {
+    if rays.faces(entry.sighting, place) and kept.repeats(entry.sighting) {
       kept.add_repeat(entry)
     } else {
       strays.push(entry)
