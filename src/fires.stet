@@ -4,8 +4,8 @@ import ./doubts { has_three_angles, has_two_angles, Doubt }
 import ./earth { Place }
 import ./fixes { Fix }
 import ./rays { faces }
-import ./sighting { Sighting, SightingId }
-import ./tracks { never_told_apart, seen_near, share_post, times_in, Track }
+import ./sighting { share_post, Sighting, SightingId }
+import ./tracks { never_told_apart, seen_near, times_in, Track }
 
 pub type Fire {
   pub readonly fix: Fix,

@@ -5,7 +5,8 @@ import ./earth
 import ./fires { Fire }
 import ./rays
 import ./sighting { Entry, SightingId }
-import ./tracks { sweep_time, Sweeps, Track }
+import ./sweeps { are_two_plumes, sweep_time, Sweeps }
+import ./tracks { Track }
 
 // A sighting is in the same round as a sweep that comes up to this much later.
 const round_time = 10m
@@ -17,17 +18,29 @@ pub type SecondLooks {
   final: Set<SightingId>,        // Each lookout's last sighting of each plume that they told apart.
 }
 
+// Whether a lookout gave much the same bearing again. Unlike a repeat, it may be rougher, or any
+// time later.
+fn is_second_look(newer: Entry, older: Entry, sweeps: Sweeps) -> Bool {
+  (again, first) = (newer.sighting, older.sighting)
+  again.seen > first.seen
+    and earth.angle_between(again.bearing, first.bearing) <= again.accuracy + first.accuracy
+    and again.is_from(first.lookout, first.position)
+    and not are_two_plumes(again, first)
+    and not sweeps.is_of_another_plume(newer, older)
+    and not sweeps.is_of_another_plume(older, newer)
+}
+
 // Returns none if there are no late ones.
 pub fn find(entries: [Entry]) -> SecondLooks? {
   sweeps = Sweeps(entries)
-  looks = entries.filter(look => entries.any(older => sweeps.is_second_look(look, older)))
+  looks = entries.filter(look => entries.any(older => is_second_look(look, older, sweeps)))
   all = Set.of(looks.map(look => look.id))
 
   // Each lookout's first and last sightings of the plumes that they told apart.
   firsts = entries.filter(entry => not all.has(entry.id) and sweeps.any_told_apart([entry.id]))
   lasts = tracks.fold_repeats(entries).filter(track => {
     sweeps.any_told_apart(track.ids())
-      and not looks.any(look => sweeps.is_second_look(look, track.latest))
+      and not looks.any(look => is_second_look(look, track.latest, sweeps))
   })
 
   // A round in which a plume is taken up or dropped is kept whole. With only part of that round,
@@ -39,7 +52,7 @@ pub fn find(entries: [Entry]) -> SecondLooks? {
     seen = look.sighting.seen
     is_in_turn = turns.any(turn => -sweep_time < turn - seen <= round_time)
     is_said_twice =
-      entries.any(it => seen - it.sighting.seen < sweep_time and sweeps.is_second_look(look, it))
+      entries.any(it => seen - it.sighting.seen < sweep_time and is_second_look(look, it, sweeps))
     seen > since and (is_said_twice or not is_in_turn)
   })
 
@@ -114,7 +127,7 @@ fn SecondLooks.is_on(self, look: Entry, fire: Fire, neighbours: [Fire]) -> Bool 
   })
 
   if given is some(track) {
-    if not @sweeps.is_second_look(look, track.latest) { return false }
+    if not is_second_look(look, track.latest, @sweeps) { return false }
     if miss <= earth.radians(sighting.accuracy) { return true }
   } else if not ray.points_at(fire.fix.place) {
     return false

@@ -21,6 +21,11 @@ pub data Sighting {
 // A lookout who moves further than this many metres, as a crew in a truck can, has a new post.
 const post_radius = 200.0
 
+pub spec fn share_post(a: Sighting, b: Sighting) -> Bool {
+  opaque
+  a.lookout == b.lookout and a.position.place().distance_to(b.position.place()) <= 200.0
+}
+
 pub fn Sighting.is_from(self, lookout: Name, post: Position) -> Bool {
   @lookout == lookout and @position.place().distance_to(post.place()) <= post_radius
 }

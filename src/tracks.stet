@@ -1,14 +1,12 @@
 // A lookout reports the same plume again and again. Those sightings are folded into one track, so
 // that they count as one bearing and don't make a second fire.
-import ./earth { Bearing, Place }
+import ./earth { Place }
 import ./rays { Ray }
-import ./sighting { Entry, Sighting, SightingId }
+import ./sighting { share_post, Entry, Sighting, SightingId }
+import ./sweeps { are_two_plumes, sweep_time, told_apart, Sweeps }
 
 // Sightings further apart than this aren't taken to be of the same smoke.
 pub const max_gap = 30m
-
-// Different bearings that a lookout takes within this time are of different plumes.
-pub const sweep_time = 2m
 
 // `latest` gives the bearing, and `earlier` goes back in time from it.
 pub type Track { pub readonly latest: Entry, pub readonly earlier: List<Entry> = [] }
@@ -29,16 +27,6 @@ spec fn could_replace(newer: Sighting, older: Sighting) -> Bool {
 spec fn follows(newer: Sighting, older: Sighting) -> Bool {
   gap = newer.seen - older.seen
   0s <= gap <= 30m and (gap >= 2m or newer.bearing == older.bearing)
-}
-
-pub spec fn share_post(a: Sighting, b: Sighting) -> Bool {
-  opaque
-  a.lookout == b.lookout and a.position.place().distance_to(b.position.place()) <= 200.0
-}
-
-// One post gave them different bearings less than 2 minutes apart.
-spec fn told_apart(a: Sighting, b: Sighting) -> Bool {
-  a.bearing != b.bearing and -2m < a.seen - b.seen < 2m and share_post(a, b) and share_post(b, a)
 }
 
 // No sighting in one track was told apart from a sighting in the other.
@@ -77,14 +65,6 @@ pub fn Track.ray(self) -> Ray {
   claim result.bearing == @latest.sighting.bearing and result.accuracy == @latest.sighting.accuracy
 
   rays.ray_of(@latest.sighting)
-}
-
-fn are_two_plumes(a: Sighting, b: Sighting) -> Bool {
-  claim result or not told_apart(a, b)
-
-  -sweep_time < a.seen - b.seen < sweep_time
-    and a.bearing != b.bearing
-    and a.is_from(b.lookout, b.position)
 }
 
 // Two bearings from one post are of two plumes, and so are two that were taken far apart in time.
@@ -231,43 +211,4 @@ fn Track.repeats(self, older: Sighting) -> Bool {
 
   if gap < sweep_time and older.bearing != @earliest().bearing { return false }
   earth.angle_between(newer.bearing, older.bearing) <= newer.accuracy + older.accuracy
-}
-
-// For each sighting, the bearings of the other plumes that its lookout told it apart from.
-pub type Sweeps { others: Map<SightingId, List<Bearing>> }
-
-pub fn Sweeps.new(entries: [Entry]) -> Sweeps {
-  others = Map.of(entries, entry => {
-    sweep = entries.filter(other => are_two_plumes(entry.sighting, other.sighting))
-    (entry.id, sweep.map(other => other.sighting.bearing))
-  })
-
-  Sweeps { others }
-}
-
-// Whether any of these sightings was told apart from another plume.
-pub fn Sweeps.any_told_apart(self, ids: [SightingId]) -> Bool {
-  ids.any(id => not @others[id].is_empty())
-}
-
-// Whether a lookout gave much the same bearing again. Unlike a repeat, it may be rougher, or any
-// time later.
-pub fn Sweeps.is_second_look(self, newer: Entry, older: Entry) -> Bool {
-  (again, first) = (newer.sighting, older.sighting)
-  again.seen > first.seen
-    and earth.angle_between(again.bearing, first.bearing) <= again.accuracy + first.accuracy
-    and again.is_from(first.lookout, first.position)
-    and not are_two_plumes(again, first)
-    and not @is_of_another_plume(newer, older)
-    and not @is_of_another_plume(older, newer)
-}
-
-// Whether `newer` is closer to another plume of the older sweep, which the newer sweep has no
-// closer bearing on. If it replaced `older` anyway, the plume that `older` was on would be lost.
-fn Sweeps.is_of_another_plume(self, newer: Entry, older: Entry) -> Bool {
-  @others[older.id].any(plume => {
-    miss = earth.angle_between(newer.sighting.bearing, plume)
-    miss < earth.angle_between(newer.sighting.bearing, older.sighting.bearing)
-      and @others[newer.id].all(other => earth.angle_between(other, plume) >= miss)
-  })
 }
