@@ -1,6 +1,7 @@
 // Sightings that aren't repeats, such as an hourly round, give the search the same fire again. This
 // lists that fire once.
 import ./fires { times_under, Fire }
+import ./pairing
 import ./rays
 import ./sighting { SightingId }
 import ./tracks { Track }
@@ -108,6 +109,7 @@ fn is_other_plume(fire: Fire, kept: Fire, found: [Fire], unmatched: [Track]) -> 
     other.distance_to(kept) < fire.distance_to(kept) and other.was_told_apart_from(fire)
   })
     or unmatched.any(lone => fire.support.any(track => {
-      lone.was_told_apart_from(track) and lone.ray().angle_off(place) < track.ray().angle_off(place)
+      pairing.were_told_apart(lone, track)
+        and lone.ray().angle_off(place) < track.ray().angle_off(place)
     }))
 }

@@ -3,9 +3,10 @@
 import ./doubts { has_three_angles, has_two_angles, Doubt }
 import ./earth { Place }
 import ./fixes { Fix }
+import ./pairing { can_cross, never_told_apart, seen_near }
 import ./rays { faces }
 import ./sighting { share_post, Sighting, SightingId }
-import ./tracks { never_told_apart, seen_near, times_in, Track }
+import ./tracks { times_in, Track }
 
 pub type Fire {
   pub readonly fix: Fix,
@@ -142,7 +143,7 @@ pub fn Fire.was_told_apart_from(self, other: Fire) -> Bool {
 fn any_told_apart(first: [Track], second: [Track]) -> Bool {
   claim result or none_told_apart(first, second)
 
-  first.any(a => second.any(b => a.was_told_apart_from(b)))
+  first.any(a => second.any(b => pairing.were_told_apart(a, b)))
 }
 
 // Shows a duplicate's sightings under this fire.
@@ -183,13 +184,13 @@ pub fn locate(
 fn all_cross(support: [Track]) -> Bool {
   claim if result {
     every i, a in support {
-      every j, b in support { i == j or a.can_cross(b) }
+      every j, b in support { i == j or can_cross(a, b) }
     }
   }
 
   for i, a in support {
     for j, b in support {
-      if i != j and not a.can_cross(b) { return false }
+      if i != j and not can_cross(a, b) { return false }
     }
   }
 

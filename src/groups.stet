@@ -2,6 +2,7 @@
 // its track's position in the list.
 import ./earth { Place }
 import ./fixes { Fix }
+import ./pairing
 import ./rays { Ray }
 import ./tracks { Track }
 
@@ -32,7 +33,7 @@ type Sightline {
 fn Sightline.first_seen_facing(self, place: Place) -> Moment {
   var first = @last_seen
   for (ray, seen) in @repeats {
-    if first - seen <= tracks.max_gap and ray.distance_ahead(place) > 0.0 { first = seen }
+    if first - seen <= tracks.max_repeat_gap and ray.distance_ahead(place) > 0.0 { first = seen }
   }
 
   first
@@ -50,7 +51,7 @@ pub fn Scene.new(all: [Track]) -> Scene {
   lines = all.map(track => Sightline {
     ray: track.ray(),
     worth: (earth.radians(360) / earth.radians(track.latest.sighting.accuracy)).ln(),
-    partners: all.map(other => track.can_cross(other)),
+    partners: all.map(other => pairing.can_cross(track, other)),
     last_seen: track.last_seen(),
     repeats: track.earlier.map(entry => (rays.ray_of(entry.sighting), entry.sighting.seen)),
   })
@@ -73,7 +74,7 @@ fn Scene.group_of(self, take members: List<Int>, start: Place) -> Group? {
 // A repeat that had the place behind it was of some other smoke, so it can't bridge a gap in time.
 fn Scene.were_seen_together(self, members: [Int], place: Place) -> Bool {
   stalest = members.min_by(at => @lines[at].last_seen) else panic("a group has bearings")
-  deadline = @lines[stalest].last_seen + tracks.max_gap
+  deadline = @lines[stalest].last_seen + pairing.max_crossing_gap
   members.all(at => {
     line = @lines[at]
     line.last_seen <= deadline or line.first_seen_facing(place) <= deadline

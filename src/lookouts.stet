@@ -2,9 +2,9 @@
 import ./doubts
 import ./earth { Bearing, Place, Position }
 import ./fires { Fire }
+import ./pairing
 import ./rays { Ray }
 import ./sighting { Accuracy, Entry, Name, SightingId }
-import ./tracks
 
 // `as_of` is when the lookout was known to be at that position.
 pub data Lookout { name: Name, position: Position, accuracy: Accuracy, as_of: Moment }
@@ -68,7 +68,7 @@ fn with_old_bearings(fire: Fire, entries: [Entry]) -> List<Name> {
   var names = List<Name>()
   for track in fire.support {
     age = latest - track.last_seen().round_down(1s)
-    if age > tracks.max_gap { names.push_unique(track.latest.sighting.lookout) }
+    if age > pairing.max_crossing_gap { names.push_unique(track.latest.sighting.lookout) }
   }
 
   names.sorted()

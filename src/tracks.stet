@@ -3,10 +3,10 @@
 import ./earth { Place }
 import ./rays { Ray }
 import ./sighting { share_post, Entry, Sighting, SightingId }
-import ./sweeps { are_two_plumes, sweep_time, told_apart, Sweeps }
+import ./sweeps { sweep_time, Sweeps }
 
-// Sightings further apart than this aren't taken to be of the same smoke.
-pub const max_gap = 30m
+// A sighting isn't a repeat of one that was taken longer than this before it.
+pub const max_repeat_gap = 30m
 
 // `latest` gives the bearing, and `earlier` goes back in time from it.
 pub type Track { pub readonly latest: Entry, pub readonly earlier: List<Entry> = [] }
@@ -29,67 +29,10 @@ spec fn follows(newer: Sighting, older: Sighting) -> Bool {
   0s <= gap <= 30m and (gap >= 2m or newer.bearing == older.bearing)
 }
 
-// No sighting in one track was told apart from a sighting in the other.
-pub spec fn never_told_apart(a: Track, b: Track) -> Bool {
-  opaque
-  never_told_from(a, b.latest.sighting)
-    and every entry in b.earlier { never_told_from(a, entry.sighting) }
-}
-
-spec fn never_told_from(track: Track, sighting: Sighting) -> Bool {
-  not told_apart(track.latest.sighting, sighting)
-    and every entry in track.earlier { not told_apart(entry.sighting, sighting) }
-}
-
-// The latest sighting or one of its repeats was taken within 30 minutes of that time.
-pub spec fn seen_near(track: Track, moment: Moment) -> Bool {
-  opaque
-  -30m <= track.latest.sighting.seen - moment <= 30m
-    or any entry in track.earlier { -30m <= entry.sighting.seen - moment <= 30m }
-}
-
-// Repeats leave no long gap, so a time between the first `count` of them is near one.
-proof fn repeats_leave_no_gap(track: Track, count: Int, moment: Moment) {
-  require 0 <= count <= track.earlier.size, moment <= track.latest.sighting.seen
-  require count > 0 or track.latest.sighting.seen - moment <= 30m
-  require count == 0 or track.earlier[count - 1].sighting.seen - moment <= 30m
-  claim seen_near(track, moment)
-
-  if count > 0 and track.earlier[count - 1].sighting.seen < moment {
-    next = if count == 1 { track.latest } else { track.earlier[count - 2] }
-    if next.sighting.seen - moment <= 30m { repeats_leave_no_gap(track, count - 1, moment) }
-  }
-}
-
 pub fn Track.ray(self) -> Ray {
   claim result.bearing == @latest.sighting.bearing and result.accuracy == @latest.sighting.accuracy
 
   rays.ray_of(@latest.sighting)
-}
-
-// Two bearings from one post are of two plumes, and so are two that were taken far apart in time.
-pub fn Track.can_cross(self, other: Track) -> Bool {
-  claim if result {
-    not share_post(@latest.sighting, other.latest.sighting) and never_told_apart(self, other)
-  }
-
-  claim if result and other.latest.sighting.seen <= @latest.sighting.seen {
-    seen_near(self, other.latest.sighting.seen)
-  } by {
-    repeats_leave_no_gap(self, @earlier.size, other.latest.sighting.seen)
-  }
-
-  @first_seen() - other.last_seen() <= max_gap
-    and other.first_seen() - @last_seen() <= max_gap
-    and not @latest.sighting.is_from(other.latest.sighting.lookout, other.latest.sighting.position)
-    and not @was_told_apart_from(other)
-}
-
-// The latest sightings may be from two posts though their repeats were from one.
-pub fn Track.was_told_apart_from(self, other: Track) -> Bool {
-  claim result or (never_told_apart(self, other) and never_told_apart(other, self))
-
-  not @all_sightings(a => other.all_sightings(b => not are_two_plumes(a, b)))
 }
 
 // Tests the latest sighting and its repeats.
@@ -204,7 +147,9 @@ fn find_track(tracks: [Track], older: Entry, sweeps: Sweeps) -> Int? {
 fn Track.repeats(self, older: Sighting) -> Bool {
   newer = @latest.sighting
   gap = @first_seen() - older.seen
-  if not (0s <= gap <= max_gap and newer.is_from(older.lookout, older.position)) { return false }
+  if not (0s <= gap <= max_repeat_gap and newer.is_from(older.lookout, older.position)) {
+    return false
+  }
 
   // A rough glance mustn't replace a careful bearing.
   if newer.accuracy > older.accuracy { return false }

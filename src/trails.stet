@@ -6,8 +6,8 @@ import ./sighting { Entry, SightingId }
 import ./tracks { times_in, Track }
 
 // How far a trail may go from one fire to the next, in metres and in time.
-const max_step = 5_000.0
-const max_gap = 90m
+const max_step_distance = 5_000.0
+const max_step_time = 90m
 
 // How far a fire may be from the earlier one that confirms it.
 const max_witness_distance = 2_000.0
@@ -143,7 +143,7 @@ fn add_fires(edit trails: List<Trail>, found: [Fire], round: Int) {
 }
 
 fn Trail.is_near(self, fire: Fire) -> Bool {
-  @last().distance_to(fire) <= max_step and fire.time() - @last().time() <= max_gap
+  @last().distance_to(fire) <= max_step_distance and fire.time() - @last().time() <= max_step_time
 }
 
 fn Trail.may_continue_with(self, fire: Fire) -> Bool {
