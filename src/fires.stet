@@ -126,6 +126,16 @@ pub fn Fire.ids(self) -> List<SightingId> {
   tracks.ids_in(@support) + tracks.ids_in(@also)
 }
 
+fn Fire.has(self, id: SightingId) -> Bool {
+  @support.any(track => track.has(id)) or @also.any(track => track.has(id))
+}
+
+// Two fires are the same if they have the same sightings, even if they're from different searches
+// or only one is confirmed. The first test just saves sorting the ids of unrelated fires.
+pub fn Fire.is_same_as(self, other: Fire) -> Bool {
+  other.has(@support[0].latest.id) and @ids().sorted() == other.ids().sorted()
+}
+
 // Tests every sighting that's shown under the fire.
 pub fn Fire.all_sightings(self, holds: fn(Sighting) -> Bool) -> Bool {
   @support.all(track => track.all_sightings(holds))

@@ -45,7 +45,7 @@ fn lines_pointing_at(fire: Fire, all_fires: [Fire]) -> List<Entry> {
   error = fire.fix.precision.long_error()
   var lines = List<Entry>()
   for other in all_fires {
-    if other.support[0].latest.id == fire.support[0].latest.id { continue }
+    if fire.is_same_as(other) { continue }
     for track in other.support + other.also {
       ray = track.ray()
       if ray.angle_outside(fire.fix.place, error) <= earth.radians(ray.accuracy) {

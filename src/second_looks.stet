@@ -79,7 +79,7 @@ pub fn SecondLooks.fires_to_hold(self, before: [Fire], after: [Fire]) -> List<Fi
   // The next search mustn't upset another fire, or be left sure of one side of a contest.
   before.filter(
     fire => is_intact(fire, after) or upset.any(other => {
-      other.ids() == fire.ids()
+      fire.is_same_as(other)
         or (other.is_contested() and fire.is_contested() and other.was_told_apart_from(fire))
     })
   )
@@ -93,8 +93,7 @@ fn SecondLooks.protects(self, fire: Fire) -> Bool {
 }
 
 fn is_intact(fire: Fire, after: [Fire]) -> Bool {
-  ids = fire.ids().sorted()
-  after.any(it => it.doubts.size <= fire.doubts.size and it.ids().sorted() == ids)
+  after.any(it => it.doubts.size <= fire.doubts.size and fire.is_same_as(it))
 }
 
 // A fire that no late look is on should be intact. If one lookout looked at it again, it may have

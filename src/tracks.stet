@@ -42,6 +42,10 @@ pub fn Track.all_sightings(self, holds: fn(Sighting) -> Bool) -> Bool {
 
 pub fn Track.ids(self) -> List<SightingId> { [@latest.id] + @earlier.map(entry => entry.id) }
 
+pub fn Track.has(self, id: SightingId) -> Bool {
+  @latest.id == id or @earlier.any(entry => entry.id == id)
+}
+
 pub fn Track.last_seen(self) -> Moment { @latest.sighting.seen }
 pub fn Track.first_seen(self) -> Moment { @earliest().seen }
 
