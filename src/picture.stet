@@ -55,7 +55,7 @@ fn Picture.upset_by_second_looks(self, entries: [Entry]) -> List<Fire> {
 
   if @fires.any(fire => fire.doubts.has(:crowded)) { return [] }
   looks = second_looks.find(entries) else return []
-  before = search_all(entries.filter(entry => not looks.is_late(entry)))
+  before = search_all(entries.filter(entry => not looks.is_set_aside(entry)))
   looks.fires_to_hold(before.fires, @fires)
 }
 

@@ -1,6 +1,6 @@
 // A lookout's second look at one plume is no evidence against another. But it can replace a bearing
-// on the other, or cross with one, and so take that fire off the report. This finds the fires that
-// second looks have upset, so that they can be held as they were.
+// on the other, or cross with one, and so take that fire off the report. So picture.stet searches
+// again with the second looks set aside, and holds the fires that they upset as they were.
 import ./earth
 import ./fires { Fire }
 import ./rays
@@ -8,14 +8,15 @@ import ./sighting { Entry, SightingId }
 import ./sweeps { are_two_plumes, sweep_time, Sweeps }
 import ./tracks { Track }
 
-// A sighting is in the same round as a sweep that comes up to this much later.
-const round_time = 10m
+// Lookouts don't all report at once. Those that go with one lookout's sweep may come up to this
+// much before it.
+const max_lead = 10m
 
 pub type SecondLooks {
   sweeps: Sweeps,
-  all: Set<SightingId>,
-  late: Map<SightingId, Entry>,  // Those that came after the plumes which they may upset.
-  final: Set<SightingId>,        // Each lookout's last sighting of each plume that they told apart.
+  look_ids: Set<SightingId>,          // Every second look on the list.
+  set_aside: Map<SightingId, Entry>,  // The ones that the search is done again without.
+  last_word_ids: Set<SightingId>,     // The latest sighting of each track that `is_last_word`.
 }
 
 // Whether a lookout gave much the same bearing again. Unlike a repeat, it may be rougher, or any
@@ -30,35 +31,60 @@ fn is_second_look(newer: Entry, older: Entry, sweeps: Sweeps) -> Bool {
     and not sweeps.is_of_another_plume(older, newer)
 }
 
-// Returns none if there are no late ones.
+// Whether a lookout told this plume apart from another, and hasn't given it again.
+fn is_last_word(track: Track, looks: [Entry], sweeps: Sweeps) -> Bool {
+  sweeps.any_told_apart(track.ids())
+    and not looks.any(look => is_second_look(look, track.latest, sweeps))
+}
+
+// ## Which looks to set aside
+
+// Returns none if there's nothing to set aside, so that searching again would change nothing.
 pub fn find(entries: [Entry]) -> SecondLooks? {
   sweeps = Sweeps(entries)
   looks = entries.filter(look => entries.any(older => is_second_look(look, older, sweeps)))
-  all = Set.of(looks.map(look => look.id))
+  last_words = tracks.fold_repeats(entries).filter(track => is_last_word(track, looks, sweeps))
+  set_aside = looks_to_set_aside(looks, last_words, entries, sweeps)
+  if set_aside.is_empty() { return none }
 
-  // Each lookout's first and last sightings of the plumes that they told apart.
-  firsts = entries.filter(entry => not all.has(entry.id) and sweeps.any_told_apart([entry.id]))
-  lasts = tracks.fold_repeats(entries).filter(track => {
-    sweeps.any_told_apart(track.ids())
-      and not looks.any(look => is_second_look(look, track.latest, sweeps))
-  })
+  SecondLooks {
+    sweeps,
+    look_ids: ids_of(looks),
+    set_aside: Map.of(set_aside, look => (look.id, look)),
+    last_word_ids: Set.of(last_words.map(track => track.latest.id)),
+  }
+}
 
-  // A round in which a plume is taken up or dropped is kept whole. With only part of that round,
-  // the plume's bearings would stand in for the missing ones.
-  dropped = lasts.filter(track => looks.any(look => is_in_later_sweep(look, track)))
-  turns = firsts.map(entry => entry.sighting.seen) + dropped.map(track => track.last_seen())
-  since = try lasts.map(track => track.last_seen()).min()
-  late = looks.filter(look => {
-    seen = look.sighting.seen
-    is_in_turn = turns.any(turn => -sweep_time < turn - seen <= round_time)
-    is_said_twice =
-      entries.any(it => seen - it.sighting.seen < sweep_time and is_second_look(look, it, sweeps))
-    seen > since and (is_said_twice or not is_in_turn)
-  })
+fn ids_of(entries: [Entry]) -> Set<SightingId> { Set.of(entries.map(entry => entry.id)) }
 
-  if late.is_empty() { return none }
-  final = Set.of(lasts.map(track => track.latest.id))
-  SecondLooks { sweeps, all, late: Map.of(late, look => (look.id, look)), final }
+pub fn SecondLooks.is_set_aside(self, entry: Entry) -> Bool { @set_aside.has(entry.id) }
+
+fn looks_to_set_aside(
+  looks: [Entry],
+  last_words: [Track],
+  entries: [Entry],
+  sweeps: Sweeps,
+) -> List<Entry> {
+  // A fire is only held as of some lookout's last word on it. The looks up to the first of those
+  // are part of how such a fire was found, so they stay.
+  first_last_word = last_words.map(track => track.last_seen()).min() else return []
+  later = looks.filter(look => look.sighting.seen > first_last_word)
+
+  changes = times_taken_up(entries, looks, sweeps) + times_dropped(last_words, looks)
+  later.filter(look => not goes_with_change(look, changes) or is_said_twice(look, entries, sweeps))
+}
+
+// When lookouts first gave the plumes that they told apart.
+fn times_taken_up(entries: [Entry], looks: [Entry], sweeps: Sweeps) -> List<Moment> {
+  look_ids = ids_of(looks)
+  firsts = entries.filter(entry => not look_ids.has(entry.id) and sweeps.any_told_apart([entry.id]))
+  firsts.map(entry => entry.sighting.seen)
+}
+
+// When lookouts last gave the plumes that they then left out of a later sweep.
+fn times_dropped(last_words: [Track], looks: [Entry]) -> List<Moment> {
+  dropped = last_words.filter(track => looks.any(look => is_in_later_sweep(look, track)))
+  dropped.map(track => track.last_seen())
 }
 
 fn is_in_later_sweep(look: Entry, track: Track) -> Bool {
@@ -66,10 +92,24 @@ fn is_in_later_sweep(look: Entry, track: Track) -> Bool {
     and look.sighting.lookout == track.latest.sighting.lookout
 }
 
-pub fn SecondLooks.is_late(self, entry: Entry) -> Bool { @late.has(entry.id) }
+// The bearings from about when a plume is taken up or dropped have to stay together. With only some
+// of them, the search would let that plume's bearings stand in for the missing ones.
+fn goes_with_change(look: Entry, changes: [Moment]) -> Bool {
+  changes.any(change => -sweep_time < change - look.sighting.seen <= max_lead)
+}
 
-// `before` has the fires that are found without the late looks, and `after` those that are found
-// with them. Returns some of `before`, or nothing if no fire was upset.
+// Whether the lookout had already given this bearing in the same sweep. Setting it aside then
+// leaves no bearing missing, even beside a change.
+fn is_said_twice(look: Entry, entries: [Entry], sweeps: Sweeps) -> Bool {
+  entries.any(first => {
+    look.sighting.seen - first.sighting.seen < sweep_time and is_second_look(look, first, sweeps)
+  })
+}
+
+// ## Which fires to hold
+
+// `before` has the fires that are found with those looks set aside, and `after` those that are
+// found with them. Returns some of `before`, or nothing if no fire was upset.
 pub fn SecondLooks.fires_to_hold(self, before: [Fire], after: [Fire]) -> List<Fire> {
   claim if fires.none_confirmed(before) { fires.none_confirmed(result) }
 
@@ -88,20 +128,21 @@ pub fn SecondLooks.fires_to_hold(self, before: [Fire], after: [Fire]) -> List<Fi
 // Some lookout has to have told the fire apart, and left it at that. And a doubtful fire that rests
 // on a second look may be the very false crossing to be rid of.
 fn SecondLooks.protects(self, fire: Fire) -> Bool {
-  fire.ids().any(id => @final.has(id))
-    and (fire.is_confident() or not fire.support.any(track => @all.has_all(Set.of(track.ids()))))
+  fire.ids().any(id => @last_word_ids.has(id))
+    and (fire.is_confident()
+      or not fire.support.any(track => @look_ids.has_all(Set.of(track.ids()))))
 }
 
 fn is_intact(fire: Fire, after: [Fire]) -> Bool {
   after.any(it => it.doubts.size <= fire.doubts.size and fire.is_same_as(it))
 }
 
-// A fire that no late look is on should be intact. If one lookout looked at it again, it may have
+// A fire that no such look is on should be intact. If one lookout looked at it again, it may have
 // moved, or have been shown to be false if it was contested. Two can locate it afresh.
 fn SecondLooks.upset(self, fire: Fire, before: [Fire], after: [Fire]) -> Bool {
   if is_intact(fire, after) { return false }
   neighbours = (before + after).filter(other => other.was_told_apart_from(fire))
-  own = @late.values().filter(look => @is_on(look, fire, neighbours))
+  own = @set_aside.values().filter(look => @is_on(look, fire, neighbours))
   if own.is_empty() { return true }
   if own.any(look => look.sighting.lookout != own[0].sighting.lookout) { return false }
 
