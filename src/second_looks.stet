@@ -109,51 +109,70 @@ fn is_said_twice(look: Entry, entries: [Entry], sweeps: Sweeps) -> Bool {
 // ## Which fires to hold
 
 // `before` has the fires that are found with those looks set aside, and `after` those that are
-// found with them. Returns some of `before`, or nothing if no fire was upset.
+// found from the whole list. Returns some of `before`, or nothing if no fire was upset.
 pub fn SecondLooks.fires_to_hold(self, before: [Fire], after: [Fire]) -> List<Fire> {
   claim if fires.none_confirmed(before) { fires.none_confirmed(result) }
 
-  upset = before.filter(fire => @protects(fire) and @upset(fire, before, after))
+  upset = before.filter(fire => @may_hold(fire) and @has_upset(fire, before, after))
   if upset.is_empty() { return [] }
 
-  // The next search mustn't upset another fire, or be left sure of one side of a contest.
-  before.filter(
-    fire => is_intact(fire, after) or upset.any(other => {
-      fire.is_same_as(other)
-        or (other.is_contested() and fire.is_contested() and other.was_told_apart_from(fire))
-    })
-  )
+  // What isn't held is grouped afresh. That mustn't upset a fire that's intact, or make one side of
+  // a contest look sure because the other side is held.
+  before.filter(fire => {
+    is_intact(fire, after)
+      or upset.any(other => fire.is_same_as(other) or are_in_contest(other, fire))
+  })
 }
 
 // Some lookout has to have told the fire apart, and left it at that. And a doubtful fire that rests
 // on a second look may be the very false crossing to be rid of.
-fn SecondLooks.protects(self, fire: Fire) -> Bool {
-  fire.ids().any(id => @last_word_ids.has(id))
-    and (fire.is_confident()
-      or not fire.support.any(track => @look_ids.has_all(Set.of(track.ids()))))
+fn SecondLooks.may_hold(self, fire: Fire) -> Bool {
+  if not fire.ids().any(id => @last_word_ids.has(id)) { return false }
+  rests_on_look = fire.support.any(track => track.ids().all(id => @look_ids.has(id)))
+  fire.is_confident() or not rests_on_look
 }
 
 fn is_intact(fire: Fire, after: [Fire]) -> Bool {
   after.any(it => it.doubts.size <= fire.doubts.size and fire.is_same_as(it))
 }
 
-// A fire that no such look is on should be intact. If one lookout looked at it again, it may have
-// moved, or have been shown to be false if it was contested. Two can locate it afresh.
-fn SecondLooks.upset(self, fire: Fire, before: [Fire], after: [Fire]) -> Bool {
-  if is_intact(fire, after) { return false }
-  neighbours = (before + after).filter(other => other.was_told_apart_from(fire))
-  own = @set_aside.values().filter(look => @is_on(look, fire, neighbours))
-  if own.is_empty() { return true }
-  if own.any(look => look.sighting.lookout != own[0].sighting.lookout) { return false }
+fn are_in_contest(a: Fire, b: Fire) -> Bool {
+  a.is_contested() and b.is_contested() and a.was_told_apart_from(b)
+}
 
-  ids = Set.of(fire.ids() + own.map(look => look.id))
-  is_found = after.any(it => {
+// Whether the fire has changed by more than the looks at the fire itself can explain.
+fn SecondLooks.has_upset(self, fire: Fire, before: [Fire], after: [Fire]) -> Bool {
+  if is_intact(fire, after) { return false }
+
+  own_looks = @looks_at(fire, before + after)
+  lookout_count = Set.of(own_looks.map(look => look.sighting.lookout)).size
+  match lookout_count {
+    // Nothing new was said about it, so nothing explains the change.
+    0 => true
+
+    // One bearing may move a fire, or show that a contested one was false.
+    1 => not fire.is_contested() and not is_still_found(fire, own_looks, after)
+
+    // Two can locate it afresh, wherever it has gone.
+    else => false
+  }
+}
+
+// Whether some fire has two of this one's bearings, old or new, and hasn't lost its confidence or
+// taken in the plume beside it.
+fn is_still_found(fire: Fire, own_looks: [Entry], after: [Fire]) -> Bool {
+  ids = Set.of(fire.ids() + own_looks.map(look => look.id))
+  after.any(it => {
     it.support.count(track => track.ids().any(id => ids.has(id))) >= 2
       and (it.is_confident() or not fire.is_confident())
       and not it.was_told_apart_from(fire)
   })
+}
 
-  not is_found and not fire.is_contested()
+// The looks that were set aside and are at this fire, and not at one of the others.
+fn SecondLooks.looks_at(self, fire: Fire, others: [Fire]) -> List<Entry> {
+  neighbours = others.filter(other => other.was_told_apart_from(fire))
+  @set_aside.values().filter(look => @is_on(look, fire, neighbours))
 }
 
 // A look is on whichever plume it passes closer to. But a lookout who supports the fire has to be
