@@ -3,9 +3,10 @@ import ./burns { Burn, Note }
 import ./doubts { Doubt }
 import ./earth { Place }
 import ./fires { times_under, Fire }
-import ./lookouts { Advice, Lookout }
+import ./lists { Lists }
+import ./lookouts { Advice }
 import ./picture
-import ./sighting { Entry, Name, SightingId }
+import ./sighting { Name, SightingId }
 import ./tracks { times_in, times_in_track, Track }
 
 pub type Line =
@@ -93,14 +94,14 @@ proof fn section_is_fair(above: [Line], section: [Line], heading: Fire?, registe
   }
 }
 
-pub fn report_lines(entries: [Entry], roster: [Lookout], register: [Burn]) -> List<Line> {
+pub fn report_lines(lists: Lists) -> List<Line> {
   // Each sighting is on exactly one line.
   claim every id: SightingId {
-    times_on(result, id) == entries.count(entry => entry.id == id)
+    times_on(result, id) == lists.entries.count(entry => entry.id == id)
   }
 
   // A burn never hides a fire. These lines come from the sightings alone, whatever is registered.
-  claim if picture.build(entries) returns seen {
+  claim if picture.build(lists.entries) returns seen {
     identical(
       findings(result),
       seen.fires.flat_map(fire => outline(fire))
@@ -109,12 +110,12 @@ pub fn report_lines(entries: [Entry], roster: [Lookout], register: [Burn]) -> Li
   }
 
   // No fire is passed off as a burn, and nor is a lone bearing.
-  claim is_fair(result, register)
+  claim is_fair(result, lists.register)
 
   // A report trusts a fire only on its own bearings.
   claim every line in result { is_unconfirmed(line) }
 
-  found = picture.build(entries)
+  found = picture.build(lists.entries)
   var lines = List<Line>()
   for done, fire in found.fires {
     invariant every id: SightingId {
@@ -123,8 +124,8 @@ pub fn report_lines(entries: [Entry], roster: [Lookout], register: [Burn]) -> Li
 
     invariant identical(findings(lines), found.fires[..done].flat_map(it => outline(it)))
 
-    section = fire_lines(fire, found.fires, entries, roster, register)
-    proof section_is_fair(lines, section, fire, register)
+    section = fire_lines(fire, found.fires, lists)
+    proof section_is_fair(lines, section, fire, lists.register)
     lines.append(section)
   }
 
@@ -134,7 +135,7 @@ pub fn report_lines(entries: [Entry], roster: [Lookout], register: [Burn]) -> Li
         == found.fires.sum(it => times_under(it, id)) + times_in(found.unmatched[..done], id)
     }
 
-    lines.append(unmatched_lines(track, register))
+    lines.append(unmatched_lines(track, lists.register))
   }
 
   lines
@@ -143,19 +144,17 @@ pub fn report_lines(entries: [Entry], roster: [Lookout], register: [Burn]) -> Li
 pub fn fire_lines(
   fire: Fire,
   all_fires: [Fire],
-  entries: [Entry],
-  roster: [Lookout],
-  register: [Burn],
+  lists: Lists,
   earlier: [Fire] = [],  // The fires before it, if it's on a trail.
 ) -> List<Line> {
   claim every id: SightingId { times_on(result, id) == times_under(fire, id) }
   claim identical(findings(result), outline(fire))
-  claim is_section(result, fire, register)
-  claim every line in result { may_stand_under(line, fire, register, earlier) }
+  claim is_section(result, fire, lists.register)
+  claim every line in result { may_stand_under(line, fire, lists.register, earlier) }
 
-  var lines = evidence_lines(fire) + burn_lines(fire, register, earlier)
+  var lines = evidence_lines(fire) + burn_lines(fire, lists.register, earlier)
   if not fire.is_confident() {
-    lines.push(:advice(lookouts.advise(fire, all_fires, roster, entries)))
+    lines.push(:advice(lookouts.advise(fire, all_fires, lists.roster, lists.entries)))
   }
 
   lines

@@ -2,6 +2,7 @@
 import ./burns { Burn }
 import ./district { km, noon }
 import ./earth { Position }
+import ./lists { Lists }
 import ./lookouts { Lookout }
 import ./muddle { Look, OfFour, OfThree, Permit }
 import ./printed { degrees, utc }
@@ -128,14 +129,14 @@ pub fn Ledger.lookouts(self) -> List<Lookout> {
 }
 
 fn Ledger.trails(self) -> Text {
-  lists = retrace.Lists {
+  lists = Lists {
     entries: @entries,
     roster: @lookouts().sorted_by(it => it.name[..]),
     register: @register.values().sorted_by(it => it.name[..]),
     names: Map.of_pairs(@pins.map((name, id) => (SightingId(id), name))),
   }
 
-  lists.trails(10)
+  retrace.trails(lists, 10)
 }
 
 fn Ledger.has_room_for(self, name: Name) -> Bool { @roster.size < 200 or @roster.has(name) }

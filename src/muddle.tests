@@ -4,6 +4,7 @@ import random
 import ./burns { Burn, Radius }
 import ./district { km, listed, looks, noon }
 import ./earth { Degrees }
+import ./lists { Lists }
 import ./lookouts { Lookout }
 import ./sighting { Accuracy, Entry, Sighting }
 
@@ -72,6 +73,10 @@ pub fn Muddle.roster(self) -> List<Lookout> {
   })
 
   if @looks.size % 2 == 0 { roster() + on_duty } else { on_duty }
+}
+
+pub fn Muddle.lists(self) -> Lists {
+  Lists { entries: @entries(), roster: @roster(), register: @register() }
 }
 
 // Drawn lists are mostly short, so this makes a fuller one. It often keeps to the first few values

@@ -4,6 +4,7 @@ import ./district {
 }
 import ./doubts { Doubt }
 import ./earth { Bearing, Degrees, Position }
+import ./lists { Lists }
 import ./replies
 import ./sighting { Accuracy, Name, Sighting }
 
@@ -165,7 +166,7 @@ test "on awkward input, each sighting is shown once, and points at its fire" (
   glances: List<Glance>,
 ) {
   entries = listed(glances.map(glance => glance.sighting()))
-  _ = audit.check_report(replies.report(entries, [], []), entries, [])
+  _ = audit.check_report(replies.report(Lists { entries }), entries, [])
 }
 
 data Look { tower: Step, care: Step, minutes: u8 }

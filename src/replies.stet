@@ -5,6 +5,7 @@ import ./earth { Bearing, Degrees }
 import ./fires { Fire }
 import ./lookouts { Advice, Lookout }
 import ./layout { Line }
+import ./lists { Lists }
 import ./motion { Motion }
 import ./rounds
 import ./sighting { Entry, Name, SightingId }
@@ -21,13 +22,11 @@ pub fn listing(lines: [Text]) -> Text {
   reply
 }
 
-pub fn report(entries: [Entry], roster: [Lookout], register: [Burn]) -> Text {
+pub fn report(lists: Lists) -> Text {
   // Every line is sent, once and in order.
-  claim if layout.report_lines(entries, roster, register) returns lines {
-    result == listing(lines.map(report_line))
-  }
+  claim if layout.report_lines(lists) returns lines { result == listing(lines.map(report_line)) }
 
-  listing(layout.report_lines(entries, roster, register).map(report_line))
+  listing(layout.report_lines(lists).map(report_line))
 }
 
 fn report_line(line: Line) -> Text {
@@ -90,21 +89,13 @@ fn advice_line(advice: Advice?) -> Text {
   "  ASK {best.lookout} bearing={whole_degrees(best.bearing)} distance={distance}km{again}{given}"
 }
 
-pub fn trails(
-  entries: [Entry],
-  roster: [Lookout],
-  register: [Burn],
-  names: Map<SightingId, Name>,
-  minutes: rounds.Minutes,
-) -> Text {
+pub fn trails(lists: Lists, minutes: rounds.Minutes) -> Text {
   // Every line is sent, once and in order.
-  claim if trail_layout.lines(entries, roster, register, minutes) returns lines {
-    result == listing(lines.map(line => trail_line(line, names)))
+  claim if trail_layout.lines(lists, minutes) returns lines {
+    result == listing(lines.map(line => trail_line(line, lists.names)))
   }
 
-  listing(
-    trail_layout.lines(entries, roster, register, minutes).map(line => trail_line(line, names))
-  )
+  listing(trail_layout.lines(lists, minutes).map(line => trail_line(line, lists.names)))
 }
 
 fn trail_line(line: TrailLine, names: Map<SightingId, Name>) -> Text {

@@ -6,18 +6,9 @@ import ./muddle { Muddle, OfFour, Slip }
 import ./printed { PrintedFire }
 import ./sighting { Accuracy, Sighting }
 
-fn report_on(day: Muddle, register: [Burn]) -> Text {
-  report(day.entries(), day.roster(), register)
-}
-
 test "a printed report keeps the rules" (drawn: Muddle, seed: Int) {
   for day in [drawn, muddle.busy(seed)] {
-    _ = audit.check_report(
-      report_on(day, day.register()),
-      day.entries(),
-      day.register(),
-      day.roster(),
-    )
+    _ = audit.check_report(report(day.lists()), day.entries(), day.register(), day.roster())
   }
 }
 
@@ -29,7 +20,7 @@ test "printed reports on busy days keep the rules, and have every kind of line" 
   ]
   replies = List.filled_by(1_000, seed => {
     day = muddle.busy(seed)
-    reply = report_on(day, day.register())
+    reply = report(day.lists())
     _ = audit.check_report(reply, day.entries(), day.register(), day.roster())
     reply
   })
@@ -45,15 +36,15 @@ fn without_burns(reply: Str) -> Text {
 
 test "burns add notes to a report, and change nothing else in it" (drawn: Muddle, seed: Int) {
   for day in [drawn, muddle.busy(seed)] {
-    expect without_burns(report_on(day, day.register()))
-      == report_on(day, []).lines()[1..].join("\n")
+    expect without_burns(report(day.lists()))
+      == report(Lists { ..day.lists(), register: [] }).lines()[1..].join("\n")
   }
 }
 
 // ## Days with several rounds
 
 fn fires_in(entries: [Entry]) -> List<PrintedFire> {
-  audit.check_report(report(entries, [], []), entries, []).fires
+  audit.check_report(report(Lists { entries }), entries, []).fires
 }
 
 fn PrintedFire.reaches(self, smoke: Position) -> Bool {
@@ -222,7 +213,7 @@ fn beside_burn(away: earth.Offset, to_burn: Visit, to_wildfire: Visit) -> printe
   plumes = [centre, km(10.0 + away.x, 15.0 + away.y)]
   visits = [Visit { ..to_burn, order: 2 }, Visit { ..to_wildfire, order: 3 }]
   entries = listed(visits.flat_map(visit => visit.sightings(plumes, 0m)))
-  audit.check_report(report(entries, [], [burn]), entries, [burn])
+  audit.check_report(report(Lists { entries, register: [burn] }), entries, [burn])
 }
 
 test "a wildfire that's 1 km or more from a burn leaves a sign, whenever each is sighted" (

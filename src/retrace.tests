@@ -4,18 +4,11 @@ import ./audit
 import ./burns { Burn }
 import ./earth { Place }
 import ./fires { Fire }
-import ./lookouts { Lookout }
+import ./lists { Lists }
 import ./picture
 import ./printed
 import ./replies
-import ./sighting { Entry, Name, SightingId }
-
-pub data Lists {
-  entries: List<Entry>,
-  roster: List<Lookout> = [],
-  register: List<Burn> = [],
-  names: Map<SightingId, Name> = Map(),
-}
+import ./sighting { Entry }
 
 // A FIRE or UNMATCHED line of one round's report, with the lines under it.
 type Section { lines: List<Text>, time: Moment, entries: List<Entry> }
@@ -46,25 +39,25 @@ fn Route.confident(self) -> List<Stop> { @stops.filter(stop => stop.is_confident
 
 fn ids_of(entries: [Entry]) -> List<Int> { entries.map(entry => Int(entry.id)).sorted() }
 
-pub fn Lists.trails(self, minutes: Int) -> Text {
-  var left = copy @entries, routes = List<Route>(), lone = List<Section>()
+pub fn trails(lists: Lists, minutes: Int) -> Text {
+  var left = copy lists.entries, routes = List<Route>(), lone = List<Section>()
   while left.map(entry => entry.sighting.seen).min() is some(start) {
     round = left.filter(entry => entry.sighting.seen <= start + 1m * minutes)
     left.retain(entry => not round.has(entry))
-    routes = joined(routes, @read_round(round, edit lone))
+    routes = joined(routes, lists.read_round(round, edit lone))
   }
 
   lone.sort_by(section => (-section.time.seconds(), Int(section.entries[0].id)))
-  sections = routes.map(route => @section_of(route.with_confirmations())) + lone
+  sections = routes.map(route => lists.section_of(route.with_confirmations())) + lone
   replies.listing(sections.flat_map(section => {
-    names = section.entries.filter_map(entry => @names.get(entry.id)).sorted()
+    names = section.entries.filter_map(entry => lists.names.get(entry.id)).sorted()
     ending = if names.is_empty() { "" } else { " names=" + names.join(",") }
     [section.lines[0] + ending] + section.lines[1..]
   }))
 }
 
 fn Lists.read_round(self, round: [Entry], edit lone: List<Section>) -> List<Stop> {
-  reply = replies.report(round, @roster, @register)
+  reply = replies.report(Lists { ..self, entries: round })
   var blocks = List<List<Text>>()
   for line in reply.lines()[1..] {
     if not line.starts_with(" ") { blocks.push([]) }

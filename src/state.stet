@@ -2,6 +2,7 @@
 import server/saved_state
 import server/store
 import ./burns { Burn }
+import ./lists { Lists }
 import ./lookouts { Lookout }
 import ./rejection { Rejection }
 import ./sighting { Entry, Name, Sighting, SightingId }
@@ -43,6 +44,15 @@ pub State is saved_state.Stored {
       after.sightings.all_changes(before.sightings, (_, was, now) => was is none or now is none)
     is_kept = tx.keeps_rule("a sighting is never altered", is_unaltered)
     proved require is_kept
+  }
+}
+
+pub fn State.lists(self) -> Lists {
+  Lists {
+    entries: @entries(),
+    roster: @roster(),
+    register: @burn_register(),
+    names: @names.all().to_map(),
   }
 }
 

@@ -7,10 +7,10 @@ import server/rules
 import ./access { Caller, Tokens }
 import ./commands
 import ./earth { Declination }
+import ./lists { Lists }
 import ./protocol { Command, Query }
 import ./rejection { Rejection }
 import ./replies
-import ./rounds { Minutes }
 import ./state { database }
 
 const max_line_size = 4_096
@@ -79,29 +79,15 @@ fn answer(query: Query) -> Text {
     :sightings => replies.listing(database.state().entries().map(replies.sighting_line))
     :lookouts => replies.listing(database.state().roster().map(replies.lookout_line))
     :burns => replies.listing(database.state().burn_register().map(replies.burn_line))
-    :report => report()
-    :trails(minutes) => trails(minutes)
+    :report => work_out(lists => replies.report(lists))
+    :trails(minutes) => work_out(lists => replies.trails(lists, minutes))
   }
 }
 
-// This is worked out on another thread, so that lookouts are still heard meanwhile.
-fn report() -> Text {
-  saved = database.state()
-  entries = saved.entries()
-  roster = saved.roster()
-  register = saved.burn_register()
-  cores.compute(() => replies.report(entries, roster, register)) else fail Rejection.busy
-}
-
-// Like a report, this is worked out on another thread.
-fn trails(minutes: Minutes) -> Text {
-  saved = database.state()
-  entries = saved.entries()
-  roster = saved.roster()
-  register = saved.burn_register()
-  names = saved.names.all().to_map()
-  cores.compute(() => replies.trails(entries, roster, register, names, minutes))
-    else fail Rejection.busy
+// The reply is worked out on another thread, so that lookouts are still heard meanwhile.
+fn work_out(reply_to: pure fn(Lists) -> Text) -> Text {
+  lists = database.state().lists()
+  cores.compute(() => reply_to(lists)) else fail Rejection.busy
 }
 
 pub fn send_goodbye(socket: net.Conn, reason: listener.EndReason) {

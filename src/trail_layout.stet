@@ -2,10 +2,10 @@
 import ./burns { Burn }
 import ./fires { times_under, Fire }
 import ./layout { Line }
-import ./lookouts { Lookout }
+import ./lists { Lists }
 import ./motion { Motion }
 import ./rounds { Minutes }
-import ./sighting { Entry, Name, SightingId }
+import ./sighting { Name, SightingId }
 import ./tracks { times_in, times_in_track, Track }
 import ./trails { times_along, Trail }
 
@@ -65,28 +65,23 @@ proof fn section_is_fair(above: [TrailLine], section: [TrailLine], open: Trail?,
   }
 }
 
-pub fn lines(
-  entries: [Entry],
-  roster: [Lookout],
-  register: [Burn],
-  minutes: Minutes,
-) -> List<TrailLine> {
+pub fn lines(lists: Lists, minutes: Minutes) -> List<TrailLine> {
   // Each sighting is on exactly one line.
   claim every id: SightingId {
-    times_on(result, id) == entries.count(entry => entry.id == id)
+    times_on(result, id) == lists.entries.count(entry => entry.id == id)
   }
 
-  claim is_fair(result, register)
+  claim is_fair(result, lists.register)
 
-  history = trails.follow(entries, minutes)
+  history = trails.follow(lists.entries, minutes)
   var shown = List<TrailLine>()
   for done, trail in history.trails {
     invariant every id: SightingId {
       times_on(shown, id) == trails.times_on(history.trails[..done], id)
     }
 
-    section = trail_lines(trail, history.rounds[trail.round], entries, roster, register)
-    proof section_is_fair(shown, section, trail, register)
+    section = trail_lines(trail, history.rounds[trail.round], lists)
+    proof section_is_fair(shown, section, trail, lists.register)
     shown.append(section)
   }
 
@@ -96,28 +91,22 @@ pub fn lines(
         == trails.times_on(history.trails, id) + times_in(history.unmatched[..done], id)
     }
 
-    shown.append(unmatched_lines(track, register))
+    shown.append(unmatched_lines(track, lists.register))
   }
 
   shown
 }
 
 // `round` has the fires that were located along with the trail's last one.
-fn trail_lines(
-  trail: Trail,
-  round: [Fire],
-  entries: [Entry],
-  roster: [Lookout],
-  register: [Burn],
-) -> List<TrailLine> {
+fn trail_lines(trail: Trail, round: [Fire], lists: Lists) -> List<TrailLine> {
   claim every id: SightingId { times_on(result, id) == times_along(trail, id) }
-  claim is_section(result, trail, register)
+  claim is_section(result, trail, lists.register)
 
-  age = sighting.latest_time(entries) - trail.last().time()
+  age = sighting.latest_time(lists.entries) - trail.last().time()
   var shown: List<TrailLine> = [:trail(trail, age, motion.of_trail(trail))]
-  last = layout.fire_lines(trail.last(), round, entries, roster, register, trail.earlier())
+  last = layout.fire_lines(trail.last(), round, lists, trail.earlier())
   shown.append(as_in_report(last))
-  shown.append(burns.escaped(register, trail.fires).map(burn => TrailLine.escaped(burn)))
+  shown.append(burns.escaped(lists.register, trail.fires).map(burn => TrailLine.escaped(burn)))
   shown.append(trail.earlier().reversed().map(fire => TrailLine.was(fire)))
   shown
 }

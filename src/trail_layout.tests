@@ -1,19 +1,18 @@
 import ./district { km, noon }
 import ./muddle { Muddle }
 import ./replies
-import ./retrace { Lists }
+import ./retrace
 import ./earth
 
 fn checked_trails(lists: Lists, minutes: Minutes) -> Text {
-  reply = replies.trails(lists.entries, lists.roster, lists.register, lists.names, minutes)
-  expect reply == lists.trails(minutes)
+  reply = replies.trails(lists, minutes)
+  expect reply == retrace.trails(lists, minutes)
   reply
 }
 
 test "TRAILS replies as the model does" (drawn: Muddle, seed: Int, minutes: Minutes) {
   for day in [drawn, muddle.busy(seed)] {
-    lists = Lists { entries: day.entries(), roster: day.roster(), register: day.register() }
-    for length in [minutes, 1, 30] { _ = checked_trails(lists, length) }
+    for length in [minutes, 1, 30] { _ = checked_trails(day.lists(), length) }
   }
 }
 
