@@ -122,6 +122,7 @@ pub fn Fire.distance_to(self, other: Fire) -> F64 { @fix.place.distance_to(other
 // The id of every sighting that's shown under the fire.
 pub fn Fire.ids(self) -> List<SightingId> {
   claim every id: SightingId { result.count(it => it == id) == times_under(self, id) }
+  claim result.has(@support[0].latest.id)
 
   tracks.ids_in(@support) + tracks.ids_in(@also)
 }

@@ -84,8 +84,8 @@ fn verdict(fire: Fire) -> Str {
 fn advice_line(advice: Advice?) -> Text {
   best = advice else return "  UNSETTLED no other lookout on duty is within sight"
   distance = (best.distance / 1_000.0).to_fixed(1)
-  again = if best.again.is_empty() { "" } else { " again={best.again.join(",")}" }
-  given = if best.given.is_empty() { "" } else { " given={best.given.map(id => "{id}").join(",")}" }
+  again = list_field("again", best.again)
+  given = list_field("given", best.given)
   "  ASK {best.lookout} bearing={whole_degrees(best.bearing)} distance={distance}km{again}{given}"
 }
 
@@ -104,18 +104,19 @@ fn trail_line(line: TrailLine, names: Map<SightingId, Name>) -> Text {
     :trail(_, _, _) => result.starts_with("TRAIL ")
     :report(shown) => result.starts_with(report_line(shown))
     :escaped(burn) => result == "  ESCAPED {burn}"
-    :was(fire) =>
-      result.starts_with("  WAS ") and result.ends_with(" ids=".bytes + list_ids(fire).bytes)
+    :was(fire) => result.starts_with("  WAS ")
+      and result.ends_with(" ids=".bytes + fire.ids().sorted().map(id => "{id}").join(",").bytes)
   }
 
   match line {
     :trail(trail, age, motion) =>
       "TRAIL {utc(trail.last().time())} age={age / 1m}min {describe_motion(motion)}"
-        + list_names(trail.ids(), names)
-    :report(:unmatched(track)) => report_line(:unmatched(track)) + list_names(track.ids(), names)
+        + names_field(trail.ids(), names)
+    :report(:unmatched(track)) => report_line(:unmatched(track)) + names_field(track.ids(), names)
     :report(shown) => report_line(shown)
     :escaped(burn) => "  ESCAPED {burn}"
-    :was(fire) => "  WAS {utc(fire.time())} {verdict(fire)} {fire.fix.place} ids={list_ids(fire)}"
+    :was(fire) => "  WAS {utc(fire.time())} {verdict(fire)} {fire.fix.place}"
+      + list_field("ids", fire.ids().sorted())
   }
 }
 
@@ -127,12 +128,14 @@ fn describe_motion(motion: Motion) -> Text {
   }
 }
 
-fn list_names(ids: [SightingId], names: Map<SightingId, Name>) -> Text {
-  found = ids.filter_map(id => names.get(id)).sorted()
-  if found.is_empty() { "" } else { " names={found.join(",")}" }
+fn names_field(ids: [SightingId], names: Map<SightingId, Name>) -> Text {
+  list_field("names", ids.filter_map(id => names.get(id)).sorted())
 }
 
-fn list_ids(fire: Fire) -> Text { fire.ids().sorted().map(id => "{id}").join(",") }
+// A field such as " given=6,9", which is left out if there are no items.
+fn list_field<T: Shown>(label: Str, items: [T]) -> Text {
+  if items.is_empty() { "" } else { " {label}={items.map(item => "{item}").join(",")}" }
+}
 
 pub fn burn_line(burn: Burn) -> Text {
   "BURN {burn.name} {burn.centre} {burn.radius} {utc(burn.starts)} {utc(burn.ends)}"
@@ -143,10 +146,7 @@ pub fn lookout_line(lookout: Lookout) -> Text {
 }
 
 fn describe_track(track: Track) -> Text {
-  latest = describe_entry(track.latest)
-  if track.earlier.is_empty() { return latest }
-  earlier = track.earlier.map(entry => "{entry.id}").join(",")
-  "{latest} repeats={earlier}"
+  describe_entry(track.latest) + list_field("repeats", track.earlier.map(entry => entry.id))
 }
 
 pub fn sighting_line(entry: Entry) -> Text { "SIGHTING {describe_entry(entry)}" }
