@@ -60,14 +60,15 @@ proof fn founded_on(from: Fire, to: Fire, motion: Motion, trail: Trail) {
 pub fn of_trail(trail: Trail) -> Motion {
   claim is_founded(result, trail)
 
+  latest = trail.fires.last_where(fire => fire.is_confident()) else return :unknown
   now = trail.last().time()
   recent = trail.fires.filter(fire => fire.is_confident() and now - fire.time() <= max_age)
-  latest = recent.last() else return :unknown
   older = recent.filter(fire => latest.time() - fire.time() >= min_interval)
   if older.is_empty() { return :unknown }
 
   start = older.last_where(fire => has_moved(fire, latest)) else {
-    if has_doubtful_move(trail) { return :unknown }
+    // A doubtful last fire gives no heading, but it can show that the fire may not be still.
+    if has_moved(latest, trail.last()) { return :unknown }
     proof founded_on(older[0], latest, :still, trail)
     return :still
   }
@@ -81,12 +82,4 @@ pub fn of_trail(trail: Trail) -> Motion {
 
 fn has_moved(from: Fire, to: Fire) -> Bool {
   from.distance_to(to) > from.fix.precision.long_error() + to.fix.precision.long_error()
-}
-
-// A doubtful last fire gives no heading, but it can show that the fire may not be still.
-fn has_doubtful_move(trail: Trail) -> Bool {
-  claim result == has_run_on(trail)
-
-  trail.fires.last_where(fire => fire.is_confident()) is some(sure)
-    and has_moved(sure, trail.last())
 }
