@@ -16,8 +16,9 @@ const large_group = 5
 // One more bearing hardly moves a group of this size, so the rest can be added with a single fit.
 const steady_group = 8
 
-// This keeps a report to a few seconds. It counts rough steps, and not time, so that a list always
-// gives the same report.
+// After this much work, a search stops comparing explanations and is `crowded`. That doesn't bound
+// its time, since it still has to make one explanation, and README.md has a report that took about
+// 90 seconds. This counts rough steps, and not time, so that a list always gives the same report.
 pub const max_work = 2_000_000_000
 
 type Sightline {
