@@ -3,10 +3,7 @@
 # REPORT and TRAILS still show each sighting once, and that a lookout is heard while each is worked
 # out. Then fills the list again with 1,000 hourly rounds on one smoke, and with 999 rounds that a
 # third tower misses after the first. Last, 330 pairs of plumes each get a rough second look.
-set -e
-trap 'kill "$pid" 2> /dev/null || true' EXIT
-
-fail() { echo "$1"; exit 1; }
+. "$(dirname "$0")/lib/server.sh"
 
 # Saves the report in report.txt, and fails unless it shows each id from $1 to $2 once.
 read_report() {
@@ -21,17 +18,8 @@ read_report() {
   seq "$1" "$2" | cmp - shown.txt || fail "the report doesn't show each sighting once"
 }
 
-OFFICERS=jo:officer-0123456789 "$PROGRAM" --listen "127.0.0.1:$PORT" &
-pid=$!
-for _ in $(seq 200); do
-  (exec 3<> "/dev/tcp/127.0.0.1/$PORT") 2> /dev/null && break
-  sleep 0.1
-done
-exec 3<> "/dev/tcp/127.0.0.1/$PORT" 4<> "/dev/tcp/127.0.0.1/$PORT"
-for connection in 3 4; do
-  echo 'LOGIN OFFICER officer-0123456789' >&$connection
-  read -r -t 20 _ <&$connection
-done
+start_server
+connect 4
 
 awk 'function spot() { return (-37 + rand() / 2) " " (145 + rand() / 2) }
 BEGIN {
@@ -122,5 +110,4 @@ read_report 6000 7979
 [ "$(grep -c '^FIRE confident' report.txt) $(grep -c '^UNMATCHED.* ida-' report.txt)" = '330 330' ] \
   || fail "a second look has upset a fire"
 
-kill "$pid"
-wait "$pid"
+stop_server
