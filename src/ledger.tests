@@ -1,4 +1,4 @@
-// A plain model of the server's lists and of who may change them, written from README.md.
+// A plain model of the server's lists and who may change them, written from README.md and NOTES.md.
 import ./burns { Burn }
 import ./district { km, noon }
 import ./earth { Position }

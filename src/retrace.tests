@@ -1,5 +1,5 @@
-// A slow, plain model of TRAILS, written from README.md. It starts from each round's REPORT, and
-// takes the exact places from the server, since the printed ones are rounded.
+// A slow, plain model of TRAILS, written from README.md and NOTES.md. It starts from each round's
+// REPORT, and takes the exact places from the server, since the printed ones are rounded.
 import ./audit
 import ./burns { Burn }
 import ./earth { Place }
